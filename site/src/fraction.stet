@@ -1,0 +1,48 @@
+// Exact positive fractions. Every speed and ratio in the game is one of these.
+
+pub type Positive = Int where it > 0
+
+// Only `Fraction.new` makes one, so it's always in lowest terms.
+pub type Fraction { pub readonly top: Positive, pub readonly bottom: Positive }
+
+pub fn Fraction.new(top: Positive, bottom: Positive = 1) -> Fraction {
+  claim result.top * bottom == top * result.bottom
+  claim every divisor: Positive {
+    if result.top % divisor == 0 and result.bottom % divisor == 0 { divisor == 1 }
+  }
+
+  common = top.gcd(bottom)
+  prove every divisor: Positive {
+    if top / common % divisor == 0 and bottom / common % divisor == 0 { divisor == 1 }
+  } by {
+    divides_both_steps(top, common, divisor)
+    divides_both_steps(bottom, common, divisor)
+    prove common % (common * divisor) == 0
+  }
+
+  Fraction { top: top / common, bottom: bottom / common }
+}
+
+proof fn divides_both_steps(number: Int, first: Int, second: Int) {
+  require number > 0, first > 0, second > 0, number % first == 0, number / first % second == 0
+  claim number % (first * second) == 0 and first * second <= number
+
+  prove number == number / first / second * (first * second)
+}
+
+pub fn Fraction.over(self, other: Fraction) -> Fraction {
+  claim result.top * @bottom * other.top == result.bottom * @top * other.bottom
+
+  Fraction(@top * other.bottom, @bottom * other.top)
+}
+
+// This is for drawing. No rule looks at it.
+pub fn Fraction.to_float(self) -> F64 { F64(@top) / F64(@bottom) }
+
+pub fn Fraction.text(self) -> Text {
+  if @bottom == 1 { "{@top}" } else { "{@top}/{@bottom}" }
+}
+
+expect Fraction(12, 6).text() == "2"
+expect Fraction(168, 9).text() == "56/3"
+expect Fraction(56, 3).over(Fraction(14, 9)) == Fraction(12)
