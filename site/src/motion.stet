@@ -1,0 +1,231 @@
+// Works out how a machine turns with the sprockets that have been fitted so far.
+import ./fraction { Fraction }
+import ./machine { Chain, Lever, Machine, Shaft, Teeth, crank, crank_rpm }
+import ./proportion
+
+// Shafts that are joined by chains with a sprocket at both ends make up a train, which is named by
+// one of its shafts. `turns` says how many turns each shaft of a train makes in the same time.
+// `jams` has each chain that closes a circuit whose speeds disagree.
+pub type Motion {
+  pub readonly trains: List<Shaft>,
+  pub readonly turns: List<Int>,
+  pub readonly jams: List<Chain>,
+}
+  claim @trains.size == @turns.size and @turns.size > 0
+  claim every count in @turns { count > 0 }
+
+// A chain that has a sprocket at both ends.
+pub data Drive { chain: Chain, from_teeth: Teeth, to_teeth: Teeth }
+
+pub fn drive(chain: Chain, lever: Lever, fitted: [Teeth?]) -> Drive? {
+  from_teeth = try try fitted.get(chain.from.seat(lever))
+  to_teeth = try try fitted.get(chain.to.seat(lever))
+  Drive { chain, from_teeth, to_teeth }
+}
+
+pub fn run(machine: Machine, lever: Lever, fitted: [Teeth?]) -> Motion {
+  claim result.turns.size == machine.shafts.size
+
+  // Every chain that has both its sprockets agrees on its speeds, or is listed as jammed.
+  claim every chain in machine.chains {
+    if drive(chain, lever, fitted) is some(taut) { result.accounts_for(taut) }
+  }
+
+  // If any speeds at all would suit those chains, there's no jam, and these are those speeds.
+  claim every turns: List<Int> {
+    if suits(turns, machine, lever, fitted) {
+      result.jams.is_empty() and result.is_in_step_with(turns)
+    }
+  }
+
+  size = machine.shafts.size
+  var motion = Motion {
+    trains: List.filled_by(size, shaft => shaft),
+    turns: List.filled(size, 1),
+    jams: [],
+  }
+
+  for at, chain in machine.chains {
+    invariant motion.turns.size == size
+    invariant every earlier in machine.chains[..at] {
+      if drive(earlier, lever, fitted) is some(taut) { motion.accounts_for(taut) }
+    }
+
+    invariant every turns: List<Int> {
+      if suits(turns, machine, lever, fitted) {
+        motion.jams.is_empty() and motion.is_in_step_with(turns)
+      }
+    }
+
+    if drive(chain, lever, fitted) is some(taut) { motion.engage(taut) }
+  }
+
+  motion
+}
+
+fn Motion.engage(edit self, drive: Drive) {
+  proved require drive.chain.from.shaft < @turns.size and drive.chain.to.shaft < @turns.size
+  claim @turns.size == old @turns.size and @accounts_for(drive)
+  claim every earlier: Drive {
+    if (old self).accounts_for(earlier) { @accounts_for(earlier) }
+  }
+
+  claim every turns: List<Int> {
+    if (old self).is_in_step_with(turns) and drive.agrees(turns) {
+      @is_in_step_with(turns) and @jams == old @jams
+    }
+  }
+
+  (from, to) = (drive.chain.from.shaft, drive.chain.to.shaft)
+  (from_train, to_train) = (@trains[from], @trains[to])
+  from_links = @turns[from] * drive.from_teeth
+  to_links = @turns[to] * drive.to_teeth
+  if from_train == to_train {
+    prove every turns: List<Int> {
+      if @is_in_step_with(turns) and drive.agrees(turns) { from_links == to_links }
+    } by {
+      proportion.carries(
+        turns[from],
+        turns[to],
+        @turns[from],
+        @turns[to],
+        drive.from_teeth,
+        drive.to_teeth,
+      )
+    }
+
+    if from_links != to_links { @jams.push(drive.chain) }
+    return
+  }
+
+  // Each train runs for longer, until both have moved the chain by the same number of links.
+  stretched = List.filled_by(@turns.size, shaft => @turns[shaft] * @stretch(drive, shaft))
+  @trains = @trains.map(train => if train == to_train { from_train } else { train })
+  @turns = stretched
+  prove every turns: List<Int> {
+    if (old self).is_in_step_with(turns) and drive.agrees(turns) { @is_in_step_with(turns) }
+  } by {
+    joining_keeps_step(old self, self, drive, turns)
+  }
+}
+
+// What a shaft's turns are multiplied by when this chain joins two trains.
+fn Motion.stretch(self, drive: Drive, shaft: Shaft) -> Int {
+  (from, to) = (drive.chain.from.shaft, drive.chain.to.shaft)
+  if @trains[shaft] == @trains[from] { return @turns[to] * drive.to_teeth }
+  if @trains[shaft] == @trains[to] { @turns[from] * drive.from_teeth } else { 1 }
+}
+
+// A shaft's speed in turns a minute. It has none if the crank doesn't reach it, or is jammed.
+pub fn Motion.speed(self, shaft: Shaft) -> Fraction? {
+  require shaft < @turns.size
+  claim if result is some(rpm) {
+    rpm.top * @turns[crank] == crank_rpm * @turns[shaft] * rpm.bottom
+  }
+
+  claim (result is not none) == (@trains[shaft] == @trains[crank] and not @is_stuck(shaft))
+
+  if @trains[shaft] != @trains[crank] or @is_stuck(shaft) { return none }
+  Fraction(crank_rpm * @turns[shaft], @turns[crank])
+}
+
+// A jam stops the whole of its train.
+pub fn Motion.is_stuck(self, shaft: Shaft) -> Bool {
+  @jams.any(chain => @trains.get(chain.from.shaft) == @trains[shaft])
+}
+
+pub spec fn Drive.agrees(self, turns: [Int]) -> Bool {
+  (from, to) = (@chain.from.shaft, @chain.to.shaft)
+  from < turns.size and to < turns.size and turns[from] * @from_teeth == turns[to] * @to_teeth
+}
+
+pub spec fn Motion.accounts_for(self, drive: Drive) -> Bool {
+  (from, to) = (drive.chain.from.shaft, drive.chain.to.shaft)
+  from < @trains.size
+    and to < @trains.size
+    and @trains[from] == @trains[to]
+    and (drive.agrees(@turns) or @jams.has(drive.chain))
+}
+
+// Whether these turns agree with every chain that has both its sprockets.
+pub spec fn suits(turns: [Int], machine: Machine, lever: Lever, fitted: [Teeth?]) -> Bool {
+  turns.size == machine.shafts.size
+    and (every count in turns { count > 0 })
+    and every chain in machine.chains {
+      if drive(chain, lever, fitted) is some(taut) { taut.agrees(turns) }
+    }
+}
+
+// Whether the shafts of each train turn in the same proportions as in `turns`.
+pub spec fn Motion.is_in_step_with(self, turns: [Int]) -> Bool {
+  turns.size == @turns.size and (every count in turns { count > 0 }) and every a in 0..turns.size {
+    every b in 0..turns.size {
+      if @trains[a] == @trains[b] { @turns[a] * turns[b] == @turns[b] * turns[a] }
+    }
+  }
+}
+
+proof fn joining_keeps_step(before: Motion, after: Motion, drive: Drive, turns: [Int]) {
+  spec from = drive.chain.from.shaft
+  spec to = drive.chain.to.shaft
+
+  require before.is_in_step_with(turns), drive.agrees(turns), after.turns.size == turns.size
+  require before.trains[from] != before.trains[to]
+  require every shaft in 0..turns.size {
+    after.turns[shaft] == before.turns[shaft] * before.stretch(drive, shaft)
+      and after.trains[shaft]
+        == before.trains[if before.trains[shaft] == before.trains[to] { from } else { shaft }]
+  }
+
+  claim after.is_in_step_with(turns)
+
+  prove every a in 0..turns.size {
+    every b in 0..turns.size {
+      if after.trains[a] == after.trains[b] {
+        after.turns[a] * turns[b] == after.turns[b] * turns[a]
+      }
+    }
+  } by {
+    stays_in_step(before, drive, turns, a, b, after.turns[a], after.turns[b])
+  }
+}
+
+proof fn stays_in_step(
+  motion: Motion,
+  drive: Drive,
+  turns: [Int],
+  a: Shaft,
+  b: Shaft,
+  new_a: Int,
+  new_b: Int,
+) {
+  spec from = drive.chain.from.shaft
+  spec to = drive.chain.to.shaft
+  spec (trains, own) = (motion.trains, motion.turns)
+
+  require motion.is_in_step_with(turns), drive.agrees(turns), a < turns.size, b < turns.size
+  require trains[from] != trains[to]
+  require new_a == own[a] * motion.stretch(drive, a), new_b == own[b] * motion.stretch(drive, b)
+  require trains[a] == trains[b]
+    or (trains[a] == trains[from] and trains[b] == trains[to])
+    or (trains[b] == trains[from] and trains[a] == trains[to])
+
+  claim new_a * turns[b] == new_b * turns[a]
+
+  if trains[a] == trains[b] {
+    proportion.scales(own[a], own[b], turns[a], turns[b], motion.stretch(drive, a), new_a, new_b)
+  } else {
+    (near, far) = if trains[a] == trains[from] { (a, b) } else { (b, a) }
+    multiply_both_sides(own[to] * turns[far], own[far] * turns[to], own[near] * drive.to_teeth)
+    multiply_both_sides(
+      turns[to] * drive.to_teeth,
+      turns[from] * drive.from_teeth,
+      own[near] * own[far],
+    )
+    multiply_both_sides(
+      own[near] * turns[from],
+      own[from] * turns[near],
+      own[far] * drive.from_teeth,
+    )
+  }
+}

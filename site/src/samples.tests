@@ -1,0 +1,33 @@
+// Machines that are small enough to work out by hand.
+import ./machine { Cell, Chain, End, Machine, Seat, Shaft, Teeth }
+
+pub fn fixed(shaft: Shaft, seat: Seat) -> End { End { shaft, up: seat, down: seat } }
+
+// A drives B, and B drives C. The lever moves one chain from A1 to A2, and the other from C1 to C2.
+pub fn row_of_three() -> Machine {
+  Machine.of(
+    [Cell { column: 0, row: 0 }, Cell { column: 1, row: 0 }, Cell { column: 2, row: 0 }],
+    [0, 0, 1, 1, 2, 2],
+    [
+      Chain { from: End { shaft: 0, up: 0, down: 1 }, to: fixed(1, 2) },
+      Chain { from: fixed(1, 3), to: End { shaft: 2, up: 4, down: 5 } },
+    ],
+  ) else panic("the sample is sound")
+}
+
+// The circuit A–B–C–D, with the chains A2–B1, B2–C1, C2–D1 and D2–A1. None of them hops.
+pub fn square() -> Machine {
+  Machine.of(
+    [(0, 0), (1, 0), (1, 1), (0, 1)].map(((column, row)) => Cell { column, row }),
+    [0, 0, 1, 1, 2, 2, 3, 3],
+    [
+      Chain { from: fixed(0, 1), to: fixed(1, 2) },
+      Chain { from: fixed(2, 5), to: fixed(3, 6) },
+      Chain { from: fixed(1, 3), to: fixed(2, 4) },
+      Chain { from: fixed(3, 7), to: fixed(0, 0) },
+    ],
+  ) else panic("the sample is sound")
+}
+
+// A zero leaves its seat empty.
+pub fn fitting(counts: [Int]) -> List<Teeth?> { counts.map(count => Teeth.of(count)) }
