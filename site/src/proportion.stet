@@ -24,3 +24,12 @@ pub proof fn scales(a: Int, b: Int, c: Int, d: Int, factor: Int, new_a: Int, new
 
   multiply_both_sides(a * d, b * c, factor)
 }
+
+// If unit·a/b = c/d and unit·p/q = r/s, then a/b over p/q is c/d over r/s.
+pub proof fn divides(a: Int, b: Int, c: Int, d: Int, p: Int, q: Int, r: Int, s: Int, unit: Int) {
+  require unit > 0, a * (unit * d) == b * c, p * (unit * s) == q * r
+  claim (c * s) * (b * p) == (d * r) * (a * q)
+
+  multiply_both_sides(b * c, a * (unit * d), s * p)
+  multiply_both_sides(p * (unit * s), q * r, a * d)
+}

@@ -1,5 +1,7 @@
 // Machines that are small enough to work out by hand.
-import ./machine { Cell, Chain, End, Machine, Seat, Shaft, Teeth }
+import ./fraction { Fraction, Positive }
+import ./machine { Cell, Chain, End, Lever, Machine, Seat, Shaft, Teeth }
+import ./riddle { Reading, Riddle }
 
 pub fn fixed(shaft: Shaft, seat: Seat) -> End { End { shaft, up: seat, down: seat } }
 
@@ -31,3 +33,16 @@ pub fn square() -> Machine {
 
 // A zero leaves its seat empty.
 pub fn fitting(counts: [Int]) -> List<Teeth?> { counts.map(count => Teeth.of(count)) }
+
+pub fn reading(shaft: Shaft, lever: Lever, top: Positive, bottom: Positive = 1) -> Reading {
+  Reading { shaft, lever, rpm: Fraction(top, bottom) }
+}
+
+// Its answer is 12, 8, 6, 14, 9, 10.
+pub fn row_riddle() -> Riddle {
+  Riddle {
+    machine: row_of_three(),
+    stock: [6, 8, 9, 10, 12, 14],
+    readings: [reading(1, :up, 24), reading(2, :up, 112, 3), reading(2, :down, 112, 5)],
+  }
+}

@@ -1,0 +1,37 @@
+// All that the player is told, and what it means for an arrangement of the stock to fit it.
+import ./fraction { Fraction }
+import ./machine { Lever, Machine, Shaft, Teeth, crank, crank_rpm }
+
+pub data Reading { shaft: Shaft, lever: Lever, rpm: Fraction }
+
+pub const crank_reading = Reading { shaft: crank, lever: :up, rpm: Fraction(crank_rpm) }
+
+// The stock has a different count for each of the machine's seats.
+pub data Riddle { machine: Machine, stock: List<Teeth>, readings: List<Reading> }
+
+pub fn Riddle.reading(self, shaft: Shaft, lever: Lever) -> Reading? {
+  if shaft == crank { return crank_reading }
+  @readings.first_where(reading => reading.shaft == shaft and reading.lever == lever)
+}
+
+// A tooth count for each seat, and how many turns each shaft makes with the lever up and down.
+pub data Trial { teeth: List<Teeth>, up: List<Int>, down: List<Int> }
+
+pub spec fn Trial.turns(self, lever: Lever) -> [Int] {
+  if lever == :up { @up } else { @down }
+}
+
+// The definition that the setter's proof is about. The trial uses each sprocket in the stock once,
+// turns without a jam in both positions of the lever, and gives every reading.
+pub spec fn Trial.fits(self, riddle: Riddle) -> Bool {
+  is_permutation(@teeth, riddle.stock)
+    and riddle.machine.can_turn(:up, @teeth, @up)
+    and riddle.machine.can_turn(:down, @teeth, @down)
+    and every reading in riddle.readings { @gives(reading) }
+}
+
+pub spec fn Trial.gives(self, reading: Reading) -> Bool {
+  turns = @turns(reading.lever)
+  reading.shaft < turns.size
+    and reading.rpm.top * turns[crank] == crank_rpm * turns[reading.shaft] * reading.rpm.bottom
+}
