@@ -220,7 +220,7 @@ proof fn gears_up_to(riddle: Riddle, trial: Trial, reading: Reading, route: Rout
   claim route.gearing.equals(reading.rpm.top, crank_rpm * reading.rpm.bottom, trial.teeth)
 
   turns = trial.turns(route.lever)
-  prove trial.gives(reading) and route.holds(trial.teeth, turns)
+  prove reading.is_given_by(turns) and route.holds(trial.teeth, turns)
   proportion.carries(
     turns[route.end],
     turns[crank],

@@ -6,7 +6,7 @@ pub data Reading { shaft: Shaft, lever: Lever, rpm: Fraction }
 
 pub const crank_reading = Reading { shaft: crank, lever: :up, rpm: Fraction(crank_rpm) }
 
-// The stock has a different count for each of the machine's seats.
+// The stock has a different count for each of the machine's seats, with the smallest first.
 pub data Riddle { machine: Machine, stock: List<Teeth>, readings: List<Reading> }
 
 pub fn Riddle.reading(self, shaft: Shaft, lever: Lever) -> Reading? {
@@ -27,11 +27,9 @@ pub spec fn Trial.fits(self, riddle: Riddle) -> Bool {
   is_permutation(@teeth, riddle.stock)
     and riddle.machine.can_turn(:up, @teeth, @up)
     and riddle.machine.can_turn(:down, @teeth, @down)
-    and every reading in riddle.readings { @gives(reading) }
+    and every reading in riddle.readings { reading.is_given_by(@turns(reading.lever)) }
 }
 
-pub spec fn Trial.gives(self, reading: Reading) -> Bool {
-  turns = @turns(reading.lever)
-  reading.shaft < turns.size
-    and reading.rpm.top * turns[crank] == crank_rpm * turns[reading.shaft] * reading.rpm.bottom
+pub spec fn Reading.is_given_by(self, turns: [Int]) -> Bool {
+  @shaft < turns.size and @rpm.top * turns[crank] == crank_rpm * turns[@shaft] * @rpm.bottom
 }
