@@ -32,6 +32,8 @@ pub fn End.hops(self) -> Bool { @up != @down }
 
 pub data Chain { from: End, to: End }
 
+pub fn Chain.hops(self) -> Bool { @from.hops() or @to.hops() }
+
 // `shafts` says where on the grid each shaft stands, and `seats` which shaft each seat is on.
 pub type Machine {
   pub readonly shafts: List<Cell>,
