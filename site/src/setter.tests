@@ -1,0 +1,57 @@
+import ./motion { run }
+
+// Counts the arrangements that fit, by trying every count on every seat and turning the machine.
+// It shares nothing with the deduction.
+fn count_answers(riddle: Riddle, edit fitted: List<Teeth?>) -> Int {
+  for lever in Lever.all {
+    motion = run(riddle.machine, lever, fitted)
+    if not motion.jams.is_empty() { return 0 }
+    for reading in riddle.readings.filter(reading => reading.lever == lever) {
+      if motion.speed(reading.shaft) is some(rpm) and rpm != reading.rpm { return 0 }
+    }
+  }
+
+  seat = fitted.find(none) else return 1
+  var answers = 0
+  for count in riddle.stock {
+    if fitted.has(count) { continue }
+    fitted[seat] = count
+    answers += count_answers(riddle, edit fitted)
+    fitted[seat] = none
+  }
+
+  answers
+}
+
+test "a search of every arrangement finds just one that fits" {
+  set_time_limit(120s)
+  riddle = set_puzzle(Serial { model: each(Model.whisk, Model.lathe), number: each(1..=8) }).riddle
+  var fitted = List<Teeth?>.filled(riddle.stock.size, none)
+  expect count_answers(riddle, edit fitted) == 1
+}
+
+test "a puzzle has readings for both lever positions, and none that it could do without" {
+  set_time_limit(120s)
+  model = each(Model.all)
+  riddle = set_puzzle(Serial { model, number: each(1, 2, 3, 500, 9999) }).riddle
+  expect riddle.stock.all(count => model.catalog().has(count))
+  expect Set.of(riddle.readings.map(reading => reading.lever)).size == 2
+  expect riddle.readings.all(reading => is_pleasant(reading.rpm))
+  if model.spare_readings > 0 { return }
+  for left_out in riddle.readings {
+    expect Puzzle.of(Riddle {
+      ..riddle,
+      readings: riddle.readings.filter(kept => kept != left_out),
+    }) is none
+  }
+}
+
+// Saved games and shared links name a puzzle by its serial, so the setter mustn't drift.
+test "a serial always gives the same puzzle" {
+  expect Model.all.map(model => set_puzzle(Serial { model, number: 1 }).answer) == [
+    [14, 10, 6, 8, 9, 18, 16],
+    [16, 10, 15, 24, 8, 14, 12, 6, 21],
+    [16, 25, 10, 15, 30, 18, 21, 24, 22, 27, 12, 9, 14, 8],
+    [12, 25, 22, 33, 11, 9, 21, 30, 24, 15, 18, 16, 8, 35, 32, 14, 10, 28, 20],
+  ]
+}
