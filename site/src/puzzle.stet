@@ -1,4 +1,5 @@
 // A riddle that's known to have exactly one answer.
+import ./bench { Bench }
 import ./deduction { deduce }
 import ./machine { Lever, Machine, Teeth }
 import ./motion { Motion, run }
@@ -33,6 +34,15 @@ pub fn Puzzle.of(riddle: Riddle) -> Puzzle? {
 
   prove trial.fits(riddle)
   Puzzle { riddle, answer: trial.teeth }
+}
+
+// The game calls a machine solved exactly when its sprockets fit the riddle.
+pub fn Puzzle.is_solved_by(self, bench: Bench) -> Bool {
+  claim result == any trial: Trial {
+    trial.fits(@riddle) and bench.fitted == trial.teeth.map(count => some(count))
+  }
+
+  bench.fitted == @answer.map(count => some(count))
 }
 
 // The turns that the shafts make, if the machine runs and gives this lever position's readings.
