@@ -89,3 +89,7 @@ pub fn Machine.seat_name(self, seat: Seat) -> Text {
 pub fn Machine.place_on_shaft(self, seat: Seat) -> Int {
   @seats[..seat].count(shaft => shaft == @seats[seat])
 }
+
+pub fn Machine.seats_on(self, shaft: Shaft) -> List<Seat> {
+  List<Seat>.filled_by(@seats.size, seat => seat).filter(seat => @seats[seat] == shaft)
+}

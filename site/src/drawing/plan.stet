@@ -1,0 +1,79 @@
+// Where everything goes on the board, in the drawing's own units.
+import ../rules/machine { Cell, Machine, Seat, Shaft, Teeth }
+import ../rules/riddle { Riddle }
+
+const grid_pitch = 340.0
+
+// A shaft is drawn slanting away down and to the right, so that each of its sprockets can be seen.
+const seat_step = 43.0
+
+// A shaft's gauge hangs above it and to the right, in the corner that chains leave clear.
+const gauge_offset = 122.0
+const margin_with_gauge = 200.0
+const margin_without_gauge = 145.0
+
+const empty_seat_radius = 27.0
+const largest_radius = 94.0
+const largest_radius_per_tooth = 4.2
+
+pub data Point { x: F64, y: F64 }
+
+pub fn Point.moved(self, distance: F64, angle: F64) -> Point {
+  Point { x: @x + distance * angle.cos(), y: @y + distance * angle.sin() }
+}
+
+pub fn Point.text(self) -> Text { "{@x.to_fixed(2)} {@y.to_fixed(2)}" }
+
+pub data Circle { center: Point, radius: F64 }
+
+// Every sprocket has teeth of the same size, so its radius is in proportion to its count.
+pub data Plan {
+  width: F64,
+  height: F64,
+  shafts: List<Point>,
+  seats: List<Point>,
+  radius_per_tooth: F64,
+}
+
+// An upright plan swaps rows for columns, which suits a phone.
+pub fn Plan.new(riddle: Riddle, is_upright: Bool) -> Plan {
+  machine = riddle.machine
+  cells = machine.shafts.map(cell => {
+    if is_upright { Cell { column: cell.row, row: cell.column } } else { cell }
+  })
+
+  left = cells.map(cell => cell.column).min() else 0
+  top = cells.map(cell => cell.row).min() else 0
+  shafts = cells.map(cell => Point {
+    x: margin_without_gauge + F64(cell.column - left) * grid_pitch,
+    y: margin_with_gauge - 15.0 + F64(cell.row - top) * grid_pitch,
+  })
+
+  Plan {
+    width: (shafts.map(point => point.x).max() else 0.0) + margin_with_gauge,
+    height: (shafts.map(point => point.y).max() else 0.0) + margin_without_gauge,
+    seats: List.filled_by(machine.seats.size, seat => seat_center(machine, shafts, seat)),
+    shafts,
+    radius_per_tooth: min(
+      largest_radius_per_tooth,
+      largest_radius / F64(riddle.stock.max() else 1),
+    ),
+  }
+}
+
+fn seat_center(machine: Machine, shafts: [Point], seat: Seat) -> Point {
+  shaft = machine.seats[seat]
+  middle = F64(machine.seats_on(shaft).size - 1) / 2.0
+  offset = (F64(machine.place_on_shaft(seat)) - middle) * seat_step
+  Point { x: shafts[shaft].x + offset, y: shafts[shaft].y + offset }
+}
+
+pub fn Plan.gauge(self, shaft: Shaft) -> Point {
+  Point { x: @shafts[shaft].x + gauge_offset, y: @shafts[shaft].y - gauge_offset }
+}
+
+// The circle that a chain follows round a seat.
+pub fn Plan.circle(self, seat: Seat, teeth: Teeth?) -> Circle {
+  radius = if teeth is some(count) { F64(count) * @radius_per_tooth } else { empty_seat_radius }
+  Circle { center: @seats[seat], radius }
+}

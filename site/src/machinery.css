@@ -1,0 +1,25 @@
+.machinery { display: block; width: 100%; overflow: visible }
+path { fill: none; stroke-linecap: round; stroke-linejoin: round }
+
+.rod { stroke: #46565a; stroke-width: 13 }
+.shine { stroke: #7d9094; stroke-width: 3; translate: 1.5px -1.5px }
+.bearing { fill: #24343a; stroke: #62757a; stroke-width: 4 }
+
+.sprocket path {
+  fill: var(--metal);
+  fill-rule: evenodd;
+  stroke: color-mix(in srgb, var(--metal) 35%, black);
+  stroke-width: 1.6;
+}
+
+.chain path, .other-way { transition: d 0.3s ease-in-out }
+.chain .inner { stroke: #77868a }
+.chain .outer { stroke: #d3dcdc }
+.chain .pins { stroke: #1b272b }
+.chain.slack { opacity: 0.62 }
+
+.other-way { stroke: var(--lever); stroke-width: 2.5; stroke-dasharray: 7 8; opacity: 0.8 }
+
+@media (prefers-reduced-motion: reduce) {
+  .chain path, .other-way { transition: none }
+}

@@ -1,0 +1,97 @@
+// The drawing of the machine: its shafts, sprockets and chains.
+import math { tau }
+import ./drawing/plan { Plan, Point }
+import ./drawing/shapes { Loop, sprocket_outline }
+import ./play { play }
+import ./rules/machine { Chain, Lever, Seat, Shaft, Teeth }
+import ./rules/motion { drive }
+
+pub view Machinery(game: play, plan: Plan) {
+  // Small sprockets are drawn over large ones, so that none is hidden.
+  live largest_first =
+    game.bench.stock.reversed().filter_map(count => { (try game.bench.seat_of(count), count) })
+
+  <svg class="machinery" viewBox="0 0 {plan.width} {plan.height}" aria-hidden="true">
+    for shaft in 0..plan.shafts.size { <Axle game={game} plan={plan} shaft={shaft}/> }
+    for at, chain in game.machine.chains key at {
+      if chain.hops() {
+        <path
+          class="other-way"
+          d={chain_loop(chain, game.lever.other(), plan, game.bench.fitted).path()}
+        />
+      }
+    }
+    for (seat, count) in @largest_first key (seat, count) {
+      <Sprocket game={game} plan={plan} seat={seat} count={count}/>
+    }
+    for at, chain in game.machine.chains key at {
+      <RollerChain game={game} plan={plan} chain={chain}/>
+    }
+  </svg>
+}
+
+fn chain_loop(chain: Chain, lever: Lever, plan: Plan, fitted: [Teeth?]) -> Loop {
+  (from, to) = (chain.from.seat(lever), chain.to.seat(lever))
+  Loop(plan.circle(from, fitted[from]), plan.circle(to, fitted[to]))
+}
+
+view Axle(game: play, plan: Plan, shaft: Shaft) {
+  overhang = 46.0
+
+  seats = game.machine.seats_on(shaft)
+  first = plan.seats[seats[0]].moved(-overhang, tau / 8.0)
+  last = plan.seats[seats[seats.size - 1]].moved(overhang, tau / 8.0)
+
+  <g class="axle">
+    <path class="rod" d="M{first.text()}L{last.text()}"/>
+    <path class="shine" d="M{first.text()}L{last.text()}"/>
+    <circle class="bearing" cx={first.x} cy={first.y} r="10"/>
+    <circle class="bearing" cx={last.x} cy={last.y} r="10"/>
+  </g>
+}
+
+view Sprocket(game: play, plan: Plan, seat: Seat, count: Teeth) {
+  live outline = sprocket_outline(count, plan.radius_per_tooth)
+  live rest_angle = mesh_angle(game.machine.chains, game.lever, plan, game.bench.fitted, seat)
+
+  <g
+    class="sprocket metal-{game.machine.place_on_shaft(seat)}"
+    data-seat={game.machine.seat_name(seat)}
+    transform="translate({plan.seats[seat].text()})"
+  >
+    <path d={@outline} transform="rotate({@rest_angle.to_degrees().to_fixed(2)})"/>
+  </g>
+}
+
+// The angle at which a sprocket's gaps meet the rollers of whichever chain is on it.
+fn mesh_angle(chains: [Chain], lever: Lever, plan: Plan, fitted: [Teeth?], seat: Seat) -> F64 {
+  for chain in chains {
+    (from_angle, to_angle) = chain_loop(chain, lever, plan, fitted).mesh_angles()
+    if chain.from.seat(lever) == seat { return from_angle }
+    if chain.to.seat(lever) == seat { return to_angle }
+  }
+
+  0.0
+}
+
+// The links are dashes along one path: inner plates all the way, then outer plates, then pins.
+view RollerChain(game: play, plan: Plan, chain: Chain) {
+  live path = chain_loop(chain, game.lever, plan, game.bench.fitted).path()
+  live pitch = tau * plan.radius_per_tooth
+  live seats = [chain.from.seat(game.lever), chain.to.seat(game.lever)]
+
+  <g
+    class="chain"
+    class.slack={drive(chain, game.lever, game.bench.fitted) is none}
+    data-seats={@seats.map(seat => game.machine.seat_name(seat)).join("-")}
+  >
+    <path class="inner" d={@path} stroke-width={0.24 * @pitch}/>
+    <path
+      class="outer"
+      d={@path}
+      stroke-width={0.38 * @pitch}
+      stroke-dasharray="{@pitch} {@pitch}"
+    />
+    <path class="pins" d={@path} stroke-width={0.17 * @pitch} stroke-dasharray="0 {@pitch}"/>
+  </g>
+}

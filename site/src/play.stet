@@ -1,0 +1,18 @@
+// The state of one puzzle while it's being played.
+import ./rules/bench { Bench }
+import ./rules/machine { Lever, Seat, Teeth }
+import ./rules/model { Serial }
+import ./rules/setter { set_puzzle }
+
+pub helper play(serial: Serial) {
+  pub live puzzle = set_puzzle(serial)
+  pub live riddle = @puzzle.riddle
+  pub live machine = @riddle.machine
+
+  pub var bench = Bench(@riddle.stock)
+  pub var lever = Lever.up
+
+  pub fn fit(seat: Seat, count: Teeth) { @bench.fit(seat, count) }
+
+  pub fn pull_lever() { @lever = @lever.other() }
+}
