@@ -14,5 +14,7 @@ pub helper play(serial: Serial) {
 
   pub fn fit(seat: Seat, count: Teeth) { @bench.fit(seat, count) }
 
+  pub fn remove(seat: Seat) { @bench.remove(seat) }
+
   pub fn pull_lever() { @lever = @lever.other() }
 }

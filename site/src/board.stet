@@ -1,0 +1,51 @@
+// The board: the drawing of the machine, with a button over each seat.
+import ./drawing/plan { Plan }
+import ./hand { hand }
+import ./machinery { Machinery }
+import ./play { play }
+import ./rules/machine { Seat }
+
+const narrow_screen = "(max-width: 620px)"
+
+pub view Board(game: play, pointer: hand) {
+  var is_upright = Window.matches_media(narrow_screen)
+  live plan = Plan(game.riddle, @is_upright)
+
+  task follow_screen {
+    loop {
+      await Window.wait_for(["resize"])
+      @is_upright = Window.matches_media(narrow_screen)
+    }
+  }
+
+  <div class="board" style.--width={@plan.width} style.--height={@plan.height}>
+    <Machinery game={game} plan={@plan}/>
+    for seat in 0..@plan.seats.size {
+      <SeatButton game={game} pointer={pointer} plan={@plan} seat={seat}/>
+    }
+  </div>
+}
+
+view SeatButton(game: play, pointer: hand, plan: Plan, seat: Seat) {
+  live name = game.machine.seat_name(seat)
+  live count = game.bench.fitted[seat]
+
+  <button
+    class="plain seat metal-{game.machine.place_on_shaft(seat)}"
+    class.vacant={@count is none}
+    class.inviting={pointer.held is not none}
+    style.--x={plan.seats[seat].x}
+    style.--y={plan.seats[seat].y}
+    data-seat={@name}
+    aria-label={
+      if @count is some(count) { "Seat {@name}, {count} teeth" } else { "Seat {@name}, empty" }
+    }
+    aria-pressed={pointer.seat == seat}
+    on.click={pointer.press_seat(seat)}
+  >
+    <span class="hub">
+      if @count is some(count) { "{count}" } else { {@name} }
+    </span>
+    if @count is not none { <span class="tag"><span class="name">{@name}</span></span> }
+  </button>
+}

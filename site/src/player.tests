@@ -1,0 +1,23 @@
+// Steps that the page tests share. Whisk No. 1, which the page opens on, is this machine:
+//
+//     lever up:    A1 → B1, B3 → C2      B turns at 28 and C at 63/4
+//     lever down:  A2 → B1, B2 → C1      B turns at 20 and C at 80/9
+import test_tabs { BrowserTab, css }
+
+pub const whisk_answer = "A1=14 A2=10 B1=6 B2=8 B3=9 C1=18 C2=16"
+
+pub fn seat(name: Str) -> Text { css("button[data-seat={name}]") }
+
+pub fn sprocket(count: Str) -> Text { css("button[data-teeth='{count}']") }
+
+// Fits sprockets that are written as "A1=14 B1=6", and leaves no seat chosen.
+pub fn fit(tab: BrowserTab, arrangement: Str) {
+  for pair in arrangement.split(' ') {
+    (name, count) = pair.cut('=')
+    tab.click(sprocket(count else panic("a pair is written as A1=14")))
+    tab.click(seat(name))
+  }
+}
+
+// What each seat shows: its count, or its name if it's empty.
+pub fn hubs(tab: BrowserTab) -> Text { tab.texts(css(".seat .hub")).join(" ") }

@@ -1,0 +1,52 @@
+.tray {
+  display: flex;
+  flex-wrap: wrap;
+  justify-content: center;
+  gap: 0 2px;
+  padding: 0.5rem;
+  border-radius: 0 0 var(--stage-radius) var(--stage-radius);
+  background: #0b171b;
+  box-shadow: inset 0 1px #ffffff1c;
+  user-select: none;
+}
+
+.stock {
+  position: relative;
+  display: grid;
+  flex: 1 0 2.6rem;
+  justify-items: center;
+  gap: 0;
+  max-width: 4rem;
+  padding: 0.25rem 1px;
+  border-radius: 0.6rem;
+  color: var(--plate-muted);
+  cursor: pointer;
+}
+
+.stock:hover { background: #ffffff14 }
+.stock[aria-pressed="true"] { background: #ffffff24; box-shadow: inset 0 0 0 2px white }
+.stock small { color: inherit; font-size: 0.8rem; white-space: nowrap }
+
+svg { width: 100%; max-width: 3.4rem; height: auto }
+path { fill: #cfd9d8 }
+text { fill: #0b171b; font-size: 16px; font-weight: 700; text-anchor: middle }
+.used path { fill: #2a3c42 }
+.used text { fill: var(--plate-muted) }
+
+.where {
+  position: absolute;
+  top: 0;
+  right: 0;
+  padding: 0 0.25em;
+  border-radius: 0.4em;
+  background: #46595f;
+  color: white;
+  font-size: 0.68rem;
+  font-weight: 700;
+}
+
+@media (max-width: 620px) {
+  .tray { position: sticky; bottom: 0; z-index: 2; padding: 0.25rem }
+  .stock { flex-basis: 2rem; max-width: 3.2rem }
+  .stock small { font-size: 0.68rem }
+}

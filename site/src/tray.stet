@@ -1,0 +1,41 @@
+// The stock of sprockets. Each keeps its place in the tray, and says where it has been fitted.
+import ./drawing/shapes { sprocket_outline }
+import ./hand { hand }
+import ./play { play }
+import ./rules/machine { Teeth }
+import ./rules/primes { factored }
+
+pub view Tray(game: play, pointer: hand) {
+  <div class="tray" role="group" aria-label="Stock">
+    for count in game.bench.stock {
+      <StockButton game={game} pointer={pointer} count={count}/>
+    }
+  </div>
+}
+
+view StockButton(game: play, pointer: hand, count: Teeth) {
+  live seat_name = game.bench.seat_of(count).map(seat => game.machine.seat_name(seat))
+
+  <button
+    class="plain stock"
+    class.used={@seat_name is not none}
+    data-teeth={count}
+    aria-label={if @seat_name is some(name) { "{count} teeth, on {name}" } else { "{count} teeth" }}
+    aria-pressed={pointer.held == count}
+    on.click={pointer.press_sprocket(count)}
+  >
+    <LooseSprocket count={count}/>
+    <small>{factored(count)}</small>
+    if @seat_name is some(name) { <span class="where">{name}</span> }
+  </button>
+}
+
+// In the tray every sprocket is drawn the same size, so that the largest stock still fits.
+view LooseSprocket(count: Teeth) {
+  radius_per_tooth = 23.0 / (F64(count) + 1.7)
+
+  <svg viewBox="-24 -24 48 48" aria-hidden="true">
+    <path d={sprocket_outline(count, radius_per_tooth)}/>
+    <text y="5.5">"{count}"</text>
+  </svg>
+}
