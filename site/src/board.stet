@@ -1,5 +1,6 @@
-// The board: the drawing of the machine, with a button over each seat.
+// The board: the drawing of the machine, with a gauge by each shaft and a button over each seat.
 import ./drawing/plan { Plan }
+import ./gauge { Gauge }
 import ./hand { hand }
 import ./machinery { Machinery }
 import ./play { play }
@@ -20,8 +21,11 @@ pub view Board(game: play, pointer: hand) {
 
   <div class="board" style.--width={@plan.width} style.--height={@plan.height}>
     <Machinery game={game} plan={@plan}/>
-    for seat in 0..@plan.seats.size {
-      <SeatButton game={game} pointer={pointer} plan={@plan} seat={seat}/>
+    for shaft in 0..@plan.shafts.size {
+      <Gauge game={game} place={@plan.gauge(shaft)} shaft={shaft}/>
+      for seat in game.machine.seats_on(shaft) {
+        <SeatButton game={game} pointer={pointer} plan={@plan} seat={seat}/>
+      }
     }
   </div>
 }

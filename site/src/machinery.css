@@ -1,6 +1,7 @@
 .machinery { display: block; width: 100%; overflow: visible }
 path { fill: none; stroke-linecap: round; stroke-linejoin: round }
 
+.cable { stroke: #5d7176; stroke-width: 2; stroke-dasharray: 1 5 }
 .rod { stroke: #46565a; stroke-width: 13 }
 .shine { stroke: #7d9094; stroke-width: 3; translate: 1.5px -1.5px }
 .bearing { fill: #24343a; stroke: #62757a; stroke-width: 4 }
@@ -13,10 +14,13 @@ path { fill: none; stroke-linecap: round; stroke-linejoin: round }
 }
 
 .chain path, .other-way { transition: d 0.3s ease-in-out }
+.chain .shadow { stroke: #0b171bcc }
 .chain .inner { stroke: #77868a }
-.chain .outer { stroke: #d3dcdc }
+.chain stop { stop-color: color-mix(in srgb, var(--metal) 55%, white) }
 .chain .pins { stroke: #1b272b }
-.chain.slack { opacity: 0.62 }
+.chain.slack { opacity: 0.7 }
+.chain.jammed .outer { stroke: #ff5546 }
+.chain.jammed .inner { stroke: #a3271d }
 
 .other-way { stroke: var(--lever); stroke-width: 2.5; stroke-dasharray: 7 8; opacity: 0.8 }
 

@@ -43,6 +43,7 @@ view Axle(game: play, plan: Plan, shaft: Shaft) {
   last = plan.seats[seats[seats.size - 1]].moved(overhang, tau / 8.0)
 
   <g class="axle">
+    <path class="cable" d="M{plan.shafts[shaft].text()}L{plan.gauge(shaft).text()}"/>
     <path class="rod" d="M{first.text()}L{last.text()}"/>
     <path class="shine" d="M{first.text()}L{last.text()}"/>
     <circle class="bearing" cx={first.x} cy={first.y} r="10"/>
@@ -79,15 +80,31 @@ view RollerChain(game: play, plan: Plan, chain: Chain) {
   live path = chain_loop(chain, game.lever, plan, game.bench.fitted).path()
   live pitch = tau * plan.radius_per_tooth
   live seats = [chain.from.seat(game.lever), chain.to.seat(game.lever)]
+  live ends = @seats.map(seat => plan.seats[seat])
 
   <g
     class="chain"
+    class.jammed={game.inspection.is_jammed(chain, game.lever)}
     class.slack={drive(chain, game.lever, game.bench.fitted) is none}
     data-seats={@seats.map(seat => game.machine.seat_name(seat)).join("-")}
   >
+    // Each end of the chain takes on the color of the sprocket that it's on.
+    <linearGradient
+      id="tint-{chain.from.up}"
+      gradientUnits="userSpaceOnUse"
+      x1={@ends[0].x}
+      y1={@ends[0].y}
+      x2={@ends[1].x}
+      y2={@ends[1].y}
+    >
+      <stop offset="0.3" class="metal-{game.machine.place_on_shaft(@seats[0])}"/>
+      <stop offset="0.7" class="metal-{game.machine.place_on_shaft(@seats[1])}"/>
+    </linearGradient>
+    <path class="shadow" d={@path} stroke-width={0.38 * @pitch + 3.0}/>
     <path class="inner" d={@path} stroke-width={0.24 * @pitch}/>
     <path
       class="outer"
+      stroke="url(#tint-{chain.from.up})"
       d={@path}
       stroke-width={0.38 * @pitch}
       stroke-dasharray="{@pitch} {@pitch}"

@@ -1,5 +1,6 @@
 // The state of one puzzle while it's being played.
 import ./rules/bench { Bench }
+import ./rules/inspection { inspect }
 import ./rules/machine { Lever, Seat, Teeth }
 import ./rules/model { Serial }
 import ./rules/setter { set_puzzle }
@@ -11,6 +12,9 @@ pub helper play(serial: Serial) {
 
   pub var bench = Bench(@riddle.stock)
   pub var lever = Lever.up
+
+  pub live inspection = inspect(@machine, @bench)
+  pub live is_solved = @puzzle.is_solved_by(@bench)
 
   pub fn fit(seat: Seat, count: Teeth) { @bench.fit(seat, count) }
 

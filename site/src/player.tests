@@ -21,3 +21,10 @@ pub fn fit(tab: BrowserTab, arrangement: Str) {
 
 // What each seat shows: its count, or its name if it's empty.
 pub fn hubs(tab: BrowserTab) -> Text { tab.texts(css(".seat .hub")).join(" ") }
+
+// The rows of a shaft's gauge, with a bar between them.
+pub fn gauge(tab: BrowserTab, shaft: Str) -> Text {
+  tab.texts(css(".gauge[data-shaft={shaft}] .line")).map(row => row.replace(" ", "")).join("|")
+}
+
+pub fn status(tab: BrowserTab) -> Text { tab.texts(css(".standing")).join("") }

@@ -20,6 +20,8 @@
     radial-gradient(ellipse at 50% 40%, #1d363c, var(--plate) 75%);
 }
 
+.toolbar { display: flex; flex-wrap: wrap; align-items: center; gap: 0.25rem 0.5rem; padding: 0.6rem 0.75rem 0 }
+
 @media (max-width: 980px) {
   .workshop { grid-template-columns: minmax(0, 1fr) }
   .stage { min-height: 0 }

@@ -1,8 +1,10 @@
 // The screen for one puzzle.
 import ./board { Board }
+import ./controls { LeverSwitch }
 import ./hand { hand }
 import ./play { play }
 import ./rules/model { Serial }
+import ./status { Status }
 import ./tray { Tray }
 
 pub view Workshop(serial: Serial) {
@@ -11,7 +13,10 @@ pub view Workshop(serial: Serial) {
 
   <main class="workshop">
     <section class="stage dark" aria-label="The machine">
-      <button on.click={@game.pull_lever()}>"Lever {@game.lever.name}"</button>
+      <div class="toolbar">
+        <LeverSwitch game={@game}/>
+        <Status game={@game}/>
+      </div>
       <Board game={@game} pointer={@pointer}/>
       <Tray game={@game} pointer={@pointer}/>
     </section>

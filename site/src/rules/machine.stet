@@ -81,6 +81,8 @@ pub spec fn Machine.can_turn(self, lever: Lever, teeth: [Teeth], turns: [Int]) -
 
 pub fn shaft_name(shaft: Shaft) -> Text { "{Char(u8('A' + shaft))}" }
 
+pub fn circuit_name(shafts: [Shaft]) -> Text { shafts.map(shaft => shaft_name(shaft)).join("–") }
+
 // A shaft's seats are numbered from 1, as in "B2".
 pub fn Machine.seat_name(self, seat: Seat) -> Text {
   "{shaft_name(@seats[seat])}{@place_on_shaft(seat) + 1}"

@@ -1,0 +1,18 @@
+.lever {
+  gap: 0.4rem;
+  width: 10.2rem;
+  padding-inline: 0.5rem 0.7rem;
+  border: 1px solid var(--lever);
+  background: #c3a6ff1f;
+  color: var(--plate-text);
+  white-space: nowrap;
+}
+
+.lever span { flex: 1; text-align: left }
+.lever i { color: var(--lever); font-size: 0.75em; font-style: normal }
+.lever svg { flex: none; width: 2rem; height: 2rem; overflow: visible }
+.mount { fill: #9db0b3 }
+.arm { rotate: -32deg; transform-origin: 5px 17px; transition: rotate 0.3s ease-in-out }
+.down .arm { rotate: 32deg }
+.arm path { stroke: #d3dcdc; stroke-width: 3 }
+.arm circle { fill: var(--lever) }

@@ -1,0 +1,14 @@
+// The controls above the board.
+import ./gauge { arrow }
+import ./play { play }
+
+pub view LeverSwitch(game: play) {
+  <button class="lever" class.down={game.lever == :down} on.click={game.pull_lever()}>
+    <svg viewBox="0 0 34 34" aria-hidden="true">
+      <g class="arm"><path d="M5 17H24"/><circle cx="26" cy="17" r="4.5"/></g>
+      <path class="mount" d="M2 8a9 9 0 0 1 0 18z"/>
+    </svg>
+    <span>"Lever {game.lever.name}"</span>
+    <i aria-hidden="true">{arrow(game.lever)}</i>
+  </button>
+}

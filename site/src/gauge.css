@@ -1,0 +1,46 @@
+.gauge {
+  position: absolute;
+  left: calc(var(--x) * var(--u));
+  top: calc(var(--y) * var(--u));
+  translate: -50% -50%;
+  display: flex;
+  align-items: center;
+  gap: 0.3em;
+  width: max-content;
+  padding: 0.2em 0.2em 0.2em 0.4em;
+  border: 1px solid #5d7176;
+  border-radius: 0.55em;
+  background: #0c171bf0;
+  box-shadow: 0 3px 10px #0008;
+  font-size: max(12px, 21 * var(--u));
+  line-height: 1.15;
+}
+
+b { font-family: var(--font-heading); font-size: 1.25em }
+.rows { display: grid; gap: 0.15em }
+
+.line {
+  display: grid;
+  grid-template-columns: auto 1fr auto;
+  align-items: center;
+  gap: 0 0.3em;
+  min-width: 3.6em;
+  min-height: 1.5em;
+  padding: 0.1em 0.35em;
+  border-radius: 0.35em;
+  font: inherit;
+  text-align: left;
+}
+
+i { font-size: 0.65em; font-style: normal; opacity: 0.35 }
+.current i { opacity: 1 }
+small { grid-column: 1 / -1; color: inherit; font-size: max(9px, 0.7em) }
+
+/* A reading looks like an enamel plate. A speed that's only the player's own has no plate. */
+.given { background: #f3ead2; color: #231a0b }
+.rpm { font-weight: 700 }
+.agrees { background: #aeeec3 }
+.differs, .given.stuck { background: #ffc1b8 }
+.free { color: var(--plate-muted); font-size: 0.85em }
+.free.current i { color: var(--lever) }
+.free.stuck { color: var(--bad) }

@@ -1,0 +1,26 @@
+// One line that says how the machine stands.
+import ./play { play }
+import ./rules/inspection { Jam }
+import ./rules/machine { circuit_name }
+
+pub view Status(game: play) {
+  live fitted = game.bench.count_fitted()
+  live agreeing = game.inspection.count_agreeing(game.riddle)
+
+  // A jam that's on the board now comes before one that the lever would bring.
+  live jam = game.inspection.jams.min_by(jam => jam.lever != game.lever)
+
+  <p class="standing" class.good={game.is_solved} class.bad={@jam is not none} role="status">
+    if game.is_solved {
+      "Solved! Every reading agrees."
+    } else if @jam is some(jam) {
+      {describe(jam)}
+    } else {
+      "{@fitted} of {game.bench.stock.size} fitted · {@agreeing} of {game.riddle.readings.size} readings agree"
+    }
+  </p>
+}
+
+fn describe(jam: Jam) -> Text {
+  "Jammed with the lever {jam.lever.name}: once round {circuit_name(jam.shafts)} multiplies the speed by {jam.gain.text()}."
+}
