@@ -18,9 +18,3 @@
 .metal-0 { --metal: #e2b54f }
 .metal-1 { --metal: #e08d62 }
 .metal-2 { --metal: #6fc2b6 }
-
-.page { max-width: 110rem; margin: auto; padding: 0 1rem 1rem }
-
-@media (max-width: 620px) {
-  .page { padding-inline: 0.4rem }
-}

@@ -1,9 +1,32 @@
+// Teeth on Every Sprocket. The address names the puzzle that's open, so any of them can be shared.
+import router
+import site
+import ./progress
 import ./rules/model { Serial }
+import ./shelf { Shelf, address }
 import ./workshop { Workshop }
 
+const config = site.Config { base: "./" }
+
 view Page() {
+  // This is read once, so that another tab's choice can't change the puzzle in this one.
+  var resumed = progress.last_opened
+  live named = Serial.from_slug(router.query("machine") else "")
+  live serial = @named else @resumed
+
+  task remember {
+    restart on @named
+
+    if @named is none { router.replace(address(@serial)) }
+    progress.note_opened(@serial)
+  }
+
   <div class="page">
-    <header><h1>"Teeth on Every Sprocket"</h1></header>
-    <Workshop serial={Serial { model: :whisk, number: 1 }}/>
+    <title>"{@serial.title()} · Teeth on Every Sprocket"</title>
+    <header>
+      <h1>"Teeth on Every Sprocket"</h1>
+      <Shelf open={@serial}/>
+    </header>
+    <Workshop key={@serial} serial={@serial}/>
   </div>
 }

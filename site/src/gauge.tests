@@ -1,5 +1,5 @@
 import test_tabs { css, open_tab }
-import ./player { fit, gauge, status, whisk_answer }
+import ./player { fit, gauge, loom, loom_answer, status, whisk_answer }
 
 with test_tabs
 
@@ -25,4 +25,30 @@ test "only the answer is called solved" {
   expect status(tab) == "Solved! Every reading agrees."
   fit(tab, "C1=16")
   expect status(tab) == "7 of 7 fitted · 2 of 4 readings agree"
+}
+
+test "a shaft with no reading shows the speed that the player's sprockets give it" {
+  tab = open_tab(loom)
+  expect gauge(tab, "B") == "▲?|▼96/5"
+  fit(tab, "A2=25 B1=10")
+  expect gauge(tab, "B") == "▲30|▼96/5"
+}
+
+test "a circuit that disagrees is shown as jammed, until it's mended" {
+  tab = open_tab(loom)
+  fit(tab, "{loom_answer} F2=24")
+
+  // 15/18 × 21/14 × 24/9 × 27/30 = 3
+  expect status(tab) == "Jammed with the lever up: once round B–C–F–E–B multiplies the speed by 3."
+  expect tab.count(css(".chain.jammed")) == 4
+    and tab.count(css(".jammed[data-seats=F2-E3], .jammed[data-seats=E3-F2]")) == 1
+  expect gauge(tab, "A") == "12jammed" and gauge(tab, "B") == "▲jammed|▼96/5jammed"
+  fit(tab, "F2=8")
+  expect tab.count(css(".chain.jammed")) == 0 and status(tab) == "Solved! Every reading agrees."
+}
+
+test "a circuit jams even before the crank reaches it" {
+  tab = open_tab(loom)
+  fit(tab, "B2=15 B3=30 C1=18 C2=21 E1=27 E3=9 F1=14 F2=24")
+  expect tab.count(css(".chain.jammed")) == 4 and gauge(tab, "A") == "12rpmcrank"
 }

@@ -1,4 +1,5 @@
 // The state of one puzzle while it's being played.
+import ./progress
 import ./rules/bench { Bench }
 import ./rules/inspection { inspect }
 import ./rules/machine { Lever, Seat, Teeth }
@@ -15,6 +16,12 @@ pub helper play(serial: Serial) {
 
   pub live inspection = inspect(@machine, @bench)
   pub live is_solved = @puzzle.is_solved_by(@bench)
+
+  task record_solution {
+    run while @is_solved
+
+    progress.note_solved(serial)
+  }
 
   pub fn fit(seat: Seat, count: Teeth) { @bench.fit(seat, count) }
 

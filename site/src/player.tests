@@ -28,3 +28,10 @@ pub fn gauge(tab: BrowserTab, shaft: Str) -> Text {
 }
 
 pub fn status(tab: BrowserTab) -> Text { tab.texts(css(".standing")).join("") }
+
+// Loom No. 1 has the circuit B–C–F–E, with the chains B2–C1, C2–F1, F2–E3 and E1–B3. A hangs from
+// B1, on A2 with the lever up and A1 with it down. D hangs from E2, on D1 and then D2.
+pub const loom = "/?machine=loom-1"
+
+pub const loom_answer =
+  "A1=16 A2=25 B1=10 B2=15 B3=30 C1=18 C2=21 D1=24 D2=22 E1=27 E2=12 E3=9 F1=14 F2=8"

@@ -1,4 +1,5 @@
 // The four kinds of machine that the workshop builds, from the simplest to the hardest.
+import json { Json }
 import ./machine { Teeth }
 
 // `spare_readings` is how many more readings are shown than the deduction needs.
@@ -29,5 +30,24 @@ pub type Number = Int where 1 <= it <= last_number
 
 // Names a puzzle, as in "Loom No. 7". The same serial gives everyone the same puzzle.
 pub data Serial { model: Model, number: Number }
+pub Serial is Json
 
 pub fn Serial.title(self) -> Text { "{@model.title} No. {@number}" }
+
+// The serial as it's written in an address, as in "loom-7".
+pub fn Serial.slug(self) -> Text { "{@model.name}-{@number}" }
+
+pub fn Serial.from_slug(slug: Str) -> Serial? {
+  (name, digits) = slug.cut('-')
+  Serial { model: try Model.from_name(name), number: try Number.of(try (try digits).to_int()) }
+}
+
+// The serial that's so many numbers further on, if there is one.
+pub fn Serial.plus(self, steps: Int) -> Serial? {
+  Serial { model: @model, number: try Number.of(@number + steps) }
+}
+
+test "a slug reads back" (serial: Serial) { expect Serial.from_slug(serial.slug()) == serial }
+
+expect Serial.from_slug(each("", "loom", "loom-", "loom-0", "loom-10000", "mill-1", "loom-1x"))
+  is none

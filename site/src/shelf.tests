@@ -1,0 +1,41 @@
+import test_tabs { css, open_tab }
+import ./player { fit, hubs, whisk_answer }
+
+with test_tabs
+
+test "the links open other machines, and Back returns" {
+  tab = open_tab("/")
+  expect tab.address() == "/?machine=whisk-1" and tab.is_disabled("Previous machine")
+  tab.click(css("[data-model=loom]"))
+  expect tab.title() == "Loom No. 1 · Teeth on Every Sprocket" and tab.count(css(".gauge")) == 6
+  tab.click("Next machine")
+  expect tab.address() == "/?machine=loom-2"
+  tab.back()
+  tab.back()
+  expect hubs(tab) == "A1 A2 B1 B2 B3 C1 C2"
+}
+
+test "a sprocket that's in the hand doesn't follow to another machine" {
+  tab = open_tab("/")
+  tab.click("14 teeth")
+  tab.click("Next machine")
+  tab.click("Seat A1, empty")
+  expect tab.count(css(".sprocket")) == 0
+}
+
+test "an address that names no machine opens the last one" {
+  open_tab("/?machine=lathe-3").close()
+  expect open_tab(each("/", "/?machine=loom-0", "/?machine=mill-1")).address()
+    == "/?machine=lathe-3"
+}
+
+test "a solved machine is counted once, and its model's link moves on" {
+  tab = open_tab("/")
+  fit(tab, "{whisk_answer} A1=10 A1=14")
+  expect tab.texts(css(".serial")) == ["No. 1 ✓"]
+  tab.click(css("[data-model=lathe]"))
+  tab.reload()
+  expect tab.texts(css(".models small")) == ["1 solved", "4 shafts", "6 shafts", "8 shafts"]
+  tab.click(css("[data-model=whisk]"))
+  expect tab.texts(css(".serial")) == ["No. 2"]
+}
