@@ -16,3 +16,5 @@
 .down .arm { rotate: 32deg }
 .arm path { stroke: #d3dcdc; stroke-width: 3 }
 .arm circle { fill: var(--lever) }
+
+.crank { width: 5.6rem; border: 1px solid #5d7176; background: #ffffff0d; color: var(--plate-text) }

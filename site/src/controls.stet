@@ -1,4 +1,5 @@
 // The controls above the board.
+import icons { Icon }
 import ./gauge { arrow }
 import ./play { play }
 
@@ -10,5 +11,15 @@ pub view LeverSwitch(game: play) {
     </svg>
     <span>"Lever {game.lever.name}"</span>
     <i aria-hidden="true">{arrow(game.lever)}</i>
+  </button>
+}
+
+pub view CrankSwitch(game: play) {
+  <button class="crank" on.click={game.toggle_crank()}>
+    if game.is_cranking {
+      <Icon name={icons.pause}/> "Stop"
+    } else {
+      <Icon name={icons.play}/> "Crank"
+    }
   </button>
 }

@@ -24,6 +24,15 @@ path { fill: none; stroke-linecap: round; stroke-linejoin: round }
 
 .other-way { stroke: var(--lever); stroke-width: 2.5; stroke-dasharray: 7 8; opacity: 0.8 }
 
+.handle path { stroke: #aab8ba; stroke-width: 8 }
+.boss { fill: #aab8ba }
+.grip { fill: #b5482f; stroke: #4d1a0f; stroke-width: 2 }
+
+/* Cranking a jammed machine only makes it shudder. */
+.straining :is(.handle, .jammed) { animation: shudder 0.16s linear infinite alternate }
+@keyframes shudder { from { translate: -1.5px 1px } to { translate: 1.5px -1px } }
+
 @media (prefers-reduced-motion: reduce) {
   .chain path, .other-way { transition: none }
+  .straining :is(.handle, .jammed) { animation: none }
 }

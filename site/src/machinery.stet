@@ -1,9 +1,9 @@
 // The drawing of the machine: its shafts, sprockets and chains.
 import math { tau }
-import ./drawing/plan { Plan, Point }
+import ./drawing/plan { Plan }
 import ./drawing/shapes { Loop, sprocket_outline }
 import ./play { play }
-import ./rules/machine { Chain, Lever, Seat, Shaft, Teeth }
+import ./rules/machine { Chain, Lever, Seat, Shaft, Teeth, crank }
 import ./rules/motion { drive }
 
 pub view Machinery(game: play, plan: Plan) {
@@ -11,7 +11,12 @@ pub view Machinery(game: play, plan: Plan) {
   live largest_first =
     game.bench.stock.reversed().filter_map(count => { (try game.bench.seat_of(count), count) })
 
-  <svg class="machinery" viewBox="0 0 {plan.width} {plan.height}" aria-hidden="true">
+  <svg
+    class="machinery"
+    class.straining={game.is_cranking and game.inspection.motion(game.lever).is_stuck(crank)}
+    viewBox="0 0 {plan.width} {plan.height}"
+    aria-hidden="true"
+  >
     for shaft in 0..plan.shafts.size { <Axle game={game} plan={plan} shaft={shaft}/> }
     for at, chain in game.machine.chains key at {
       if chain.hops() {
@@ -27,6 +32,7 @@ pub view Machinery(game: play, plan: Plan) {
     for at, chain in game.machine.chains key at {
       <RollerChain game={game} plan={plan} chain={chain}/>
     }
+    <CrankHandle game={game} plan={plan}/>
   </svg>
 }
 
@@ -35,12 +41,18 @@ fn chain_loop(chain: Chain, lever: Lever, plan: Plan, fitted: [Teeth?]) -> Loop 
   Loop(plan.circle(from, fitted[from]), plan.circle(to, fitted[to]))
 }
 
-view Axle(game: play, plan: Plan, shaft: Shaft) {
-  overhang = 46.0
+view CrankHandle(game: play, plan: Plan) {
+  <g class="handle" transform="translate({plan.axle(game.machine, crank).0.text()})">
+    <g transform={rotation(0.6 + game.turns_made(crank))}>
+      <path d="M0 0H36"/>
+      <circle class="boss" r="8"/>
+      <circle class="grip" cx="36" r="10"/>
+    </g>
+  </g>
+}
 
-  seats = game.machine.seats_on(shaft)
-  first = plan.seats[seats[0]].moved(-overhang, tau / 8.0)
-  last = plan.seats[seats[seats.size - 1]].moved(overhang, tau / 8.0)
+view Axle(game: play, plan: Plan, shaft: Shaft) {
+  (first, last) = plan.axle(game.machine, shaft)
 
   <g class="axle">
     <path class="cable" d="M{plan.shafts[shaft].text()}L{plan.gauge(shaft).text()}"/>
@@ -60,9 +72,14 @@ view Sprocket(game: play, plan: Plan, seat: Seat, count: Teeth) {
     data-seat={game.machine.seat_name(seat)}
     transform="translate({plan.seats[seat].text()})"
   >
-    <path d={@outline} transform="rotate({@rest_angle.to_degrees().to_fixed(2)})"/>
+    <path
+      d={@outline}
+      transform={rotation(@rest_angle / tau + game.turns_made(game.machine.seats[seat]))}
+    />
   </g>
 }
+
+fn rotation(turns: F64) -> Text { "rotate({((turns - turns.floor()) * 360.0).to_fixed(2)})" }
 
 // The angle at which a sprocket's gaps meet the rollers of whichever chain is on it.
 fn mesh_angle(chains: [Chain], lever: Lever, plan: Plan, fitted: [Teeth?], seat: Seat) -> F64 {
@@ -81,11 +98,14 @@ view RollerChain(game: play, plan: Plan, chain: Chain) {
   live pitch = tau * plan.radius_per_tooth
   live seats = [chain.from.seat(game.lever), chain.to.seat(game.lever)]
   live ends = @seats.map(seat => plan.seats[seat])
+  live taut = drive(chain, game.lever, game.bench.fitted)
+  live links_passed = F64(@taut?.from_teeth else 0) * game.turns_made(chain.from.shaft)
 
   <g
     class="chain"
     class.jammed={game.inspection.is_jammed(chain, game.lever)}
-    class.slack={drive(chain, game.lever, game.bench.fitted) is none}
+    class.slack={@taut is none}
+    stroke-dashoffset={(-(@links_passed % 2.0) * @pitch).to_fixed(2)}
     data-seats={@seats.map(seat => game.machine.seat_name(seat)).join("-")}
   >
     // Each end of the chain takes on the color of the sprocket that it's on.

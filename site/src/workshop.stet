@@ -1,6 +1,6 @@
 // The screen for one puzzle.
 import ./board { Board }
-import ./controls { LeverSwitch }
+import ./controls { CrankSwitch, LeverSwitch }
 import ./hand { hand }
 import ./play { play }
 import ./rules/model { Serial }
@@ -15,8 +15,9 @@ pub view Workshop(serial: Serial) {
     <section class="stage dark" aria-label="The machine">
       <div class="toolbar">
         <LeverSwitch game={@game}/>
-        <Status game={@game}/>
+        <CrankSwitch game={@game}/>
       </div>
+      <Status game={@game} serial={serial}/>
       <Board game={@game} pointer={@pointer}/>
       <Tray game={@game} pointer={@pointer}/>
     </section>

@@ -6,6 +6,7 @@ const grid_pitch = 340.0
 
 // A shaft is drawn slanting away down and to the right, so that each of its sprockets can be seen.
 const seat_step = 43.0
+const overhang = 38.0
 
 // A shaft's gauge hangs above it and to the right, in the corner that chains leave clear.
 const gauge_offset = 122.0
@@ -66,6 +67,13 @@ fn seat_center(machine: Machine, shafts: [Point], seat: Seat) -> Point {
   middle = F64(machine.seats_on(shaft).size - 1) / 2.0
   offset = (F64(machine.place_on_shaft(seat)) - middle) * seat_step
   Point { x: shafts[shaft].x + offset, y: shafts[shaft].y + offset }
+}
+
+// The two ends of a shaft, which stand a little beyond its sprockets.
+pub fn Plan.axle(self, machine: Machine, shaft: Shaft) -> (Point, Point) {
+  reach = F64(machine.seats_on(shaft).size - 1) / 2.0 * seat_step + overhang
+  Point { x, y } = @shafts[shaft]
+  (Point { x: x - reach, y: y - reach }, Point { x: x + reach, y: y + reach })
 }
 
 pub fn Plan.gauge(self, shaft: Shaft) -> Point {

@@ -1,0 +1,71 @@
+import test_tabs { BrowserTab, css, open_tab, wait }
+import ./player { fit, loom, loom_answer, whisk_answer }
+
+with test_tabs
+
+fn degrees(tab: BrowserTab, selector: Str) -> F64 {
+  transform = tab.attribute(css(selector), "transform") else panic("it has a transform")
+  transform.replace("rotate(", "").replace(")", "").to_float() else panic("it's a rotation")
+}
+
+// Watches for a second, and compares how far each sprocket turns with the handle, which does 12
+// rpm.
+fn measure_rpm(tab: BrowserTab, seats: [Str]) -> Text {
+  selectors =
+    [".handle g"].map(text => Text(text)) + seats.map(seat => ".sprocket[data-seat={seat}] path")
+  before = selectors.map(selector => degrees(tab, selector))
+  wait(1s)
+  turned =
+    List.filled_by(selectors.size, at => (degrees(tab, selectors[at]) - before[at] + 360.0) % 360.0)
+  expect (turned[0] - 72.0).abs() < 2.5
+  turned[1..].map(angle => (12.0 * angle / turned[0]).to_fixed(2)).join(" ")
+}
+
+test "the solved machine runs at its true speeds, in both positions of the lever" {
+  tab = open_tab("/")
+  fit(tab, whisk_answer)
+  wait(100ms)
+  expect measure_rpm(tab, ["A2", "B1", "B2", "C1"]) == "12.00 28.00 28.00 15.75"
+  tab.click("Lever up")
+  expect measure_rpm(tab, ["A1", "B3", "C2"]) == "12.00 20.00 8.89"
+  tab.click("On to Whisk No. 2")
+  expect tab.is_visible("Crank") and not tab.is_visible("On to Whisk No. 3")
+}
+
+test "cranking a half-built machine turns just what the chains reach" {
+  tab = open_tab("/")
+  fit(tab, "A1=16 B1=8 C2=9")
+  tab.click("Crank")
+  wait(100ms)
+  expect measure_rpm(tab, ["A1", "B1", "C2"]) == "12.00 24.00 0.00"
+  tab.click("Stop")
+  stopped_at = degrees(tab, ".handle g")
+  wait(1s)
+  expect degrees(tab, ".handle g") == stopped_at
+}
+
+test "a chain moves one link for each tooth that passes" {
+  tab = open_tab("/")
+  fit(tab, "A1=16 B1=8")
+  tab.click("Crank")
+  wait(300ms)
+  links = 16.0 * (degrees(tab, ".handle g") - 216.0) / 360.0
+  offset = tab.attribute(css(".chain:not(.slack)"), "stroke-dashoffset")?.to_float() else 0.0
+  expect 0.5 < links < 1.0 and (-offset / (tau * 4.2) - links).abs() < 0.01
+}
+
+test "a jammed machine strains, and doesn't turn" {
+  tab = open_tab(loom)
+  fit(tab, loom_answer.replace("F2=8", "F2=24"))
+  tab.click("Crank")
+  before = degrees(tab, ".handle g")
+  wait(1s)
+  expect degrees(tab, ".handle g") == before and tab.count(css(".straining")) == 1
+}
+
+test "the machine waits to be cranked by someone who asked for less motion" {
+  tab = open_tab("/")
+  tab.set_reduced_motion(true)
+  fit(tab, whisk_answer)
+  expect tab.is_visible("Crank")
+}
