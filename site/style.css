@@ -10,6 +10,7 @@
   --plate-text: #eef2ee;
   --plate-muted: #9db0b3;
   --lever: #c3a6ff;
+  --studied: #4db2ff;
   --good: #7fe0a1;
   --bad: #ff8f80;
 }
@@ -18,3 +19,9 @@
 .metal-0 { --metal: #e2b54f }
 .metal-1 { --metal: #e08d62 }
 .metal-2 { --metal: #6fc2b6 }
+
+/* The cards beside the board. */
+.panel { display: grid; gap: 0.6rem; padding: 0.9rem 1rem; border: 1px solid var(--border); border-radius: 1rem; background: var(--card) }
+.panel h2 { margin: 0; font-size: 1.2rem }
+.panel p { margin: 0 }
+.panel .row { gap: 0.35rem }

@@ -50,6 +50,21 @@
 .seat:hover .hub, .inviting.vacant .hub { box-shadow: 0 0 12px 2px var(--metal) }
 .seat[aria-pressed="true"] .hub { box-shadow: 0 0 0 3px white, 0 0 16px 5px #fff8 }
 
+/* Says whether the seat multiplies or divides, in the equation that's being studied. */
+.role {
+  position: absolute;
+  top: 0;
+  right: 0;
+  display: grid;
+  place-items: center;
+  width: 1.1em;
+  height: 1.1em;
+  border-radius: 50%;
+  background: var(--studied);
+  color: #06131c;
+  font-size: max(11px, 19 * var(--u));
+}
+
 .tag {
   position: absolute;
   top: 62%;

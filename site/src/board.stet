@@ -5,10 +5,11 @@ import ./hand { hand }
 import ./machinery { Machinery }
 import ./play { play }
 import ./rules/machine { Seat }
+import ./study { study }
 
 const narrow_screen = "(max-width: 620px)"
 
-pub view Board(game: play, pointer: hand) {
+pub view Board(game: play, pointer: hand, study: study) {
   var is_upright = Window.matches_media(narrow_screen)
   live plan = Plan(game.riddle, @is_upright)
 
@@ -22,15 +23,15 @@ pub view Board(game: play, pointer: hand) {
   <div class="board" style.--width={@plan.width} style.--height={@plan.height}>
     <Machinery game={game} plan={@plan}/>
     for shaft in 0..@plan.shafts.size {
-      <Gauge game={game} place={@plan.gauge(shaft)} shaft={shaft}/>
+      <Gauge game={game} study={study} place={@plan.gauge(shaft)} shaft={shaft}/>
       for seat in game.machine.seats_on(shaft) {
-        <SeatButton game={game} pointer={pointer} plan={@plan} seat={seat}/>
+        <SeatButton game={game} pointer={pointer} study={study} plan={@plan} seat={seat}/>
       }
     }
   </div>
 }
 
-view SeatButton(game: play, pointer: hand, plan: Plan, seat: Seat) {
+view SeatButton(game: play, pointer: hand, study: study, plan: Plan, seat: Seat) {
   live name = game.machine.seat_name(seat)
   live count = game.bench.fitted[seat]
 
@@ -50,6 +51,10 @@ view SeatButton(game: play, pointer: hand, plan: Plan, seat: Seat) {
     <span class="hub">
       if @count is some(count) { "{count}" } else { {@name} }
     </span>
+    if study.clue is some(clue) {
+      if clue.gearing.over.has(seat) { <span class="role over">"×"</span> }
+      if clue.gearing.under.has(seat) { <span class="role under">"÷"</span> }
+    }
     if @count is not none { <span class="tag"><span class="name">{@name}</span></span> }
   </button>
 }

@@ -5,13 +5,14 @@ import ./play { play }
 import ./rules/inspection { Finding }
 import ./rules/machine { Lever, Shaft, crank, crank_rpm, shaft_name }
 import ./rules/riddle { Reading }
+import ./study { study }
 
 pub table arrow(lever: Lever) -> Str {
   :up   => "▲"
   :down => "▼"
 }
 
-pub view Gauge(game: play, place: Point, shaft: Shaft) {
+pub view Gauge(game: play, study: study, place: Point, shaft: Shaft) {
   <div class="gauge" data-shaft={shaft_name(shaft)} style.--x={place.x} style.--y={place.y}>
     <b aria-hidden="true">{shaft_name(shaft)}</b>
     <div class="rows">
@@ -20,7 +21,7 @@ pub view Gauge(game: play, place: Point, shaft: Shaft) {
       } else {
         for lever in Lever.all {
           if game.riddle.reading(shaft, lever) is some(reading) {
-            <ReadingRow game={game} reading={reading}/>
+            <ReadingRow game={game} study={study} reading={reading}/>
           } else {
             <FreeRow game={game} shaft={shaft} lever={lever}/>
           }
@@ -41,16 +42,17 @@ view CrankRow(game: play) {
   </div>
 }
 
-view ReadingRow(game: play, reading: Reading) {
+view ReadingRow(game: play, study: study, reading: Reading) {
   live finding = game.inspection.check(reading)
 
-  <div
-    class="line given"
+  <button
+    class="plain line given"
     class.agrees={@finding == :agrees}
     class.differs={@finding is :differs(_)}
     class.stuck={@finding == :stuck}
     class.current={reading.lever == game.lever}
-    role="group"
+    aria-pressed={study.picked.has(reading)}
+    on.click={study.press_reading(reading)}
     aria-label="{shaft_name(reading.shaft)} reads {reading.rpm.text()} with the lever {reading.lever.name}{remark(@finding)}"
   >
     <i>{arrow(reading.lever)}</i>
@@ -61,7 +63,7 @@ view ReadingRow(game: play, reading: Reading) {
       :differs(rpm) => <small>"not {rpm.text()}"</small>
       :stuck => <small>"jammed"</small>
     }
-  </div>
+  </button>
 }
 
 fn remark(finding: Finding) -> Text {

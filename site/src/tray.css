@@ -4,9 +4,6 @@
   justify-content: center;
   gap: 0 2px;
   padding: 0.5rem;
-  border-radius: 0 0 var(--stage-radius) var(--stage-radius);
-  background: #0b171b;
-  box-shadow: inset 0 1px #ffffff1c;
   user-select: none;
 }
 
@@ -46,7 +43,7 @@ text { fill: #0b171b; font-size: 16px; font-weight: 700; text-anchor: middle }
 }
 
 @media (max-width: 620px) {
-  .tray { position: sticky; bottom: 0; z-index: 2; padding: 0.25rem }
+  .tray { padding: 0.25rem }
   .stock { flex-basis: 2rem; max-width: 3.2rem }
   .stock small { font-size: 0.68rem }
 }

@@ -6,12 +6,11 @@
 }
 
 .stage {
-  --stage-radius: 1rem;
   --board-room: max(24rem, 100dvh - 15.5rem);
   display: flex;
   flex-direction: column;
   min-height: calc(100dvh - 5.25rem);
-  border-radius: var(--stage-radius);
+  border-radius: 1rem;
   color: var(--plate-text);
 
   /* The machine is built on a sheet of pegboard. */
@@ -22,7 +21,13 @@
 
 .toolbar { display: flex; flex-wrap: wrap; align-items: center; gap: 0.25rem 0.5rem; padding: 0.6rem 0.75rem 0 }
 
+.dock { border-radius: 0 0 1rem 1rem; background: #0b171b; box-shadow: inset 0 1px #ffffff1c }
+.reminder { display: none; padding: 0.4rem 0.4rem 0; font-size: 0.8rem }
+aside { display: grid; gap: 0.75rem }
+
 @media (max-width: 980px) {
   .workshop { grid-template-columns: minmax(0, 1fr) }
   .stage { min-height: 0 }
+  .dock { position: sticky; bottom: 0; z-index: 2 }
+  .reminder { display: block }
 }

@@ -24,6 +24,16 @@ pub spec fn Clue.follows_from(self, riddle: Riddle) -> Bool {
   }
 }
 
+// What the clue says of its empty seats, once the sprockets that are fitted have been divided out.
+pub fn Clue.remainder(self, fitted: [Teeth?]) -> Clue {
+  known = @gearing.keeping(seat => fitted[seat] is not none)
+  Clue {
+    gearing: @gearing.keeping(seat => fitted[seat] is none),
+    ratio: @ratio.over(known.value(fitted) else panic("only fitted seats were kept")),
+    source: @source,
+  }
+}
+
 // A clue for each circuit, and for each pair of readings. The crank's speed counts as a reading.
 pub fn clues(riddle: Riddle) -> List<Clue> {
   claim every clue in result { clue.follows_from(riddle) }

@@ -7,6 +7,13 @@ pub data Quotient { over: List<Seat> = [], under: List<Seat> = [] }
 
 pub fn Quotient.seats(self) -> List<Seat> { @over + @under }
 
+pub fn Quotient.keeping(self, is_kept: fn(Seat) -> Bool) -> Quotient {
+  Quotient {
+    over: @over.filter(seat => is_kept(seat)),
+    under: @under.filter(seat => is_kept(seat)),
+  }
+}
+
 // Divides by another quotient, and cancels each seat that's then both over and under.
 pub fn Quotient.divided_by(self, other: Quotient) -> Quotient {
   claim every teeth: List<Teeth> {

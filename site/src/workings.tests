@@ -1,0 +1,67 @@
+import test_tabs { BrowserTab, css, open_tab }
+import ./player { fit, loom }
+
+with test_tabs
+
+// Picks a reading by its shaft and its speed.
+fn pick(tab: BrowserTab, shaft: Str, lever: Str, rpm: Str) {
+  tab.click(css("button[aria-label^='{shaft} reads {rpm} with the lever {lever}']"))
+}
+
+// The rows of each fraction in the card, from left to right.
+fn fractions(tab: BrowserTab) -> Text {
+  tab.texts(css(".workings .fraction > span")).map(row => row.replace(" ", "")).join(" ")
+}
+
+fn upshot(tab: BrowserTab) -> Text { tab.texts(css(".upshot")).join("") }
+
+test "one reading is traced back to the crank" {
+  tab = open_tab("/")
+  pick(tab, "C", "down", "80/9")
+  expect tab.is_visible("C’s 80/9 (lever down), divided by the crank’s 12:")
+  expect fractions(tab) == "A2×B2 B1×C1 20 27 2²·5 3³"
+  expect upshot(tab) == "So A2 × B2 is a multiple of 20, and B1 × C1 is a multiple of 27."
+  expect tab.texts(css(".seat:has(.over) .hub")) == ["A2", "B2"]
+  expect tab.texts(css(".seat:has(.under) .hub")) == ["B1", "C1"]
+}
+
+test "two readings cancel the sprockets that they share, in whichever order they're picked" {
+  tab = open_tab("/")
+  pick(tab, "C", "up", "63/4")
+  pick(tab, "B", "up", "28")
+  expect fractions(tab) == "B3 C2 9 16 3² 2⁴"
+  pick(tab, "C", "up", "63/4")
+  pick(tab, "B", "down", "20")
+  expect fractions(tab) == "A2 A1 5 7"
+}
+
+test "a third reading starts afresh, and picking the only one again puts it away" {
+  tab = open_tab("/")
+  pick(tab, "B", "up", "28")
+  pick(tab, "C", "up", "63/4")
+  pick(tab, "B", "down", "20")
+  expect fractions(tab) == "A2 B1 5 3" and tab.count(css(".line[aria-pressed=true]")) == 1
+  pick(tab, "B", "down", "20")
+  expect fractions(tab) == "" and tab.is_visible("Pick a reading on a gauge")
+}
+
+test "fitted sprockets are divided out, and then checked" {
+  tab = open_tab("/")
+  pick(tab, "B", "up", "28")
+  fit(tab, "A1=14")
+  expect fractions(tab) == "A1 B1 7 3 1 B1 1 6 1 2·3" and upshot(tab) == ""
+  fit(tab, "A1=10")
+  expect upshot(tab) == "No whole number of teeth can do that."
+  fit(tab, "B1=6")
+  expect upshot(tab) == "Your sprockets give 5/3 instead."
+  fit(tab, "A1=14")
+  expect upshot(tab) == "Your sprockets give 7/3 too."
+}
+
+test "a circuit has to come to one" {
+  tab = open_tab(loom)
+  tab.click("B–C–F–E–B")
+  expect fractions(tab) == "B2×C2×F2×E1 C1×F1×E3×B3 1 1"
+  fit(tab, "B2=15 C1=18 C2=21 F1=14 E1=27 B3=30")
+  expect tab.texts(css(".remainder .ratio > span")) == ["8", "9"]
+}
