@@ -80,6 +80,9 @@
 }
 
 .name { color: var(--metal) }
+.jottings { display: flex; gap: 0.3em; color: var(--good) }
+.jottings s { color: var(--bad) }
+.broken { border-radius: 0.2em; outline: 2px solid var(--bad); outline-offset: 1px }
 
 @media (max-width: 620px) {
   .board { width: min(100%, var(--width) * 0.58px) }

@@ -4,6 +4,7 @@ import ./rules/bench { Bench }
 import ./rules/inspection { inspect }
 import ./rules/machine { Lever, Seat, Shaft, Teeth }
 import ./rules/model { Serial }
+import ./rules/notes { Mark, Notes }
 import ./rules/setter { set_puzzle }
 
 const longest_frame_ms = 250.0
@@ -14,6 +15,7 @@ pub helper play(serial: Serial) {
   pub live machine = @riddle.machine
 
   pub var bench = Bench(@riddle.stock)
+  pub var notes = List.filled(@riddle.stock.size, Notes())
   pub var lever = Lever.up
   pub var is_cranking = false
   pub var seconds_cranked = 0.0
@@ -52,6 +54,8 @@ pub helper play(serial: Serial) {
   pub fn fit(seat: Seat, count: Teeth) { @bench.fit(seat, count) }
 
   pub fn remove(seat: Seat) { @bench.remove(seat) }
+
+  pub fn toggle_mark(seat: Seat, mark: Mark) { @notes[seat].toggle(mark) }
 
   pub fn pull_lever() { @lever = @lever.other() }
 }

@@ -20,6 +20,7 @@
   cursor: pointer;
 }
 
+.unlikely { opacity: 0.28 }
 .stock:hover { background: #ffffff14 }
 .stock[aria-pressed="true"] { background: #ffffff24; box-shadow: inset 0 0 0 2px white }
 .stock small { color: inherit; font-size: 0.8rem; white-space: nowrap }

@@ -19,6 +19,7 @@ view StockButton(game: play, pointer: hand, count: Teeth) {
   <button
     class="plain stock"
     class.used={@seat_name is not none}
+    class.unlikely={pointer.seat is some(seat) and not game.notes[seat].allow(count)}
     data-teeth={count}
     aria-label={if @seat_name is some(name) { "{count} teeth, on {name}" } else { "{count} teeth" }}
     aria-pressed={pointer.held == count}

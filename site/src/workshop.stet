@@ -3,6 +3,7 @@ import ./board { Board }
 import ./controls { CrankSwitch, LeverSwitch }
 import ./equation { Equation }
 import ./hand { hand }
+import ./notebook { Notebook }
 import ./play { play }
 import ./rules/model { Serial }
 import ./status { Status }
@@ -33,6 +34,7 @@ pub view Workshop(serial: Serial) {
     </section>
     <aside>
       <Workings game={@game} study={@studied}/>
+      <Notebook game={@game} pointer={@pointer}/>
     </aside>
   </main>
 }

@@ -95,3 +95,13 @@ pub fn Machine.place_on_shaft(self, seat: Seat) -> Int {
 pub fn Machine.seats_on(self, shaft: Shaft) -> List<Seat> {
   List<Seat>.filled_by(@seats.size, seat => seat).filter(seat => @seats[seat] == shaft)
 }
+
+// The seat at the other end of this one's chain, if a chain is on it.
+pub fn Machine.partner(self, seat: Seat, lever: Lever) -> Seat? {
+  for chain in @chains {
+    if chain.from.seat(lever) == seat { return chain.to.seat(lever) }
+    if chain.to.seat(lever) == seat { return chain.from.seat(lever) }
+  }
+
+  none
+}

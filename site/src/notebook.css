@@ -1,0 +1,11 @@
+header { display: flex; align-items: center; justify-content: space-between }
+.marks { display: grid; grid-template-columns: 2.7rem 1fr; align-items: baseline }
+.marks > div { display: flex; flex-wrap: wrap; gap: 3px }
+.marks button { width: 2.05rem; height: 1.9rem; min-height: 0; padding: 0; font-weight: 600 }
+.marks button[aria-pressed="true"] { background: #1d7440; color: white }
+.against button[aria-pressed="true"] { background: #b23a2b; text-decoration: line-through }
+.allowed { font-weight: 600 }
+
+@media (pointer: coarse) {
+  .marks button { width: 2.5rem; height: 2.5rem }
+}

@@ -1,0 +1,68 @@
+// The card for the chosen seat: where its chain goes, and the player's notes on its prime factors.
+import ./equation { SeatName }
+import ./hand { hand }
+import ./play { play }
+import ./rules/machine { Lever, Machine, Seat }
+import ./rules/notes { Mark, notable_powers }
+
+pub view Notebook(game: play, pointer: hand) {
+  <section class="panel notebook" aria-label="Notes">
+    if pointer.seat is some(seat) {
+      <SeatNotes game={game} seat={seat}/>
+    } else {
+      <h2>"Notes"</h2>
+      <p class="muted">"Choose a seat to fit a sprocket on it, or to note its prime factors."</p>
+    }
+  </section>
+}
+
+view SeatNotes(game: play, seat: Seat) {
+  live allowed = game.bench.stock.filter(count => game.notes[seat].allow(count))
+
+  <header>
+    <h2>"Notes on " <SeatName game={game} seat={seat}/></h2>
+    if game.bench.fitted[seat] is some(count) {
+      <button class="small" on.click={game.remove(seat)}>"Take {count} off"</button>
+    }
+  </header>
+  <p class="muted partner">{describe_chain(game.machine, seat)}</p>
+  <MarkButtons game={game} seat={seat} divides={true} label="Has"/>
+  <MarkButtons game={game} seat={seat} divides={false} label="Lacks"/>
+  if not game.notes[seat].marks.is_empty() {
+    <p class="allowed">
+      if @allowed.is_empty() {
+        "Nothing in the stock matches these notes."
+      } else {
+        "That leaves {@allowed.map(count => "{count}").join(", ")}."
+      }
+    </p>
+  }
+}
+
+view MarkButtons(game: play, seat: Seat, divides: Bool, label: Str) {
+  <div class="marks" class.against={not divides}>
+    <span>{label}</span>
+    <div>
+      for power in notable_powers(game.bench.stock) key power.value() {
+        mark = Mark { power, divides }
+        <button
+          aria-label="{label} {power.text()}"
+          aria-pressed={game.notes[seat].marks.has(mark)}
+          on.click={game.toggle_mark(seat, mark)}
+        >
+          {power.text()}
+        </button>
+      }
+    </div>
+  </div>
+}
+
+fn describe_chain(machine: Machine, seat: Seat) -> Text {
+  (up, down) = (machine.partner(seat, :up), machine.partner(seat, :down))
+  if up == down and up is some(other) { return "Chained to {machine.seat_name(other)}." }
+  parts = Lever.all.filter_map(lever => {
+    "{machine.seat_name(try machine.partner(seat, lever))} with the lever {lever.name}"
+  })
+
+  "Chained to {parts.join(", and ")}."
+}

@@ -1,0 +1,52 @@
+import test_tabs { css, open_tab }
+import ./player { hubs, seat, sprocket }
+
+with test_tabs
+
+test "notes narrow the stock for their own seat, and show beside it" {
+  tab = open_tab("/")
+  tab.click(seat("B1"))
+  tab.click("Has 3")
+  tab.click("Has 2")
+  expect tab.is_visible("That leaves 6, 18.")
+  tab.click("Lacks 3²")
+  expect tab.texts(css(".stock:not(.unlikely) text")) == ["6"]
+  expect tab.texts(css("[data-seat=B1] .jottings > *")) == ["2·3", "3²"]
+  tab.click("Has 7")
+  expect tab.is_visible("Nothing in the stock matches these notes.")
+  tab.click(seat("A1"))
+  expect tab.count(css(".unlikely")) == 0 and tab.count(css(".marks [aria-pressed=true]")) == 0
+}
+
+test "a mark replaces one that it contradicts, and a second press rubs it out" {
+  tab = open_tab("/")
+  tab.click(seat("A1"))
+  tab.click("Has 2³")
+  tab.click("Lacks 2")
+  expect tab.is_visible("That leaves 9.")
+  tab.click("Lacks 2")
+  expect tab.count(css(".jottings")) == 0
+}
+
+test "a sprocket can be fitted against the notes, which are then flagged" {
+  tab = open_tab("/")
+  tab.click(seat("A1"))
+  tab.click("Has 7")
+  tab.click(sprocket("14"))
+  expect tab.count(css(".broken")) == 0
+  tab.click(sprocket("9"))
+  expect tab.count(css(".broken")) == 1
+  tab.click("Take 9 off")
+  expect hubs(tab) == "A1 A2 B1 B2 B3 C1 C2" and tab.count(css(".broken")) == 0
+}
+
+test "the card says where the seat's chain goes" {
+  tab = open_tab("/")
+  tab.click(seat("B1"))
+  expect tab.is_visible("Chained to A1 with the lever up, and A2 with the lever down.")
+  tab.click(seat("C1"))
+  expect tab.is_visible("Chained to B2 with the lever down.")
+  tab.visit("/?machine=loom-1")
+  tab.click(seat("E1"))
+  expect tab.is_visible("Chained to B3.")
+}

@@ -1,0 +1,76 @@
+// The player's notes on one seat: which powers of primes divide its count, and which don't.
+import ./machine { Teeth }
+import ./primes { Power, factors }
+
+pub data Mark { power: Power, divides: Bool }
+
+// Notes never contradict themselves, and say at most one thing each way about a prime.
+pub type Notes { pub readonly marks: List<Mark> = [] }
+  claim every a in @marks {
+    every b in @marks { a == b or not clash(a, b) }
+  }
+
+pub fn Notes.new() -> Notes { Notes {} }
+
+// Rubs the mark out if it's there. Otherwise adds it, in place of any that it clashes with.
+pub fn Notes.toggle(edit self, mark: Mark) {
+  claim @marks.has(mark) != old @marks.has(mark)
+  claim every other in old @marks {
+    if other.power.prime != mark.power.prime { @marks.has(other) }
+  }
+
+  if @marks.has(mark) {
+    @marks.retain(other => other != mark)
+  } else {
+    @marks.retain(other => not clash(mark, other))
+    @marks.push(mark)
+  }
+}
+
+fn clash(a: Mark, b: Mark) -> Bool {
+  if a.power.prime != b.power.prime { return false }
+  if a.divides == b.divides { return true }
+  if a.divides {
+    a.power.exponent >= b.power.exponent
+  } else {
+    b.power.exponent >= a.power.exponent
+  }
+}
+
+pub fn Notes.allow(self, count: Teeth) -> Bool {
+  @marks.all(mark => (count % mark.power.value() == 0) == mark.divides)
+}
+
+// The powers that divide the count, or else those that don't, with the smallest prime first.
+pub fn Notes.powers(self, divides: Bool) -> List<Power> {
+  @marks
+    .filter(mark => mark.divides == divides)
+    .map(mark => mark.power)
+    .sorted_by(power => power.prime)
+}
+
+// Every power of a prime that divides some count in the stock.
+pub fn notable_powers(stock: [Teeth]) -> List<Power> {
+  var found = List<Power>()
+  for highest in stock.flat_map(count => factors(count)) {
+    for exponent in 1..=highest.exponent {
+      power = Power { prime: highest.prime, exponent }
+      if not found.has(power) { found.push(power) }
+    }
+  }
+
+  found.sorted_by(power => (power.prime, power.exponent))
+}
+
+expect notable_powers([6, 8, 9, 14]).map(power => power.value()) == [2, 4, 8, 3, 9, 7]
+
+test "marks for a power and against the next pin down an exponent" {
+  var notes = Notes()
+  notes.toggle(Mark { power: Power { prime: 2, exponent: 2 }, divides: true })
+  notes.toggle(Mark { power: Power { prime: 2, exponent: 3 }, divides: false })
+  expect [6, 8, 12, 16, 20].filter(count => notes.allow(count)) == [12, 20]
+
+  // An odd count can't be a multiple of four, so that mark goes.
+  notes.toggle(Mark { power: Power { prime: 2, exponent: 1 }, divides: false })
+  expect notes.marks.size == 1 and notes.allow(9)
+}
