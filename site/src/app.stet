@@ -1,6 +1,7 @@
 // Teeth on Every Sprocket. The address names the puzzle that's open, so any of them can be shared.
 import router
 import site
+import widgets/tooltips
 import ./progress
 import ./rules/model { Serial }
 import ./shelf { Shelf, address }
@@ -28,5 +29,6 @@ view Page() {
       <Shelf open={@serial}/>
     </header>
     <Workshop key={@serial} serial={@serial}/>
+    <tooltips.Tooltips/>
   </div>
 }

@@ -18,3 +18,10 @@
 .arm circle { fill: var(--lever) }
 
 .crank { width: 5.6rem; border: 1px solid #5d7176; background: #ffffff0d; color: var(--plate-text) }
+.history { display: flex; margin-left: auto }
+.history button { color: var(--plate-text) }
+
+@media (max-width: 620px) {
+  .lever { width: 8.6rem; padding-inline: 0.3rem 0.5rem; gap: 0.2rem; font-size: 0.85rem }
+  .crank { width: 5rem; padding: 0; font-size: 0.85rem }
+}

@@ -23,3 +23,21 @@ pub view CrankSwitch(game: play) {
     }
   </button>
 }
+
+pub view HistoryButtons(game: play) {
+  <div class="history">
+    <IconButton label="Undo" disabled={not game.can_undo} on.click={game.step_back()}>
+      <Icon name={icons.undo_2}/>
+    </IconButton>
+    <IconButton label="Redo" disabled={not game.can_redo} on.click={game.step_forward()}>
+      <Icon name={icons.redo_2}/>
+    </IconButton>
+    <IconButton label="Start over" disabled={game.is_untouched} on.click={game.start_over()}>
+      <Icon name={icons.eraser}/>
+    </IconButton>
+  </div>
+}
+
+view IconButton(label: Str, children: view(), ...button) {
+  <button class="ghost icon" aria-label={label} data-tip={label} ...>children()</button>
+}

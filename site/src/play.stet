@@ -1,11 +1,13 @@
 // The state of one puzzle while it's being played.
+import storage
+import extra/undo
 import ./progress
-import ./rules/bench { Bench }
 import ./rules/inspection { inspect }
 import ./rules/machine { Lever, Seat, Shaft, Teeth }
 import ./rules/model { Serial }
-import ./rules/notes { Mark, Notes }
+import ./rules/notes { Mark }
 import ./rules/setter { set_puzzle }
+import ./work { SavedWork, Work }
 
 const longest_frame_ms = 250.0
 
@@ -14,8 +16,17 @@ pub helper play(serial: Serial) {
   pub live riddle = @puzzle.riddle
   pub live machine = @riddle.machine
 
-  pub var bench = Bench(@riddle.stock)
-  pub var notes = List.filled(@riddle.stock.size, Notes())
+  live saved =
+    storage.slot("teeth/{serial.slug()}", SavedWork {}, on.outside_change: follow_other_tab())
+
+  var work = Work.from_saved(@saved.value, @riddle.stock)
+  var history = undo.History<Work>.new()
+  pub live bench = @work.bench
+  pub live notes = @work.notes
+  pub live can_undo = @history.can_undo()
+  pub live can_redo = @history.can_redo()
+  pub live is_untouched = @work == Work(@riddle.stock)
+
   pub var lever = Lever.up
   pub var is_cranking = false
   pub var seconds_cranked = 0.0
@@ -51,11 +62,42 @@ pub helper play(serial: Serial) {
 
   pub fn toggle_crank() { @is_cranking = not @is_cranking }
 
-  pub fn fit(seat: Seat, count: Teeth) { @bench.fit(seat, count) }
+  pub fn fit(seat: Seat, count: Teeth) {
+    @history.change(edit @work, it => it.bench.fit(seat, count))
+    save()
+  }
 
-  pub fn remove(seat: Seat) { @bench.remove(seat) }
+  pub fn remove(seat: Seat) {
+    @history.change(edit @work, it => it.bench.remove(seat))
+    save()
+  }
 
-  pub fn toggle_mark(seat: Seat, mark: Mark) { @notes[seat].toggle(mark) }
+  pub fn toggle_mark(seat: Seat, mark: Mark) {
+    @history.change(edit @work, it => it.notes[seat].toggle(mark))
+    save()
+  }
+
+  pub fn start_over() {
+    @history.change(edit @work, it => it = Work(it.bench.stock))
+    @is_cranking = false
+    save()
+  }
+
+  pub fn step_back() {
+    if @history.undo(edit @work) { save() }
+  }
+
+  pub fn step_forward() {
+    if @history.redo(edit @work) { save() }
+  }
+
+  fn save() { @saved.set(@work.to_saved()) }
+
+  // The history goes too, or Undo here would erase what was done there.
+  fn follow_other_tab() {
+    @work = Work.from_saved(@saved.value, @riddle.stock)
+    @history.clear()
+  }
 
   pub fn pull_lever() { @lever = @lever.other() }
 }

@@ -1,6 +1,6 @@
 // The screen for one puzzle.
 import ./board { Board }
-import ./controls { CrankSwitch, LeverSwitch }
+import ./controls { CrankSwitch, HistoryButtons, LeverSwitch }
 import ./equation { Equation }
 import ./hand { hand }
 import ./notebook { Notebook }
@@ -21,6 +21,7 @@ pub view Workshop(serial: Serial) {
       <div class="toolbar">
         <LeverSwitch game={@game}/>
         <CrankSwitch game={@game}/>
+        <HistoryButtons game={@game}/>
       </div>
       <Status game={@game} serial={serial}/>
       <Board game={@game} pointer={@pointer} study={@studied}/>
