@@ -30,6 +30,8 @@ pub helper study(game: play) {
     }
   }
 
+  pub fn show(clue: Clue) { @clue = clue }
+
   pub fn press_clue(pressed: Clue) {
     @clue = if @clue == pressed { none } else { pressed }
   }

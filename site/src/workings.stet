@@ -32,7 +32,7 @@ pub view Workings(game: play, study: study) {
 pub fn origin(source: Source) -> Text {
   match source {
     :circuit(shafts, _) => "Once round {circuit_name(shafts)} has to give the same speed back."
-    :readings(first, second) => "{describe(second)}, divided by {describe(first)}:"
+    :readings(first, second) => "{describe(second)}, divided by {describe(first)}."
   }
 }
 

@@ -18,7 +18,7 @@ fn upshot(tab: BrowserTab) -> Text { tab.texts(css(".upshot")).join("") }
 test "one reading is traced back to the crank" {
   tab = open_tab("/")
   pick(tab, "C", "down", "80/9")
-  expect tab.is_visible("C’s 80/9 (lever down), divided by the crank’s 12:")
+  expect tab.is_visible("C’s 80/9 (lever down), divided by the crank’s 12.")
   expect fractions(tab) == "A2×B2 B1×C1 20 27 2²·5 3³"
   expect upshot(tab) == "So A2 × B2 is a multiple of 20, and B1 × C1 is a multiple of 27."
   expect tab.texts(css(".seat:has(.over) .hub")) == ["A2", "B2"]

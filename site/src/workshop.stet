@@ -3,6 +3,7 @@ import ./board { Board }
 import ./controls { CrankSwitch, HistoryButtons, LeverSwitch }
 import ./equation { Equation }
 import ./hand { hand }
+import ./hints { HintCard, hints }
 import ./notebook { Notebook }
 import ./play { play }
 import ./rules/model { Serial }
@@ -15,6 +16,7 @@ pub view Workshop(serial: Serial) {
   live game = play(serial)
   live pointer = hand(@game)
   live studied = study(@game)
+  live hinter = hints(@game, @studied)
 
   <main class="workshop">
     <section class="stage dark" aria-label="The machine">
@@ -36,6 +38,7 @@ pub view Workshop(serial: Serial) {
     <aside>
       <Workings game={@game} study={@studied}/>
       <Notebook game={@game} pointer={@pointer}/>
+      if not @game.is_solved { <HintCard game={@game} hints={@hinter}/> }
     </aside>
   </main>
 }

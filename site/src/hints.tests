@@ -1,0 +1,44 @@
+import test_tabs { css, open_tab }
+import ./player { fit, hubs, status }
+
+with test_tabs
+
+test "a hint first says where to look, then why, and then fits the sprocket" {
+  tab = open_tab("/")
+  tab.click("Give me a hint")
+  expect tab.is_visible("A1 can be worked out now. Start from the equation in the workings.")
+  expect tab.is_visible("B’s 28 (lever up), divided by the crank’s 12.")
+  expect not tab.is_visible("So A1 has 14 teeth.")
+  tab.click("Show me how")
+  expect tab.texts(css(".leaves")) == ["From the stock, A1 must be 14; B1 must be 6."]
+  expect tab.is_visible("So A1 has 14 teeth.")
+  tab.click("Fit 14 on A1")
+  expect hubs(tab) == "14 A2 B1 B2 B3 C1 C2" and tab.is_visible("Give me a hint")
+}
+
+test "a hint finds a wrong sprocket, and takes it off" {
+  tab = open_tab("/")
+  fit(tab, "A1=14 B2=9")
+  tab.click("Give me a hint")
+  tab.click("Show me which")
+  expect tab.is_visible("B2 doesn’t have 9 teeth.")
+  tab.click("Take it off")
+  expect hubs(tab) == "14 A2 B1 B2 B3 C1 C2"
+}
+
+test "a hint goes away when a sprocket moves" {
+  tab = open_tab("/")
+  tab.click("Give me a hint")
+  tab.click("Show me how")
+  fit(tab, "C1=14")
+  expect tab.count(css(".hint p")) == 0 and tab.is_visible("Give me a hint")
+}
+
+test "hints lead all the way through a machine that needs several steps at once" {
+  tab = open_tab("/?machine=lathe-3")
+  tab.click("Give me a hint")
+  tab.click("Show me how")
+  expect tab.count(css(".reasoning")) == 3
+  for _ in 0..1 + 7 * 3 { tab.click(css(".hint button")) }
+  expect status(tab) == "Solved! Every reading agrees." and tab.count(css(".hint")) == 0
+}
