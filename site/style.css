@@ -22,6 +22,5 @@
 
 /* The cards beside the board. */
 .panel { display: grid; gap: 0.6rem; padding: 0.9rem 1rem; border: 1px solid var(--border); border-radius: 1rem; background: var(--card) }
-.panel h2 { margin: 0; font-size: 1.2rem }
+.panel h2 { margin: 0; font: 700 1.25rem var(--font-heading) }
 .panel p { margin: 0 }
-.panel .row { gap: 0.35rem }

@@ -13,14 +13,19 @@ pub view Equation(game: play, clue: Clue) {
       <span><Product game={game} seats={clue.gearing.under}/></span>
     </span>
     "="
-    <span class="fraction ratio"><span>"{top}"</span><span>"{bottom}"</span></span>
+    <Stacked class="ratio" top="{top}" bottom="{bottom}"/>
     if factored(top) != "{top}" or factored(bottom) != "{bottom}" {
       "="
-      <span class="fraction primes">
-        <span>{factored(top)}</span><span>{factored(bottom)}</span>
-      </span>
+      <Stacked top={factored(top)} bottom={factored(bottom)}/>
     }
   </div>
+}
+
+view Stacked(top: Str, bottom: Str, ...span) {
+  <span class="fraction" ...>
+    <span>{top}</span>
+    if bottom != "1" { <span>{bottom}</span> }
+  </span>
 }
 
 view Product(game: play, seats: [Seat]) {

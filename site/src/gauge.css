@@ -10,7 +10,7 @@
   padding: 0.2em 0.2em 0.2em 0.4em;
   border: 1px solid #5d7176;
   border-radius: 0.55em;
-  background: #0c171bf0;
+  background: #0c171b;
   box-shadow: 0 3px 10px #0008;
   font-size: max(12px, 21 * var(--u));
   line-height: 1.15;
@@ -32,7 +32,7 @@ b { font-family: var(--font-heading); font-size: 1.25em }
   text-align: left;
 }
 
-i { font-size: 0.65em; font-style: normal; opacity: 0.35 }
+i { font-size: 0.65em; font-style: normal; opacity: 0.5 }
 .current i { opacity: 1 }
 small { grid-column: 1 / -1; color: inherit; font-size: max(9px, 0.7em) }
 

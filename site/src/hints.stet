@@ -39,7 +39,15 @@ pub helper hints(game: play, study: study) {
 }
 
 pub view HintCard(game: play, hints: hints) {
-  <section class="panel hint" aria-label="Hint">
+  task stay_in_view {
+    restart on hints.shown
+
+    if hints.shown is none { return }
+    await next_draw()
+    Window.scroll_into_view("hint")
+  }
+
+  <section id="hint" class="panel hint" aria-label="Hint">
     <div class="words" aria-live="polite">
       if hints.shown is some(asked) {
         if asked.is_explained {

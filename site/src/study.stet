@@ -12,6 +12,13 @@ pub helper study(game: play) {
     else => []
   }
 
+  // The solved machine is shown without anything written over it.
+  task tidy_up {
+    run while game.is_solved
+
+    @clue = none
+  }
+
   // A third reading starts afresh.
   pub fn press_reading(pressed: Reading) {
     others = @picked.filter(reading => reading != pressed)

@@ -1,6 +1,6 @@
 .tray {
-  display: flex;
-  flex-wrap: wrap;
+  display: grid;
+  grid-template-columns: repeat(var(--count), minmax(0, 4rem));
   justify-content: center;
   gap: 0 2px;
   padding: 0.5rem;
@@ -10,17 +10,15 @@
 .stock {
   position: relative;
   display: grid;
-  flex: 1 0 2.6rem;
   justify-items: center;
   gap: 0;
-  max-width: 4rem;
   padding: 0.25rem 1px;
   border-radius: 0.6rem;
   color: var(--plate-muted);
   cursor: pointer;
 }
 
-.unlikely { opacity: 0.28 }
+.unlikely { opacity: 0.35 }
 .stock:hover { background: #ffffff14 }
 .stock[aria-pressed="true"] { background: #ffffff24; box-shadow: inset 0 0 0 2px white }
 .stock small { color: inherit; font-size: 0.8rem; white-space: nowrap }
@@ -43,8 +41,14 @@ text { fill: #0b171b; font-size: 16px; font-weight: 700; text-anchor: middle }
   font-weight: 700;
 }
 
+@media (max-width: 1180px) {
+  .tray { grid-template-columns: repeat(var(--per-row), minmax(0, 4rem)) }
+  svg { max-width: 2.8rem }
+}
+
 @media (max-width: 620px) {
   .tray { padding: 0.25rem }
-  .stock { flex-basis: 2rem; max-width: 3.2rem }
+  .stock { padding-block: 0.15rem }
+  svg { max-width: 2.6rem }
   .stock small { font-size: 0.68rem }
 }

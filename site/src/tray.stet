@@ -5,8 +5,19 @@ import ./play { play }
 import ./rules/machine { Teeth }
 import ./rules/primes { factored }
 
+// On a narrow screen, a stock that's larger than this is split into even rows.
+const longest_narrow_row = 11
+
 pub view Tray(game: play, pointer: hand) {
-  <div class="tray" role="group" aria-label="Stock">
+  size = game.bench.stock.size
+
+  <div
+    class="tray"
+    role="group"
+    aria-label="Stock"
+    style.--count={size}
+    style.--per-row={size.ceil_div(size.ceil_div(longest_narrow_row))}
+  >
     for count in game.bench.stock {
       <StockButton game={game} pointer={pointer} count={count}/>
     }

@@ -1,6 +1,7 @@
 // The card that turns readings and circuits into equations. It does the dividing, and leaves the
 // reasoning to the player.
 import ./equation { Equation, product_name }
+import ./example { Example }
 import ./gauge { arrow }
 import ./play { play }
 import ./rules/clue { Clue, Source, circuits }
@@ -18,10 +19,15 @@ pub view Workings(game: play, study: study) {
       if study.picked.size == 1 {
         <p class="muted">"Pick a second reading to compare the two."</p>
       }
+    } else if game.is_solved {
+      <p>
+        "No other arrangement of this stock gives these readings. Pull the lever, and watch the speeds change."
+      </p>
     } else {
       <p>"Put every sprocket on a seat, so that the shafts turn at the speeds on their gauges."</p>
+      <Example/>
       <p>
-        "A chain from twelve teeth to six doubles the speed. The lever moves some chains to their dashed paths."
+        "Gauges read with the lever up (▲) and down (▼). The lever moves some chains onto their dashed paths."
       </p>
       <p><strong>"Pick a reading on a gauge"</strong> " to see what it says about the teeth."</p>
     }
@@ -77,10 +83,10 @@ fn multiples(machine: Machine, clue: Clue) -> Text? {
 
 // A circuit that the lever changes has a button for each position.
 view Circuits(game: play, study: study) {
-  live all = circuits(game.riddle)
+  live all = circuits(game.riddle).sorted_by(clue => (clue.gearing.over.size, origin(clue.source)))
 
   if not @all.is_empty() {
-    <div class="row circuits" role="group" aria-label="Circuits">
+    <div class="circuits" role="group" aria-label="Circuits">
       <span class="muted">"Circuits"</span>
       for at, clue in @all key at {
         :circuit(shafts, lever) = clue.source else continue

@@ -61,7 +61,7 @@ test "fitted sprockets are divided out, and then checked" {
 test "a circuit has to come to one" {
   tab = open_tab(loom)
   tab.click("B–C–F–E–B")
-  expect fractions(tab) == "B2×C2×F2×E1 C1×F1×E3×B3 1 1"
+  expect fractions(tab) == "B2×C2×F2×E1 C1×F1×E3×B3 1"
   fit(tab, "B2=15 C1=18 C2=21 F1=14 E1=27 B3=30")
   expect tab.texts(css(".remainder .ratio > span")) == ["8", "9"]
 }

@@ -6,7 +6,7 @@
 }
 
 .stage {
-  --board-room: max(24rem, 100dvh - 15.5rem);
+  --board-room: max(24rem, 100dvh - 16.5rem);
   display: flex;
   flex-direction: column;
   min-height: calc(100dvh - 5.25rem);
@@ -23,11 +23,12 @@
 
 .dock { border-radius: 0 0 1rem 1rem; background: #0b171b; box-shadow: inset 0 1px #ffffff1c }
 .reminder { display: none; padding: 0.4rem 0.4rem 0; font-size: 0.8rem }
-aside { display: grid; gap: 0.75rem }
+aside { display: grid; gap: 0.75rem; max-height: calc(100dvh - 5.25rem); overflow-y: auto }
 
 @media (max-width: 980px) {
   .workshop { grid-template-columns: minmax(0, 1fr) }
   .stage { min-height: 0 }
   .dock { position: sticky; bottom: 0; z-index: 2 }
   .reminder { display: block }
+  aside { max-height: none }
 }

@@ -10,8 +10,9 @@ const overhang = 38.0
 
 // A shaft's gauge hangs above it and to the right, in the corner that chains leave clear.
 const gauge_offset = 122.0
-const margin_with_gauge = 200.0
-const margin_without_gauge = 145.0
+const right_margin = 215.0
+const top_margin = 185.0
+const margin = 145.0
 
 const empty_seat_radius = 27.0
 const largest_radius = 94.0
@@ -46,13 +47,13 @@ pub fn Plan.new(riddle: Riddle, is_upright: Bool) -> Plan {
   left = cells.map(cell => cell.column).min() else 0
   top = cells.map(cell => cell.row).min() else 0
   shafts = cells.map(cell => Point {
-    x: margin_without_gauge + F64(cell.column - left) * grid_pitch,
-    y: margin_with_gauge - 15.0 + F64(cell.row - top) * grid_pitch,
+    x: margin + F64(cell.column - left) * grid_pitch,
+    y: top_margin + F64(cell.row - top) * grid_pitch,
   })
 
   Plan {
-    width: (shafts.map(point => point.x).max() else 0.0) + margin_with_gauge,
-    height: (shafts.map(point => point.y).max() else 0.0) + margin_without_gauge,
+    width: (shafts.map(point => point.x).max() else 0.0) + right_margin,
+    height: (shafts.map(point => point.y).max() else 0.0) + margin,
     seats: List.filled_by(machine.seats.size, seat => seat_center(machine, shafts, seat)),
     shafts,
     radius_per_tooth: min(
