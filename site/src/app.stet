@@ -1,10 +1,9 @@
 // Teeth on Every Sprocket. The address names the puzzle that's open, so any of them can be shared.
 import router
 import site
-import widgets/tooltips
 import ./progress
 import ./rules/model { Serial }
-import ./shelf { Shelf, address }
+import ./shelf { address }
 import ./workshop { Workshop }
 
 const config = site.Config { base: "./" }
@@ -22,13 +21,5 @@ view Page() {
     progress.note_opened(@serial)
   }
 
-  <div class="page">
-    <title>"{@serial.title()} · Teeth on Every Sprocket"</title>
-    <header>
-      <h1>"Teeth on Every Sprocket"</h1>
-      <Shelf open={@serial}/>
-    </header>
-    <Workshop key={@serial} serial={@serial}/>
-    <tooltips.Tooltips/>
-  </div>
+  <Workshop key={@serial} serial={@serial}/>
 }

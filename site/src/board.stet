@@ -50,7 +50,13 @@ view SeatButton(game: play, pointer: hand, study: study, plan: Plan, seat: Seat)
     on.click={pointer.press_seat(seat)}
   >
     <span class="hub">
-      if @count is some(count) { "{count}" } else { {@name} }
+      if pointer.seat == seat and pointer.tens is some(digit) {
+        "{digit}_"
+      } else if @count is some(count) {
+        "{count}"
+      } else {
+        {@name}
+      }
     </span>
     if study.clue is some(clue) {
       if clue.gearing.over.has(seat) { <span class="role over">"×"</span> }

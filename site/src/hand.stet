@@ -7,7 +7,11 @@ pub helper hand(game: play) {
   pub var seat: Seat? = none
   pub var held: Teeth? = none
 
+  // The first digit of a count, while the second is awaited.
+  pub var tens: Int? = none
+
   pub fn press_seat(pressed: Seat) {
+    @tens = none
     if @held is some(count) {
       game.fit(pressed, count)
       let_go()
@@ -18,6 +22,7 @@ pub helper hand(game: play) {
 
   // The seat stays chosen, so that one sprocket after another can be tried on it.
   pub fn press_sprocket(count: Teeth) {
+    @tens = none
     if @seat is some(seat) {
       if game.bench.fitted[seat] == count { game.remove(seat) } else { game.fit(seat, count) }
     } else {
@@ -25,5 +30,19 @@ pub helper hand(game: play) {
     }
   }
 
-  pub fn let_go() { (@seat, @held) = (none, none) }
+  // No count of one digit is the start of a longer one, so a count is fitted as soon as it's whole.
+  pub fn type_digit(digit: Int) {
+    chosen = @seat else return
+    typed = (@tens else 0) * 10 + digit
+    stock = game.bench.stock
+    @tens = if typed > 0 and stock.any(count => count / 10 == typed) { typed } else { none }
+    if stock.first_where(count => count == typed) is some(count) { game.fit(chosen, count) }
+  }
+
+  pub fn empty_seat() {
+    if @tens is none and @seat is some(seat) { game.remove(seat) }
+    @tens = none
+  }
+
+  pub fn let_go() { (@seat, @held, @tens) = (none, none, none) }
 }

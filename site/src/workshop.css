@@ -1,3 +1,7 @@
+.page { max-width: 110rem; margin: auto; padding: 0 1rem 1rem }
+header { display: flex; flex-wrap: wrap; align-items: center; gap: 0.4rem 1rem; min-height: 4.25rem; padding-block: 0.4rem }
+h1 { flex: 1; margin: 0; font-size: 1.7rem; white-space: nowrap }
+
 .workshop {
   display: grid;
   grid-template-columns: minmax(0, 1fr) 21rem;
@@ -31,4 +35,9 @@ aside { display: grid; gap: 0.75rem; max-height: calc(100dvh - 5.25rem); overflo
   .dock { position: sticky; bottom: 0; z-index: 2 }
   .reminder { display: block }
   aside { max-height: none }
+}
+
+@media (max-width: 620px) {
+  .page { padding-inline: 0.4rem }
+  h1 { font-size: 1.4rem }
 }

@@ -1,44 +1,72 @@
-// The screen for one puzzle.
+// The screen for one puzzle. Its state is in the helpers here, which start afresh with each puzzle.
+import icons { Icon }
+import widgets/tooltips
 import ./board { Board }
 import ./controls { CrankSwitch, HistoryButtons, LeverSwitch }
 import ./equation { Equation }
 import ./hand { hand }
+import ./help { Help }
 import ./hints { HintCard, hints }
+import ./keyboard { keyboard }
 import ./notebook { Notebook }
 import ./play { play }
 import ./rules/model { Serial }
+import ./shelf { Shelf }
 import ./status { Status }
 import ./study { study }
 import ./tray { Tray }
 import ./workings { Workings }
 
 pub view Workshop(serial: Serial) {
+  var shows_help = false
   live game = play(serial)
   live pointer = hand(@game)
   live studied = study(@game)
   live hinter = hints(@game, @studied)
+  live keys = keyboard(@game, @pointer, @hinter, on.help: @shows_help = true)
 
-  <main class="workshop">
-    <section class="stage dark" aria-label="The machine">
-      <div class="toolbar">
-        <LeverSwitch game={@game}/>
-        <CrankSwitch game={@game}/>
-        <HistoryButtons game={@game}/>
-      </div>
-      <Status game={@game} serial={serial}/>
-      <Board game={@game} pointer={@pointer} study={@studied}/>
-      <div class="dock">
-        // A small screen has no room beside the board, so the equation is repeated here.
-        if @studied.clue is some(clue) {
-          <div class="reminder"><Equation game={@game} clue={clue}/></div>
-        }
-        <Tray game={@game} pointer={@pointer}/>
-      </div>
-    </section>
-    <aside>
-      <Workings game={@game} study={@studied}/>
-      <Notebook game={@game} pointer={@pointer}/>
-      if not @game.is_solved { <HintCard game={@game} hints={@hinter}/> }
-    </aside>
-  </main>
+  <div class="page" on.keydown={@keys.press(event)}>
+    <title>"{serial.title()} · Teeth on Every Sprocket"</title>
+    <header>
+      <h1>"Teeth on Every Sprocket"</h1>
+      <Shelf open={serial}/>
+      <button
+        class="ghost icon"
+        aria-label="How to play"
+        data-tip="How to play"
+        on.click={@shows_help = true}
+      >
+        <Icon name={icons.circle_question_mark}/>
+      </button>
+    </header>
+    <main class="workshop">
+      <Stage serial={serial} game={@game} pointer={@pointer} study={@studied}/>
+      <aside>
+        <Workings game={@game} study={@studied}/>
+        <Notebook game={@game} pointer={@pointer}/>
+        if not @game.is_solved { <HintCard game={@game} hints={@hinter}/> }
+      </aside>
+    </main>
+    if @shows_help { <Help on.close={@shows_help = false}/> }
+    <tooltips.Tooltips/>
+  </div>
+}
+
+view Stage(serial: Serial, game: play, pointer: hand, study: study) {
+  <section class="stage dark" aria-label="The machine">
+    <div class="toolbar">
+      <LeverSwitch game={game}/>
+      <CrankSwitch game={game}/>
+      <HistoryButtons game={game}/>
+    </div>
+    <Status game={game} serial={serial}/>
+    <Board game={game} pointer={pointer} study={study}/>
+    <div class="dock">
+      // A small screen has no room beside the board, so the equation is repeated here.
+      if study.clue is some(clue) {
+        <div class="reminder"><Equation game={game} clue={clue}/></div>
+      }
+      <Tray game={game} pointer={pointer}/>
+    </div>
+  </section>
 }

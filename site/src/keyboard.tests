@@ -1,0 +1,53 @@
+import test_tabs { BrowserTab, open_tab, role }
+import ./player { hubs, seat }
+
+with test_tabs
+
+fn press_each(tab: BrowserTab, keys: Str) {
+  for key in keys.split(' ') { tab.press(key) }
+}
+
+test "a count can be typed onto the chosen seat" {
+  tab = open_tab("/")
+  press_each(tab, "6")
+  tab.click(seat("A1"))
+  press_each(tab, "1")
+  expect hubs(tab) == "1_ A2 B1 B2 B3 C1 C2"
+  press_each(tab, "4")
+  expect hubs(tab) == "14 A2 B1 B2 B3 C1 C2"
+  press_each(tab, "8")
+  expect hubs(tab) == "8 A2 B1 B2 B3 C1 C2"
+  press_each(tab, "backspace")
+  expect hubs(tab) == "A1 A2 B1 B2 B3 C1 C2"
+}
+
+test "a count that isn't in the stock, or is left half typed, changes nothing" {
+  tab = open_tab("/")
+  tab.click(seat("A1"))
+  press_each(tab, "9 1 2 7 0 1 backspace")
+  expect hubs(tab) == "9 A2 B1 B2 B3 C1 C2"
+  press_each(tab, "1")
+  tab.click(seat("A2"))
+  press_each(tab, "6 1 escape 8")
+  expect hubs(tab) == "9 6 B1 B2 B3 C1 C2"
+}
+
+test "the shortcuts work with nothing focused, and after going to another machine" {
+  tab = open_tab("/?machine=whisk-2")
+  tab.click("Previous machine")
+  press_each(tab, "l c h h")
+  expect tab.is_visible("Lever down") and tab.is_visible("Stop")
+  tab.click("Fit 14 on A1")
+  press_each(tab, "ctrl+z")
+  expect hubs(tab) == "A1 A2 B1 B2 B3 C1 C2"
+  press_each(tab, "ctrl+shift+z")
+  expect hubs(tab) == "14 A2 B1 B2 B3 C1 C2"
+}
+
+test "keys don't reach the machine while the help is open" {
+  tab = open_tab("/")
+  press_each(tab, "? l")
+  expect tab.is_visible(role(:dialog))
+  tab.click("Close")
+  expect tab.is_visible("Lever up") and not tab.is_visible(role(:dialog))
+}
