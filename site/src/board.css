@@ -48,7 +48,8 @@
 }
 
 .seat:hover .hub, .inviting.vacant .hub { box-shadow: 0 0 12px 2px var(--metal) }
-.seat[aria-pressed="true"] .hub { box-shadow: 0 0 0 3px white, 0 0 16px 5px #fff8 }
+.seat:not(.vacant) { touch-action: none }
+.seat[aria-pressed="true"] .hub, .seat.aimed .hub { box-shadow: 0 0 0 3px white, 0 0 16px 5px #fff8 }
 
 /* Says whether the seat multiplies or divides, in the equation that's being studied. */
 .role {

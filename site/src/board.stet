@@ -40,6 +40,7 @@ view SeatButton(game: play, pointer: hand, study: study, plan: Plan, seat: Seat)
     class="plain seat metal-{game.machine.place_on_shaft(seat)}"
     class.vacant={@count is none}
     class.inviting={pointer.held is not none}
+    class.aimed={pointer.drop_target == seat}
     style.--x={plan.seats[seat].x}
     style.--y={plan.seats[seat].y}
     data-seat={@name}
@@ -48,6 +49,7 @@ view SeatButton(game: play, pointer: hand, study: study, plan: Plan, seat: Seat)
     }
     aria-pressed={pointer.seat == seat}
     on.click={pointer.press_seat(seat)}
+    on.pointerdown={if @count is some(count) { pointer.grab(count, event) }}
   >
     <span class="hub">
       if pointer.seat == seat and pointer.tens is some(digit) {

@@ -1,4 +1,6 @@
-// What the player is pointing at. A sprocket is fitted by choosing it and a seat, in either order.
+// What the player is pointing at. A sprocket is fitted by choosing it and a seat, in either order,
+// or by dragging it there.
+import ./carry { carry }
 import ./play { play }
 import ./rules/machine { Seat, Teeth }
 
@@ -9,6 +11,13 @@ pub helper hand(game: play) {
 
   // The first digit of a count, while the second is awaited.
   pub var tens: Int? = none
+
+  live dragged = carry(game, on.lift: (@held, @tens) = (none, none))
+  pub live carried = @dragged.count
+  pub live carried_to = @dragged.place
+  pub live drop_target = @dragged.target
+
+  pub fn grab(count: Teeth, event: PointerEvent) { @dragged.begin(count, event) }
 
   pub fn press_seat(pressed: Seat) {
     @tens = none
@@ -44,5 +53,8 @@ pub helper hand(game: play) {
     @tens = none
   }
 
-  pub fn let_go() { (@seat, @held, @tens) = (none, none, none) }
+  pub fn let_go() {
+    @dragged.let_go()
+    (@seat, @held, @tens) = (none, none, none)
+  }
 }

@@ -15,7 +15,8 @@
   padding: 0.25rem 1px;
   border-radius: 0.6rem;
   color: var(--plate-muted);
-  cursor: pointer;
+  cursor: grab;
+  touch-action: none;
 }
 
 .unlikely { opacity: 0.35 }
@@ -28,6 +29,16 @@ path { fill: #cfd9d8 }
 text { fill: #0b171b; font-size: 16px; font-weight: 700; text-anchor: middle }
 .used path { fill: #2a3c42 }
 .used text { fill: var(--plate-muted) }
+
+.carried {
+  position: fixed;
+  z-index: 10;
+  width: 3.4rem;
+  translate: -50% -50%;
+  opacity: 0.85;
+  filter: drop-shadow(0 4px 6px #000a);
+  pointer-events: none;
+}
 
 .where {
   position: absolute;

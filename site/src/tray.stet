@@ -24,6 +24,15 @@ pub view Tray(game: play, pointer: hand) {
   </div>
 }
 
+// The sprocket that's being dragged, which follows the pointer.
+pub view Carried(pointer: hand) {
+  if pointer.carried is some(count) {
+    <div class="carried" style.left="{pointer.carried_to.x}px" style.top="{pointer.carried_to.y}px">
+      <LooseSprocket count={count}/>
+    </div>
+  }
+}
+
 view StockButton(game: play, pointer: hand, count: Teeth) {
   live seat_name = game.bench.seat_of(count).map(seat => game.machine.seat_name(seat))
 
@@ -35,6 +44,7 @@ view StockButton(game: play, pointer: hand, count: Teeth) {
     aria-label={if @seat_name is some(name) { "{count} teeth, on {name}" } else { "{count} teeth" }}
     aria-pressed={pointer.held == count}
     on.click={pointer.press_sprocket(count)}
+    on.pointerdown={pointer.grab(count, event)}
   >
     <LooseSprocket count={count}/>
     <small>{factored(count)}</small>

@@ -14,7 +14,7 @@ import ./rules/model { Serial }
 import ./shelf { Shelf }
 import ./status { Status }
 import ./study { study }
-import ./tray { Tray }
+import ./tray { Carried, Tray }
 import ./workings { Workings }
 
 pub view Workshop(serial: Serial) {
@@ -48,6 +48,7 @@ pub view Workshop(serial: Serial) {
       </aside>
     </main>
     if @shows_help { <Help on.close={@shows_help = false}/> }
+    <Carried pointer={@pointer}/>
     <tooltips.Tooltips/>
   </div>
 }

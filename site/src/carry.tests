@@ -1,0 +1,66 @@
+import test_tabs { BrowserTab, css, open_blank_tab, open_tab }
+import ./player { fit, hubs, seat, sprocket }
+
+with test_tabs
+
+// Presses on one thing and moves to another, without letting go.
+fn carry_to(tab: BrowserTab, from: Str, to: Str) {
+  tab.point_at(from, 20.0, 20.0)
+  tab.pointer_down()
+  tab.point_at(to, 10.0, 10.0)
+  tab.point_at(to, 20.0, 20.0)
+}
+
+fn drag(tab: BrowserTab, from: Str, to: Str) {
+  carry_to(tab, from, to)
+  tab.pointer_up()
+}
+
+test "a sprocket is dragged onto a seat, from seat to seat, and back to the tray" {
+  tab = open_tab("/")
+  drag(tab, sprocket("14"), seat("B2"))
+  drag(tab, sprocket("6"), seat("B1"))
+  expect hubs(tab) == "A1 A2 6 14 B3 C1 C2"
+  drag(tab, seat("B2"), seat("B1"))
+  expect hubs(tab) == "A1 A2 14 6 B3 C1 C2"
+  drag(tab, seat("B2"), sprocket("9"))
+  expect hubs(tab) == "A1 A2 14 B2 B3 C1 C2"
+  expect tab.count(css(".carried, .stock[aria-pressed=true]")) == 0
+}
+
+test "a drag that's dropped nowhere, or is called off, changes nothing" {
+  tab = open_tab("/")
+  fit(tab, "A1=14")
+  drag(tab, seat("A1"), css("h1"))
+  carry_to(tab, seat("A1"), seat("C1"))
+  expect tab.count(css(".carried")) == 1 and tab.count(css(".aimed[data-seat=C1]")) == 1
+  tab.press("escape")
+  tab.pointer_up()
+  expect hubs(tab) == "14 A2 B1 B2 B3 C1 C2" and tab.count(css(".carried, .aimed")) == 0
+}
+
+test "a sprocket that's put back where it was picked up isn't clicked" {
+  tab = open_tab("/")
+  tab.click(seat("A1"))
+  carry_to(tab, sprocket("9"), seat("C1"))
+  tab.point_at(sprocket("9"), 20.0, 20.0)
+  tab.pointer_up()
+  expect hubs(tab) == "A1 A2 B1 B2 B3 C1 C2"
+}
+
+test "a finger can tap or drag, and a touch that's interrupted drops nothing" {
+  tab = open_blank_tab()
+  tab.add_touch_screen()
+  tab.resize(390, 800)
+  tab.visit("/")
+  tab.tap(seat("A1"))
+  tab.tap(sprocket("14"))
+  for name in ["B1", "B2"] {
+    tab.finger_down(sprocket("6"), 15.0, 15.0)
+    tab.finger_move(seat(name), 5.0, 5.0)
+    tab.finger_move(seat(name), 15.0, 15.0)
+    if name == "B1" { tab.finger_up() } else { tab.cancel_touch() }
+  }
+
+  expect hubs(tab) == "14 A2 6 B2 B3 C1 C2" and tab.count(css(".carried")) == 0
+}
