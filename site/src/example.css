@@ -1,5 +1,5 @@
 figure { --link-time: 0.6s; margin: 0; padding: 0.2rem 0.6rem 0.6rem; border-radius: 0.6rem; background: var(--plate) }
-figcaption { margin: 0; color: var(--plate-text); font-size: 0.8rem; text-align: center }
+figcaption { margin: 0; color: var(--plate-text); font-size: 0.8rem; text-align: center; text-wrap: balance }
 svg { display: block; width: 100%; max-width: 20rem; height: auto; margin: auto }
 circle { fill: #0c171b }
 text { fill: white; font-size: 14px; font-weight: 700; text-anchor: middle }

@@ -22,7 +22,7 @@ pub view Help(on.close) {
         "The crank turns shaft A at {crank_rpm} turns a minute. Sprockets on one shaft turn together."
       </li>
       <li>
-        "A chain multiplies the speed by the teeth that it leaves, and divides it by the teeth that it reaches."
+        "A chain multiplies the speed by its driving sprocket’s teeth, and divides it by the driven one’s."
       </li>
       <li>
         "The lever moves some chains onto other sprockets. A reading was taken with it up (▲) or down (▼)."

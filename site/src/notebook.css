@@ -9,3 +9,8 @@ header { display: flex; align-items: center; justify-content: space-between }
 @media (pointer: coarse) {
   .marks button { width: 2.5rem; height: 2.5rem }
 }
+
+/* When the cards are under the board, this is the one that's needed nearest the tray. */
+@media (max-width: 980px) {
+  .notebook { order: -1 }
+}

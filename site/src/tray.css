@@ -61,5 +61,6 @@ text { fill: #0b171b; font-size: 16px; font-weight: 700; text-anchor: middle }
   .tray { padding: 0.25rem }
   .stock { padding-block: 0.15rem }
   svg { max-width: 2.6rem }
+  text { font-size: 20px; translate: 0 1.5px }
   .stock small { font-size: 0.68rem }
 }
