@@ -18,6 +18,14 @@ pub type Motion {
 pub data Drive { chain: Chain, from_teeth: Teeth, to_teeth: Teeth }
 
 pub fn drive(chain: Chain, lever: Lever, fitted: [Teeth?]) -> Drive? {
+  claim every near: Teeth {
+    every far: Teeth {
+      (result == Drive { chain, from_teeth: near, to_teeth: far })
+        == (fitted.get(chain.from.seat(lever)) == some(some(near))
+          and fitted.get(chain.to.seat(lever)) == some(some(far)))
+    }
+  }
+
   from_teeth = try try fitted.get(chain.from.seat(lever))
   to_teeth = try try fitted.get(chain.to.seat(lever))
   Drive { chain, from_teeth, to_teeth }
@@ -131,7 +139,7 @@ pub fn Motion.speed(self, shaft: Shaft) -> Fraction? {
 
 // A jam stops the whole of its train.
 pub fn Motion.is_stuck(self, shaft: Shaft) -> Bool {
-  @jams.any(chain => @trains.get(chain.from.shaft) == @trains[shaft])
+  @jams.any(chain => @trains.get(chain.from.shaft) == @trains.get(shaft))
 }
 
 pub spec fn Drive.agrees(self, turns: [Int]) -> Bool {
