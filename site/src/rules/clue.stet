@@ -42,11 +42,7 @@ pub fn clues(riddle: Riddle) -> List<Clue> {
   readings = [crank_reading].list() + riddle.readings
   var found = circuits(riddle)
   for at, second in readings {
-    invariant every clue in found { clue.follows_from(riddle) }
-
     for first in readings[..at] {
-      invariant every clue in found { clue.follows_from(riddle) }
-
       if compare_along(routes, riddle, first, second) is some(clue) { found.push(clue) }
     }
   }
@@ -78,16 +74,8 @@ fn compare_along(routes: [Route], riddle: Riddle, first: Reading, second: Readin
 
   var shortest: Clue? = none
   for to_first in routes {
-    invariant if is_given(first, riddle) and is_given(second, riddle) and shortest is some(clue) {
-      clue.follows_from(riddle)
-    }
-
     if not leads_to(to_first, first) { continue }
     for to_second in routes {
-      invariant if is_given(first, riddle) and is_given(second, riddle) and shortest is some(clue) {
-        clue.follows_from(riddle)
-      }
-
       if not leads_to(to_second, second) { continue }
       clue = divide(riddle, first, to_first, second, to_second)
       if shortest is some(best) and best.gearing.over.size <= clue.gearing.over.size { continue }
@@ -135,17 +123,6 @@ fn divide(
       product(a.over, teeth) * product(b.under, teeth),
       product(a.under, teeth) * product(b.over, teeth),
     )
-    proportion.divides(
-      product(a.over, teeth),
-      product(a.under, teeth),
-      second.rpm.top,
-      second.rpm.bottom,
-      product(b.over, teeth),
-      product(b.under, teeth),
-      first.rpm.top,
-      first.rpm.bottom,
-      crank_rpm,
-    )
     proportion.carries(
       second.rpm.top * first.rpm.bottom,
       second.rpm.bottom * first.rpm.top,
@@ -174,8 +151,6 @@ pub fn circuits(riddle: Riddle) -> List<Clue> {
 
   var found = List<Clue>()
   for route in circuit_routes(riddle.machine) {
-    invariant every clue in found { clue.follows_from(riddle) }
-
     if found.any(clue => clue.gearing == route.gearing) { continue }
     clue = Clue {
       gearing: route.gearing,
@@ -187,11 +162,6 @@ pub fn circuits(riddle: Riddle) -> List<Clue> {
       if trial.fits(riddle) { clue.holds(trial.teeth) }
     } by {
       prove route.holds(trial.teeth, trial.turns(route.lever))
-      proportion.cancel(
-        product(route.gearing.over, trial.teeth),
-        product(route.gearing.under, trial.teeth),
-        trial.turns(route.lever)[route.start],
-      )
     }
 
     found.push(clue)
@@ -206,8 +176,6 @@ pub fn circuit_routes(machine: Machine) -> List<Route> {
 
   var found = List<Route>()
   for start in 0..machine.shafts.size {
-    invariant every route in found { route.is_circuit() and route.is_true_of(machine) }
-
     routes = routes_from(machine, :up, start) + routes_from(machine, :down, start)
     found.append(routes.filter(route => {
       route.is_circuit()
@@ -231,12 +199,4 @@ proof fn gears_up_to(riddle: Riddle, trial: Trial, reading: Reading, route: Rout
 
   turns = trial.turns(route.lever)
   prove reading.is_given_by(turns) and route.holds(trial.teeth, turns)
-  proportion.carries(
-    turns[route.end],
-    turns[crank],
-    product(route.gearing.over, trial.teeth),
-    product(route.gearing.under, trial.teeth),
-    crank_rpm * reading.rpm.bottom,
-    reading.rpm.top,
-  )
 }

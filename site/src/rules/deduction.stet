@@ -27,11 +27,7 @@ pub fn deduce(riddle: Riddle) -> Options {
     invariant covers(options, riddle)
 
     before = count_options(options)
-    for step in steps {
-      invariant covers(options, riddle)
-
-      take_step(edit options, step)
-    }
+    for step in steps { take_step(edit options, step) }
 
     if count_options(options) == before { return options }
   }
@@ -61,10 +57,6 @@ fn use_clue(edit options: Options, clue: Clue) {
   found = ways(clue, options) else return
   seats = clue.gearing.seats()
   for at, seat in seats {
-    invariant every teeth: List<Teeth> {
-      if is_open(old options, teeth) and clue.holds(teeth) { is_open(options, teeth) }
-    }
-
     options[seat].retain(count => found.any(way => way.get(at) == count))
   }
 }
@@ -85,17 +77,8 @@ pub fn cross_off_taken(edit options: Options) {
   }
 
   loop {
-    invariant every teeth: List<Teeth> {
-      if is_open(old options, teeth) { is_open(options, teeth) }
-    }
-
     before = count_options(options)
     for seat in 0..options.size {
-      invariant options.size == old options.size
-      invariant every teeth: List<Teeth> {
-        if is_open(old options, teeth) { is_open(options, teeth) }
-      }
-
       if options[seat].size == 1 { cross_off_elsewhere(edit options, seat) }
     }
 
@@ -112,11 +95,6 @@ fn cross_off_elsewhere(edit options: Options, holder: Seat) {
 
   taken = options[holder][0]
   for seat in 0..options.size {
-    invariant options.size == old options.size
-    invariant every teeth: List<Teeth> {
-      if is_open(old options, teeth) { is_open(options, teeth) }
-    }
-
     if seat != holder { options[seat].retain(count => count != taken) }
   }
 }

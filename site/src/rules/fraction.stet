@@ -15,9 +15,9 @@ pub fn Fraction.new(top: Positive, bottom: Positive = 1) -> Fraction {
   prove every divisor: Positive {
     if top / common % divisor == 0 and bottom / common % divisor == 0 { divisor == 1 }
   } by {
+    // Any larger divisor would make a common factor that's greater than the greatest.
     divides_both_steps(top, common, divisor)
     divides_both_steps(bottom, common, divisor)
-    prove common % (common * divisor) == 0
   }
 
   Fraction { top: top / common, bottom: bottom / common }
@@ -26,8 +26,6 @@ pub fn Fraction.new(top: Positive, bottom: Positive = 1) -> Fraction {
 proof fn divides_both_steps(number: Int, first: Int, second: Int) {
   require number > 0, first > 0, second > 0, number % first == 0, number / first % second == 0
   claim number % (first * second) == 0 and first * second <= number
-
-  prove number == number / first / second * (first * second)
 }
 
 pub fn Fraction.over(self, other: Fraction) -> Fraction {

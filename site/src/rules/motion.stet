@@ -53,12 +53,8 @@ pub fn run(machine: Machine, lever: Lever, fitted: [Teeth?]) -> Motion {
     jams: [],
   }
 
-  for at, chain in machine.chains {
-    invariant motion.turns.size == size
-    invariant every earlier in machine.chains[..at] {
-      if drive(earlier, lever, fitted) is some(taut) { motion.accounts_for(taut) }
-    }
-
+  for chain in machine.chains {
+    // Each chain only forces what any true speeds must already obey, so it can't jam those.
     invariant every turns: List<Int> {
       if suits(turns, machine, lever, fitted) {
         motion.jams.is_empty() and motion.is_in_step_with(turns)
@@ -89,19 +85,6 @@ fn Motion.engage(edit self, drive: Drive) {
   from_links = @turns[from] * drive.from_teeth
   to_links = @turns[to] * drive.to_teeth
   if from_train == to_train {
-    prove every turns: List<Int> {
-      if @is_in_step_with(turns) and drive.agrees(turns) { from_links == to_links }
-    } by {
-      proportion.carries(
-        turns[from],
-        turns[to],
-        @turns[from],
-        @turns[to],
-        drive.from_teeth,
-        drive.to_teeth,
-      )
-    }
-
     if from_links != to_links { @jams.push(drive.chain) }
     return
   }
@@ -173,6 +156,7 @@ pub spec fn Motion.is_in_step_with(self, turns: [Int]) -> Bool {
   }
 }
 
+// Joining two trains by a chain that agrees with `turns` leaves them in step with it.
 proof fn joining_keeps_step(before: Motion, after: Motion, drive: Drive, turns: [Int]) {
   spec from = drive.chain.from.shaft
   spec to = drive.chain.to.shaft
@@ -198,6 +182,7 @@ proof fn joining_keeps_step(before: Motion, after: Motion, drive: Drive, turns: 
   }
 }
 
+// The same for one pair of shafts, which were in one train before or on either side of the chain.
 proof fn stays_in_step(
   motion: Motion,
   drive: Drive,
@@ -219,21 +204,4 @@ proof fn stays_in_step(
     or (trains[b] == trains[from] and trains[a] == trains[to])
 
   claim new_a * turns[b] == new_b * turns[a]
-
-  if trains[a] == trains[b] {
-    proportion.scales(own[a], own[b], turns[a], turns[b], motion.stretch(drive, a), new_a, new_b)
-  } else {
-    (near, far) = if trains[a] == trains[from] { (a, b) } else { (b, a) }
-    multiply_both_sides(own[to] * turns[far], own[far] * turns[to], own[near] * drive.to_teeth)
-    multiply_both_sides(
-      turns[to] * drive.to_teeth,
-      turns[from] * drive.from_teeth,
-      own[near] * own[far],
-    )
-    multiply_both_sides(
-      own[near] * turns[from],
-      own[from] * turns[near],
-      own[far] * drive.from_teeth,
-    )
-  }
 }

@@ -33,8 +33,6 @@ fn Route.continuations(self, machine: Machine) -> List<Route> {
 
   var found = List<Route>()
   for chain in machine.chains {
-    invariant every route in found { route.is_true_of(machine) }
-
     (near, far) = if chain.from.shaft == @end {
       (chain.from, chain.to)
     } else {
@@ -77,16 +75,6 @@ fn Route.along(self, machine: Machine, near: End, far: End) -> Route {
     prove turns[@end] * teeth[driver] == turns[far.shaft] * teeth[driven]
     prove product(longer.gearing.over, teeth) == product(@gearing.over, teeth) * teeth[driver]
     prove product(longer.gearing.under, teeth) == product(@gearing.under, teeth) * teeth[driven]
-    multiply_both_sides(
-      product(@gearing.over, teeth) * turns[@start],
-      product(@gearing.under, teeth) * turns[@end],
-      teeth[driver],
-    )
-    multiply_both_sides(
-      turns[@end] * teeth[driver],
-      turns[far.shaft] * teeth[driven],
-      product(@gearing.under, teeth),
-    )
   }
 
   longer

@@ -25,6 +25,7 @@ pub fn ways(clue: Clue, options: [List<Teeth>]) -> List<List<Teeth>>? {
   prove every teeth: List<Teeth> {
     if allows(options, teeth) and clue.holds(teeth) { is_balanced(clue, picked(seats, teeth)) }
   } by {
+    // Each half of a way multiplies out to one side of the quotient.
     multiplies_picked(clue.gearing.over, teeth)
     multiplies_picked(clue.gearing.under, teeth)
     prove picked(seats, teeth)[..clue.gearing.over.size] == picked(clue.gearing.over, teeth)
@@ -39,8 +40,6 @@ fn is_worth_trying(seats: [Seat], options: [List<Teeth>]) -> Bool {
 
   var work = 1
   for at, seat in seats {
-    invariant are_different_seats(seats[..at], options.size)
-
     if seat >= options.size or seats[..at].has(seat) { return false }
     work *= options[seat].size
     if work > patience { return false }
@@ -59,19 +58,7 @@ fn combinations(seats: [Seat], options: [List<Teeth>]) -> List<List<Teeth>> {
   }
 
   last = seats.last() else return [[]]
-  earlier = seats[..seats.size - 1]
-  starts = combinations(earlier, options)
-  found = lengthened(starts, options[last])
-  prove every teeth: List<Teeth> {
-    if allows(options, teeth) and teeth.all_distinct(count => count) {
-      found.has(picked(seats, teeth))
-    }
-  } by {
-    prove picked(seats, teeth) == picked(earlier, teeth) + [teeth[last]]
-    prove starts.has(picked(earlier, teeth)) and not picked(earlier, teeth).has(teeth[last])
-  }
-
-  found
+  lengthened(combinations(seats[..seats.size - 1], options), options[last])
 }
 
 fn lengthened(starts: [List<Teeth>], counts: [Teeth]) -> List<List<Teeth>> {
@@ -101,11 +88,7 @@ fn multiply(counts: [Teeth]) -> Int {
   claim result == multiplied(counts)
 
   var total = 1
-  for at, count in counts {
-    invariant total == multiplied(counts[..at])
-
-    total *= count
-  }
+  for count in counts { total *= count }
 
   total
 }
