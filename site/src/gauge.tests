@@ -1,5 +1,5 @@
 import test_tabs { css, open_tab }
-import ./player { fit, gauge, loom, loom_answer, status, whisk_answer }
+import ./player { fit, gauge, hopping_loom, loom, loom_answer, status, whisk_answer }
 
 with test_tabs
 
@@ -32,6 +32,8 @@ test "a shaft with no reading shows the speed that the player's sprockets give i
   expect gauge(tab, "B") == "▲?|▼96/5"
   fit(tab, "A2=25 B1=10")
   expect gauge(tab, "B") == "▲30|▼96/5"
+  tab.click("Lever up")
+  expect gauge(tab, "B") == "▲30|▼96/5"
 }
 
 test "a circuit that disagrees is shown as jammed, until it's mended" {
@@ -51,4 +53,16 @@ test "a circuit jams even before the crank reaches it" {
   tab = open_tab(loom)
   fit(tab, "B2=15 B3=30 C1=18 C2=21 E1=27 E3=9 F1=14 F2=24")
   expect tab.count(css(".chain.jammed")) == 4 and gauge(tab, "A") == "12rpmcrank"
+}
+
+test "a jam that only the lever would bring is announced, and drawn once it's pulled" {
+  tab = open_tab(hopping_loom)
+  fit(tab, "A1=14 A2=27 A3=10 B1=7 B3=9 D1=15 D2=18 D3=25 E1=30 E2=24 E3=20")
+
+  // 14/7 × 9/24 × 20/25 × 15/27 = 1/3
+  expect status(tab)
+    == "Jammed with the lever down: once round A–B–E–D–A multiplies the speed by 1/3."
+  expect gauge(tab, "D") == "▲8✓|▼108/5jammed" and tab.count(css(".chain.jammed")) == 0
+  tab.click("Lever up")
+  expect tab.count(css(".chain.jammed")) == 4
 }

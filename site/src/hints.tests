@@ -38,7 +38,13 @@ test "hints lead all the way through a machine that needs several steps at once"
   tab = open_tab("/?machine=lathe-3")
   tab.click("Give me a hint")
   tab.click("Show me how")
-  expect tab.count(css(".reasoning")) == 3
+
+  // From 6, 9, 10, 12, 14, 16, 20 and 24: A1/B1 = 2/3, C2/D1 = 4/3, and then A1·C2/(D2·A2) = 16/7.
+  expect tab.texts(css(".leaves")) == [
+    "From the stock, A1 can be 6 or 16; B1 can be 9 or 24.",
+    "From the stock, C2 can be 12 or 16; D1 can be 9 or 12.",
+    "From the stock, A1 must be 16; C2 must be 12; D2 can be 6 or 14; A2 can be 6 or 14.",
+  ]
   for _ in 0..1 + 7 * 3 { tab.click(css(".hint button")) }
   expect status(tab) == "Solved! Every reading agrees." and tab.count(css(".hint")) == 0
 }

@@ -69,3 +69,10 @@ test "the machine waits to be cranked by someone who asked for less motion" {
   fit(tab, whisk_answer)
   expect tab.is_visible("Crank")
 }
+
+test "a fitted sprocket is drawn with a gap for each of its teeth" {
+  tab = open_tab("/")
+  fit(tab, "B2=9")
+  outline = tab.attribute(css(".sprocket[data-seat=B2] path"), "d") else ""
+  expect outline.cut('Z').0.bytes.count(byte => byte == 'A') == 9
+}

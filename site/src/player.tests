@@ -35,3 +35,6 @@ pub const loom = "/?machine=loom-1"
 
 pub const loom_answer =
   "A1=16 A2=25 B1=10 B2=15 B3=30 C1=18 C2=21 D1=24 D2=22 E1=27 E2=12 E3=9 F1=14 F2=8"
+
+// Loom No. 2 has the circuit A–B–E–D, and the lever moves three of its chains.
+pub const hopping_loom = "/?machine=loom-2"

@@ -1,5 +1,5 @@
 import test_tabs { BrowserTab, css, open_tab }
-import ./player { fit, loom }
+import ./player { fit, hopping_loom, loom }
 
 with test_tabs
 
@@ -64,4 +64,12 @@ test "a circuit has to come to one" {
   expect fractions(tab) == "B2×C2×F2×E1 C1×F1×E3×B3 1"
   fit(tab, "B2=15 C1=18 C2=21 F1=14 E1=27 B3=30")
   expect tab.texts(css(".remainder .ratio > span")) == ["8", "9"]
+}
+
+test "a circuit that the lever changes has an equation for each position" {
+  tab = open_tab(hopping_loom)
+  tab.click("A–B–E–D–A ▲")
+  expect fractions(tab) == "A1×B3×E3×D1 B1×E1×D2×A3 1"
+  tab.click("A–B–E–D–A ▼")
+  expect fractions(tab) == "A1×B3×E3×D1 B1×E2×D3×A2 1"
 }
