@@ -1,5 +1,6 @@
 import ./model { Model, Serial }
 import ./puzzle { Puzzle }
+import ./samples { two_squares, two_squares_teeth }
 import ./setter { set_puzzle }
 
 fn solved_bench(puzzle: Puzzle) -> Bench {
@@ -25,9 +26,9 @@ test "the answer agrees with every gauge, and no swap of two sprockets does" {
 
 // A move with no sprocket empties its seat.
 test "a circuit is named as jammed exactly when the machine can't turn" (moves: List<(u8, u8?)>) {
-  set_time_limit(120s)
-  orrery = set_puzzle(Serial { model: :orrery, number: 1 })
-  var bench = solved_bench(orrery)
+  var bench = Bench(two_squares_teeth)
+  for seat, count in two_squares_teeth { bench.fit(seat, count) }
+  expect inspect(two_squares(), bench).jams.is_empty()
   for (place, choice) in moves {
     seat = Int(place) % bench.stock.size
     if choice is some(at) {
@@ -37,7 +38,7 @@ test "a circuit is named as jammed exactly when the machine can't turn" (moves: 
     }
   }
 
-  inspection = inspect(orrery.riddle.machine, bench)
+  inspection = inspect(two_squares(), bench)
   for lever in Lever.all {
     named = inspection.jams.filter(jam => jam.lever == lever)
     expect named.is_empty() == inspection.motion(lever).jams.is_empty()

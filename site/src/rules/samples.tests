@@ -31,6 +31,27 @@ pub fn square() -> Machine {
   ) else panic("the sample is sound")
 }
 
+// A, B and C stand over D, E and F, and every pair of neighbors is chained. The lever moves both
+// ends of the chain from C to F.
+pub fn two_squares() -> Machine {
+  Machine.of(
+    List.filled_by(6, at => Cell { column: at % 3, row: at / 3 }),
+    [0, 1, 1, 2, 0, 3, 1, 4, 3, 4, 4, 5, 2, 5, 2, 5],
+    [
+      Chain { from: fixed(0, 0), to: fixed(1, 1) },
+      Chain { from: fixed(1, 2), to: fixed(2, 3) },
+      Chain { from: fixed(0, 4), to: fixed(3, 5) },
+      Chain { from: fixed(1, 6), to: fixed(4, 7) },
+      Chain { from: fixed(3, 8), to: fixed(4, 9) },
+      Chain { from: fixed(4, 10), to: fixed(5, 11) },
+      Chain { from: End { shaft: 2, up: 12, down: 14 }, to: End { shaft: 5, up: 13, down: 15 } },
+    ],
+  ) else panic("the sample is sound")
+}
+
+// With these, its shafts turn in the proportions 1, 2, 3, 5, 7 and 4.
+pub const two_squares_teeth: List<Teeth> = [12, 6, 15, 10, 35, 7, 28, 8, 42, 30, 36, 63, 24, 18, 44, 33]
+
 // A zero leaves its seat empty.
 pub fn fitting(counts: [Int]) -> List<Teeth?> { counts.map(count => Teeth.of(count)) }
 
