@@ -9,6 +9,13 @@ pub type Notes { pub readonly marks: List<Mark> = [] }
   claim every a in @marks {
     every b in @marks { a == b or not clash(a, b) }
   }
+  claim every has in @marks {
+    every lacks in @marks {
+      if has.divides and not lacks.divides and has.power.prime == lacks.power.prime {
+        has.power.exponent < lacks.power.exponent
+      }
+    }
+  }
 
 pub fn Notes.new() -> Notes { Notes {} }
 

@@ -50,7 +50,9 @@ pub fn two_squares() -> Machine {
 }
 
 // With these, its shafts turn in the proportions 1, 2, 3, 5, 7 and 4.
-pub const two_squares_teeth: List<Teeth> = [12, 6, 15, 10, 35, 7, 28, 8, 42, 30, 36, 63, 24, 18, 44, 33]
+pub const two_squares_teeth: List<Teeth> = [
+  12, 6, 15, 10, 35, 7, 28, 8, 42, 30, 36, 63, 24, 18, 44, 33,
+]
 
 // A zero leaves its seat empty.
 pub fn fitting(counts: [Int]) -> List<Teeth?> { counts.map(count => Teeth.of(count)) }
