@@ -80,7 +80,9 @@ error and not give a wrong answer.
 | The rest | The views, each with its own style sheet. workshop.stet puts them together |
 
 Saved games and links name a puzzle by its model and number, so a change to what the setter draws
-changes their puzzles. A test pins the first of each model.
+changes their puzzles. rules/fingerprints.txt records all 39,996: frame, readings, stock and answer.
+`stet test` compares about 2,700 with it, and slow/every_serial.sh compares them all, so run that
+after any change to the setter, the clues or the deduction.
 
 The page uses Stet's look, icons, dialog, tooltips, shortcuts and undo, and the drag helper of
 extra/sortable. It leaves out `Sortable` itself, since seats aren't a list to put in order;
