@@ -1,5 +1,8 @@
-import test_tabs { css, open_tab }
-import ./player { fit, gauge, hopping_loom, loom, loom_answer, status, whisk_answer }
+import test_tabs { BrowserTab, css, open_tab }
+import ./player {
+  fit, gauge, hopping_loom, loom, loom_answer, open_saved, orrery_answer, seat, status,
+  whisk_answer,
+}
 
 with test_tabs
 
@@ -65,4 +68,46 @@ test "a jam that only the lever would bring is announced, and drawn once it's pu
   expect gauge(tab, "D") == "▲8✓|▼108/5jammed" and tab.count(css(".chain.jammed")) == 0
   tab.click("Lever up")
   expect tab.count(css(".chain.jammed")) == 4
+}
+
+fn red_chains(tab: BrowserTab) -> Text {
+  all = ["A1-B1", "A2-E1", "A3-E1", "B2-C1", "B3-F1", "C2-G1", "E2-F2", "E3-F2", "F3-G2"]
+  red = all.filter(seats => tab.count(css(".chain.jammed[data-seats={seats}]")) == 1)
+  expect tab.count(css(".chain.jammed")) == red.size
+  red.join(" ")
+}
+
+test "when two circuits jam, both are red, even though the way round both of them agrees" {
+  set_time_limit(120s)
+  tab = open_saved("orrery-5", orrery_answer)
+  fit(tab, "A1=21")
+
+  // A1 and C2 have swapped 25 and 21.
+  expect red_chains(tab) == "A1-B1 A2-E1 B2-C1 B3-F1 C2-G1 E2-F2 F3-G2"
+  expect status(tab)
+    == "Jammed with the lever up: once round A–B–F–E–A multiplies the speed by 21/25."
+  tab.click("Lever up")
+  expect red_chains(tab) == "A1-B1 A3-E1 B2-C1 B3-F1 C2-G1 E3-F2 F3-G2"
+  expect status(tab)
+    == "Jammed with the lever down: once round A–B–F–E–A multiplies the speed by 21/25."
+}
+
+test "an open circuit isn't red beside a jammed one, and a jam is red only in its own position" {
+  set_time_limit(120s)
+  tab = open_saved("orrery-5", orrery_answer)
+  tab.click(seat("A1"))
+  tab.click("Take 25 off")
+  tab.press("escape")
+  fit(tab, "C2=25")
+  expect red_chains(tab) == "B2-C1 B3-F1 C2-G1 F3-G2"
+  expect status(tab)
+    == "Jammed with the lever up: once round B–C–G–F–B multiplies the speed by 25/21."
+  fit(tab, "C2=21")
+  expect red_chains(tab) == "" and status(tab) == "20 of 21 fitted · 8 of 8 readings agree"
+
+  // Only the chain that the lever moves onto A3 is wrong now.
+  fit(tab, "A1=25 A3=8")
+  expect red_chains(tab) == "" and status(tab).starts_with("Jammed with the lever down")
+  tab.click("Lever up")
+  expect red_chains(tab) == "A1-B1 A3-E1 B2-C1 B3-F1 C2-G1 E3-F2 F3-G2"
 }

@@ -2,7 +2,7 @@
 //
 //     lever up:    A1 → B1, B3 → C2      B turns at 28 and C at 63/4
 //     lever down:  A2 → B1, B2 → C1      B turns at 20 and C at 80/9
-import test_tabs { BrowserTab, css }
+import test_tabs { BrowserTab, css, open_tab }
 
 pub const whisk_answer = "A1=14 A2=10 B1=6 B2=8 B3=9 C1=18 C2=16"
 
@@ -17,6 +17,15 @@ pub fn fit(tab: BrowserTab, arrangement: Str) {
     tab.click(sprocket(count else panic("a pair is written as A1=14")))
     tab.click(seat(name))
   }
+}
+
+// Opens a machine with a saved count on each seat, which is quicker than fitting a large one.
+pub fn open_saved(slug: Str, counts: Str) -> BrowserTab {
+  seats = counts.split(' ').map(count => "\{\"teeth\":{count},\"marks\":[]\}")
+  tab = open_tab("/")
+  tab.store(:local, "teeth/{slug}", "\{\"seats\":[{seats.join(",")}]\}")
+  tab.visit("/?machine={slug}")
+  tab
 }
 
 // What each seat shows: its count, or its name if it's empty.
@@ -38,3 +47,7 @@ pub const loom_answer =
 
 // Loom No. 2 has the circuit A–B–E–D, and the lever moves three of its chains.
 pub const hopping_loom = "/?machine=loom-2"
+
+// Orrery No. 5 has the circuits A–B–F–E and B–C–G–F, which share the chain B3–F1, and a third round
+// both. The lever moves A2–E1 to A3, and E2–F2 to E3. H hangs from G3, and D from H1.
+pub const orrery_answer = "25 11 10 30 12 13 14 21 28 8 33 20 22 26 16 24 27 18 9 35 15"

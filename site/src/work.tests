@@ -1,7 +1,7 @@
 // What the first release wrote to the browser has to go on meaning the same. These run the page's
 // own JavaScript, where the setter could differ from the one that the rules' tests run.
 import test_tabs { css, open_tab }
-import ./player { hubs, status }
+import ./player { hubs, open_saved, status }
 
 test "an old link, with an old save of its answer, still opens solved" with test_tabs {
   (slug, answer) = each(
@@ -9,10 +9,7 @@ test "an old link, with an old save of its answer, still opens solved" with test
     ("orrery-9", "12 14 24 32 30 10 25 15 20 11 8 9 35 22 26 28 13 33 21 27"),
   )
 
-  seats = answer.split(' ').map(count => "\{\"teeth\":{count},\"marks\":[]\}")
-  tab = open_tab("/")
-  tab.store(:local, "teeth/{slug}", "\{\"seats\":[{seats.join(",")}]\}")
-  tab.visit("/?machine={slug}")
+  tab = open_saved(slug, answer)
   expect hubs(tab) == answer and status(tab) == "Solved! Every reading agrees."
 }
 
