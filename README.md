@@ -55,7 +55,8 @@ both positions of the lever, and gives every reading. That's `Trial.fits`, in ri
 - **A shaft's speed is the exact ratio of its turns to the crank's, times 12,** in lowest terms.
 - **No sprocket is on two seats, or comes from outside the stock.** A move changes only the seat
   that the sprocket goes to and the one that it leaves.
-- **Every shaft has two or three seats.** That's checked as each machine is made.
+- **Every shaft has two or three seats, each seat belongs to one chain,** and no two chains join the
+  same shafts. That's checked as each machine is made.
 - **Notes on a seat never both claim and deny a factor.** Which sprockets they allow is only tested.
 
 The proofs are about calls that return. They don't rule out an overflow, which would stop with an

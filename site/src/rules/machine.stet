@@ -34,6 +34,14 @@ pub data Chain { from: End, to: End }
 
 pub fn Chain.hops(self) -> Bool { @from.hops() or @to.hops() }
 
+pub fn Chain.joins(self, a: Shaft, b: Shaft) -> Bool {
+  (@from.shaft == a and @to.shaft == b) or (@from.shaft == b and @to.shaft == a)
+}
+
+fn Chain.uses(self, seat: Seat) -> Bool {
+  @from.up == seat or @from.down == seat or @to.up == seat or @to.down == seat
+}
+
 // `shafts` says where on the grid each shaft stands, and `seats` which shaft each seat is on.
 pub type Machine {
   pub readonly shafts: List<Cell>,
@@ -45,12 +53,20 @@ pub type Machine {
   claim every chain in @chains {
     is_mounted(chain.from, @shafts.size, @seats) and is_mounted(chain.to, @shafts.size, @seats)
   }
+  claim every seat in 0..@seats.size { @chains.count(chain => chain.uses(seat)) == 1 }
+
+  // So a list of shafts says which chains it goes along, and a circuit has at least three.
+  claim every chain in @chains { chain.from.shaft != chain.to.shaft }
+  claim every a in @chains {
+    every b in @chains { a == b or not a.joins(b.from.shaft, b.to.shaft) }
+  }
 
 fn is_mounted(end: End, shaft_count: Int, seats: [Shaft]) -> Bool {
   end.shaft < shaft_count and seats.get(end.up) == end.shaft and seats.get(end.down) == end.shaft
 }
 
-// Returns none unless every shaft has two or three seats, and every chain ends on them.
+// Returns none unless every shaft has two or three seats, each seat is on one chain, and every
+// chain has two shafts that no other joins.
 pub fn Machine.of(shafts: List<Cell>, seats: List<Shaft>, chains: List<Chain>) -> Machine? {
   if shafts.is_empty() { return none }
   for shaft in 0..shafts.size {
@@ -60,6 +76,12 @@ pub fn Machine.of(shafts: List<Cell>, seats: List<Shaft>, chains: List<Chain>) -
   for chain in chains {
     if not is_mounted(chain.from, shafts.size, seats) { return none }
     if not is_mounted(chain.to, shafts.size, seats) { return none }
+    (from, to) = (chain.from.shaft, chain.to.shaft)
+    if from == to or chains.any(other => other != chain and other.joins(from, to)) { return none }
+  }
+
+  for seat in 0..seats.size {
+    if chains.count(chain => chain.uses(seat)) != 1 { return none }
   }
 
   Machine { shafts, seats, chains }

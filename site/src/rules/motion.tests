@@ -1,4 +1,4 @@
-import ./samples { fitting, row_of_three, square }
+import ./samples { fitting, fixed, row_of_three, square }
 
 fn speeds(machine: Machine, lever: Lever, counts: [Int]) -> Text {
   motion = run(machine, lever, fitting(counts))
@@ -36,4 +36,18 @@ test "a shaft needs two or three seats, and a chain has to end on its own shaft'
   expect Machine.of(good.shafts, [0, 0, 1, 1, 2], []) is none
   expect Machine.of(good.shafts, good.seats.reversed(), good.chains) is none
   expect good.seat_name(3) == "B2" and good.seat_name(4) == "C1"
+}
+
+test "a seat needs just one chain, and a chain needs two shafts that no other joins" {
+  cells = square().shafts
+  ring = square().chains
+  expect Machine.of(cells, square().seats, ring[1..].list()) is none
+  expect Machine.of(cells, square().seats, ring + [ring[0]]) is none
+  expect Machine.of(cells[..1].list(), [0, 0], [Chain { from: fixed(0, 0), to: fixed(0, 1) }])
+    is none
+  expect Machine.of(
+    cells[..2].list(),
+    [0, 0, 1, 1],
+    [Chain { from: fixed(0, 0), to: fixed(1, 2) }, Chain { from: fixed(1, 3), to: fixed(0, 1) }],
+  ) is none
 }
