@@ -48,7 +48,8 @@ both positions of the lever, and gives every reading. That's `Trial.fits`, in ri
   and no other. The setter's proposals are checked on every call, by a check that's proved: the
   deduction never crosses off an arrangement that fits, and the one that's left is run.
 - **The equations are true.** The one for any reading, pair of readings or circuit holds for the
-  answer. Dividing the player's own sprockets out of it is only tested.
+  answer. With the player's own sprockets divided out, it holds for just the same ways of filling
+  the empty seats.
 - **A chain with both its sprockets agrees on its speeds or is listed as jammed,** however much of
   the machine is fitted, and nothing is listed if any speeds at all would suit the chains. Naming
   the circuit, and drawing it in red, are only tested.

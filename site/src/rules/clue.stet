@@ -3,7 +3,7 @@
 import ./fraction { Fraction }
 import ./machine { Lever, Machine, Shaft, Teeth, crank, crank_rpm }
 import ./proportion
-import ./quotient { Quotient, product }
+import ./quotient { Quotient, completes, fitted_product, product, product_splits }
 import ./riddle { Reading, Riddle, Trial, crank_reading }
 import ./route { Route, routes_from }
 
@@ -26,12 +26,39 @@ pub spec fn Clue.follows_from(self, riddle: Riddle) -> Bool {
 
 // What the clue says of its empty seats, once the sprockets that are fitted have been divided out.
 pub fn Clue.remainder(self, fitted: [Teeth?]) -> Clue {
+  claim result.source == @source
+  claim every seat in result.gearing.over + result.gearing.under { fitted[seat] is none }
+  claim every teeth: List<Teeth> {
+    if completes(teeth, fitted) { result.holds(teeth) == @holds(teeth) }
+  }
+
   known = @gearing.keeping(seat => fitted[seat] is not none)
-  Clue {
+  value = known.value(fitted) else panic("only fitted seats were kept")
+  rest = Clue {
     gearing: @gearing.keeping(seat => fitted[seat] is none),
-    ratio: @ratio.over(known.value(fitted) else panic("only fitted seats were kept")),
+    ratio: @ratio.over(value),
     source: @source,
   }
+
+  prove every teeth: List<Teeth> {
+    if completes(teeth, fitted) { rest.holds(teeth) == @holds(teeth) }
+  } by {
+    product_splits(@gearing.over, fitted, teeth)
+    product_splits(@gearing.under, fitted, teeth)
+    spec (above, below) = (fitted_product(known.over, fitted), fitted_product(known.under, fitted))
+    spec (left, right) = (rest.ratio.top * @ratio.bottom, rest.ratio.bottom * @ratio.top)
+    proportion.carries(value.top, value.bottom, above, below, left, right)
+    proportion.balances_alike(
+      rest.ratio.bottom,
+      rest.ratio.top,
+      above * @ratio.bottom,
+      below * @ratio.top,
+      product(rest.gearing.over, teeth),
+      product(rest.gearing.under, teeth),
+    )
+  }
+
+  rest
 }
 
 // A clue for each circuit, and for each pair of readings. The crank's speed counts as a reading.

@@ -68,6 +68,11 @@ fn Quotient.canceled(self) -> Quotient {
 
 // What the quotient comes to, or none while one of its seats is empty.
 pub fn Quotient.value(self, fitted: [Teeth?]) -> Fraction? {
+  spec above = fitted_product(@over, fitted)
+  spec below = fitted_product(@under, fitted)
+  claim (result is none) == (above == 0 or below == 0)
+  claim if result is some(value) { value.top * below == above * value.bottom }
+
   var top = 1, bottom = 1
   for seat in @over { top *= try fitted[seat] }
   for seat in @under { bottom *= try fitted[seat] }
@@ -87,6 +92,35 @@ pub spec fn product(seats: [Seat], teeth: [Teeth]) -> Int {
 }
 
 pub spec fn teeth_at(seat: Seat, teeth: [Teeth]) -> Int { teeth.get(seat) else 1 }
+
+// The product of the sprockets that are on these seats, which is 0 while any of them is empty.
+pub spec fn fitted_product(seats: [Seat], fitted: [Teeth?]) -> Int {
+  claim result >= 0 and (result > 0) == every seat in seats { fitted_at(seat, fitted) > 0 }
+
+  last = seats.last() else return 1
+  fitted_product(seats[..seats.size - 1], fitted) * fitted_at(last, fitted)
+}
+
+pub spec fn fitted_at(seat: Seat, fitted: [Teeth?]) -> Int {
+  if fitted.get(seat) is some(some(count)) { count } else { 0 }
+}
+
+// Whether `teeth` keeps every sprocket that's been fitted, and fills the seats that are empty.
+pub spec fn completes(teeth: [Teeth], fitted: [Teeth?]) -> Bool {
+  teeth.size == fitted.size and every seat in 0..fitted.size {
+    fitted[seat] is none or fitted[seat] == teeth[seat]
+  }
+}
+
+// A product is that of its empty seats, times that of its fitted ones.
+pub proof fn product_splits(seats: [Seat], fitted: [Teeth?], teeth: [Teeth]) {
+  require completes(teeth, fitted), every seat in seats { seat < fitted.size }
+  claim product(seats, teeth)
+    == product(seats.filter(seat => fitted[seat] is none), teeth)
+      * fitted_product(seats.filter(seat => fitted[seat] is not none), fitted)
+
+  if seats.size > 0 { product_splits(seats[..seats.size - 1], fitted, teeth) }
+}
 
 pub proof fn product_joined(left: [Seat], right: [Seat], teeth: [Teeth]) {
   claim product(left + right, teeth) == product(left, teeth) * product(right, teeth)
