@@ -54,6 +54,8 @@ both positions of the lever, and gives every reading. That's `Trial.fits`, in ri
   the machine is fitted, and nothing is listed if any speeds at all would suit the chains. Naming
   the circuit, and drawing it in red, are only tested.
 - **A shaft's speed is the exact ratio of its turns to the crank's, times 12,** in lowest terms.
+- **A gauge never misleads.** If the fitted chains can turn at all, a gauge that ticks its reading
+  is right, and one that shows another speed shows the true one.
 - **No sprocket is on two seats, or comes from outside the stock.** A move changes only the seat
   that the sprocket goes to and the one that it leaves.
 - **Every shaft has two or three seats, each seat belongs to one chain,** and no two chains join the

@@ -2,14 +2,12 @@
 
 pub type Positive = Int where it > 0
 
-// Only `Fraction.new` makes one, so it's always in lowest terms.
+// It's always in lowest terms, so `==` says whether two fractions are the same number.
 pub type Fraction { pub readonly top: Positive, pub readonly bottom: Positive }
+  claim are_coprime(@top, @bottom)
 
 pub fn Fraction.new(top: Positive, bottom: Positive = 1) -> Fraction {
   claim result.top * bottom == top * result.bottom
-  claim every divisor: Positive {
-    if result.top % divisor == 0 and result.bottom % divisor == 0 { divisor == 1 }
-  }
 
   common = top.gcd(bottom)
   prove every divisor: Positive {
@@ -26,6 +24,31 @@ pub fn Fraction.new(top: Positive, bottom: Positive = 1) -> Fraction {
 proof fn divides_both_steps(number: Int, first: Int, second: Int) {
   require number > 0, first > 0, second > 0, number % first == 0, number / first % second == 0
   claim number % (first * second) == 0 and first * second <= number
+}
+
+pub proof fn is_written_one_way(a: Fraction, b: Fraction) {
+  claim (a == b) == (a.top * b.bottom == b.top * a.bottom)
+
+  if a.top * b.bottom == b.top * a.bottom {
+    lowest_terms_are_least(a.top, a.bottom, b.top, b.bottom)
+    lowest_terms_are_least(b.top, b.bottom, a.top, a.bottom)
+  }
+}
+
+spec fn are_coprime(a: Int, b: Int) -> Bool {
+  every divisor: Positive {
+    if a % divisor == 0 and b % divisor == 0 { divisor == 1 }
+  }
+}
+
+// This follows Euclid's algorithm, which takes the smaller number from the larger.
+proof fn lowest_terms_are_least(top: Positive, bottom: Positive, a: Positive, b: Positive) {
+  require are_coprime(top, bottom), top * b == a * bottom
+  decreases top + bottom
+  claim top <= a and bottom <= b
+
+  if top > bottom { lowest_terms_are_least(top - bottom, bottom, a - b, b) }
+  if top < bottom { lowest_terms_are_least(top, bottom - top, a, b - a) }
 }
 
 pub fn Fraction.over(self, other: Fraction) -> Fraction {

@@ -107,9 +107,8 @@ pub spec fn fitted_at(seat: Seat, fitted: [Teeth?]) -> Int {
 
 // Whether `teeth` keeps every sprocket that's been fitted, and fills the seats that are empty.
 pub spec fn completes(teeth: [Teeth], fitted: [Teeth?]) -> Bool {
-  teeth.size == fitted.size and every seat in 0..fitted.size {
-    fitted[seat] is none or fitted[seat] == teeth[seat]
-  }
+  teeth.size == fitted.size
+    and every seat in 0..fitted.size { fitted[seat] is none or fitted[seat] == teeth[seat] }
 }
 
 // A product is that of its empty seats, times that of its fitted ones.

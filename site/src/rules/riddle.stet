@@ -1,5 +1,5 @@
 // All that the player is told, and what it means for an arrangement of the stock to fit it.
-import ./fraction { Fraction }
+import ./fraction { Fraction, is_written_one_way }
 import ./machine { Lever, Machine, Shaft, Teeth, crank, crank_rpm }
 
 pub data Reading { shaft: Shaft, lever: Lever, rpm: Fraction }
@@ -32,4 +32,11 @@ pub spec fn Trial.fits(self, riddle: Riddle) -> Bool {
 
 pub spec fn Reading.is_given_by(self, turns: [Int]) -> Bool {
   @shaft < turns.size and @rpm.top * turns[crank] == crank_rpm * turns[@shaft] * @rpm.bottom
+}
+
+pub proof fn has_one_speed(reading: Reading, rpm: Fraction, turns: [Int]) {
+  require Reading { ..reading, rpm }.is_given_by(turns), turns[crank] > 0
+  claim reading.is_given_by(turns) == (rpm == reading.rpm)
+
+  is_written_one_way(rpm, reading.rpm)
 }
