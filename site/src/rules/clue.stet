@@ -200,6 +200,7 @@ pub fn circuits(riddle: Riddle) -> List<Clue> {
 // Each circuit is taken from its first shaft, and in just one of its two directions.
 pub fn circuit_routes(machine: Machine) -> List<Route> {
   claim every route in result { route.is_circuit() and route.is_true_of(machine) }
+  claim every route in result { route.follows(machine) }
 
   var found = List<Route>()
   for start in 0..machine.shafts.size {

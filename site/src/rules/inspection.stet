@@ -1,10 +1,12 @@
 // Compares the machine as it stands with the riddle, for the gauges and the status line.
 import ./bench { Bench }
+import ./circuit { Rig, goes_along }
 import ./clue { circuit_routes }
 import ./fraction { Fraction }
-import ./machine { Chain, Lever, Machine, Shaft, crank }
-import ./motion { Motion, run, suits }
+import ./machine { Chain, Lever, Machine, Shaft, Teeth, crank }
+import ./motion { Motion, run, suited_circuits_agree, suits }
 import ./riddle { Reading, Riddle, has_one_speed }
+import ./route { Route, multiplies_out }
 
 // `gain` is what one trip round the circuit would multiply the speed by.
 pub data Jam { lever: Lever, shafts: List<Shaft>, gain: Fraction }
@@ -14,22 +16,65 @@ pub type Finding = untested | agrees | differs(Fraction) | stuck
 pub type Inspection { up: Motion, down: Motion, pub readonly jams: List<Jam> }
 
 pub fn inspect(machine: Machine, bench: Bench) -> Inspection {
-  // If any speeds at all would suit the fitted chains, the gauges tell the truth about those.
+  // Each circuit that's named does disagree, and by just the gain that's given.
+  claim every jam in result.jams { jam.is_true_of(machine, bench.fitted) }
+
+  // If any speeds at all would suit the fitted chains, nothing is named or red, and the gauges tell
+  // the truth about those speeds.
+  claim every lever: Lever {
+    every turns: List<Int> {
+      if suits(turns, machine, lever, bench.fitted) {
+        (every jam in result.jams { jam.lever != lever })
+          and every chain in machine.chains { not result.is_jammed(chain, lever) }
+      }
+    }
+  }
+
   claim every reading: Reading {
     every turns: List<Int> {
-      if suits(turns, machine, reading.lever, bench.fitted)
+      if reading.shaft < turns.size
+          and suits(turns, machine, reading.lever, bench.fitted)
           and result.check(reading) returns finding {
         finding.is_true_of(reading, turns)
       }
     }
   }
 
-  jams = circuit_routes(machine).filter_map(route => {
-    gain = try route.gearing.value(bench.fitted)
-    if gain == Fraction(1) { none } else { Jam { lever: route.lever, shafts: route.shafts, gain } }
-  })
-
+  jams = find_jams(machine, bench.fitted)
   Inspection { up: run(machine, :up, bench.fitted), down: run(machine, :down, bench.fitted), jams }
+}
+
+fn find_jams(machine: Machine, fitted: [Teeth?]) -> List<Jam> {
+  claim every jam in result { jam.is_true_of(machine, fitted) }
+  claim every jam in result {
+    every turns: List<Int> { not suits(turns, machine, jam.lever, fitted) }
+  }
+
+  var jams = List<Jam>()
+  for route in circuit_routes(machine) {
+    if jam_on(route, machine, fitted) is some(jam) { jams.push(jam) }
+  }
+
+  jams
+}
+
+fn jam_on(route: Route, machine: Machine, fitted: [Teeth?]) -> Jam? {
+  spec rig = Rig { machine, lever: route.lever, fitted }
+  proved require route.is_circuit() and route.follows(machine)
+  claim (result is not none) == rig.disagrees(route.shafts)
+  claim if result is some(jam) {
+    jam.lever == route.lever and jam.shafts == route.shafts and jam.is_true_of(machine, fitted)
+  }
+
+  claim every turns: List<Int> {
+    if suits(turns, machine, route.lever, fitted) { result is none }
+  } by {
+    suited_circuits_agree(machine, route.lever, fitted, route.shafts, turns)
+  }
+
+  proof multiplies_out(route.gearing.over, route.gearing.under, route.shafts, rig)
+  gain = try route.gearing.value(fitted)
+  if gain == Fraction(1) { none } else { Jam { lever: route.lever, shafts: route.shafts, gain } }
 }
 
 pub fn Inspection.motion(self, lever: Lever) -> read Motion {
@@ -67,10 +112,16 @@ pub fn Inspection.count_agreeing(self, riddle: Riddle) -> Int {
 
 // Whether the chain is part of a circuit that's jammed.
 pub fn Inspection.is_jammed(self, chain: Chain, lever: Lever) -> Bool {
+  claim result
+    == (@motion(lever).jams.has(chain)
+      or any jam in @jams { jam.lever == lever and goes_along(jam.shafts, chain) })
+
   @motion(lever).jams.has(chain) or @jams.any(jam => jam.lever == lever and jam.passes(chain))
 }
 
 fn Jam.passes(self, chain: Chain) -> Bool {
+  claim result == goes_along(@shafts, chain)
+
   for at in 1..@shafts.size {
     span = (@shafts[at - 1], @shafts[at])
     if span == (chain.from.shaft, chain.to.shaft) or span == (chain.to.shaft, chain.from.shaft) {
@@ -90,4 +141,9 @@ spec fn Finding.is_true_of(self, reading: Reading, turns: [Int]) -> Bool {
       Reading { ..reading, rpm }.is_given_by(turns) and not reading.is_given_by(turns)
     :stuck => false
   }
+}
+
+spec fn Jam.is_true_of(self, machine: Machine, fitted: [Teeth?]) -> Bool {
+  rig = Rig { machine, lever: @lever, fitted }
+  rig.disagrees(@shafts) and @gain.top * rig.driven(@shafts) == rig.driving(@shafts) * @gain.bottom
 }

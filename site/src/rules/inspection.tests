@@ -1,4 +1,3 @@
-import ./machine { Teeth }
 import ./model { Model, Serial }
 import ./puzzle { Puzzle }
 import ./samples { two_squares, two_squares_teeth }

@@ -101,6 +101,23 @@ pub spec fn Machine.can_turn(self, lever: Lever, teeth: [Teeth], turns: [Int]) -
     and (every chain in @chains { chain.agrees(lever, teeth, turns) })
 }
 
+pub spec fn Machine.has_chain(self, a: Shaft, b: Shaft) -> Bool {
+  any chain in @chains { chain.joins(a, b) }
+}
+
+// The seat at the near end of the chain between two shafts.
+pub spec fn Machine.seat_toward(self, lever: Lever, near: Shaft, far: Shaft) -> Seat? {
+  claim (result is not none) == @has_chain(near, far)
+  claim every chain in @chains {
+    if chain.joins(near, far) {
+      result == (if chain.from.shaft == near { chain.from } else { chain.to }).seat(lever)
+    }
+  }
+
+  chain = try @chains.first_where(chain => chain.joins(near, far))
+  (if chain.from.shaft == near { chain.from } else { chain.to }).seat(lever)
+}
+
 pub fn shaft_name(shaft: Shaft) -> Text { "{Char(u8('A' + shaft))}" }
 
 pub fn circuit_name(shafts: [Shaft]) -> Text { shafts.map(shaft => shaft_name(shaft)).join("–") }

@@ -1,4 +1,5 @@
 // Works out how a machine turns with the sprockets that have been fitted so far.
+import ./circuit { Rig, carries_speed, is_taut_throughout }
 import ./fraction { Fraction }
 import ./machine { Chain, Lever, Machine, Shaft, Teeth, crank, crank_rpm }
 import ./proportion
@@ -153,6 +154,33 @@ pub spec fn Motion.is_in_step_with(self, turns: [Int]) -> Bool {
     every b in 0..turns.size {
       if @trains[a] == @trains[b] { @turns[a] * turns[b] == @turns[b] * turns[a] }
     }
+  }
+}
+
+// No circuit disagrees if any speeds at all would suit the chains.
+pub proof fn suited_circuits_agree(
+  machine: Machine,
+  lever: Lever,
+  fitted: [Teeth?],
+  shafts: [Shaft],
+  turns: [Int],
+) {
+  spec rig = Rig { machine, lever, fitted }
+
+  require fitted.size <= Size.max_items(), suits(turns, machine, lever, fitted)
+
+  claim not rig.disagrees(shafts)
+
+  if rig.disagrees(shafts) {
+    is_taut_throughout(rig, shafts)
+    prove every chain in machine.chains {
+      if rig.is_taut(chain.from.shaft, chain.to.shaft) {
+        rig.agrees(chain.from.shaft, chain.to.shaft, turns)
+      }
+    }
+
+    prove rig.agrees_along(shafts, turns)
+    carries_speed(rig, shafts, turns)
   }
 }
 

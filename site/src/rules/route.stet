@@ -1,7 +1,8 @@
 // The ways to get from one shaft to another along the chains. Each chain on the way multiplies the
 // speed by the teeth at its near end, and divides it by the teeth at its far end.
-import ./machine { End, Lever, Machine, Shaft, Teeth }
-import ./quotient { Quotient, product }
+import ./circuit { Rig, is_simple }
+import ./machine { End, Lever, Machine, Seat, Shaft, Teeth }
+import ./quotient { Quotient, fitted_product, product }
 
 // `shafts` has every shaft on the way, with `start` first and `end` last.
 pub data Route { lever: Lever, start: Shaft, end: Shaft, shafts: List<Shaft>, gearing: Quotient }
@@ -11,14 +12,16 @@ pub fn Route.is_circuit(self) -> Bool { @start == @end and @shafts.size > 1 }
 // Every route from `start` that passes no shaft twice, though it may end where it began.
 pub fn routes_from(machine: Machine, lever: Lever, start: Shaft) -> List<Route> {
   require start < machine.shafts.size
-  claim every route in result { route.is_true_of(machine) }
+  claim every route in result { route.is_true_of(machine) and route.follows(machine) }
+  claim every route in result { route.lever == lever and route.start == start }
 
   var found: List<Route> = [
     Route { lever, start, end: start, shafts: [start], gearing: Quotient {} },
   ]
   var next = 0
   while next < found.size {
-    invariant every route in found { route.is_true_of(machine) }
+    invariant every route in found { route.is_true_of(machine) and route.follows(machine) }
+    invariant every route in found { route.lever == lever and route.start == start }
 
     found.append(found[next].continuations(machine))
     next += 1
@@ -28,8 +31,9 @@ pub fn routes_from(machine: Machine, lever: Lever, start: Shaft) -> List<Route> 
 }
 
 fn Route.continuations(self, machine: Machine) -> List<Route> {
-  proved require @is_true_of(machine)
-  claim every route in result { route.is_true_of(machine) }
+  proved require @is_true_of(machine) and @follows(machine)
+  claim every route in result { route.is_true_of(machine) and route.follows(machine) }
+  claim every route in result { route.lever == @lever and route.start == @start }
 
   var found = List<Route>()
   for chain in machine.chains {
@@ -46,6 +50,10 @@ fn Route.continuations(self, machine: Machine) -> List<Route> {
 }
 
 fn Route.may_go_on_to(self, shaft: Shaft) -> Bool {
+  claim if is_simple(@shafts) and @shafts.first() == @start and @shafts.last() == @end {
+    result == is_simple(@shafts + [shaft])
+  }
+
   not @is_circuit() and (not @shafts.has(shaft) or (shaft == @start and @shafts.size > 2))
 }
 
@@ -56,6 +64,8 @@ fn Route.along(self, machine: Machine, near: End, far: End) -> Route {
   }
 
   claim result.is_true_of(machine)
+  claim result.lever == @lever and result.start == @start and result.shafts == @shafts + [far.shaft]
+  claim if @follows(machine) and is_simple(result.shafts) { result.follows(machine) }
 
   (driver, driven) = (near.seat(@lever), far.seat(@lever))
   gearing = Quotient { over: @gearing.over + [driver], under: @gearing.under + [driven] }
@@ -90,5 +100,37 @@ pub spec fn Route.is_true_of(self, machine: Machine) -> Bool {
     every turns: List<Int> {
       if machine.can_turn(@lever, teeth, turns) { @holds(teeth, turns) }
     }
+  }
+}
+
+// Whether the route's gearing has the seats at the ends of the chains between its shafts.
+pub spec fn Route.follows(self, machine: Machine) -> Bool {
+  is_simple(@shafts)
+    and @shafts[0] == @start
+    and @shafts[@shafts.size - 1] == @end
+    and is_gearing_of(@gearing.over, @gearing.under, @shafts, machine, @lever)
+}
+
+pub spec fn is_gearing_of(
+  over: [Seat],
+  under: [Seat],
+  shafts: [Shaft],
+  machine: Machine,
+  lever: Lever,
+) -> Bool {
+  over.size == shafts.size - 1 and under.size == over.size and every at in 0..over.size {
+    machine.seat_toward(lever, shafts[at], shafts[at + 1]) == over[at]
+      and machine.seat_toward(lever, shafts[at + 1], shafts[at]) == under[at]
+  }
+}
+
+pub proof fn multiplies_out(over: [Seat], under: [Seat], shafts: [Shaft], rig: Rig) {
+  require is_gearing_of(over, under, shafts, rig.machine, rig.lever)
+  claim fitted_product(over, rig.fitted) == rig.driving(shafts)
+  claim fitted_product(under, rig.fitted) == rig.driven(shafts)
+
+  last = over.size - 1
+  if last >= 0 {
+    multiplies_out(over[..last], under[..last], shafts[..last + 1], rig)
   }
 }
