@@ -3,6 +3,8 @@
 import ./machine { Chain, Lever, Machine, Seat, Shaft, Teeth }
 import ./quotient { fitted_at }
 
+part circuit_proofs
+
 // Any list of shafts at all, however long.
 pub spec data Walk { shafts: List<Shaft> }
 
@@ -17,6 +19,13 @@ pub spec fn is_simple(shafts: [Shaft]) -> Bool {
 
 pub spec fn is_closed(shafts: [Shaft]) -> Bool {
   is_simple(shafts) and shafts.size > 1 and shafts[0] == shafts[shafts.size - 1]
+}
+
+// A circuit can be written from any of its shafts, and either way round. This is one of those ways.
+pub spec fn is_in_order(shafts: [Shaft]) -> Bool {
+  shafts.size > 2
+    and (every shaft in shafts { shafts[0] <= shaft })
+    and shafts[1] < shafts[shafts.size - 2]
 }
 
 pub spec fn goes_along(shafts: [Shaft], chain: Chain) -> Bool {
@@ -83,22 +92,6 @@ pub spec fn Rig.agrees_along(self, shafts: [Shaft], turns: [Int]) -> Bool {
   every at in 1..shafts.size { @agrees(shafts[at - 1], shafts[at], turns) }
 }
 
-pub proof fn is_taut_throughout(rig: Rig, shafts: [Shaft]) {
-  claim (rig.driving(shafts) > 0 and rig.driven(shafts) > 0)
-    == every at in 1..shafts.size { rig.is_taut(shafts[at - 1], shafts[at]) }
-
-  if shafts.size > 1 { is_taut_throughout(rig, shafts[..shafts.size - 1]) }
-}
-
-// Along chains that agree, the speed changes by just their teeth.
-pub proof fn carries_speed(rig: Rig, shafts: [Shaft], turns: [Int]) {
-  spec last = shafts.size - 1
-
-  require last > 0, rig.agrees_along(shafts, turns)
-
-  claim shafts[0] < turns.size and shafts[last] < turns.size
-  claim turns[shafts[0]] * rig.driving(shafts) == turns[shafts[last]] * rig.driven(shafts)
-
-  prove rig.agrees(shafts[last - 1], shafts[last], turns)
-  if last > 1 { carries_speed(rig, shafts[..last], turns) }
+pub spec fn has_same_chains(a: [Shaft], b: [Shaft]) -> Bool {
+  every chain: Chain { goes_along(a, chain) == goes_along(b, chain) }
 }

@@ -1,5 +1,6 @@
 // The equations that a riddle's readings and circuits give. The player's workings, the hints and
 // the setter all use these same ones.
+import ./circuit { Walk, is_chained, is_closed, is_in_order }
 import ./fraction { Fraction }
 import ./machine { Lever, Machine, Shaft, Teeth, crank, crank_rpm }
 import ./proportion
@@ -201,9 +202,22 @@ pub fn circuits(riddle: Riddle) -> List<Clue> {
 pub fn circuit_routes(machine: Machine) -> List<Route> {
   claim every route in result { route.is_circuit() and route.is_true_of(machine) }
   claim every route in result { route.follows(machine) }
+  claim every lever: Lever {
+    every walk: Walk {
+      if is_sought(walk.shafts, machine) { has_route(result, lever, walk.shafts) }
+    }
+  }
 
   var found = List<Route>()
   for start in 0..machine.shafts.size {
+    invariant every lever: Lever {
+      every walk: Walk {
+        if is_sought(walk.shafts, machine) and walk.shafts[0] < start {
+          has_route(found, lever, walk.shafts)
+        }
+      }
+    }
+
     routes = routes_from(machine, :up, start) + routes_from(machine, :down, start)
     found.append(routes.filter(route => {
       route.is_circuit()
@@ -213,6 +227,14 @@ pub fn circuit_routes(machine: Machine) -> List<Route> {
   }
 
   found
+}
+
+pub spec fn is_sought(shafts: [Shaft], machine: Machine) -> Bool {
+  is_closed(shafts) and is_chained(shafts, machine) and is_in_order(shafts)
+}
+
+pub spec fn has_route(routes: [Route], lever: Lever, shafts: [Shaft]) -> Bool {
+  any route in routes { route.lever == lever and route.shafts == shafts }
 }
 
 pub spec fn is_given(reading: Reading, riddle: Riddle) -> Bool {

@@ -1,7 +1,7 @@
 // Compares the machine as it stands with the riddle, for the gauges and the status line.
 import ./bench { Bench }
-import ./circuit { Rig, goes_along }
-import ./clue { circuit_routes }
+import ./circuit { Rig, Walk, disagrees_in_order, goes_along, has_same_chains, put_in_order }
+import ./clue { circuit_routes, has_route, is_sought }
 import ./fraction { Fraction }
 import ./machine { Chain, Lever, Machine, Shaft, Teeth, crank }
 import ./motion { Motion, run, suited_circuits_agree, suits }
@@ -16,6 +16,17 @@ pub type Finding = untested | agrees | differs(Fraction) | stuck
 pub type Inspection { up: Motion, down: Motion, pub readonly jams: List<Jam> }
 
 pub fn inspect(machine: Machine, bench: Bench) -> Inspection {
+  // Every closed circuit that disagrees is named, and all its chains are red.
+  claim every lever: Lever {
+    every walk: Walk {
+      if Rig { machine, lever, fitted: bench.fitted }.disagrees(walk.shafts) {
+        names(result.jams, lever, walk.shafts) and every chain in machine.chains {
+          if goes_along(walk.shafts, chain) { result.is_jammed(chain, lever) }
+        }
+      }
+    }
+  }
+
   // Each circuit that's named does disagree, and by just the gain that's given.
   claim every jam in result.jams { jam.is_true_of(machine, bench.fitted) }
 
@@ -50,9 +61,33 @@ fn find_jams(machine: Machine, fitted: [Teeth?]) -> List<Jam> {
     every turns: List<Int> { not suits(turns, machine, jam.lever, fitted) }
   }
 
+  claim every lever: Lever {
+    every walk: Walk {
+      if Rig { machine, lever, fitted }.disagrees(walk.shafts) { names(result, lever, walk.shafts) }
+    }
+  }
+
+  routes = circuit_routes(machine)
   var jams = List<Jam>()
-  for route in circuit_routes(machine) {
+  for at, route in routes {
+    invariant every done in routes[..at] {
+      if Rig { machine, lever: done.lever, fitted }.disagrees(done.shafts) {
+        any jam in jams { jam.lever == done.lever and jam.shafts == done.shafts }
+      }
+    }
+
     if jam_on(route, machine, fitted) is some(jam) { jams.push(jam) }
+  }
+
+  prove every lever: Lever {
+    every walk: Walk {
+      if Rig { machine, lever, fitted }.disagrees(walk.shafts) { names(jams, lever, walk.shafts) }
+    }
+  } by {
+    disagrees_in_order(Rig { machine, lever, fitted }, walk.shafts)
+    spec ordered = Walk { shafts: put_in_order(walk.shafts) }
+    prove is_sought(ordered.shafts, machine)
+    prove has_route(routes, lever, ordered.shafts)
   }
 
   jams
@@ -146,4 +181,9 @@ spec fn Finding.is_true_of(self, reading: Reading, turns: [Int]) -> Bool {
 spec fn Jam.is_true_of(self, machine: Machine, fitted: [Teeth?]) -> Bool {
   rig = Rig { machine, lever: @lever, fitted }
   rig.disagrees(@shafts) and @gain.top * rig.driven(@shafts) == rig.driving(@shafts) * @gain.bottom
+}
+
+// Whether one of the jams is this circuit, from whichever shaft and whichever way round.
+spec fn names(jams: [Jam], lever: Lever, shafts: [Shaft]) -> Bool {
+  any jam in jams { jam.lever == lever and has_same_chains(jam.shafts, shafts) }
 }

@@ -1,6 +1,6 @@
 // The ways to get from one shaft to another along the chains. Each chain on the way multiplies the
 // speed by the teeth at its near end, and divides it by the teeth at its far end.
-import ./circuit { Rig, is_simple }
+import ./circuit { Rig, Walk, is_chained, is_simple }
 import ./machine { End, Lever, Machine, Seat, Shaft, Teeth }
 import ./quotient { Quotient, fitted_product, product }
 
@@ -14,6 +14,13 @@ pub fn routes_from(machine: Machine, lever: Lever, start: Shaft) -> List<Route> 
   require start < machine.shafts.size
   claim every route in result { route.is_true_of(machine) and route.follows(machine) }
   claim every route in result { route.lever == lever and route.start == start }
+  claim every walk: Walk {
+    if is_simple(walk.shafts) and walk.shafts[0] == start and is_chained(walk.shafts, machine) {
+      lists(result, walk.shafts)
+    }
+  } by {
+    lists_every_walk(result, walk.shafts, machine)
+  }
 
   var found: List<Route> = [
     Route { lever, start, end: start, shafts: [start], gearing: Quotient {} },
@@ -22,6 +29,8 @@ pub fn routes_from(machine: Machine, lever: Lever, start: Shaft) -> List<Route> 
   while next < found.size {
     invariant every route in found { route.is_true_of(machine) and route.follows(machine) }
     invariant every route in found { route.lever == lever and route.start == start }
+    invariant lists(found, [start]) and next <= found.size
+    invariant every route in found[..next] { continues(found, route.shafts, machine) }
 
     found.append(found[next].continuations(machine))
     next += 1
@@ -34,6 +43,7 @@ fn Route.continuations(self, machine: Machine) -> List<Route> {
   proved require @is_true_of(machine) and @follows(machine)
   claim every route in result { route.is_true_of(machine) and route.follows(machine) }
   claim every route in result { route.lever == @lever and route.start == @start }
+  claim continues(result, @shafts, machine)
 
   var found = List<Route>()
   for chain in machine.chains {
@@ -132,5 +142,31 @@ pub proof fn multiplies_out(over: [Seat], under: [Seat], shafts: [Shaft], rig: R
   last = over.size - 1
   if last >= 0 {
     multiplies_out(over[..last], under[..last], shafts[..last + 1], rig)
+  }
+}
+
+pub spec fn lists(routes: [Route], shafts: [Shaft]) -> Bool {
+  any route in routes { route.shafts == shafts }
+}
+
+// Whether `routes` has every way to go one chain beyond these shafts.
+spec fn continues(routes: [Route], shafts: [Shaft], machine: Machine) -> Bool {
+  every far: Shaft {
+    if shafts.last() is some(near) and machine.has_chain(near, far) and is_simple(shafts + [far]) {
+      lists(routes, shafts + [far])
+    }
+  }
+}
+
+proof fn lists_every_walk(routes: [Route], shafts: [Shaft], machine: Machine) {
+  require is_simple(shafts), is_chained(shafts, machine), lists(routes, [shafts[0]])
+  require every route in routes { continues(routes, route.shafts, machine) }
+  claim lists(routes, shafts)
+
+  last = shafts.size - 1
+  if last > 0 {
+    lists_every_walk(routes, shafts[..last], machine)
+    prove continues(routes, shafts[..last], machine)
+    prove shafts[..last] + [shafts[last]] == shafts
   }
 }
