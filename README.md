@@ -50,9 +50,10 @@ both positions of the lever, and gives every reading. That's `Trial.fits`, in ri
 - **The equations are true.** The one for any reading, pair of readings or circuit holds for the
   answer. With the player's own sprockets divided out, it holds for just the same ways of filling
   the empty seats.
-- **A chain with both its sprockets agrees on its speeds or is listed as jammed,** however much of
-  the machine is fitted, and nothing is listed if any speeds at all would suit the chains. Naming
-  the circuit, and drawing it in red, are only tested.
+- **A closed circuit agrees on its speeds or is shown as jammed,** however much of the machine is
+  fitted. The circuits that are listed are just those that have all their sprockets and disagree,
+  each with its true gain, and the chains that are marked are just theirs. The machine stops
+  exactly when one is listed. Wording the status line, and drawing the marks in red, are only tested.
 - **A shaft's speed is the exact ratio of its turns to the crank's, times 12,** in lowest terms.
 - **A gauge never misleads.** If the fitted chains can turn at all, a gauge that ticks its reading
   is right, and one that shows another speed shows the true one.

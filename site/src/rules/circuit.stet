@@ -77,6 +77,10 @@ pub spec fn Rig.disagrees(self, shafts: [Shaft]) -> Bool {
     and @driving(shafts) != @driven(shafts)
 }
 
+pub spec fn Rig.disagrees_through(self, chain: Chain) -> Bool {
+  any walk: Walk { @disagrees(walk.shafts) and goes_along(walk.shafts, chain) }
+}
+
 // Whether a chain with both its sprockets joins these shafts.
 pub spec fn Rig.is_taut(self, a: Shaft, b: Shaft) -> Bool { @teeth(a, b) > 0 and @teeth(b, a) > 0 }
 

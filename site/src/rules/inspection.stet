@@ -4,7 +4,7 @@ import ./circuit { Rig, Walk, disagrees_in_order, goes_along, has_same_chains, p
 import ./clue { circuit_routes, has_route, is_sought }
 import ./fraction { Fraction }
 import ./machine { Chain, Lever, Machine, Shaft, Teeth, crank }
-import ./motion { Motion, run, suited_circuits_agree, suits }
+import ./motion { Motion, drive, run, suited_circuits_agree, suits }
 import ./riddle { Reading, Riddle, has_one_speed }
 import ./route { Route, multiplies_out }
 
@@ -23,6 +23,28 @@ pub fn inspect(machine: Machine, bench: Bench) -> Inspection {
         names(result.jams, lever, walk.shafts) and every chain in machine.chains {
           if goes_along(walk.shafts, chain) { result.is_jammed(chain, lever) }
         }
+      }
+    }
+  }
+
+  // No other chain is red, and a machine never stops without a circuit being named.
+  claim every lever: Lever {
+    every chain in machine.chains {
+      if result.is_jammed(chain, lever) {
+        Rig { machine, lever, fitted: bench.fitted }.disagrees_through(chain)
+      }
+    }
+  }
+
+  claim every lever: Lever {
+    result.motion(lever).jams.is_empty() == every jam in result.jams { jam.lever != lever }
+  }
+
+  // A chain that has both its sprockets agrees on its speeds, or is red.
+  claim every lever: Lever {
+    every chain in machine.chains {
+      if drive(chain, lever, bench.fitted) is some(taut) {
+        taut.agrees(result.motion(lever).turns) or result.is_jammed(chain, lever)
       }
     }
   }

@@ -1,8 +1,10 @@
 // Works out how a machine turns with the sprockets that have been fitted so far.
-import ./circuit { Rig, carries_speed, is_taut_throughout }
+import ./circuit { Rig, Walk, carries_speed, goes_along, is_closed, is_taut_throughout }
 import ./fraction { Fraction }
 import ./machine { Chain, Lever, Machine, Shaft, Teeth, crank, crank_rpm }
 import ./proportion
+
+part motion_proofs
 
 // Shafts that are joined by chains with a sprocket at both ends make up a train, which is named by
 // one of its shafts. `turns` says how many turns each shaft of a train makes in the same time.
@@ -33,12 +35,16 @@ pub fn drive(chain: Chain, lever: Lever, fitted: [Teeth?]) -> Drive? {
 }
 
 pub fn run(machine: Machine, lever: Lever, fitted: [Teeth?]) -> Motion {
+  spec rig = Rig { machine, lever, fitted }
   claim result.turns.size == machine.shafts.size
 
   // Every chain that has both its sprockets agrees on its speeds, or is listed as jammed.
   claim every chain in machine.chains {
     if drive(chain, lever, fitted) is some(taut) { result.accounts_for(taut) }
   }
+
+  // A chain that's listed is on a closed circuit that disagrees.
+  claim every chain in result.jams { rig.disagrees_through(chain) }
 
   // If any speeds at all would suit those chains, there's no jam, and these are those speeds.
   claim every turns: List<Int> {
@@ -54,7 +60,10 @@ pub fn run(machine: Machine, lever: Lever, fitted: [Teeth?]) -> Motion {
     jams: [],
   }
 
+  proof starts_linked(motion, rig)
   for chain in machine.chains {
+    invariant motion.is_all_linked(rig) and every jam in motion.jams { rig.disagrees_through(jam) }
+
     // Each chain only forces what any true speeds must already obey, so it can't jam those.
     invariant every turns: List<Int> {
       if suits(turns, machine, lever, fitted) {
@@ -62,7 +71,10 @@ pub fn run(machine: Machine, lever: Lever, fitted: [Teeth?]) -> Motion {
       }
     }
 
-    if drive(chain, lever, fitted) is some(taut) { motion.engage(taut) }
+    taut = drive(chain, lever, fitted) else continue
+    spec before = motion
+    motion.engage(taut)
+    proof engaging_keeps_links(before, motion, rig, taut)
   }
 
   motion
@@ -71,6 +83,7 @@ pub fn run(machine: Machine, lever: Lever, fitted: [Teeth?]) -> Motion {
 fn Motion.engage(edit self, drive: Drive) {
   proved require drive.chain.from.shaft < @turns.size and drive.chain.to.shaft < @turns.size
   claim @turns.size == old @turns.size and @accounts_for(drive)
+  claim (old self).becomes(self, drive)
   claim every earlier: Drive {
     if (old self).accounts_for(earlier) { @accounts_for(earlier) }
   }
