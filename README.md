@@ -57,6 +57,9 @@ both positions of the lever, and gives every reading. That's `Trial.fits`, in ri
 - **A shaft's speed is the exact ratio of its turns to the crank's, times 12,** in lowest terms.
 - **A gauge never misleads.** If the fitted chains can turn at all, a gauge that ticks its reading
   is right, and one that shows another speed shows the true one.
+- **A hint is right.** The sprocket that it calls wrong is wrong, and the one that it gives belongs
+  on that seat, which is empty. Each step on the way is true of the answer, and each list of counts
+  has the true one. The steps shown are enough to settle the seat. There's no hint just when the machine is solved.
 - **No sprocket is on two seats, or comes from outside the stock.** A move changes only the seat
   that the sprocket goes to and the one that it leaves.
 - **Every shaft has two or three seats, each seat belongs to one chain,** and no two chains join the
@@ -71,7 +74,7 @@ error and not give a wrong answer.
 - That the setter finishes. slow/every_serial.sh sets all 39,996 puzzles, and isn't run by
   `stet test`. A brute-force search that shares nothing with the deduction confirms that 16 small
   puzzles each have one answer.
-- That hints are right, and lead to the end from any correct start.
+- That a hint is always found, and that each of its steps crosses something off.
 - All that the page shows and does: gauges, workings, the drawing and the speeds at which it turns,
   dragging, keys, undo, saving, two tabs at once and small screens.
 

@@ -100,7 +100,7 @@ fn cross_off_elsewhere(edit options: Options, holder: Seat) {
 }
 
 // Whether this arrangement of different counts hasn't been crossed off.
-spec fn is_open(options: [List<Teeth>], teeth: [Teeth]) -> Bool {
+pub spec fn is_open(options: [List<Teeth>], teeth: [Teeth]) -> Bool {
   allows(options, teeth) and teeth.all_distinct(count => count)
 }
 
