@@ -1,5 +1,5 @@
 import test_tabs { css, open_tab }
-import ./player { fit, hubs, status }
+import ./player { fit, hubs, status, whisk_answer }
 
 with test_tabs
 
@@ -20,6 +20,7 @@ test "a hint finds a wrong sprocket, and takes it off" {
   tab = open_tab("/")
   fit(tab, "A1=14 B2=9")
   tab.click("Give me a hint")
+  expect tab.texts(css(".hint p")) == ["A sprocket that you’ve fitted is on the wrong seat."]
   tab.click("Show me which")
   expect tab.is_visible("B2 doesn’t have 9 teeth.")
   tab.click("Take it off")
@@ -47,4 +48,50 @@ test "hints lead all the way through a machine that needs several steps at once"
   ]
   for _ in 0..1 + 7 * 3 { tab.click(css(".hint button")) }
   expect status(tab) == "Solved! Every reading agrees." and tab.count(css(".hint")) == 0
+}
+
+test "a long hint gives each equation, what it leaves, and the count that has one seat left" {
+  set_time_limit(120s)
+  tab = open_tab("/?machine=orrery-2650")
+  fit(tab, "F3=9 G2=20")
+  tab.click("Give me a hint")
+  expect tab.is_visible("D2 can be worked out now. Start from the equation in the workings.")
+  expect tab.name_of(css(".workings .equation")) == "C2 over D1 is 15/13"
+  tab.click("Show me how")
+
+  // Every seat but D2 is either fitted or named here, and none of them can be 33.
+  expect tab.texts(css(".leaves")) == [
+    "From the stock, C2 can be 15 or 30; D1 can be 13 or 26.",
+    "From the stock, B3 can be 10 or 15; F1 can be 12 or 18.",
+    "From the stock, E2 can be 10 or 15; F2 can be 18 or 27.",
+    "From the stock, G3 can be 8 or 16; H2 can be 13 or 26.",
+    "From the stock, G3 can be 8 or 16; H1 can be 14 or 28.",
+    "From the stock, A1 can be 14, 21 or 28; B1 can be 12, 18 or 24.",
+    "From the stock, A2 can be 14, 21 or 28; E1 can be 8, 12 or 16.",
+    "From the stock, C3 can be 12, 18, 21 or 24; G1 can be 16, 24, 28 or 32.",
+    "From the stock, B2 can be 8, 11, 12, 13, 14, 15 or 16; C1 can be 16, 22, 24, 26, 28, 30 or 32.",
+    "The 33 has been ruled out for every seat but one.",
+  ]
+
+  // 42/13 over 35/3 is 18/65, and dividing out F3/G2, which is 9/20, leaves 8/13.
+  expect tab.texts(css(".reasoning .muted"))[2..4] == [
+    "F’s 35/3 (lever down), divided by E’s 21 (lever down).",
+    "H’s 42/13 (lever down), divided by F’s 35/3 (lever down). With your sprockets, that leaves:",
+  ]
+  expect tab.texts(css(".reasoning .equation"))[2..4]
+    == ["E2 F2 = 5 9 = 5 3²", "G3 H2 = 8 13 = 2³ 13"]
+  expect tab.is_visible("So D2 has 33 teeth.")
+  tab.click("Fit 33 on D2")
+  expect tab.is_visible("Seat D2, 33 teeth")
+}
+
+test "the hint for the last seat needs no equation" {
+  tab = open_tab("/")
+  fit(tab, whisk_answer.replace(" B2=8", ""))
+  tab.click("Give me a hint")
+  expect tab.texts(css(".hint p"))
+    == ["B2 can be worked out now. Look at what’s left in the stock."]
+  tab.click("Show me how")
+  expect tab.texts(css(".hint p"))
+    == ["There’s one seat left, and one sprocket.", "So B2 has 8 teeth."]
 }
