@@ -62,6 +62,8 @@ both positions of the lever, and gives every reading. That's `Trial.fits`, in ri
   has the true one. The steps shown are enough to settle the seat. There's no hint just when the machine is solved.
 - **No sprocket is on two seats, or comes from outside the stock.** A move changes only the seat
   that the sprocket goes to and the one that it leaves.
+- **A save gives back the same sprockets on the same seats.** Its notes, and writing it as JSON to
+  the browser's storage, are only tested.
 - **Every shaft has two or three seats, each seat belongs to one chain,** and no two chains join the
   same shafts. That's checked as each machine is made.
 - **Notes on a seat never both claim and deny a factor.** Which sprockets they allow is only tested.

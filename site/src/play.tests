@@ -1,5 +1,5 @@
 import test_tabs { css, open_tab, wait }
-import ./player { fit, hubs, seat }
+import ./player { fit, hubs, seat, status, whisk_answer }
 
 with test_tabs
 
@@ -55,4 +55,64 @@ test "the game goes on when nothing can be saved" {
   tab.set_storage_full(true)
   fit(tab, "A1=14 B1=6")
   expect hubs(tab) == "14 A2 6 B2 B3 C1 C2"
+}
+
+// What a tab that's opened now finds on the seats, and in the notes.
+fn as_saved() -> Text {
+  tab = open_tab("/")
+  found = ([hubs(tab)] + tab.texts(css(".jottings > *"))).join(" | ")
+  tab.close()
+  found
+}
+
+test "every kind of change is saved as soon as it's made" {
+  set_time_limit(120s)
+  tab = open_tab("/")
+  fit(tab, "A1=14 B1=6")
+  expect as_saved() == "14 A2 6 B2 B3 C1 C2"
+  tab.click(seat("A1"))
+  tab.click("Take 14 off")
+  expect as_saved() == "A1 A2 6 B2 B3 C1 C2"
+  for mark in ["Has 7", "Lacks 3", "Has 2"] { tab.click(mark) }
+  expect as_saved() == "A1 A2 6 B2 B3 C1 C2 | 2·7 | 3"
+  tab.click("Start over")
+  expect as_saved() == "A1 A2 B1 B2 B3 C1 C2"
+  tab.click("Undo")
+  expect as_saved() == "A1 A2 6 B2 B3 C1 C2 | 2·7 | 3"
+  tab.click("Redo")
+  expect as_saved() == "A1 A2 B1 B2 B3 C1 C2"
+}
+
+test "the move that solves a machine is saved too" {
+  tab = open_tab("/")
+  fit(tab, whisk_answer)
+  tab.reload()
+  expect status(tab) == "Solved! Every reading agrees."
+}
+
+test "notes alone can be cleared by starting over" {
+  tab = open_tab("/")
+  tab.click(seat("A1"))
+  tab.click("Has 7")
+  tab.click("Start over")
+  expect tab.count(css(".jottings")) == 0 and tab.is_disabled("Start over")
+}
+
+test "a saved note that no button could rub out is dropped, and so are seats past the last" {
+  marks = [(4, 1), (2, 99), (7, 1)].map(((prime, exponent)) => {
+    "\{\"power\":\{\"prime\":{prime},\"exponent\":{exponent}\},\"divides\":true\}"
+  })
+
+  tab = open_tab("/")
+  seats = "\{\"marks\":[{marks.join(",")}]\}{`,{}`.repeat(6)},\{\"teeth\":6\}"
+  tab.store(:local, "teeth/whisk-1", "\{\"seats\":[{seats}]\}")
+  expect as_saved() == "A1 A2 B1 B2 B3 C1 C2 | 7"
+}
+
+test "a save that can't be read opens an empty machine" {
+  tab = open_tab("/")
+  tab.store(:local, "teeth/whisk-1", each("", `{"seats":[`, `{"seats":[{"teeth":0}]}`))
+  tab.reload()
+  fit(tab, "B1=6")
+  expect as_saved() == "A1 A2 6 B2 B3 C1 C2"
 }

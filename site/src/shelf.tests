@@ -1,5 +1,5 @@
-import test_tabs { css, open_tab }
-import ./player { fit, hubs, whisk_answer }
+import test_tabs { css, open_tab, wait }
+import ./player { fit, hubs, open_saved, whisk_answer }
 
 with test_tabs
 
@@ -38,4 +38,27 @@ test "a solved machine is counted once, and its model's link moves on" {
   expect tab.texts(css(".models small")) == ["1 solved", "4 shafts", "6 shafts", "8 shafts"]
   tab.click(css("[data-model=whisk]"))
   expect tab.texts(css(".serial")) == ["No. 2"]
+}
+
+test "machines that are solved in two tabs at once are all counted, each under its own model" {
+  set_time_limit(120s)
+  first = open_tab("/?machine=whisk-1")
+  fit(first, whisk_answer.replace(" C2=16", ""))
+  second = open_saved("lathe-1", "16 10 15 24 8 14 12 6")
+  fit(first, "C2=16")
+  fit(second, "D2=21")
+  for tab in [first, second] {
+    wait(100ms)
+    expect tab.texts(css(".models small")) == ["1 solved", "1 solved", "6 shafts", "8 shafts"]
+  }
+
+  expect first.address() == "/?machine=whisk-1"
+  first.click(css("[data-model=loom]"))
+  expect first.texts(css(".serial")) == ["No. 1"]
+}
+
+test "the last machine has no next one" {
+  tab = open_tab("/?machine=whisk-9998")
+  tab.click("Next machine")
+  expect tab.address() == "/?machine=whisk-9999" and tab.is_disabled("Next machine")
 }

@@ -4,7 +4,7 @@ import ./rules/bench { Bench }
 import ./rules/machine { Teeth }
 import ./rules/notes { Mark, Notes, notable_powers }
 
-pub data Work { bench: Bench, notes: List<Notes> }
+pub data Work { bench: Bench, notes: List<Notes> } where notes.size == bench.stock.size
 
 pub fn Work.new(stock: [Teeth]) -> Work {
   Work { bench: Bench(stock.list()), notes: List.filled(stock.size, Notes()) }
@@ -15,6 +15,9 @@ pub data SavedWork { seats: List<SavedSeat> = [] }
 pub SavedWork is Json
 
 pub fn Work.to_saved(self) -> SavedWork {
+  claim result.has_sprockets_of(@bench)
+  claim every seat, notes in @notes { result.seats[seat].marks == notes.marks }
+
   seats = List.filled_by(@notes.size, seat => SavedSeat {
     teeth: @bench.fitted[seat],
     marks: @notes[seat].marks,
@@ -25,9 +28,23 @@ pub fn Work.to_saved(self) -> SavedWork {
 
 // What's saved may have been edited, so it's played back as moves, without any that aren't allowed.
 pub fn Work.from_saved(saved: SavedWork, stock: [Teeth]) -> Work {
+  claim result.bench.stock == stock
+  claim every bench: Bench {
+    if bench.stock == stock and saved.has_sprockets_of(bench) { result.bench == bench }
+  }
+
   var work = Work(stock)
   powers = notable_powers(stock)
   for seat, kept in saved.seats.first_items(stock.size) {
+    invariant work.bench.stock == stock
+    invariant every bench: Bench {
+      if bench.stock == stock and saved.has_sprockets_of(bench) {
+        every other in 0..stock.size {
+          work.bench.fitted[other] == if other < seat { bench.fitted[other] } else { none }
+        }
+      }
+    }
+
     if kept.teeth is some(count) and stock.has(count) { work.bench.fit(seat, count) }
     for mark in kept.marks {
       if powers.has(mark.power) { work.notes[seat].toggle(mark) }
@@ -35,6 +52,11 @@ pub fn Work.from_saved(saved: SavedWork, stock: [Teeth]) -> Work {
   }
 
   work
+}
+
+spec fn SavedWork.has_sprockets_of(self, bench: Bench) -> Bool {
+  @seats.size == bench.fitted.size
+    and every seat, kept in @seats { kept.teeth == bench.fitted[seat] }
 }
 
 test "whatever was saved gives work that saves and reads back the same" (saved: SavedWork) {
