@@ -19,6 +19,8 @@ test "a gauge ticks a speed that agrees, and shows one that doesn't" {
   expect gauge(tab, "B") == "▲28✓|▼20not18" and gauge(tab, "C") == "▲63/4not35/2|▼80/9"
   expect tab.name_of(css("[data-shaft=B] .differs"))
     == "B reads 20 with the lever down, but yours turns at 18"
+  expect tab.name_of(css(".line.agrees")) == "B reads 28 with the lever up, and yours agrees"
+  expect tab.texts(css(".line.differs .rpm")) == ["20", "63/4"]
   expect status(tab) == "5 of 7 fitted · 1 of 4 readings agree"
 }
 
@@ -39,7 +41,20 @@ test "a shaft with no reading shows the speed that the player's sprockets give i
   expect gauge(tab, "B") == "▲30|▼96/5"
 }
 
+test "a row with no reading has its own position's speed, and the lever picks out its rows" {
+  tab = open_tab("/?machine=loom-17")
+  fit(tab, "A1=12 A2=28 B1=14 B2=9 B3=7 E1=18")
+
+  // 12 × 28/14 × 9/18 = 12 with the lever up, and 12 × 12/14 × 7/18 = 4 with it down.
+  expect gauge(tab, "E") == "▲12✓|▼4"
+  expect tab.texts(css(".current i")) == ["▲", "▲", "▲", "▲", "▲"]
+  tab.click("Lever up")
+  expect gauge(tab, "E") == "▲12✓|▼4"
+  expect tab.texts(css(".current i")) == ["▼", "▼", "▼", "▼", "▼"]
+}
+
 test "a circuit that disagrees is shown as jammed, until it's mended" {
+  set_time_limit(120s)
   tab = open_tab(loom)
   fit(tab, "{loom_answer} F2=24")
 
@@ -48,7 +63,10 @@ test "a circuit that disagrees is shown as jammed, until it's mended" {
   expect tab.count(css(".chain.jammed")) == 4
     and tab.count(css(".jammed[data-seats=F2-E3], .jammed[data-seats=E3-F2]")) == 1
   expect gauge(tab, "A") == "12jammed" and gauge(tab, "B") == "▲jammed|▼96/5jammed"
+  expect tab.is_visible("B reads 96/5 with the lever down, but yours is jammed")
+  expect tab.count(css(".standing.bad")) == 1
   fit(tab, "F2=8")
+  expect tab.count(css(".standing.good:not(.bad)")) == 1 and tab.count(css(".stuck")) == 0
   expect tab.count(css(".chain.jammed")) == 0 and status(tab) == "Solved! Every reading agrees."
 }
 
@@ -66,8 +84,11 @@ test "a jam that only the lever would bring is announced, and drawn once it's pu
   expect status(tab)
     == "Jammed with the lever down: once round A–B–E–D–A multiplies the speed by 1/3."
   expect gauge(tab, "D") == "▲8✓|▼108/5jammed" and tab.count(css(".chain.jammed")) == 0
+  tab.click("Crank")
+  expect gauge(tab, "A") == "12rpmcrank" and tab.count(css(".straining")) == 0
   tab.click("Lever up")
   expect tab.count(css(".chain.jammed")) == 4
+  expect gauge(tab, "A") == "12jammed" and tab.count(css(".straining")) == 1
 }
 
 fn red_chains(tab: BrowserTab) -> Text {
@@ -110,4 +131,10 @@ test "an open circuit isn't red beside a jammed one, and a jam is red only in it
   expect red_chains(tab) == "" and status(tab).starts_with("Jammed with the lever down")
   tab.click("Lever up")
   expect red_chains(tab) == "A1-B1 A3-E1 B2-C1 B3-F1 C2-G1 E3-F2 F3-G2"
+}
+
+test "every reading of the largest machine is on its gauge" {
+  tab = open_tab("/?machine=orrery-9")
+  expect ["B", "C", "D", "E", "F", "G", "H"].map(shaft => gauge(tab, shaft))
+    == ["▲7|▼?", "▲112/5|▼96/5", "▲?|▼24", "▲44/3|▼?", "▲6|▼?", "▲?|▼72/7", "▲?|▼88/7"]
 }

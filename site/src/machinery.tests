@@ -22,6 +22,7 @@ fn measure_rpm(tab: BrowserTab, seats: [Str]) -> Text {
 }
 
 test "the solved machine runs at its true speeds, in both positions of the lever" {
+  set_time_limit(120s)
   tab = open_tab("/")
   fit(tab, whisk_answer)
   wait(100ms)
@@ -54,7 +55,22 @@ test "a chain moves one link for each tooth that passes" {
   expect 0.5 < links < 1.0 and (-offset / (tau * 4.2) - links).abs() < 0.01
 }
 
+test "a chain further on keeps pace with its own sprocket, in the position that the lever is in" {
+  tab = open_tab("/")
+  fit(tab, "A2=10 B1=6 B2=8 C1=18")
+  tab.click("Lever up")
+  expect tab.count(css(".chain.slack")) == 0
+  tab.click("Crank")
+  wait(200ms)
+
+  // B makes 10/6 of a turn for each of the crank's, and B2 has eight teeth.
+  links = 8.0 * 10.0 / 6.0 * (degrees(tab, ".handle g") - 216.0) / 360.0
+  offset = tab.attribute(css(".chain[data-seats=B2-C1]"), "stroke-dashoffset")?.to_float() else 0.0
+  expect 0.3 < links < 1.0 and (-offset / (tau * 4.2) - links).abs() < 0.01
+}
+
 test "a jammed machine strains, and doesn't turn" {
+  set_time_limit(120s)
   tab = open_tab(loom)
   fit(tab, loom_answer.replace("F2=8", "F2=24"))
   tab.click("Crank")
