@@ -1,5 +1,6 @@
 import test_tabs { BrowserTab, open_tab, role }
 import ./player { hubs, seat }
+import ./rules/model { Model }
 
 with test_tabs
 
@@ -19,6 +20,21 @@ test "a count can be typed onto the chosen seat" {
   expect hubs(tab) == "8 A2 B1 B2 B3 C1 C2"
   press_each(tab, "backspace")
   expect hubs(tab) == "A1 A2 B1 B2 B3 C1 C2"
+}
+
+test "no count is the start of another, or has three digits, so each can be typed" {
+  catalog = each(Model.all).catalog()
+  expect catalog.all(count => count < 100 and not catalog.any(other => other == count / 10))
+}
+
+test "every count of the largest stock can be typed" {
+  set_time_limit(120s)
+  tab = open_tab("/?machine=orrery-9")
+  tab.click(seat("A1"))
+  for count in "8 9 10 11 12 13 14 15 20 21 22 24 25 26 27 28 30 32 33 35".split(' ') {
+    for digit in count.chars { tab.press("{digit}") }
+    expect hubs(tab).starts_with("{count} A2")
+  }
 }
 
 test "a count that isn't in the stock, or is left half typed, changes nothing" {

@@ -1,5 +1,5 @@
 import test_tabs { BrowserTab, css, open_tab }
-import ./player { fit, hopping_loom, loom }
+import ./player { fit, hopping_loom, loom, whisk_answer }
 
 with test_tabs
 
@@ -61,9 +61,11 @@ test "fitted sprockets are divided out, and then checked" {
 test "a circuit has to come to one" {
   tab = open_tab(loom)
   tab.click("B–C–F–E–B")
-  expect fractions(tab) == "B2×C2×F2×E1 C1×F1×E3×B3 1"
+  expect tab.is_visible("Once round B–C–F–E–B has to give the same speed back.")
+  expect fractions(tab) == "B2×C2×F2×E1 C1×F1×E3×B3 1" and upshot(tab) == ""
   fit(tab, "B2=15 C1=18 C2=21 F1=14 E1=27 B3=30")
   expect tab.texts(css(".remainder .ratio > span")) == ["8", "9"]
+  expect upshot(tab) == "So F2 is a multiple of 8, and E3 is a multiple of 9."
 }
 
 test "a circuit that the lever changes has an equation for each position" {
@@ -72,4 +74,24 @@ test "a circuit that the lever changes has an equation for each position" {
   expect fractions(tab) == "A1×B3×E3×D1 B1×E1×D2×A3 1"
   tab.click("A–B–E–D–A ▼")
   expect fractions(tab) == "A1×B3×E3×D1 B1×E2×D3×A2 1"
+}
+
+test "a side that only has to be a multiple of one isn't mentioned" {
+  tab = open_tab("/?machine=loom-17")
+  pick(tab, "B", "up", "24")
+  expect fractions(tab) == "A2 B1 2" and upshot(tab) == "So A2 is a multiple of 2."
+}
+
+test "a machine with two circuits has a button for each, and for the way round both" {
+  tab = open_tab("/?machine=orrery-5")
+  expect tab.texts(css(".circuits button"))
+    == ["A–B–F–E–A ▲", "A–B–F–E–A ▼", "B–C–G–F–B", "A–B–C–G–F–E–A ▲", "A–B–C–G–F–E–A ▼"]
+}
+
+test "the equation is put away once the machine is solved" {
+  tab = open_tab("/")
+  pick(tab, "B", "up", "28")
+  expect tab.count(css(".role")) == 2
+  fit(tab, whisk_answer)
+  expect fractions(tab) == "" and tab.count(css(".role")) == 0
 }
