@@ -25,6 +25,13 @@ pub spec fn Clue.follows_from(self, riddle: Riddle) -> Bool {
   }
 }
 
+// Whether the clue names these readings, and its ratio is the second over the first.
+pub spec fn Clue.compares(self, first: Reading, second: Reading) -> Bool {
+  @source == :readings(first, second)
+    and @ratio.top * second.rpm.bottom * first.rpm.top
+      == @ratio.bottom * second.rpm.top * first.rpm.bottom
+}
+
 // What the clue says of its empty seats, once the sprockets that are fitted have been divided out.
 pub fn Clue.remainder(self, fitted: [Teeth?]) -> Clue {
   claim result.source == @source
@@ -80,6 +87,7 @@ pub fn clues(riddle: Riddle) -> List<Clue> {
 
 // The shortest equation for the second reading over the first.
 pub fn compare(riddle: Riddle, first: Reading, second: Reading) -> Clue? {
+  claim if result is some(clue) { clue.compares(first, second) }
   claim if is_given(first, riddle) and is_given(second, riddle) and result is some(clue) {
     clue.follows_from(riddle)
   }
@@ -96,6 +104,7 @@ fn crank_routes(machine: Machine) -> List<Route> {
 
 fn compare_along(routes: [Route], riddle: Riddle, first: Reading, second: Reading) -> Clue? {
   proved require every route in routes { route.start == crank and route.is_true_of(riddle.machine) }
+  claim if result is some(clue) { clue.compares(first, second) }
   claim if is_given(first, riddle) and is_given(second, riddle) and result is some(clue) {
     clue.follows_from(riddle)
   }
@@ -131,6 +140,7 @@ fn divide(
   proved require to_second.start == crank
     and to_second.is_true_of(riddle.machine)
     and leads_to(to_second, second)
+  claim result.compares(first, second)
   claim if is_given(first, riddle) and is_given(second, riddle) { result.follows_from(riddle) }
 
   clue = Clue {

@@ -46,6 +46,17 @@ pub fn run(machine: Machine, lever: Lever, fitted: [Teeth?]) -> Motion {
   // A chain that's listed is on a closed circuit that disagrees.
   claim every chain in result.jams { rig.disagrees_through(chain) }
 
+  // A jam stops its own shafts, and every shaft that's chained to one that has stopped.
+  claim every chain in result.jams { result.is_stuck(chain.from.shaft) }
+  claim every chain in machine.chains {
+    if drive(chain, lever, fitted) is not none {
+      result.is_stuck(chain.from.shaft) == result.is_stuck(chain.to.shaft)
+    }
+  }
+
+  // Two shafts are in one train only if chains lead from one to the other.
+  claim result.is_all_linked(rig)
+
   // If any speeds at all would suit those chains, there's no jam, and these are those speeds.
   claim every turns: List<Int> {
     if suits(turns, machine, lever, fitted) {
@@ -136,6 +147,8 @@ pub fn Motion.speed(self, shaft: Shaft) -> Fraction? {
 
 // A jam stops the whole of its train.
 pub fn Motion.is_stuck(self, shaft: Shaft) -> Bool {
+  claim result == any chain in @jams { @trains.get(chain.from.shaft) == @trains.get(shaft) }
+
   @jams.any(chain => @trains.get(chain.from.shaft) == @trains.get(shaft))
 }
 
@@ -166,6 +179,31 @@ pub spec fn Motion.is_in_step_with(self, turns: [Int]) -> Bool {
   turns.size == @turns.size and (every count in turns { count > 0 }) and every a in 0..turns.size {
     every b in 0..turns.size {
       if @trains[a] == @trains[b] { @turns[a] * turns[b] == @turns[b] * turns[a] }
+    }
+  }
+}
+
+// Whether these shafts lead from `a` to `b` within one train, along chains that agree.
+pub spec fn Motion.links(self, rig: Rig, shafts: [Shaft], a: Shaft, b: Shaft) -> Bool {
+  shafts.size > 0
+    and shafts[0] == a
+    and shafts[shafts.size - 1] == b
+    and (every shaft in shafts { shaft < @trains.size })
+    and (every shaft in shafts { @trains[shaft] == @trains[a] })
+    and (every later in 0..shafts.size {
+      every earlier in 0..later { shafts[earlier] != shafts[later] }
+    })
+    and rig.agrees_along(shafts, @turns)
+}
+
+pub spec fn Motion.is_linked(self, rig: Rig, a: Shaft, b: Shaft) -> Bool {
+  any walk: Walk { @links(rig, walk.shafts, a, b) }
+}
+
+pub spec fn Motion.is_all_linked(self, rig: Rig) -> Bool {
+  every a in 0..@trains.size {
+    every b in 0..@trains.size {
+      if @trains[a] == @trains[b] { @is_linked(rig, a, b) }
     }
   }
 }

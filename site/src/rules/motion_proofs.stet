@@ -2,31 +2,6 @@
 // train, and the jammed one closes that path.
 part of motion
 
-// Whether these shafts lead from `a` to `b` within one train, along chains that agree.
-spec fn Motion.links(self, rig: Rig, shafts: [Shaft], a: Shaft, b: Shaft) -> Bool {
-  shafts.size > 0
-    and shafts[0] == a
-    and shafts[shafts.size - 1] == b
-    and (every shaft in shafts { shaft < @trains.size })
-    and (every shaft in shafts { @trains[shaft] == @trains[a] })
-    and (every later in 0..shafts.size {
-      every earlier in 0..later { shafts[earlier] != shafts[later] }
-    })
-    and rig.agrees_along(shafts, @turns)
-}
-
-spec fn Motion.is_linked(self, rig: Rig, a: Shaft, b: Shaft) -> Bool {
-  any walk: Walk { @links(rig, walk.shafts, a, b) }
-}
-
-spec fn Motion.is_all_linked(self, rig: Rig) -> Bool {
-  every a in 0..@trains.size {
-    every b in 0..@trains.size {
-      if @trains[a] == @trains[b] { @is_linked(rig, a, b) }
-    }
-  }
-}
-
 proof fn starts_linked(motion: Motion, rig: Rig) {
   require every shaft in 0..motion.trains.size { motion.trains[shaft] == shaft }
   claim motion.is_all_linked(rig)

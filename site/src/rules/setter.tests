@@ -46,6 +46,17 @@ test "a puzzle has readings for both lever positions, and none that it could do 
   }
 }
 
+test "the answer turns every shaft at a pleasant speed, in both positions of the lever" {
+  set_time_limit(120s)
+  puzzle = set_puzzle(Serial { model: each(Model.all), number: each(1..=10) })
+  for lever in Lever.all {
+    motion = run(puzzle.riddle.machine, lever, puzzle.answer.map(count => some(count)))
+    for shaft in 0..motion.turns.size {
+      expect motion.speed(shaft) is some(rpm) and is_pleasant(rpm)
+    }
+  }
+}
+
 // Saved games and shared links name a puzzle by its serial, so the setter mustn't drift.
 test "a serial always gives the same puzzle" {
   expect Model.all.map(model => set_puzzle(Serial { model, number: 1 }).answer) == [
