@@ -17,7 +17,6 @@ pub proof fn carries_speed(rig: Rig, shafts: [Shaft], turns: [Int]) {
   claim shafts[0] < turns.size and shafts[last] < turns.size
   claim turns[shafts[0]] * rig.driving(shafts) == turns[shafts[last]] * rig.driven(shafts)
 
-  prove rig.agrees(shafts[last - 1], shafts[last], turns)
   if last > 1 { carries_speed(rig, shafts[..last], turns) }
 }
 
@@ -69,8 +68,9 @@ proof fn starts_anywhere(rig: Rig, shafts: [Shaft], at: Int) {
   claim rig.driving(turned) == rig.driving(shafts) and rig.driven(turned) == rig.driven(shafts)
   claim has_same_chains(turned, shafts)
 
+  // Both are the same two pieces, joined in a different order.
   prove shafts == shafts[..at + 1] + shafts[at..][1..]
-  prove turned == shafts[at..] + shafts[..at + 1][1..]
+    and turned == shafts[at..] + shafts[..at + 1][1..]
   joins_up(rig, shafts[..at + 1], shafts[at..])
   joins_up(rig, shafts[at..], shafts[..at + 1])
 }

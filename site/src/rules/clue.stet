@@ -162,14 +162,6 @@ fn divide(
       product(a.under, teeth) * product(b.over, teeth),
     )
     proportion.carries(
-      second.rpm.top * first.rpm.bottom,
-      second.rpm.bottom * first.rpm.top,
-      clue.ratio.top,
-      clue.ratio.bottom,
-      bottom,
-      top,
-    )
-    proportion.carries(
       top,
       bottom,
       product(clue.gearing.over, teeth),

@@ -108,7 +108,6 @@ fn find_jams(machine: Machine, fitted: [Teeth?]) -> List<Jam> {
   } by {
     disagrees_in_order(Rig { machine, lever, fitted }, walk.shafts)
     spec ordered = Walk { shafts: put_in_order(walk.shafts) }
-    prove is_sought(ordered.shafts, machine)
     prove has_route(routes, lever, ordered.shafts)
   }
 
@@ -156,7 +155,6 @@ pub fn Inspection.check(self, reading: Reading) -> Finding {
         and reading.is_given_by(turns) == (rpm == reading.rpm)
     }
   } by {
-    prove Reading { ..reading, rpm }.is_given_by(turns)
     has_one_speed(reading, rpm, turns)
   }
 

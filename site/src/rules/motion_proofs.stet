@@ -24,10 +24,11 @@ proof fn closes_circuit(motion: Motion, rig: Rig, chain: Chain) {
     if motion.links(rig, walk.shafts, from, to) { rig.disagrees_through(chain) }
   } by {
     spec circuit = Walk { shafts: walk.shafts + [from] }
+
+    // The path can't be the jammed chain itself, and no other chain joins the same two shafts.
     prove walk.shafts.size > 2
     carries_speed(rig, walk.shafts, motion.turns)
     is_taut_throughout(rig, walk.shafts)
-    prove circuit.shafts[..walk.shafts.size] == walk.shafts
     prove rig.driving(circuit.shafts) == rig.driving(walk.shafts) * rig.teeth(to, from)
     prove rig.driven(circuit.shafts) == rig.driven(walk.shafts) * rig.teeth(from, to)
     proportion.balances_alike(
@@ -39,7 +40,6 @@ proof fn closes_circuit(motion: Motion, rig: Rig, chain: Chain) {
       rig.teeth(from, to),
     )
     prove is_closed(circuit.shafts)
-    prove rig.disagrees(circuit.shafts) and goes_along(circuit.shafts, chain)
   }
 }
 
@@ -92,7 +92,6 @@ proof fn links_across(
     spec whole = Walk { shafts: first.shafts + second.shafts }
     prove after.links(rig, first.shafts, a, near) and after.links(rig, second.shafts, far, b)
     prove rig.agrees_along(whole.shafts, after.turns)
-    prove after.links(rig, whole.shafts, a, b)
   }
 }
 

@@ -76,6 +76,9 @@ pub fn Quotient.value(self, fitted: [Teeth?]) -> Fraction? {
   var top = 1, bottom = 1
   for seat in @over { top *= try fitted[seat] }
   for seat in @under { bottom *= try fitted[seat] }
+
+  // With this, the prover needs no long search.
+  prove top == above and bottom == below
   Fraction(top, bottom)
 }
 

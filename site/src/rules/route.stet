@@ -28,8 +28,6 @@ pub fn routes_from(machine: Machine, lever: Lever, start: Shaft) -> List<Route> 
   var next = 0
   while next < found.size {
     invariant every route in found { route.is_true_of(machine) and route.follows(machine) }
-    invariant every route in found { route.lever == lever and route.start == start }
-    invariant lists(found, [start]) and next <= found.size
     invariant every route in found[..next] { continues(found, route.shafts, machine) }
 
     found.append(found[next].continuations(machine))
@@ -167,6 +165,5 @@ proof fn lists_every_walk(routes: [Route], shafts: [Shaft], machine: Machine) {
   if last > 0 {
     lists_every_walk(routes, shafts[..last], machine)
     prove continues(routes, shafts[..last], machine)
-    prove shafts[..last] + [shafts[last]] == shafts
   }
 }
