@@ -29,6 +29,7 @@ It's written in Stet, whose pages are experimental. It has only been tried in Ch
 2. Every shaft has two or three sprockets, and every sprocket in the stock is used once.
 3. A closed circuit of chains agrees on its speeds, or is shown as jammed.
 4. The setter adds readings until no rescaled or swapped arrangement fits.
+5. A link or a save goes on naming the same puzzle.
 
 The brief left these open, and they were decided so:
 
@@ -36,63 +37,70 @@ The brief left these open, and they were decided so:
 - The answer runs in both positions of the lever. A jam stops every shaft that's chained to it, and
   shows as soon as the circuit is full, even if the crank doesn't reach it yet.
 - The setter goes on until plain deduction finds the answer, which can take more readings than
-  uniqueness alone would. It then takes back those that weren't needed. A Whisk keeps a spare.
+  uniqueness alone would. It then takes back those that weren't needed, except that a Whisk shows
+  all four of its readings, which usually leaves one to spare.
 - Notes are the player's own. They fade the sprockets that don't match, but never refuse a move.
 
 ## What's proved
 
 An arrangement *fits* if it uses each sprocket of the stock once, can turn with no chain slipping in
-both positions of the lever, and gives every reading. That's `Trial.fits`, in riddle.stet.
+both positions of the lever, and gives every reading. That's `Trial.fits`, in riddle.stet. A circuit
+*disagrees* if it has all its sprockets, and going once round it changes the speed. That's
+`Rig.disagrees`, in circuit.stet.
 
 - **Exactly one arrangement fits each puzzle,** and the game calls the machine solved for that one
   and no other. The setter's proposals are checked on every call, by a check that's proved: the
   deduction never crosses off an arrangement that fits, and the one that's left is run.
+- **A closed circuit agrees on its speeds or is listed as jammed,** however much of the machine is
+  fitted. The list has just the circuits that disagree, each with its true gain, and the chains that
+  are marked as jammed are just theirs. A shaft never stops unless a circuit is listed, and when it
+  does, so does every shaft that's chained to it. Choosing the one for the status line, and drawing
+  the marked chains in red, are only tested.
+- **A shaft's speed is the exact ratio of its turns to the crank's, times 12,** in lowest terms.
+- **While nothing jams, a reading is judged rightly.** If it's found to agree it does, and if it's
+  found to differ it does, and the speed that's given instead is the true one. The gauges of a
+  machine that has a jam, and the count of readings that agree, are only tested.
 - **The equations are true.** The one for any reading, pair of readings or circuit holds for the
   answer. With the player's own sprockets divided out, it holds for just the same ways of filling
-  the empty seats.
-- **A closed circuit agrees on its speeds or is shown as jammed,** however much of the machine is
-  fitted. The circuits that are listed are just those that have all their sprockets and disagree,
-  each with its true gain, and the chains that are marked are just theirs. The machine stops
-  exactly when one is listed. Wording the status line, and drawing the marks in red, are only tested.
-- **A shaft's speed is the exact ratio of its turns to the crank's, times 12,** in lowest terms.
-- **A gauge never misleads.** If the fitted chains can turn at all, a gauge that ticks its reading
-  is right, and one that shows another speed shows the true one.
+  the empty seats. That an equation is found, that it's a short one, and the remarks under it about
+  multiples are only tested.
 - **A hint is right.** The sprocket that it calls wrong is wrong, and the one that it gives belongs
-  on that seat, which is empty. Each step on the way is true of the answer, and each list of counts
-  has the true one. The steps shown are enough to settle the seat. There's no hint just when the machine is solved.
+  on that seat, which is empty. Each step on the way is true of the answer, each list of counts has
+  the true one, and the steps together are enough to settle the seat. Only a solved machine is told
+  that there's no hint. That the search for one finishes, that each step crosses something off, and
+  the sentences on the card are only tested.
 - **No sprocket is on two seats, or comes from outside the stock.** A move changes only the seat
   that the sprocket goes to and the one that it leaves.
-- **A save gives back the same sprockets on the same seats.** Its notes, and writing it as JSON to
-  the browser's storage, are only tested.
+- **A save gives back the same sprockets on the same seats.** Reading back its notes, and writing it
+  to the browser after each change, are only tested.
 - **Every shaft has two or three seats, each seat belongs to one chain,** and no two chains join the
   same shafts. That's checked as each machine is made.
 - **Notes on a seat never both claim and deny a factor.** Which sprockets they allow is only tested.
 
 The proofs are about calls that return. They don't rule out an overflow, which would stop with an
-error and not give a wrong answer.
+error and not give a wrong answer. They also stop short of the views, so none says what's drawn.
 
 ## What's only tested
 
-- That the setter finishes. slow/every_serial.sh sets all 39,996 puzzles, and isn't run by
-  `stet test`. A brute-force search that shares nothing with the deduction confirms that 16 small
-  puzzles each have one answer.
-- That a hint is always found, and that each of its steps crosses something off.
+- That a serial always gives the same puzzle. rules/fingerprints.txt records the frames, readings,
+  stocks and answers of all 39,996. `stet test` compares about 2,700 of them, and opens two in the
+  page's own JavaScript. **A change that moves only a few puzzles could get past that,** so after
+  any change to the setter, the clues or the deduction, run slow/every_serial.sh, which compares
+  them all in about five minutes.
+- That the setter finishes, which the same script shows. A brute-force search that shares nothing
+  with the deduction confirms that 16 small puzzles each have one answer.
+- That hints lead to the end from any correct start.
 - All that the page shows and does: gauges, workings, the drawing and the speeds at which it turns,
-  dragging, keys, undo, saving, two tabs at once and small screens.
+  dragging, keys, undo, saving, old saves, two tabs at once and small screens.
 
 ## The code
 
 | In site/src | What it has |
 |-|-|
-| rules/ | The machine, its motion, the clues, the deduction, the setter and the hints, with no page in them. puzzle.stet is the place to start |
+| rules/ | The machine, its motion, the clues, the deduction, the setter and the hints, with no page in them. puzzle.stet is the place to start, and the files that end in _proofs have only lemmas |
 | drawing/ | Where things go on the board, and the outlines of sprockets and chains |
 | play, hand, carry, study, keyboard, work, progress | The state of a game, and what's saved |
 | The rest | The views, each with its own style sheet. workshop.stet puts them together |
-
-Saved games and links name a puzzle by its model and number, so a change to what the setter draws
-changes their puzzles. rules/fingerprints.txt records all 39,996: frame, readings, stock and answer.
-`stet test` compares about 2,700 with it, and slow/every_serial.sh compares them all, so run that
-after any change to the setter, the clues or the deduction.
 
 The page uses Stet's look, icons, dialog, tooltips, shortcuts and undo, and the drag helper of
 extra/sortable. It leaves out `Sortable` itself, since seats aren't a list to put in order;
