@@ -86,7 +86,7 @@ error and not give a wrong answer. They also stop short of the views, so none sa
   stocks and answers of all 39,996. `stet test` compares about 2,700 of them, and opens two in the
   page's own JavaScript. **A change that moves only a few puzzles could get past that,** so after
   any change to the setter, the clues or the deduction, run slow/every_serial.sh, which compares
-  them all in about five minutes.
+  them all in about seven minutes.
 - That the setter finishes, which the same script shows. A brute-force search that shares nothing
   with the deduction confirms that 16 small puzzles each have one answer.
 - That hints lead to the end from any correct start.
