@@ -1,4 +1,4 @@
-import test_tabs { BrowserTab, css, open_blank_tab, open_tab }
+import test_tabs { BrowserTab, css, open_blank_tab, open_tab, wait }
 import ./player { fit, hubs, seat, sprocket }
 
 with test_tabs
@@ -63,4 +63,15 @@ test "a finger can tap or drag, and a touch that's interrupted drops nothing" {
   }
 
   expect hubs(tab) == "14 A2 6 B2 B3 C1 C2" and tab.count(css(".carried")) == 0
+}
+
+test "a sprocket lands on the seat that the wheel has brought under it" {
+  tab = open_tab("/?machine=orrery-5")
+  tab.resize(600, 700)
+  wait(1s)
+  carry_to(tab, sprocket("9"), seat("A1"))
+  tab.scroll_by(seat("A1"), 0.0, tab.bounding_box(seat("B1")).y - tab.bounding_box(seat("A1")).y)
+  wait(1s)
+  tab.pointer_up()
+  expect tab.texts(css(".stock .where")) == ["B1"]
 }
