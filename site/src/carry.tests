@@ -75,3 +75,25 @@ test "a sprocket lands on the seat that the wheel has brought under it" {
   tab.pointer_up()
   expect tab.texts(css(".stock .where")) == ["B1"]
 }
+
+// Whatever is under the pointer is what counts, however it came to be there. The seat that's lit
+// is the one that gets the sprocket, and the tray covers any seat that has scrolled behind it.
+test "a drop goes to what's under the pointer by then, and just that seat is lit" {
+  set_time_limit(120s)
+  tab = open_tab("/?machine=orrery-5")
+  tab.resize(600, 700)
+  wait(1s)
+  (over, pixels, under) = each(
+    ("A1", 0.0, "A1"),
+    ("A1", 100.0, ""),
+    ("B2", 200.0, "C2"),
+    ("E1", 400.0, "G1"),
+    ("C2", 0.0, ""),
+  )
+  carry_to(tab, sprocket("9"), seat(over))
+  tab.scroll_by(seat("B1"), 0.0, pixels)
+  wait(1s)
+  expect tab.texts(css(".aimed .hub")).join(" ") == under
+  tab.pointer_up()
+  expect tab.texts(css(".stock .where")).join(" ") == under
+}
