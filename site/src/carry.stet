@@ -21,6 +21,16 @@ pub helper carry(game: play, on.lift) {
 
   pub live place = @drag.pointer
 
+  // The board can move under a pointer that's still, as it does when the wheel is turned.
+  task keep_aim {
+    run while @count is not none
+
+    loop {
+      _ = await Window.next_frame()
+      aim()
+    }
+  }
+
   pub fn begin(count: Teeth, event: PointerEvent) {
     @drag.begin(count, event.handle, on_handle: true)
   }
@@ -34,10 +44,15 @@ pub helper carry(game: play, on.lift) {
     aim()
   }
 
+  // The tray comes first, since seats can scroll behind it.
   fn aim() {
+    @target = if is_over_tray() { none } else { nearest_seat() }
+  }
+
+  fn nearest_seat() -> Seat? {
     distances = List.filled_by(game.bench.fitted.size, seat => distance_to(seat))
-    nearest = distances.find_min_by(distance => distance)
-    @target = if nearest is some(seat) and distances[seat] <= reach { seat } else { none }
+    seat = try distances.find_min_by(distance => distance)
+    if distances[seat] <= reach { seat } else { none }
   }
 
   fn distance_to(seat: Seat) -> F64 {
@@ -49,10 +64,11 @@ pub helper carry(game: play, on.lift) {
   // A sprocket that's dropped on the tray comes off the machine. Anywhere else, it goes back.
   fn drop() {
     carried = @count else return
-    if is_over_tray() {
-      if game.bench.seat_of(carried) is some(seat) { game.remove(seat) }
-    } else if @target is some(seat) {
+    aim()
+    if @target is some(seat) {
       game.fit(seat, carried)
+    } else if is_over_tray() and game.bench.seat_of(carried) is some(seat) {
+      game.remove(seat)
     }
 
     let_go()

@@ -65,10 +65,17 @@ test "a finger can tap or drag, and a touch that's interrupted drops nothing" {
   expect hubs(tab) == "14 A2 6 B2 B3 C1 C2" and tab.count(css(".carried")) == 0
 }
 
-test "a sprocket lands on the seat that the wheel has brought under it" {
+// The board is taller than this window, and its lower seats start out behind the tray.
+fn open_tall_machine() -> BrowserTab {
   tab = open_tab("/?machine=orrery-5")
+  tab.set_frame_rate(4)
   tab.resize(600, 700)
   wait(1s)
+  tab
+}
+
+test "a sprocket lands on the seat that the wheel has brought under it" {
+  tab = open_tall_machine()
   carry_to(tab, sprocket("9"), seat("A1"))
   tab.scroll_by(seat("A1"), 0.0, tab.bounding_box(seat("B1")).y - tab.bounding_box(seat("A1")).y)
   wait(1s)
@@ -80,9 +87,7 @@ test "a sprocket lands on the seat that the wheel has brought under it" {
 // is the one that gets the sprocket, and the tray covers any seat that has scrolled behind it.
 test "a drop goes to what's under the pointer by then, and just that seat is lit" {
   set_time_limit(120s)
-  tab = open_tab("/?machine=orrery-5")
-  tab.resize(600, 700)
-  wait(1s)
+  tab = open_tall_machine()
   (over, pixels, under) = each(
     ("A1", 0.0, "A1"),
     ("A1", 100.0, ""),
