@@ -1,5 +1,5 @@
 import test_tabs { BrowserTab, open_tab, role }
-import ./player { hubs, seat }
+import ./player { fit, hubs, seat }
 import ./rules/model { Model }
 
 with test_tabs
@@ -46,6 +46,14 @@ test "a count that isn't in the stock, or is left half typed, changes nothing" {
   tab.click(seat("A2"))
   press_each(tab, "6 1 escape 8")
   expect hubs(tab) == "9 6 B1 B2 B3 C1 C2"
+}
+
+test "typing 28 doesn't fit the 8" {
+  tab = open_tab("/")
+  fit(tab, "A1=14 B2=8")
+  tab.click(seat("A1"))
+  press_each(tab, "2 8")
+  expect hubs(tab) == "14 A2 B1 8 B3 C1 C2"
 }
 
 test "the shortcuts work with nothing focused, and after going to another machine" {
