@@ -1,4 +1,4 @@
-import test_tabs { BrowserTab, open_tab, role }
+import test_tabs { BrowserTab, css, open_tab, role }
 import ./player { fit, hubs, seat }
 import ./rules/model { Model }
 
@@ -54,6 +54,20 @@ test "typing 28 doesn't fit the 8" {
   tab.click(seat("A1"))
   press_each(tab, "2 8")
   expect hubs(tab) == "14 A2 B1 8 B3 C1 C2"
+}
+
+// A first digit of 6 or more is a whole count, so these are all the numbers that can be typed.
+test "a number that's typed fits the sprocket with that many teeth, or nothing" {
+  set_time_limit(120s)
+  tab = open_tab("/?machine={each(Model.all).name}-1")
+  stock = tab.texts(css(".stock text"))
+  tab.click(seat("A1"))
+  for number in 6..60 {
+    for digit in "{number}".chars { tab.press("{digit}") }
+    shown = if stock.has("{number}") { "{number}" } else { "A1" }
+    expect tab.texts(css("[data-seat=A1] .hub")) == [shown]
+    tab.press("backspace")
+  }
 }
 
 test "the shortcuts work with nothing focused, and after going to another machine" {
