@@ -3,6 +3,7 @@
 import ./carry { carry }
 import ./play { play }
 import ./rules/machine { Seat, Teeth }
+import ./rules/model { fewest_teeth }
 
 pub helper hand(game: play) {
   // At most one of these is set.
@@ -39,13 +40,18 @@ pub helper hand(game: play) {
     }
   }
 
-  // No count of one digit is the start of a longer one, so a count is fitted as soon as it's whole.
+  // A digit that's too small to be a count waits for a second, whatever is in the stock. Otherwise
+  // that second digit would be taken for a count of its own.
   pub fn type_digit(digit: Int) {
     chosen = @seat else return
+    if @tens is none and 0 < digit < fewest_teeth {
+      @tens = digit
+      return
+    }
+
     typed = (@tens else 0) * 10 + digit
-    stock = game.bench.stock
-    @tens = if typed > 0 and stock.any(count => count / 10 == typed) { typed } else { none }
-    if stock.first_where(count => count == typed) is some(count) { game.fit(chosen, count) }
+    @tens = none
+    if Teeth.of(typed) is some(count) and game.bench.stock.has(count) { game.fit(chosen, count) }
   }
 
   pub fn empty_seat() {

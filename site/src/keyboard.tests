@@ -1,6 +1,6 @@
 import test_tabs { BrowserTab, css, open_tab, role }
 import ./player { fit, hubs, seat }
-import ./rules/model { Model }
+import ./rules/model { Model, fewest_teeth }
 
 with test_tabs
 
@@ -25,6 +25,7 @@ test "a count can be typed onto the chosen seat" {
 test "no count is the start of another, or has three digits, so each can be typed" {
   catalog = each(Model.all).catalog()
   expect catalog.all(count => count < 100 and not catalog.any(other => other == count / 10))
+  expect catalog.all(count => count / 10 < fewest_teeth <= count)
 }
 
 test "every count of the largest stock can be typed" {

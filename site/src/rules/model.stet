@@ -11,6 +11,9 @@ pub table Model | title: Str | columns: Int | rows: Int | shafts: Size | circuit
   orrery | "Orrery" | 4 | 2 | 8 | 2 | 0
 }
 
+// No catalog has a smaller count.
+pub const fewest_teeth = 6
+
 // The tooth counts that a stock is drawn from. They share small primes, so that many pairs have
 // the same ratio, and the rarer primes are there to be traced.
 pub fn Model.catalog(self) -> List<Teeth> {
