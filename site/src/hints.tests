@@ -1,5 +1,5 @@
-import test_tabs { css, open_tab }
-import ./player { fit, hubs, status, whisk_answer }
+import test_tabs { css, open_tab, wait }
+import ./player { fit, hubs, loom, seat, sprocket, status, whisk_answer }
 
 with test_tabs
 
@@ -33,6 +33,22 @@ test "a hint goes away when a sprocket moves" {
   tab.click("Show me how")
   fit(tab, "C1=14")
   expect tab.count(css(".hint p")) == 0 and tab.is_visible("Give me a hint")
+}
+
+test "on a phone, taking a sprocket off doesn't scroll away to an old hint" {
+  set_time_limit(120s)
+  tab = open_tab(loom)
+  tab.set_frame_rate(4)
+  tab.resize(390, 700)
+  tab.click("Give me a hint")
+  wait(1s)
+  tab.click(seat("A1"))
+  tab.click(sprocket("9"))
+  wait(1s)
+  before = tab.bounding_box(seat("A1")).y
+  tab.click(sprocket("9"))
+  wait(1s)
+  expect tab.bounding_box(seat("A1")).y == before
 }
 
 test "hints lead all the way through a machine that needs several steps at once" {
