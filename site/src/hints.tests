@@ -35,6 +35,21 @@ test "a hint goes away when a sprocket moves" {
   expect tab.count(css(".hint p")) == 0 and tab.is_visible("Give me a hint")
 }
 
+// Every pair of these is tried, so each move is followed by each way of taking it back.
+test "once a sprocket has moved, there's no hint until another is asked for" {
+  set_time_limit(120s)
+  tab = open_tab("/")
+  fit(tab, "A1=14")
+  tab.click("Give me a hint")
+  tab.click(seat("A1"))
+  var has_moved = false
+  for _ in 0..2 {
+    for key in each("8", "1 4", "backspace", "ctrl+z", "ctrl+shift+z").split(' ') { tab.press(key) }
+    if hubs(tab) != "14 A2 B1 B2 B3 C1 C2" { has_moved = true }
+    expect tab.is_visible("Give me a hint") == has_moved
+  }
+}
+
 test "on a phone, taking a sprocket off doesn't scroll away to an old hint" {
   set_time_limit(120s)
   tab = open_tab(loom)
