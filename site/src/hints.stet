@@ -16,6 +16,13 @@ pub helper hints(game: play, study: study) {
   // A hint is about one arrangement, so it goes as soon as a sprocket moves.
   pub live shown: Asked? = if @asked?.bench == game.bench { @asked } else { none }
 
+  // It doesn't come back with the sprocket, since its card would scroll the board away unasked.
+  task forget {
+    run while @shown is none
+
+    @asked = none
+  }
+
   pub fn ask() {
     if @shown is some(shown) {
       @asked = Asked { ..shown, is_explained: true }

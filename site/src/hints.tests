@@ -39,9 +39,8 @@ test "a hint goes away when a sprocket moves" {
 test "once a sprocket has moved, there's no hint until another is asked for" {
   set_time_limit(120s)
   tab = open_tab("/")
-  fit(tab, "A1=14")
-  tab.click("Give me a hint")
   tab.click(seat("A1"))
+  for key in ["1", "4", "h"] { tab.press(key) }
   var has_moved = false
   for _ in 0..2 {
     for key in each("8", "1 4", "backspace", "ctrl+z", "ctrl+shift+z").split(' ') { tab.press(key) }
