@@ -16,6 +16,13 @@ test "a hint first says where to look, then why, and then fits the sprocket" {
   expect hubs(tab) == "14 A2 B1 B2 B3 C1 C2" and tab.is_visible("Give me a hint")
 }
 
+test "a hint doesn't send the player to the workings when they show another equation" {
+  tab = open_tab("/")
+  tab.click("Give me a hint")
+  tab.click("C reads 80/9 with the lever down")
+  expect not tab.has_text(css(".hint"), "in the workings")
+}
+
 test "a hint finds a wrong sprocket, and takes it off" {
   tab = open_tab("/")
   fit(tab, "A1=14 B2=9")
