@@ -23,6 +23,28 @@ test "a hint doesn't send the player to the workings when they show another equa
   expect not tab.has_text(css(".hint"), "in the workings")
 }
 
+test "whatever is picked after a hint, the equation that it points to is the one it starts from" {
+  set_time_limit(120s)
+  tab = open_tab("/?machine=loom-17")
+  tab.click("Give me a hint")
+  start = tab.name_of(css(".workings .equation"))
+  for _ in 0..2 {
+    tab.click(
+      each(
+        "B reads 24 with the lever up",
+        "B reads 72/7 with the lever down",
+        "E reads 12 with the lever up",
+        "A–B–E–D–A ▲",
+      )
+    )
+    card = if tab.has_text(css(".hint"), "in the workings") { ".workings" } else { ".hint" }
+    expect tab.count(css("{card} .equation")) == 1 and tab.name_of(css("{card} .equation")) == start
+  }
+
+  tab.click("Show me how")
+  expect tab.name_of(css(".reasoning:first-child .equation")) == start
+}
+
 test "a hint finds a wrong sprocket, and takes it off" {
   tab = open_tab("/")
   fit(tab, "A1=14 B2=9")
