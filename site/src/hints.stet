@@ -3,6 +3,7 @@ import icons { Icon }
 import ./equation { Equation }
 import ./play { play }
 import ./rules/bench { Bench }
+import ./rules/clue { Clue }
 import ./rules/hint { Hint, Line, find_hint }
 import ./rules/machine { Machine, Seat, Teeth }
 import ./study { study }
@@ -31,9 +32,7 @@ pub helper hints(game: play, study: study) {
 
     hint = find_hint(game.puzzle, game.bench) else return
     @asked = Asked { bench: game.bench, hint }
-    if hint is :next(_, _, lines) and lines.first()?.step is some(:use_clue(clue)) {
-      study.show(clue)
-    }
+    if first_clue(hint) is some(clue) { study.show(clue) }
   }
 
   // Does what the hint says.
@@ -45,7 +44,12 @@ pub helper hints(game: play, study: study) {
   }
 }
 
-pub view HintCard(game: play, hints: hints) {
+fn first_clue(hint: Hint) -> Clue? {
+  :next(_, _, lines) = hint else return none
+  if lines.first()?.step is some(:use_clue(clue)) { clue } else { none }
+}
+
+pub view HintCard(game: play, hints: hints, study: study) {
   task stay_in_view {
     restart on hints.shown
 
@@ -60,7 +64,7 @@ pub view HintCard(game: play, hints: hints) {
         if asked.is_explained {
           <Explanation game={game} hint={asked.hint}/>
         } else {
-          <p>{nudge(game.machine, asked.hint)}</p>
+          <Nudge game={game} hint={asked.hint} study={study}/>
         }
       }
     </div>
@@ -85,14 +89,22 @@ fn button_label(machine: Machine, shown: Asked?) -> Text {
   }
 }
 
-fn nudge(machine: Machine, hint: Hint) -> Text {
-  :next(seat, _, lines) = hint else return "A sprocket that you’ve fitted is on the wrong seat."
-  start = match lines.first()?.step {
-    some(:use_clue(_)) => "Start from the equation in the workings."
-    else => "Look at what’s left in the stock."
+// The player may have picked another equation since asking, and then the card shows the hint's own.
+view Nudge(game: play, hint: Hint, study: study) {
+  match hint {
+    :misfit(_, _) => <p>"A sprocket that you’ve fitted is on the wrong seat."</p>
+    :next(seat, _, _) => {
+      lead = "{game.machine.seat_name(seat)} can be worked out now."
+      match first_clue(hint) {
+        none => <p>"{lead} Look at what’s left in the stock."</p>
+        some(clue) if clue == study.clue => <p>"{lead} Start from the equation in the workings."</p>
+        some(clue) => {
+          <p>"{lead} Start from this equation."</p>
+          <Equation game={game} clue={clue}/>
+        }
+      }
+    }
   }
-
-  "{machine.seat_name(seat)} can be worked out now. {start}"
 }
 
 view Explanation(game: play, hint: Hint) {
