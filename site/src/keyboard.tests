@@ -1,4 +1,4 @@
-import test_tabs { BrowserTab, css, open_tab, role }
+import test_tabs { BrowserTab, css, open_tab, role, wait }
 import ./player { fit, hubs, seat }
 import ./rules/model { Model, fewest_teeth }
 
@@ -89,4 +89,13 @@ test "keys don't reach the machine while the help is open" {
   expect tab.is_visible(role(:dialog))
   tab.click("Close")
   expect tab.is_visible("Lever up") and not tab.is_visible(role(:dialog))
+}
+
+test "tabbing to a seat brings it out from behind the tray" {
+  tab = open_tab("/?machine=orrery-5")
+  tab.resize(600, 700)
+  wait(1s)
+  tab.press_in("C reads 60/7 with the lever down", "tab")
+  expect tab.is_focused(seat("C1"))
+  expect not tab.bounding_box(seat("C1")).overlaps(tab.bounding_box(css(".dock")))
 }
