@@ -99,3 +99,20 @@ test "tabbing to a seat brings it out from behind the tray" {
   expect tab.is_focused(seat("C1"))
   expect not tab.bounding_box(seat("C1")).overlaps(tab.bounding_box(css(".dock")))
 }
+
+// With a reading picked, the tray is at its tallest.
+test "every seat and reading can be seen while it has the focus" {
+  set_time_limit(120s)
+  tab = open_tab("/?machine=orrery-5")
+  tab.set_frame_rate(4)
+  (width, height) = each((360, 640), (900, 600), (667, 375))
+  tab.resize(width, height)
+  wait(1s)
+  tab.press_in("B reads 10 with the lever up", "enter")
+  tab.focus("Crank")
+  for _ in 0..tab.count(css(".board button")) {
+    tab.press("tab")
+    focused = tab.bounding_box(css(".board :focus"))
+    expect 0.0 <= focused.y and focused.y + focused.height <= tab.bounding_box(css(".dock")).y
+  }
+}
