@@ -24,6 +24,7 @@
   font-weight: 700;
   line-height: 1;
   cursor: pointer;
+  scroll-margin-bottom: var(--dock-room, 0);
 }
 
 .hub {

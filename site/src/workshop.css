@@ -34,6 +34,9 @@ aside { display: grid; gap: 0.75rem; max-height: calc(100dvh - 5.25rem); overflo
   .stage { min-height: 0 }
   .dock { position: sticky; bottom: 0; z-index: 2 }
   .reminder { display: block }
+
+  /* The browser keeps this much clear under whatever takes the focus, so the dock can't hide it. */
+  .stage { --dock-room: 15rem }
   aside { max-height: none }
 }
 
