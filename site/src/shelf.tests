@@ -62,3 +62,12 @@ test "the last machine has no next one" {
   tab.click("Next machine")
   expect tab.address() == "/?machine=whisk-9999" and tab.is_disabled("Next machine")
 }
+
+test "a long number doesn't push the next machine's link off a phone's screen" {
+  tab = open_tab("/")
+  tab.store(:local, "teeth/progress", `{"solved":[{"model":"orrery","number":2650}]}`)
+  tab.visit("/?machine=orrery-2650")
+  tab.resize(360, 740)
+  link = tab.bounding_box("Next machine")
+  expect link.x + link.width <= 360.0
+}
