@@ -1,5 +1,6 @@
 import test_tabs { css, open_tab, wait }
 import ./player { fit, hubs, open_saved, whisk_answer }
+import ./rules/model { Model, last_number }
 
 with test_tabs
 
@@ -70,4 +71,20 @@ test "a long number doesn't push the next machine's link off a phone's screen" {
   tab.resize(360, 740)
   link = tab.bounding_box("Next machine")
   expect link.x + link.width <= 360.0
+}
+
+test "the page fits any phone, with the longest number and a hundred of each model solved" {
+  set_time_limit(120s)
+  solved = Model.all.flat_map(model => {
+    List.filled_by(100, at => "\{\"model\":\"{model.name}\",\"number\":{last_number - at}\}")
+  })
+
+  tab = open_tab("/")
+  tab.store(:local, "teeth/progress", "\{\"solved\":[{solved.join(",")}]\}")
+  tab.visit("/?machine=whisk-{last_number}")
+  expect tab.texts(css(".models small")).all(text => text == "100 solved")
+  for width in [320, 360, 390, 430] {
+    tab.resize(width, 740)
+    expect not tab.overflows_horizontally(css("html"))
+  }
 }
