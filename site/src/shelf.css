@@ -21,6 +21,6 @@ nav { display: flex; align-items: center; gap: 0.75rem }
 .tick { color: light-dark(#18733a, var(--good)) }
 
 @media (max-width: 620px) {
-  nav { flex: 1 0 100%; justify-content: space-between; gap: 0; order: 1 }
+  nav { flex: 1 0 100%; flex-wrap: wrap; justify-content: space-between; gap: 0; order: 1 }
   .models a { padding-inline: 0.35rem }
 }
