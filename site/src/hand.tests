@@ -1,5 +1,5 @@
 import test_tabs { css, open_tab }
-import ./player { fit, hubs, seat, sprocket }
+import ./player { fit, hubs, open_saved, seat, sprocket }
 
 with test_tabs
 
@@ -44,4 +44,10 @@ test "choosing a thing twice takes the choice back" {
   expect hubs(tab) == "A1 9 B1 B2 B3 C1 C2"
   tab.click(sprocket("9"))
   expect hubs(tab) == "A1 A2 B1 B2 B3 C1 C2"
+}
+
+test "on a phone, a fitted sprocket's label doesn't hide its count in the tray" {
+  tab = open_saved("orrery-5", "25")
+  tab.resize(360, 740)
+  expect not tab.bounding_box(css(".used .where")).overlaps(tab.bounding_box(css(".used text")))
 }
