@@ -1,5 +1,5 @@
 import test_tabs { css, open_tab }
-import ./player { fit, hubs, open_saved, seat, sprocket }
+import ./player { fit, hubs, open_saved, orrery_answer, seat, sprocket }
 
 with test_tabs
 
@@ -50,4 +50,18 @@ test "on a phone, a fitted sprocket's label doesn't hide its count in the tray" 
   tab = open_saved("orrery-5", "25")
   tab.resize(360, 740)
   expect not tab.bounding_box(css(".used .where")).overlaps(tab.bounding_box(css(".used text")))
+}
+
+test "no count in the largest stock is covered, on a screen of any width" {
+  set_time_limit(120s)
+  tab = open_saved("orrery-5", orrery_answer.replace(" 15", ""))
+
+  // These are the narrowest screens for each of the tray's layouts.
+  for width in [320, 621, 981, 1181] {
+    tab.resize(width, 740)
+    labels = tab.bounding_boxes(css(".stock .where"))
+    for count in tab.bounding_boxes(css(".stock text")) {
+      expect not labels.any(label => label.overlaps(count))
+    }
+  }
 }
