@@ -50,6 +50,7 @@ text { fill: #0b171b; font-size: 16px; font-weight: 700; text-anchor: middle }
   color: white;
   font-size: 0.68rem;
   font-weight: 700;
+  line-height: 1.2;
 }
 
 @media (max-width: 1180px) {
@@ -59,7 +60,7 @@ text { fill: #0b171b; font-size: 16px; font-weight: 700; text-anchor: middle }
 
 @media (max-width: 620px) {
   .tray { padding: 0.25rem }
-  .stock { padding-block: 0.15rem }
+  .stock { padding-block: 0.5rem 0.15rem }
   svg { max-width: 2.6rem }
   text { font-size: 20px; translate: 0 1.5px }
   .stock small { font-size: 0.68rem }
