@@ -22,6 +22,17 @@ It's written in Stet, whose pages are experimental. It has only been tried in Ch
     stet test --thorough --scripts
     stet release            # writes the site to site/dist
 
+## Questions for the owner
+
+- **Should Start over ask first?** It doesn't, since Undo brings the work back. But Undo's history
+  ends at a reload, on leaving the machine, or when another tab changes it, and then the work is gone.
+- **Should a mistyped link say so?** `?machine=Loom-7` names no machine, so it opens the last one
+  that was played, with no notice.
+- **May two numbers be the same puzzle?** 135 Whisks repeat an earlier one, as No. 824 repeats
+  No. 200. No other model has a repeat. Replacing them would break rule 5 for those numbers.
+- **Should the gate compare every puzzle with its record?** It compares about 2,700. All 39,996
+  would add seven minutes, so for now that's a script to run by hand (see "What's only tested").
+
 ## The rules
 
 1. Speeds are exact fractions. The crank turns shaft A at 12 rpm, and a chain multiplies the speed
@@ -40,6 +51,8 @@ The brief left these open, and they were decided so:
   uniqueness alone would. It then takes back those that weren't needed, except that a Whisk shows
   all four of its readings, which usually leaves one to spare.
 - Notes are the player's own. They fade the sprockets that don't match, but never refuse a move.
+- A typed digit from 1 to 5 waits for a second one. A number that isn't in the stock fits nothing.
+- A hint lasts until a sprocket moves, and Undo doesn't bring it back.
 
 ## What's proved
 
@@ -62,17 +75,18 @@ both positions of the lever, and gives every reading. That's `Trial.fits`, in ri
   machine that has a jam, and the count of readings that agree, are only tested.
 - **The equations are true.** The one for any reading, pair of readings or circuit holds for the
   answer. With the player's own sprockets divided out, it holds for just the same ways of filling
-  the empty seats. That an equation is found, that it's a short one, and the remarks under it about
-  multiples are only tested.
+  the empty seats. That an equation is found, that it's a short one, that a circuit's equation
+  is under the right name, and the remarks about multiples are only tested.
 - **A hint is right.** The sprocket that it calls wrong is wrong, and the one that it gives belongs
   on that seat, which is empty. Each step on the way is true of the answer, each list of counts has
   the true one, and the steps together are enough to settle the seat. Only a solved machine is told
   that there's no hint. That the search for one finishes, that each step crosses something off, and
   the sentences on the card are only tested.
 - **No sprocket is on two seats, or comes from outside the stock.** A move changes only the seat
-  that the sprocket goes to and the one that it leaves.
-- **A save gives back the same sprockets on the same seats.** Reading back its notes, and writing it
-  to the browser after each change, are only tested.
+  that the sprocket goes to and the one that it leaves. Which move a click, a drag or a typed number
+  makes is only tested.
+- **A save gives back the same sprockets on the same seats.** Its notes, and its trip to the
+  browser's storage and back, are only tested.
 - **Every shaft has two or three seats, each seat belongs to one chain,** and no two chains join the
   same shafts. That's checked as each machine is made.
 - **Notes on a seat never both claim and deny a factor.** Which sprockets they allow is only tested.
