@@ -51,7 +51,8 @@ The brief left these open, and they were decided so:
   uniqueness alone would. It then takes back those that weren't needed, except that a Whisk shows
   all four of its readings, which usually leaves one to spare.
 - Notes are the player's own. They fade the sprockets that don't match, but never refuse a move.
-- A typed digit from 1 to 5 waits for a second one. A number that isn't in the stock fits nothing.
+- A typed digit from 1 to 5 waits for a second one, and any other is a count by itself. A count
+  that isn't in the stock fits nothing.
 - A hint lasts until a sprocket moves, and Undo doesn't bring it back.
 
 ## What's proved

@@ -44,7 +44,9 @@ pub view Workshop(serial: Serial) {
       <aside>
         <Workings game={@game} study={@studied}/>
         <Notebook game={@game} pointer={@pointer}/>
-        if not @game.is_solved { <HintCard game={@game} hints={@hinter} study={@studied}/> }
+        if not @game.is_solved {
+          <HintCard game={@game} hints={@hinter} study={@studied}/>
+        }
       </aside>
     </main>
     if @shows_help { <Help on.close={@shows_help = false}/> }
