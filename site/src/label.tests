@@ -1,5 +1,13 @@
-import test_tabs { BoundingBox, css, open_tab, wait }
-import ./player { fit, seat }
+import json
+import random
+import test_tabs { BoundingBox, BrowserTab, css, open_tab, wait }
+import ./player { fit, orrery_answer, seat }
+import ./rules/machine { Machine, Seat, Teeth }
+import ./rules/model { Serial }
+import ./rules/notes { Mark, notable_powers }
+import ./rules/primes { Power, factors }
+import ./rules/setter { set_puzzle }
+import ./work { Work }
 
 with test_tabs
 
@@ -25,5 +33,117 @@ test "on a phone, the notes on a left-hand seat stay inside the panel" {
     expect is_inside(tab.bounding_box(css(".tag")), tab.bounding_box(css(".stage")))
     expect tab.is_visible(css(".tag .name", text: "A1")) and tab.has_text(css(".tag"), "5²")
     expect tab.texts(css(".tag s")) == lacks or tab.has_text(css(".tag"), "…")
+  }
+}
+
+fn open_work(serial: Serial, work: Work) -> BrowserTab {
+  tab = open_tab("/")
+  tab.set_reduced_motion(true)
+  tab.store(:local, "teeth/{serial.slug()}", json.encode(work.to_saved()))
+  tab.visit("/?machine={serial.slug()}")
+  tab
+}
+
+fn expect_labels_in_the_clear(tab: BrowserTab) {
+  panel = tab.bounding_box(css(".stage"))
+  labels = tab.bounding_boxes(css(".tag"))
+  others = tab.bounding_boxes(css(".hub, .gauge"))
+  for at, label in labels {
+    expect is_inside(label, panel)
+    expect not others.any(other => other.overlaps(label))
+    expect not labels[..at].any(other => other.overlaps(label))
+  }
+
+  for words in tab.bounding_boxes(css(".tag .name, .jottings > *")) {
+    expect labels.any(label => is_inside(words, label))
+  }
+
+  expect not tab.overflows_horizontally(css("html"))
+}
+
+// What a seat's label reads, without its spaces, if it shows the first so many of its notes.
+fn wording(machine: Machine, work: Work, seat: Seat, shown: Size) -> Text {
+  (has, lacks) = (work.notes[seat].powers(true), work.notes[seat].powers(false))
+  has.first_items(shown).map(power => power.text()).join("·")
+    + lacks.first_items(max(0, shown - has.size)).map(power => power.text()).join("")
+    + (if shown < has.size + lacks.size { "…" } else { "" })
+    + (if work.bench.fitted[seat] is none { "" } else { machine.seat_name(seat) })
+}
+
+// How many notes each seat shows. Every seat has to have a label, which reads as it should.
+fn notes_shown(tab: BrowserTab, machine: Machine, work: Work) -> List<Size> {
+  labels = tab.texts(css(".tag")).map(label => label.replace(" ", ""))
+  expect labels.size == work.notes.size
+  List<Size>.filled_by(labels.size, seat => {
+    wordings = List.filled_by(work.notes[seat].marks.size + 1, shown => {
+      wording(machine, work, seat, shown)
+    })
+
+    wordings.find(labels[seat]) else panic("{labels[seat]} is none of {wordings.join(" ")}")
+  })
+}
+
+// No sprocket has more than three primes, so a label never needs to drop one that could be true.
+fn expect_labels_readable(tab: BrowserTab, machine: Machine, work: Work) {
+  expect_labels_in_the_clear(tab)
+  for seat, shown in notes_shown(tab, machine, work) {
+    expect shown >= min(3, work.notes[seat].powers(true).size)
+  }
+}
+
+const orrery = Serial { model: :orrery, number: 5 }
+
+// Fits the answer, and notes on each seat whether it has each prime of the stock.
+fn fully_noted_orrery() -> Work {
+  counts = orrery_answer.split(' ').filter_map(count => Teeth.of(try count.to_int()))
+  var work = Work(counts.sorted())
+  for seat, count in counts {
+    work.bench.fit(seat, count)
+    for prime in [2, 3, 5, 7, 11, 13] {
+      had = factors(count).first_where(power => power.prime == prime)
+      power = had else Power { prime, exponent: 1 }
+      work.notes[seat].toggle(Mark { power, divides: had is not none })
+    }
+  }
+
+  work
+}
+
+test "a note for every prime on every seat hides nothing, and comes back when there's room" {
+  set_time_limit(120s)
+  (machine, work) = (set_puzzle(orrery).riddle.machine, fully_noted_orrery())
+  tab = open_work(orrery, work)
+  for width in [360, 700, 1280] {
+    tab.resize(width, 800)
+    wait(100ms)
+    expect_labels_readable(tab, machine, work)
+  }
+
+  expect notes_shown(tab, machine, work).all(shown => shown == 6)
+}
+
+// The sprockets are fitted at random, so that readings differ and the gauges are at their largest.
+test "any notes on any machine can be read, or are marked as left out, in a window of any size" {
+  set_time_limit(120s)
+  serial = Serial.from_slug(each("whisk-1", "lathe-2", "lathe-3", "loom-2", "orrery-5", "orrery-9"))
+    else panic("these are machines")
+  riddle = set_puzzle(serial).riddle
+  var rng = random.new(serial.number), work = Work(riddle.stock)
+  for seat, count in rng.sample(riddle.stock, riddle.stock.size) {
+    if rng.chance(0.9) { work.bench.fit(seat, count) }
+    has_chance = rng.float()
+    for power in notable_powers(riddle.stock) {
+      work.notes[seat].toggle(Mark { power, divides: rng.chance(has_chance) })
+    }
+  }
+
+  // The board is at its smallest at 360, 621 and 981 pixels, and in a window that's low.
+  tab = open_work(serial, work)
+  for (width, height) in [
+    (360, 640), (620, 900), (621, 375), (981, 700), (1280, 400), (1920, 1080),
+  ] {
+    tab.resize(width, height)
+    wait(100ms)
+    expect_labels_readable(tab, riddle.machine, work)
   }
 }
