@@ -51,6 +51,11 @@ The brief left these open, and they were decided so:
   uniqueness alone would. It then takes back those that weren't needed, except that a Whisk shows
   all four of its readings, which usually leaves one to spare.
 - Notes are the player's own. They fade the sprockets that don't match, but never refuse a move.
+- In any window from 360 pixels wide, a seat's label lies wholly inside the dark panel, and covers
+  no count, gauge or other label. It has a space of its own to the left of the seat, and wraps there.
+  If its notes still don't fit, it keeps the seat's name and what it has, drops what it lacks, from
+  the largest prime down, and shows "…". Only if that isn't enough, as with an enlarged font, does it
+  drop what it has. The Notes card always shows everything.
 - A typed digit from 1 to 5 waits for a second one, and any other is a count by itself. A count
   that isn't in the stock fits nothing.
 - A hint lasts until a sprocket moves, and Undo doesn't bring it back.
@@ -91,6 +96,9 @@ both positions of the lever, and gives every reading. That's `Trial.fits`, in ri
 - **Every shaft has two or three seats, each seat belongs to one chain,** and no two chains join the
   same shafts. That's checked as each machine is made.
 - **Notes on a seat never both claim and deny a factor.** Which sprockets they allow is only tested.
+- **Notes that are shortened for a label are marked as cut just when one is left out,** and nothing
+  that the seat has goes while something that it lacks stays. Sorting the notes into those two,
+  measuring how many fit, and drawing the "…" are only tested.
 
 The proofs are about calls that return. They don't rule out an overflow, which would stop with an
 error and not give a wrong answer. They also stop short of the views, so none says what's drawn.

@@ -1,14 +1,15 @@
-/* The board is as large as fits, and `--u` is then the size of one of the drawing's units. */
+/* The board is as large as fits the panel, and `--u` is then the size of one of the drawing's units. */
 .board {
-  --u: calc(100cqw / var(--width));
+  --u: min(100cqw / var(--width), 1px, var(--board-room) / var(--height));
+  --beside-board: calc((100cqw - var(--width) * var(--u)) / 2);
   position: relative;
-  container-type: inline-size;
-  width: min(100%, var(--width) * 1px, var(--board-room) * var(--width) / var(--height));
+  width: calc(var(--width) * var(--u));
   margin: auto;
   user-select: none;
 }
 
 .seat {
+  --hub-width: max(20px, 35 * var(--u));
   position: absolute;
   left: calc(var(--x) * var(--u));
   top: calc(var(--y) * var(--u));
@@ -31,7 +32,7 @@
   display: grid;
   place-items: center;
   box-sizing: border-box;
-  width: max(20px, 35 * var(--u));
+  width: var(--hub-width);
   aspect-ratio: 1;
   border-radius: 50%;
   border: 1.5px solid var(--metal);
@@ -41,8 +42,9 @@
   transition: box-shadow 0.15s;
 }
 
+.vacant { --hub-width: max(24px, 44 * var(--u)) }
+
 .vacant .hub {
-  width: max(24px, 44 * var(--u));
   border-style: dashed;
   color: var(--metal);
   font-size: max(11px, 19 * var(--u));
@@ -67,25 +69,6 @@
   font-size: max(11px, 19 * var(--u));
 }
 
-.tag {
-  position: absolute;
-  top: 62%;
-  right: 80%;
-  display: flex;
-  gap: 0.35em;
-  padding: 0.2em 0.35em;
-  border-radius: 0.4em;
-  background: #0c171be6;
-  font-size: max(10px, 16 * var(--u));
-  white-space: nowrap;
-  pointer-events: none;
-}
-
-.name { color: var(--metal) }
-.jottings { display: flex; gap: 0.3em; color: var(--good) }
-.jottings s { color: var(--bad) }
-.broken { border-radius: 0.2em; outline: 2px solid var(--bad); outline-offset: 1px }
-
 @media (max-width: 620px) {
-  .board { width: min(100%, var(--width) * 0.58px) }
+  .board { --u: min(100cqw / var(--width), 0.58px) }
 }

@@ -2,10 +2,10 @@
 import ./drawing/plan { Plan }
 import ./gauge { Gauge }
 import ./hand { hand }
+import ./label { Label }
 import ./machinery { Machinery }
 import ./play { play }
-import ./rules/machine { Seat, Teeth }
-import ./rules/notes { Notes }
+import ./rules/machine { Seat }
 import ./study { study }
 
 const narrow_screen = "(max-width: 620px)"
@@ -65,21 +65,7 @@ view SeatButton(game: play, pointer: hand, study: study, plan: Plan, seat: Seat)
       if clue.gearing.under.has(seat) { <span class="role under">"÷"</span> }
     }
     if @count is not none or not game.notes[seat].marks.is_empty() {
-      <span class="tag">
-        <Jottings notes={game.notes[seat]} count={@count}/>
-        if @count is not none { <span class="name">{@name}</span> }
-      </span>
+      <Label game={game} plan={plan} seat={seat}/>
     }
   </button>
-}
-
-view Jottings(notes: Notes, count: Teeth?) {
-  live factors = notes.powers(true).map(power => power.text()).join("·")
-
-  if not notes.marks.is_empty() {
-    <span class="jottings" class.broken={count is some(teeth) and not notes.allow(teeth)}>
-      if not @factors.is_empty() { <span>{@factors}</span> }
-      for power in notes.powers(false) key power.prime { <s>{power.text()}</s> }
-    </span>
-  }
 }

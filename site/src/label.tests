@@ -4,7 +4,7 @@ import test_tabs { BoundingBox, BrowserTab, css, open_tab, wait }
 import ./player { fit, orrery_answer, seat }
 import ./rules/machine { Machine, Seat, Teeth }
 import ./rules/model { Serial }
-import ./rules/notes { Mark, notable_powers }
+import ./rules/notes { Mark, Notes, notable_powers }
 import ./rules/primes { Power, factors }
 import ./rules/setter { set_puzzle }
 import ./work { Work }
@@ -83,11 +83,10 @@ fn notes_shown(tab: BrowserTab, machine: Machine, work: Work) -> List<Size> {
   })
 }
 
-// No sprocket has more than three primes, so a label never needs to drop one that could be true.
 fn expect_labels_readable(tab: BrowserTab, machine: Machine, work: Work) {
   expect_labels_in_the_clear(tab)
   for seat, shown in notes_shown(tab, machine, work) {
-    expect shown >= min(3, work.notes[seat].powers(true).size)
+    expect shown >= work.notes[seat].powers(true).size
   }
 }
 
@@ -109,7 +108,7 @@ fn fully_noted_orrery() -> Work {
   work
 }
 
-test "a note for every prime on every seat hides nothing, and comes back when there's room" {
+test "a note for every prime on every seat hides nothing, and a wide window shows them all" {
   set_time_limit(120s)
   (machine, work) = (set_puzzle(orrery).riddle.machine, fully_noted_orrery())
   tab = open_work(orrery, work)
@@ -146,4 +145,35 @@ test "any notes on any machine can be read, or are marked as left out, in a wind
     wait(100ms)
     expect_labels_readable(tab, riddle.machine, work)
   }
+}
+
+test "where the longest notes don't fit, what a seat lacks is left out, but not from the card" {
+  set_time_limit(120s)
+  var work = fully_noted_orrery()
+  for edit notes in work.notes {
+    notes = Notes()
+    for (prime, exponent) in [(2, 3), (3, 2), (5, 1), (7, 1), (11, 1), (13, 1)] {
+      notes.toggle(Mark { power: Power { prime, exponent }, divides: true })
+      if prime <= 5 {
+        notes.toggle(Mark { power: Power { prime, exponent: exponent + 1 }, divides: false })
+      }
+    }
+  }
+
+  machine = set_puzzle(orrery).riddle.machine
+  tab = open_work(orrery, work)
+  tab.resize(621, 800)
+  wait(100ms)
+  expect_labels_readable(tab, machine, work)
+  expect tab.texts(css("[data-seat=B1] .tag")) == ["2³·3²·5·7·11·13 … B1"]
+  tab.click(seat("B1"))
+  expect tab.texts(css(".marks [aria-pressed=true]")).join(" ") == "2³ 3² 5 7 11 13 2⁴ 3³ 5²"
+
+  // Rubbing notes out makes room for the rest, and so does a wider window.
+  for mark in ["Has 11", "Has 13"] { tab.click(mark) }
+  expect tab.texts(css("[data-seat=B1] .tag")) == ["2³·3²·5·7 2⁴ 3³ 5² B1"]
+  expect tab.count(css(".more")) > 0
+  tab.resize(1920, 1080)
+  wait(100ms)
+  expect tab.count(css(".more")) == 0
 }

@@ -11,6 +11,7 @@ h1 { flex: 1; margin: 0; font-size: 1.7rem; white-space: nowrap }
 
 .stage {
   --board-room: max(24rem, 100dvh - 16.5rem);
+  container-type: inline-size;
   display: flex;
   flex-direction: column;
   min-height: calc(100dvh - 5.25rem);

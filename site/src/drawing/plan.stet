@@ -14,6 +14,15 @@ const right_margin = 215.0
 const top_margin = 185.0
 const margin = 145.0
 
+// How far a seat's button reaches from its center.
+const seat_reach = 30.0
+
+// On the smallest board, the tallest gauge reaches this far above and below its center.
+const gauge_reach = 76.0
+
+// That board has room for three lines of a label in this height.
+const middle_label_height = 78.0
+
 const empty_seat_radius = 27.0
 const largest_radius = 94.0
 const largest_radius_per_tooth = 4.2
@@ -79,6 +88,33 @@ pub fn Plan.axle(self, machine: Machine, shaft: Shaft) -> (Point, Point) {
 
 pub fn Plan.gauge(self, shaft: Shaft) -> Point {
   Point { x: @shafts[shaft].x + gauge_offset, y: @shafts[shaft].y - gauge_offset }
+}
+
+// The part of its room that a label keeps to, so as to be beside its seat.
+pub type Anchor = top | middle | bottom
+
+// The space that's kept for a seat's label, which is to the left of the seat. With no `left`, it
+// goes on past the board to the edge of the panel.
+pub data Room { left: F64?, top: F64, bottom: F64, anchor: Anchor }
+
+// A shaft's labels share the space between the gauges, and each starts below the seat before it.
+pub fn Plan.label_room(self, machine: Machine, seat: Seat) -> Room {
+  shaft = @shafts[machine.seats[seat]]
+  seats = machine.seats_on(machine.seats[seat])
+  neighbor = @shafts.filter(other => other.y == shaft.y and other.x < shaft.x).map(it => it.x).max()
+
+  // A neighbor's seats slant too, so a label that's higher up can go further.
+  left = neighbor.map(x => x + seat_reach + seat_step + min(0.0, @seats[seat].y - shaft.y))
+  under_first = @seats[seats[0]].y + seat_reach
+  if seat == seats[0] {
+    top = shaft.y - if neighbor is none { top_margin } else { gauge_offset - gauge_reach }
+    Room { left, top, bottom: under_first, anchor: :bottom }
+  } else if seat != seats.last() {
+    Room { left, top: under_first, bottom: under_first + middle_label_height, anchor: :middle }
+  } else {
+    top = if seats.size == 2 { @seats[seat].y } else { under_first + middle_label_height }
+    Room { left, top, bottom: shaft.y + grid_pitch - gauge_offset - gauge_reach, anchor: :top }
+  }
 }
 
 // The circle that a chain follows round a seat.

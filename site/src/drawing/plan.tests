@@ -19,3 +19,29 @@ test "every seat has its own place on the board, and sprockets on different shaf
     }
   }
 }
+
+// A room's right edge is at its seat's hub, so it's no further right than the seat's center.
+test "a label's room is on the board, and clear of every other seat and room" {
+  riddle = set_puzzle(Serial { model: each(Model.all), number: each(1..=5) }).riddle
+  machine = riddle.machine
+  for is_upright in [false, true] {
+    plan = Plan(riddle, is_upright)
+    for seat, center in plan.seats {
+      room = plan.label_room(machine, seat)
+      left = room.left else 0.0
+      expect 0.0 <= room.top < room.bottom <= plan.height and left < center.x
+      for other, elsewhere in plan.seats {
+        if other == seat { continue }
+        theirs = plan.label_room(machine, other)
+        expect room.bottom <= theirs.top
+          or theirs.bottom <= room.top
+          or elsewhere.x <= left
+          or center.x <= (theirs.left else 0.0)
+        expect room.bottom <= elsewhere.y - seat_reach
+          or elsewhere.y + seat_reach <= room.top
+          or elsewhere.x + seat_reach <= left
+          or center.x <= elsewhere.x - seat_reach
+      }
+    }
+  }
+}

@@ -56,6 +56,28 @@ pub fn Notes.powers(self, divides: Bool) -> List<Power> {
     .sorted_by(power => power.prime)
 }
 
+// As much of a seat's notes as its label has room for.
+pub data Excerpt { has: List<Power>, lacks: List<Power>, is_cut: Bool }
+
+// Leaves out so many of the notes, starting with the last that the seat lacks.
+pub fn Notes.excerpt(self, left_out: Size) -> Excerpt {
+  claim result.is_cut == (result.has != @powers(true) or result.lacks != @powers(false))
+  claim result.has == @powers(true).first_items(result.has.size)
+  claim result.lacks == @powers(false).first_items(result.lacks.size)
+  claim result.has.size + result.lacks.size
+    == max(0, @powers(true).size + @powers(false).size - left_out)
+  claim result.has == @powers(true) or result.lacks.is_empty()
+
+  (has, lacks) = (@powers(true), @powers(false))
+  total = has.size + lacks.size
+  shown = max(0, total - left_out)
+  Excerpt {
+    has: has.first_items(shown).list(),
+    lacks: lacks.first_items(max(0, shown - has.size)).list(),
+    is_cut: shown < total,
+  }
+}
+
 // Every power of a prime that divides some count in the stock.
 pub fn notable_powers(stock: [Teeth]) -> List<Power> {
   var found = List<Power>()
