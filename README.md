@@ -22,17 +22,6 @@ It's written in Stet, whose pages are experimental. It has only been tried in Ch
     stet test --thorough --scripts
     stet release            # writes the site to site/dist
 
-## Questions for the owner
-
-- **Should Start over ask first?** It doesn't, since Undo brings the work back. But Undo's history
-  ends at a reload, on leaving the machine, or when another tab changes it, and then the work is gone.
-- **Should a mistyped link say so?** `?machine=Loom-7` names no machine, so it opens the last one
-  that was played, with no notice.
-- **May two numbers be the same puzzle?** 135 Whisks repeat an earlier one, as No. 824 repeats
-  No. 200. No other model has a repeat. Replacing them would break rule 5 for those numbers.
-- **Should the gate compare every puzzle with its record?** It compares about 2,700. All 39,996
-  would add seven minutes, so for now that's a script to run by hand (see "What's only tested").
-
 ## The rules
 
 1. Speeds are exact fractions. The crank turns shaft A at 12 rpm, and a chain multiplies the speed
@@ -41,6 +30,10 @@ It's written in Stet, whose pages are experimental. It has only been tried in Ch
 3. A closed circuit of chains agrees on its speeds, or is shown as jammed.
 4. The setter adds readings until no rescaled or swapped arrangement fits.
 5. A link or a save goes on naming the same puzzle.
+6. Start over clears nothing until the player has said yes, and then only the machine that it asked
+   about.
+7. A link opens the machine that it names, or says that it didn't.
+8. No note beside a seat is cut off or left out without a sign.
 
 The brief left these open, and they were decided so:
 
@@ -59,6 +52,17 @@ The brief left these open, and they were decided so:
 - A typed digit from 1 to 5 waits for a second one, and any other is a count by itself. A count
   that isn't in the stock fits nothing.
 - A hint lasts until a sprocket moves, and Undo doesn't bring it back.
+- Start over asks first, naming the machine, with the focus on "Keep my work". That button, Escape
+  and leaving the machine all close the question and change nothing. Keys don't reach the machine
+  while it's open. After a yes, one Undo brings everything back.
+- Capitals in a model's name don't matter, so `LOOM-7` opens Loom No. 7, with the same save.
+- Any other name that's no machine opens the last one played, and the address is put right. A notice
+  above the board gives the name as plain text, cut after 40 characters (Unicode code points). It's
+  announced to a screen reader, and stays until it's dismissed, another machine is opened or the page
+  is reloaded. An address with no name, or an empty one, has no notice.
+- 135 Whisks repeat an earlier one, as No. 824 repeats No. 200. They stay, since their links matter
+  more. No other model has a repeat.
+- The gate compares a sample of the puzzles with their record, and slow/every_serial.sh the rest.
 
 ## What's proved
 
