@@ -32,7 +32,12 @@ pub view HistoryButtons(game: play) {
     <IconButton label="Redo" disabled={not game.can_redo} on.click={game.step_forward()}>
       <Icon name={icons.redo_2}/>
     </IconButton>
-    <IconButton label="Start over" disabled={game.is_untouched} on.click={game.start_over()}>
+    <IconButton
+      id="start-over"
+      label="Start over"
+      disabled={game.is_untouched}
+      on.click={game.ask_to_start_over()}
+    >
       <Icon name={icons.eraser}/>
     </IconButton>
   </div>

@@ -1,6 +1,7 @@
 // The state of one puzzle while it's being played.
 import storage
 import extra/undo
+import widgets/dialog
 import ./progress
 import ./rules/inspection { inspect }
 import ./rules/machine { Lever, Seat, Shaft, Teeth }
@@ -27,6 +28,7 @@ pub helper play(serial: Serial) {
   pub live can_redo = @history.can_redo()
   pub live is_untouched = @work == Work(@riddle.stock)
 
+  var is_asking = false
   pub var lever = Lever.up
   pub var is_cranking = false
   pub var seconds_cranked = 0.0
@@ -77,8 +79,27 @@ pub helper play(serial: Serial) {
     save()
   }
 
-  pub fn start_over() {
-    @history.change(edit @work, it => it = Work(it.bench.stock))
+  pub fn ask_to_start_over() { @is_asking = true }
+
+  // Unlike an action, a task stops when the machine is left, and its question goes with it.
+  task start_over {
+    run while @is_asking
+
+    is_sure = await dialog.confirm(
+      "Start {serial.title()} over?",
+      detail: "Its sprockets and notes will be cleared.",
+      accept: "Start over",
+      decline: "Keep my work",
+      is_destructive: true,
+    )
+
+    @is_asking = false
+    if not is_sure {
+      Window.focus("start-over")
+      return
+    }
+
+    @history.change(edit @work, it => it.clear())
     @is_cranking = false
     save()
   }

@@ -1,5 +1,5 @@
 import test_tabs { css, open_tab, wait }
-import ./player { fit, hubs, seat, status, whisk_answer }
+import ./player { fit, hubs, seat, start_over, status, whisk_answer }
 
 with test_tabs
 
@@ -9,7 +9,7 @@ test "moves, notes and starting over can all be undone and redone" {
   fit(tab, "A1=14 B1=6 B1=14")
   tab.click(seat("C1"))
   tab.click("Has 3")
-  tab.click("Start over")
+  start_over(tab)
   expect hubs(tab) == "A1 A2 B1 B2 B3 C1 C2" and tab.count(css(".jottings")) == 0
   tab.click("Undo")
   expect hubs(tab) == "6 A2 14 B2 B3 C1 C2" and tab.count(css(".jottings")) == 1
@@ -75,7 +75,7 @@ test "every kind of change is saved as soon as it's made" {
   expect as_saved() == "A1 A2 6 B2 B3 C1 C2"
   for mark in ["Has 7", "Lacks 3", "Has 2"] { tab.click(mark) }
   expect as_saved() == "A1 A2 6 B2 B3 C1 C2 | 2·7 | 3"
-  tab.click("Start over")
+  start_over(tab)
   expect as_saved() == "A1 A2 B1 B2 B3 C1 C2"
   tab.click("Undo")
   expect as_saved() == "A1 A2 6 B2 B3 C1 C2 | 2·7 | 3"
@@ -94,7 +94,7 @@ test "notes alone can be cleared by starting over" {
   tab = open_tab("/")
   tab.click(seat("A1"))
   tab.click("Has 7")
-  tab.click("Start over")
+  start_over(tab)
   expect tab.count(css(".jottings")) == 0 and tab.is_disabled("Start over")
 }
 

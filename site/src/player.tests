@@ -19,6 +19,14 @@ pub fn fit(tab: BrowserTab, arrangement: Str) {
   }
 }
 
+// The question's own Start over, which has the same label as the toolbar's.
+pub fn yes_start_over() -> Text { css("dialog button", text: "Start over") }
+
+pub fn start_over(tab: BrowserTab) {
+  tab.click("Start over")
+  tab.click(yes_start_over())
+}
+
 // Opens a machine with a saved count on each seat, which is quicker than fitting a large one.
 pub fn open_saved(slug: Str, counts: Str) -> BrowserTab {
   seats = counts.split(' ').map(count => "\{\"teeth\":{count},\"marks\":[]\}")

@@ -10,6 +10,8 @@ pub fn Work.new(stock: [Teeth]) -> Work {
   Work { bench: Bench(stock.list()), notes: List.filled(stock.size, Notes()) }
 }
 
+pub fn Work.clear(edit self) { self = Work(@bench.stock) }
+
 pub data SavedSeat { teeth: Teeth? = none, marks: List<Mark> = [] }
 pub data SavedWork { seats: List<SavedSeat> = [] }
 pub SavedWork is Json

@@ -1,5 +1,6 @@
 // The screen for one puzzle. Its state is in the helpers here, which start afresh with each puzzle.
 import icons { Icon }
+import widgets/dialog
 import widgets/tooltips
 import ./board { Board }
 import ./controls { CrankSwitch, HistoryButtons, LeverSwitch }
@@ -50,6 +51,7 @@ pub view Workshop(serial: Serial) {
       </aside>
     </main>
     if @shows_help { <Help on.close={@shows_help = false}/> }
+    <dialog.ConfirmDialog/>
     <Carried pointer={@pointer}/>
     <tooltips.Tooltips/>
   </div>
