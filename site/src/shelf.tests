@@ -1,4 +1,4 @@
-import test_tabs { css, open_tab, wait }
+import test_tabs { css, open_tab, role, wait }
 import ./player { fit, hubs, open_saved, whisk_answer }
 import ./rules/model { Model, last_number }
 
@@ -28,6 +28,15 @@ test "an address that names no machine opens the last one" {
   open_tab("/?machine=lathe-3").close()
   expect open_tab(each("/", "/?machine=loom-0", "/?machine=mill-1")).address()
     == "/?machine=lathe-3"
+}
+
+test "a link with capitals opens the same machine, with the same save" {
+  tab = open_tab("/?machine=loom-7")
+  fit(tab, "A1=8")
+  tab.visit("/?machine=lathe-3")
+  tab.visit("/?machine={each("LOOM-7", "Loom-7")}")
+  expect tab.title() == "Loom No. 7 · Teeth on Every Sprocket" and hubs(tab).starts_with("8 A2")
+  expect tab.count(role(:alert)) == 0
 }
 
 test "a solved machine is counted once, and its model's link moves on" {

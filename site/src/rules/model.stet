@@ -40,8 +40,10 @@ pub fn Serial.title(self) -> Text { "{@model.title} No. {@number}" }
 // The serial as it's written in an address, as in "loom-7".
 pub fn Serial.slug(self) -> Text { "{@model.name}-{@number}" }
 
+// Capitals don't matter.
 pub fn Serial.from_slug(slug: Str) -> Serial? {
-  (name, digits) = slug.cut('-')
+  lowered = slug.lower_ascii()
+  (name, digits) = lowered.cut('-')
   Serial { model: try Model.from_name(name), number: try Number.of(try (try digits).to_int()) }
 }
 
@@ -51,6 +53,16 @@ pub fn Serial.plus(self, steps: Int) -> Serial? {
 }
 
 test "a slug reads back" (serial: Serial) { expect Serial.from_slug(serial.slug()) == serial }
+
+test "a slug reads back with any of its letters in capitals" (serial: Serial, capitals: u8) {
+  var typed = ""
+  for at, byte in serial.slug().bytes {
+    letter = "{Char(byte)}"
+    typed.add(if at < 8 and (capitals >> at) & 1 == 1 { letter.upper_ascii() } else { letter })
+  }
+
+  expect Serial.from_slug(typed) == serial
+}
 
 expect Serial.from_slug(each("", "loom", "loom-", "loom-0", "loom-10000", "mill-1", "loom-1x"))
   is none
