@@ -120,7 +120,9 @@ error and not give a wrong answer. They also stop short of the views, so none sa
   with the deduction confirms that 16 small puzzles each have one answer.
 - That hints lead to the end from any correct start.
 - All that the page shows and does: gauges, workings, the drawing and the speeds at which it turns,
-  dragging, keys, undo, saving, old saves, two tabs at once and small screens.
+  dragging, keys, undo, saving, old saves, two tabs at once, small screens, where labels
+  go, and links and their notice. The notice is marked as an alert, but hasn't been tried with a
+  real screen reader.
 
 ## The code
 
@@ -133,5 +135,6 @@ error and not give a wrong answer. They also stop short of the views, so none sa
 
 The page uses Stet's look, icons, dialog, tooltips, shortcuts and undo, and the drag helper of
 extra/sortable. It leaves out `Sortable` itself, since seats aren't a list to put in order;
-widgets/tabs, since the models are links with addresses; and extra/zoomable, since dragging on the
-board moves sprockets, and on a phone the board turns upright to fit.
+widgets/tabs, since the models are links with addresses; widgets/toasts, since a bad link's notice
+belongs above the board, and a toast would sit over the tray; and extra/zoomable, since dragging on
+the board moves sprockets, and on a phone the board turns upright to fit.

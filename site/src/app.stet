@@ -2,6 +2,7 @@
 import router
 import site
 import widgets/dialog
+import ./notice
 import ./progress
 import ./rules/model { Serial }
 import ./shelf { address }
@@ -16,13 +17,20 @@ claim before Work.clear(_) { dialog.confirm returned true }
 view Page() {
   // This is read once, so that another tab's choice can't change the puzzle in this one.
   var resumed = progress.last_opened
-  live named = Serial.from_slug(router.query("machine") else "")
+  live name = router.query("machine") else ""
+  live named = Serial.from_slug(@name)
   live serial = @named else @resumed
 
   task remember {
     restart on @named
 
-    if @named is none { router.replace(address(@serial)) }
+    if @named is none {
+      notice.report(@name)
+      router.replace(address(@serial))
+    } else if @serial != @resumed {
+      notice.dismiss()
+    }
+
     progress.note_opened(@serial)
   }
 

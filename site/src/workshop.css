@@ -24,6 +24,9 @@ h1 { flex: 1; margin: 0; font-size: 1.7rem; white-space: nowrap }
     radial-gradient(ellipse at 50% 40%, #1d363c, var(--plate) 75%);
 }
 
+/* The board makes way for a notice, so that the tray stays in the window. */
+.stage:has(:global(.notice)) { --board-room: max(24rem, 100dvh - 19.5rem) }
+
 .toolbar { display: flex; flex-wrap: wrap; align-items: center; gap: 0.25rem 0.5rem; padding: 0.6rem 0.75rem 0 }
 
 .dock { border-radius: 0 0 1rem 1rem; background: #0b171b; box-shadow: inset 0 1px #ffffff1c }

@@ -10,6 +10,7 @@ import ./help { Help }
 import ./hints { HintCard, hints }
 import ./keyboard { keyboard }
 import ./notebook { Notebook }
+import ./notice { LinkNotice }
 import ./play { play }
 import ./rules/model { Serial }
 import ./shelf { Shelf }
@@ -59,6 +60,7 @@ pub view Workshop(serial: Serial) {
 
 view Stage(serial: Serial, game: play, pointer: hand, study: study) {
   <section class="stage dark" aria-label="The machine">
+    <LinkNotice opened={serial}/>
     <div class="toolbar">
       <LeverSwitch game={game}/>
       <CrankSwitch game={game}/>
