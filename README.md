@@ -59,7 +59,7 @@ The brief left these open, and they were decided so:
 - Any other name that's no machine opens the last one played, and the address is put right. A notice
   above the board gives the name as plain text, cut after 40 characters (Unicode code points). It's
   announced to a screen reader, and stays until it's dismissed, another machine is opened or the page
-  is reloaded. An address with no name, or an empty one, has no notice.
+  is reloaded or left. An address with no name, or an empty one, has no notice.
 - 135 Whisks repeat an earlier one, as No. 824 repeats No. 200. They stay, since their links matter
   more. No other model has a repeat.
 - The gate compares a sample of the puzzles with their record, and slow/every_serial.sh the rest.

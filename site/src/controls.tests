@@ -114,6 +114,15 @@ test "Back closes the question unanswered, and both machines keep their work" {
   expect hubs(tab) == "14 A2 B1 B2 B3 C1 C2"
 }
 
+// A browser can keep a page that's been left, and show it again just as it was.
+test "leaving the page closes the question too" {
+  tab = open_tab("/")
+  fit(tab, "A1=14")
+  tab.click("Start over")
+  tab.fire_event(css("dialog"), "pagehide")
+  expect not is_asking(tab) and hubs(tab) == "14 A2 B1 B2 B3 C1 C2"
+}
+
 test "what another tab fits while the question is open is cleared too, and Undo brings it back" {
   (first, second) = (open_tab("/"), open_tab("/"))
   fit(first, "A1=14")

@@ -11,6 +11,14 @@ pub fn report(name: Str) { @unknown_name = name }
 
 pub fn dismiss() { @unknown_name = "" }
 
+// A browser can keep a page that's been left, and would bring the notice back with it.
+task dismiss_on_leaving {
+  run while not @unknown_name.is_empty()
+
+  await Window.wait_for(["pagehide"])
+  dismiss()
+}
+
 pub view LinkNotice(opened: Serial) {
   if not @unknown_name.is_empty() {
     <div class="notice">

@@ -38,6 +38,13 @@ test "the notice goes when it's dismissed or the page is reloaded, and the keys 
   expect notices(tab).is_empty() and tab.is_visible("Lever down")
 }
 
+// A browser can keep a page that's been left, and show it again just as it was.
+test "the notice goes when another address is loaded" {
+  tab = follow("/?machine=mill-1")
+  tab.fire_event(role(:alert), "pagehide")
+  expect notices(tab).is_empty()
+}
+
 test "an address with no name, or an empty one, has no notice" {
   tab = follow(each("/", "/?machine=", "/?machine", "/?model=loom-7"))
   expect tab.address() == "/?machine=lathe-3" and notices(tab).is_empty()

@@ -104,6 +104,14 @@ pub helper play(serial: Serial) {
     save()
   }
 
+  // A browser can keep a page that's been left, and would bring the question back with it.
+  task withdraw_question {
+    run while @is_asking
+
+    await Window.wait_for(["pagehide"])
+    @is_asking = false
+  }
+
   pub fn step_back() {
     if @history.undo(edit @work) { save() }
   }
