@@ -95,8 +95,9 @@ both positions of the lever, and gives every reading. That's `Trial.fits`, in ri
 - **No sprocket is on two seats, or comes from outside the stock.** A move changes only the seat
   that the sprocket goes to and the one that it leaves. Which move a click, a drag or a typed number
   makes is only tested.
-- **Start over clears a machine only after the player has answered yes.** That it's the machine that
-  the question named, and that nothing else changes meanwhile, are only tested.
+- **The step that clears a machine, `Work.clear`, only runs after a question has been answered yes.**
+  That Start over changes the work in no other way, that it's the machine that the question named,
+  and that a yes does clear it, are only tested.
 - **A save gives back the same sprockets on the same seats.** Its notes, and its trip to the
   browser's storage and back, are only tested.
 - **Every shaft has two or three seats, each seat belongs to one chain,** and no two chains join the
