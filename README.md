@@ -10,7 +10,9 @@ true, and the machine runs at its true speeds.
 - **Pick a reading** to see its equation in prime factors. Pick a second, and the sprockets that
   they share cancel.
 - **Choose a seat** to note the prime powers that it has or lacks.
-- **Ask for a hint** to be told where to look, and then why. You never have to guess.
+- **Open the chart** to see which counts can go on which seats, and to cross off those that can't.
+- **Ask for a hint** to be told where to look, and then why. It takes one step from your chart, and
+  you never have to guess.
 
 There are four models, of three to eight shafts, with 9,999 machines of each. The address names the
 machine, as in `?machine=loom-7`, so it can be shared. Work is saved in the browser.
@@ -34,8 +36,35 @@ It's written in Stet, whose pages are experimental. It has only been tried in Ch
    about.
 7. A link opens the machine that it names, or says that it didn't.
 8. No note beside a seat is cut off or left out without a sign.
+9. The chart shows only what the player's own sprockets, notes and crosses say, and gives nothing
+   away. Nothing is fitted or crossed off unasked.
+10. Following hints solves the machine from any sprockets, notes and crosses, and never crosses off a
+    true count.
 
-The brief left these open, and they were decided so:
+The chart has a row for each seat and a column for each count. A cell is the first of these that
+applies: *fitted*, if that sprocket is on that seat; *crossed*, if the player crossed it off; *out*,
+if the seat has another sprocket, the sprocket is on another seat, or the seat's factor notes rule it
+out; and otherwise *open*.
+
+- Pressing a cell that isn't fitted adds or removes its cross. An empty seat's button clears its
+  crosses or, if it has none, crosses off every count. Each press is one Undo.
+- The heading of an empty seat or a loose sprocket is highlighted when it has one open cell, and red
+  when it has none.
+- The Notes card has the chosen seat's row too. Once the seat has a note, "That leaves" lists the
+  counts that its notes allow, without those that are on other seats.
+
+A hint is the first of these that applies. An equation with too many combinations is passed over.
+
+1. A wrong sprocket.
+2. A cross or a factor note that rules out an empty seat's true count. It's named only in the hint's
+   second part, and it alone is rubbed out.
+3. A seat with one open count.
+4. A count with one open seat.
+5. One equation that, with the open cells, settles a seat.
+6. One equation that rules out some open cells. "Cross off the rest" crosses off just those, as one
+   Undo.
+
+The brief and the tickets left these open, or settled them so:
 
 - No two sprockets in a stock have the same count, and each seat belongs to one chain.
 - The answer runs in both positions of the lever. A jam stops every shaft that's chained to it, and
@@ -43,18 +72,23 @@ The brief left these open, and they were decided so:
 - The setter goes on until plain deduction finds the answer, which can take more readings than
   uniqueness alone would. It then takes back those that weren't needed, except that a Whisk shows
   all four of its readings, which usually leaves one to spare.
-- Notes are the player's own. They fade the sprockets that don't match, but never refuse a move.
+- Notes are the player's own, and crosses are notes. They fade the sprockets that don't match and
+  outline the label of a seat that breaks one, but never refuse a move. A cross stays under a
+  sprocket that's fitted on it.
+- An empty seat with crosses and one to three open counts has those in its label, as "15 or 30". The
+  crosses themselves are never written in a label, so a seat with more open counts, or none, has no
+  list and no "…" for it.
 - In any window from 360 pixels wide, a seat's label lies wholly inside the dark panel, and covers
   no count, gauge or other label. It has a space of its own to the left of the seat, and wraps there.
   If its notes still don't fit, it keeps the seat's name and what it has, drops what it lacks, from
-  the largest prime down, and shows "…". Only if that isn't enough, as with an enlarged font, does it
-  drop what it has. The Notes card always shows everything.
+  the largest prime down, then its whole list of open counts, and shows "…". Only if that isn't
+  enough, as with an enlarged font, does it drop what it has. The Notes card always shows everything.
 - A typed digit from 1 to 5 waits for a second one, and any other is a count by itself. A count
   that isn't in the stock fits nothing.
-- A hint lasts until a sprocket moves, and Undo doesn't bring it back.
+- A hint lasts until a sprocket, a note or a cross changes, and Undo doesn't bring it back.
 - Start over asks first, naming the machine, with the focus on "Keep my work". That button, Escape
   and leaving the machine all close the question and change nothing. Keys don't reach the machine
-  while it's open. After a yes, one Undo brings everything back.
+  while it's open. After a yes the focus is on Undo, and one Undo brings everything back.
 - Capitals in a model's name don't matter, so `LOOM-7` opens Loom No. 7, with the same save.
 - Any other name that's no machine opens the last one played, and the address is put right. A notice
   above the board gives the name as plain text, cut after 40 characters (Unicode code points). It's
