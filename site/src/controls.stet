@@ -26,7 +26,7 @@ pub view CrankSwitch(game: play) {
 
 pub view HistoryButtons(game: play) {
   <div class="history">
-    <IconButton label="Undo" disabled={not game.can_undo} on.click={game.step_back()}>
+    <IconButton id="undo" label="Undo" disabled={not game.can_undo} on.click={game.step_back()}>
       <Icon name={icons.undo_2}/>
     </IconButton>
     <IconButton label="Redo" disabled={not game.can_redo} on.click={game.step_forward()}>

@@ -94,6 +94,14 @@ test "the second Start over clears the machine, and one Undo brings it all back"
   expect has_work(tab)
 }
 
+test "after a yes, the focus is on Undo" {
+  tab = open_with_work()
+  start_over(tab)
+  expect tab.is_focused("Undo")
+  tab.press("enter")
+  expect has_work(tab)
+}
+
 test "Back closes the question unanswered, and both machines keep their work" {
   tab = open_tab("/")
   fit(tab, "A1=14")

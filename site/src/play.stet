@@ -102,6 +102,9 @@ pub helper play(serial: Serial) {
     @history.change(edit @work, it => it.clear())
     @is_cranking = false
     save()
+
+    // Start over is disabled now, so it can't take the focus back.
+    Window.focus("undo")
   }
 
   // A browser can keep a page that's been left, and would bring the question back with it.
