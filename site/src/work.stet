@@ -12,17 +12,20 @@ pub fn Work.new(stock: [Teeth]) -> Work {
 
 pub fn Work.clear(edit self) { self = Work(@bench.stock) }
 
-pub data SavedSeat { teeth: Teeth? = none, marks: List<Mark> = [] }
+pub data SavedSeat { teeth: Teeth? = none, marks: List<Mark> = [], crosses: List<Teeth> = [] }
 pub data SavedWork { seats: List<SavedSeat> = [] }
 pub SavedWork is Json
 
 pub fn Work.to_saved(self) -> SavedWork {
   claim result.has_sprockets_of(@bench)
-  claim every seat, notes in @notes { result.seats[seat].marks == notes.marks }
+  claim every seat, notes in @notes {
+    result.seats[seat].marks == notes.marks and result.seats[seat].crosses == notes.crosses
+  }
 
   seats = List.filled_by(@notes.size, seat => SavedSeat {
     teeth: @bench.fitted[seat],
     marks: @notes[seat].marks,
+    crosses: @notes[seat].crosses,
   })
 
   SavedWork { seats }
@@ -50,6 +53,10 @@ pub fn Work.from_saved(saved: SavedWork, stock: [Teeth]) -> Work {
     if kept.teeth is some(count) and stock.has(count) { work.bench.fit(seat, count) }
     for mark in kept.marks {
       if powers.has(mark.power) { work.notes[seat].toggle(mark) }
+    }
+
+    for count in kept.crosses {
+      if stock.has(count) { work.notes[seat].cross_off(count) }
     }
   }
 

@@ -34,19 +34,28 @@ test "old notes, and an old list of solved machines, read back" with test_tabs {
   expect tab.texts(css(".models small")) == ["3 shafts", "4 shafts", "1 solved", "8 shafts"]
 }
 
-// A move either fits one of the stock or toggles a mark, and a number picks which.
-test "work that's been played reads back from its save" (moves: List<(u8, u8, Bool?)>) {
+type Move = fit | mark(divides: Bool) | cross | cross_all
+
+// Each move is on one seat, and a number picks its count or its power.
+test "work that's been played reads back from its save" (moves: List<(u8, u8, Move)>) {
   stock: List<Teeth> = [8, 9, 12, 35]
   powers = notable_powers(stock)
   var work = Work(stock)
-  for (place, choice, mark) in moves {
+  for (place, choice, move) in moves {
     seat = Int(place) % stock.size
-    if mark is some(divides) {
-      work.notes[seat].toggle(Mark { power: powers[Int(choice) % powers.size], divides })
-    } else {
-      work.bench.fit(seat, stock[Int(choice) % stock.size])
+    (count, power) = (stock[Int(choice) % stock.size], powers[Int(choice) % powers.size])
+    match move {
+      :fit => work.bench.fit(seat, count)
+      :mark(divides) => work.notes[seat].toggle(Mark { power, divides })
+      :cross => work.notes[seat].toggle_cross(count)
+      :cross_all => work.notes[seat].toggle_all_crosses(stock)
     }
   }
 
   expect Work.from_saved(json.decode<SavedWork>(json.encode(work.to_saved())), stock) == work
+}
+
+test "a saved cross counts once, and is dropped if it isn't in the stock" {
+  saved = json.decode<SavedWork>(`{"seats":[{"crosses":[9,7,9,8]}]}`)
+  expect Work.from_saved(saved, [8, 9]).notes.map(notes => notes.crosses) == [[9, 8], []]
 }

@@ -1,11 +1,14 @@
-// The player's notes on one seat: which powers of primes divide its count, and which don't.
+// The player's notes on one seat: which powers of primes divide its count, which don't, and which
+// counts have been crossed off.
 import ./machine { Teeth }
 import ./primes { Power, factors }
 
 pub data Mark { power: Power, divides: Bool }
 
-// Notes never contradict themselves, and say at most one thing each way about a prime.
-pub type Notes { pub readonly marks: List<Mark> = [] }
+pub fn Mark.allows(self, count: Teeth) -> Bool { (count % @power.value() == 0) == @divides }
+
+// The marks never contradict each other, and say at most one thing each way about a prime.
+pub type Notes { pub readonly marks: List<Mark> = [], pub readonly crosses: List<Teeth> = [] }
   claim every a in @marks {
     every b in @marks { a == b or not clash(a, b) }
   }
@@ -19,9 +22,11 @@ pub type Notes { pub readonly marks: List<Mark> = [] }
 
 pub fn Notes.new() -> Notes { Notes {} }
 
+pub fn Notes.is_empty(self) -> Bool { @marks.is_empty() and @crosses.is_empty() }
+
 // Rubs the mark out if it's there. Otherwise adds it, in place of any that it clashes with.
 pub fn Notes.toggle(edit self, mark: Mark) {
-  claim @marks.has(mark) != old @marks.has(mark)
+  claim @marks.has(mark) != old @marks.has(mark) and @crosses == old @crosses
   claim every other in old @marks {
     if other.power.prime != mark.power.prime { @marks.has(other) }
   }
@@ -44,8 +49,34 @@ fn clash(a: Mark, b: Mark) -> Bool {
   }
 }
 
+pub fn Notes.cross_off(edit self, count: Teeth) {
+  claim @marks == old @marks
+  claim every other: Teeth {
+    @crosses.has(other) == (other == count or old @crosses.has(other))
+  }
+
+  if not @crosses.has(count) { @crosses.push(count) }
+}
+
+pub fn Notes.toggle_cross(edit self, count: Teeth) {
+  claim @marks == old @marks
+  claim every other: Teeth {
+    (@crosses.has(other) != old @crosses.has(other)) == (other == count)
+  }
+
+  if @crosses.has(count) { @crosses.retain(other => other != count) } else { @cross_off(count) }
+}
+
+// Clears the crosses or, if there are none, crosses off the whole stock.
+pub fn Notes.toggle_all_crosses(edit self, stock: [Teeth]) {
+  claim @marks == old @marks
+  claim if old @crosses.is_empty() { @crosses == stock } else { @crosses.is_empty() }
+
+  @crosses = if @crosses.is_empty() { stock.list() } else { [] }
+}
+
 pub fn Notes.allow(self, count: Teeth) -> Bool {
-  @marks.all(mark => (count % mark.power.value() == 0) == mark.divides)
+  not @crosses.has(count) and @marks.all(mark => mark.allows(count))
 }
 
 // The powers that divide the count, or else those that don't, with the smallest prime first.

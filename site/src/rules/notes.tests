@@ -20,3 +20,20 @@ test "true notes never rule a count out, and all of them together rule out every
     expect catalog.filter(other => notes.allow(other)) == [count]
   }
 }
+
+test "a cross rules out its own count, until it's pressed again" {
+  var notes = Notes()
+  for count in [8, 9, 8] { notes.toggle_cross(count) }
+  expect [6, 8, 9].filter(count => notes.allow(count)) == [6, 8]
+  notes.toggle_cross(9)
+  expect notes.is_empty()
+}
+
+test "all the crosses are cleared if there's even one, and otherwise every count gets one" {
+  var notes = Notes()
+  notes.toggle_cross(8)
+  notes.toggle_all_crosses([6, 8, 9])
+  expect notes.is_empty()
+  notes.toggle_all_crosses([6, 8, 9])
+  expect notes.crosses == [6, 8, 9]
+}
