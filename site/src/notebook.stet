@@ -1,7 +1,9 @@
-// The card for the chosen seat: where its chain goes, and the player's notes on its prime factors.
+// The card for the chosen seat: where its chain goes, and the player's notes on its count.
+import ./chart_table { LoneRow }
 import ./equation { SeatName }
 import ./hand { hand }
 import ./play { play }
+import ./rules/chart { counts_left }
 import ./rules/machine { Lever, Machine, Seat }
 import ./rules/notes { Mark, notable_powers }
 
@@ -11,13 +13,16 @@ pub view Notebook(game: play, pointer: hand) {
       <SeatNotes game={game} seat={seat}/>
     } else {
       <h2>"Notes"</h2>
-      <p class="muted">"Choose a seat to fit a sprocket on it, or to note its prime factors."</p>
+      <p class="muted">
+        "Choose a seat to fit a sprocket on it, to note its prime factors, or to cross counts off."
+      </p>
     }
   </section>
 }
 
 view SeatNotes(game: play, seat: Seat) {
-  live allowed = game.bench.stock.filter(count => game.notes[seat].allow(count))
+  live notes = game.notes[seat]
+  live left = counts_left(game.bench, seat, @notes)
 
   <header>
     <h2>"Notes on " <SeatName game={game} seat={seat}/></h2>
@@ -28,12 +33,15 @@ view SeatNotes(game: play, seat: Seat) {
   <p class="muted partner">{describe_chain(game.machine, seat)}</p>
   <MarkButtons game={game} seat={seat} divides={true} label="Has"/>
   <MarkButtons game={game} seat={seat} divides={false} label="Lacks"/>
-  if not game.notes[seat].marks.is_empty() {
+  <LoneRow game={game} seat={seat}/>
+  if not @notes.is_empty() {
     <p class="allowed">
-      if @allowed.is_empty() {
-        "Nothing in the stock matches these notes."
+      if not @left.is_empty() {
+        "That leaves {@left.map(count => "{count}").join(", ")}."
+      } else if game.bench.stock.any(count => @notes.allow(count)) {
+        "Every sprocket that matches these notes is on another seat."
       } else {
-        "That leaves {@allowed.map(count => "{count}").join(", ")}."
+        "Nothing in the stock matches these notes."
       }
     </p>
   }

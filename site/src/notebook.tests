@@ -1,5 +1,5 @@
 import test_tabs { css, open_tab }
-import ./player { hubs, seat, sprocket }
+import ./player { card_cell, fit, hubs, seat, sprocket }
 
 with test_tabs
 
@@ -49,4 +49,46 @@ test "the card says where the seat's chain goes" {
   tab.visit("/?machine=loom-1")
   tab.click(seat("E1"))
   expect tab.is_visible("Chained to B3.")
+}
+
+test "a count is crossed off on the card's row, and then fades in the tray and isn't left" {
+  tab = open_tab("/")
+  tab.click(seat("A1"))
+  expect tab.count(css(".allowed")) == 0
+  tab.click("A1, 9 teeth, open")
+  expect tab.is_visible("A1, 9 teeth, crossed") and tab.texts(css(".unlikely text")) == ["9"]
+  expect tab.is_visible("That leaves 6, 8, 10, 14, 16, 18.")
+  tab.click(seat("A2"))
+  expect tab.is_visible("A2, 9 teeth, open") and tab.count(css(".unlikely")) == 0
+  tab.click(seat("A1"))
+  tab.click(card_cell("9"))
+  expect tab.count(css(".unlikely, .allowed")) == 0 and tab.is_disabled("Start over")
+}
+
+test "what's left omits the counts on other seats, and the card says when that's all of them" {
+  tab = open_tab("/")
+  fit(tab, "B1=6 C1=18")
+  tab.click(seat("C1"))
+  tab.click("Has 3")
+  expect tab.is_visible("That leaves 9, 18.")
+  tab.click(seat("A1"))
+  for mark in ["Has 2", "Has 3"] { tab.click(mark) }
+  expect tab.is_visible("Every sprocket that matches these notes is on another seat.")
+}
+
+test "the row's button crosses off every count, or else clears the crosses and no other note" {
+  tab = open_tab("/")
+  fit(tab, "B1=6")
+  tab.click(seat("A1"))
+  tab.click("Has 3")
+  tab.click("Cross off every count on A1")
+  expect tab.count(css(".kind-crossed")) == 7
+  tab.click(card_cell("9"))
+  expect tab.is_visible("That leaves 9.")
+  tab.click("Clear the crosses on A1")
+  expect tab.is_visible("That leaves 9, 18.")
+  tab.click("Undo")
+  expect tab.is_visible("That leaves 9.") and tab.count(css(".whole-row button")) == 1
+  tab.click(seat("B1"))
+  expect tab.count(css(".whole-row button")) == 0
 }

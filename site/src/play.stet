@@ -79,6 +79,16 @@ pub helper play(serial: Serial) {
     save()
   }
 
+  pub fn toggle_cross(seat: Seat, count: Teeth) {
+    @history.change(edit @work, it => it.notes[seat].toggle_cross(count))
+    save()
+  }
+
+  pub fn toggle_all_crosses(seat: Seat) {
+    @history.change(edit @work, it => it.notes[seat].toggle_all_crosses(it.bench.stock))
+    save()
+  }
+
   pub fn ask_to_start_over() { @is_asking = true }
 
   // Unlike an action, a task stops when the machine is left, and its question goes with it.

@@ -59,3 +59,6 @@ pub const hopping_loom = "/?machine=loom-2"
 // Orrery No. 5 has the circuits A–B–F–E and B–C–G–F, which share the chain B3–F1, and a third round
 // both. The lever moves A2–E1 to A3, and E2–F2 to E3. H hangs from G3, and D from H1.
 pub const orrery_answer = "25 11 10 30 12 13 14 21 28 8 33 20 22 26 16 24 27 18 9 35 15"
+
+// A cell of the chosen seat's row, on the Notes card.
+pub fn card_cell(count: Str) -> Text { css(".notebook [data-count='{count}']") }

@@ -1,0 +1,47 @@
+table { width: auto; margin: 0; border-collapse: separate; border-spacing: 0; font-size: calc(var(--cell) * 0.52); user-select: none }
+th, td { padding: 0; border: 0; font-size: inherit; line-height: 1; text-align: center; vertical-align: middle }
+th { color: var(--foreground); font-weight: 700 }
+
+.heading-one_open { background: #ffe45c; color: #231a0b }
+.heading-none_open { background: #c62f1e; color: white }
+
+td > * {
+  display: grid;
+  place-items: center;
+  box-sizing: border-box;
+  width: var(--cell);
+  height: var(--cell);
+  min-height: 0;
+  padding: 0;
+  border: 1px solid transparent;
+  border-radius: 4px;
+  background-clip: padding-box;
+  font: inherit;
+  outline-offset: -2px;
+}
+
+td > :hover { border-color: var(--foreground) }
+.whole-row > * { color: var(--muted-foreground); font-size: 1.15em }
+
+/* The four kinds differ in shape as well as in color: a disk, a cross, bare figures and a tile. */
+.kind-fitted { border-radius: 50%; background-color: var(--metal); color: #1c1406; font-weight: 700; opacity: 1; cursor: default }
+.kind-out { color: light-dark(#b4afa6, #4a5d62) }
+.kind-open { background-color: light-dark(#dcebee, #35555e); color: light-dark(#0b171b, white); font-weight: 600 }
+
+.kind-crossed {
+  --stroke: transparent calc(50% - 1px), light-dark(#c62f1e, #e0685a) 50%, transparent calc(50% + 1px);
+  background:
+    linear-gradient(45deg, var(--stroke)) center / 70% 70% no-repeat,
+    linear-gradient(-45deg, var(--stroke)) center / 70% 70% no-repeat;
+  color: light-dark(#7c766d, #75898d);
+}
+
+/* The card is too narrow for a whole row, so there it wraps. */
+.lone { --cell: 1.56rem }
+.lone tr { display: grid; grid-template-columns: repeat(auto-fill, var(--cell)); border: 0 }
+.lone, .lone tbody { display: block }
+.lone th { display: grid; place-items: center; border-radius: 4px }
+
+@media (pointer: coarse) {
+  .lone { --cell: 2.25rem }
+}
