@@ -10,14 +10,19 @@ import ./study { study }
 
 const narrow_screen = "(max-width: 620px)"
 
-pub view Board(game: play, pointer: hand, study: study) {
-  var is_upright = Window.matches_media(narrow_screen)
-  live plan = Plan(game.riddle, @is_upright)
+// On a screen that's this wide, workshop.css puts the chart beside the board.
+const wide_screen = "(min-width: 1270px)"
+
+pub view Board(game: play, pointer: hand, study: study, shares_stage: Bool) {
+  var is_narrow = Window.matches_media(narrow_screen)
+  var is_wide = Window.matches_media(wide_screen)
+  live plan = Plan(game.riddle, @is_narrow or (@is_wide and shares_stage))
 
   task follow_screen {
     loop {
       await Window.wait_for(["resize"])
-      @is_upright = Window.matches_media(narrow_screen)
+      @is_narrow = Window.matches_media(narrow_screen)
+      @is_wide = Window.matches_media(wide_screen)
     }
   }
 

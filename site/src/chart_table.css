@@ -36,6 +36,32 @@ td > :hover { border-color: var(--foreground) }
   color: light-dark(#7c766d, #75898d);
 }
 
+/* It scrolls within itself, under its headings. The workshop says how much room it has. */
+.chart {
+  --fitting-cell: min((var(--chart-width) - 4px) / (var(--count) + 2.25), (var(--chart-height) - 4px) / (var(--count) + 1));
+  --cell: clamp(var(--least-cell), var(--fitting-cell), 2.25rem);
+  --ground: #0c171b;
+  isolation: isolate;
+  place-self: center;
+  max-width: var(--chart-width);
+  max-height: var(--chart-height);
+  overflow: auto;
+  border-radius: 0.4rem;
+  background: var(--ground);
+  scroll-padding: var(--cell) 0 0 calc(2.25 * var(--cell));
+}
+
+.chart :is(th, .corner, .whole-row) { position: sticky; z-index: 1 }
+.chart :is(.heading-plain, .corner, .whole-row) { background: var(--ground) }
+.chart thead th { top: 0; height: var(--cell) }
+.chart tbody th { left: 0; min-width: calc(1.25 * var(--cell)) }
+.chart tbody .heading-plain { color: var(--metal) }
+.chart .whole-row { left: calc(1.25 * var(--cell)); min-width: var(--cell) }
+.chart .corner { top: 0; left: 0; z-index: 2 }
+
+/* A line goes above each shaft's first seat. */
+.chart .metal-0 > * { box-shadow: inset 0 1px #5d7176 }
+
 /* The card is too narrow for a whole row, so there it wraps. */
 .lone { --cell: 1.56rem }
 .lone tr { display: grid; grid-template-columns: repeat(auto-fill, var(--cell)); border: 0 }

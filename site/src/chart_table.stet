@@ -1,8 +1,29 @@
 // The chart of what can go where, and the one row of it that's on the Notes card.
 import icons { Icon }
 import ./play { play }
-import ./rules/chart { kind_of, seat_heading }
+import ./rules/chart { Heading, count_heading, kind_of, seat_heading }
 import ./rules/machine { Seat, Teeth }
+
+pub view Chart(game: play) {
+  size = game.bench.stock.size
+
+  <div class="chart" style.--count={size}>
+    <table role="grid" aria-label="What can go where">
+      <thead>
+        <tr>
+          <td class="corner" colspan="2"></td>
+          for count in game.bench.stock {
+            heading = count_heading(game.bench, game.notes, count)
+            <HeadingCell scope="col" heading={heading} data-column={count}>"{count}"</HeadingCell>
+          }
+        </tr>
+      </thead>
+      <tbody>
+        for seat in 0..size { <Row game={game} seat={seat}/> }
+      </tbody>
+    </table>
+  </div>
+}
 
 pub view LoneRow(game: play, seat: Seat) {
   <table class="lone" role="grid" aria-label="Counts for {game.machine.seat_name(seat)}">
@@ -15,7 +36,7 @@ view Row(game: play, seat: Seat) {
   live heading = seat_heading(game.bench, seat, game.notes[seat])
 
   <tr class="metal-{game.machine.place_on_shaft(seat)}" data-row={@name}>
-    <th scope="row" class="heading-{@heading.name}">{@name}</th>
+    <HeadingCell scope="row" heading={@heading}>{@name}</HeadingCell>
     <td class="whole-row">
       if game.bench.fitted[seat] is none { <RowButton game={game} seat={seat}/> }
     </td>
@@ -25,16 +46,29 @@ view Row(game: play, seat: Seat) {
   </tr>
 }
 
+view HeadingCell(heading: Heading, children: view(), ...th) {
+  <th class="heading-{heading.name}" title={remark(heading)} ...>children()</th>
+}
+
+table remark(heading: Heading) -> Str? {
+  :plain     => none
+  :one_open  => "One open cell"
+  :none_open => "No open cell"
+}
+
 view RowButton(game: play, seat: Seat, ...button) {
   live name = game.machine.seat_name(seat)
   live clears = not game.notes[seat].crosses.is_empty()
-  live label =
-    if @clears { "Clear the crosses on {@name}" } else { "Cross off every count on {@name}" }
+  live label = if @clears {
+    "Clear the crosses on {@name}"
+  } else {
+    "Cross off every count on {@name}"
+  }
 
   <button
     class="plain"
     aria-label={@label}
-    data-tip={@label}
+    title={@label}
     on.click={game.toggle_all_crosses(seat)}
     ...
   >

@@ -17,11 +17,12 @@
 .arm path { stroke: #d3dcdc; stroke-width: 3 }
 .arm circle { fill: var(--lever) }
 
-.crank { width: 5.6rem; border: 1px solid #5d7176; background: #ffffff0d; color: var(--plate-text) }
+.crank, .chart-switch { width: 5.6rem; border: 1px solid #5d7176; background: #ffffff0d; color: var(--plate-text) }
+.chart-switch[aria-expanded="true"] { border-color: var(--plate-text); background: #ffffff30 }
 .history { display: flex; margin-left: auto }
 .history button { color: var(--plate-text) }
 
 @media (max-width: 620px) {
   .lever { width: 8.6rem; padding-inline: 0.3rem 0.5rem; gap: 0.2rem; font-size: 0.85rem }
-  .crank { width: 5rem; padding: 0; font-size: 0.85rem }
+  .crank, .chart-switch { width: 5rem; padding: 0; font-size: 0.85rem }
 }

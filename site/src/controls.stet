@@ -24,6 +24,12 @@ pub view CrankSwitch(game: play) {
   </button>
 }
 
+pub view ChartSwitch(edit is_shown: Bool) {
+  <button class="chart-switch" aria-expanded={@is_shown} on.click={@is_shown = not @is_shown}>
+    <Icon name={icons.grid_3x3}/> "Chart"
+  </button>
+}
+
 pub view HistoryButtons(game: play) {
   <div class="history">
     <IconButton id="undo" label="Undo" disabled={not game.can_undo} on.click={game.step_back()}>

@@ -109,7 +109,7 @@ test "every seat and reading can be seen while it has the focus" {
   tab.resize(width, height)
   wait(1s)
   tab.press_in("B reads 10 with the lever up", "enter")
-  tab.focus("Crank")
+  tab.focus("Chart")
   for _ in 0..tab.count(css(".board button")) {
     tab.press("tab")
     focused = tab.bounding_box(css(".board :focus"))

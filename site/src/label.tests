@@ -1,7 +1,7 @@
 import json
 import random
-import test_tabs { BoundingBox, BrowserTab, css, open_tab, wait }
-import ./player { fit, orrery_answer, seat }
+import test_tabs { BrowserTab, css, open_tab, wait }
+import ./player { fit, is_inside, orrery_answer, seat }
 import ./rules/machine { Machine, Seat, Teeth }
 import ./rules/model { Serial }
 import ./rules/notes { Mark, Notes, notable_powers }
@@ -10,13 +10,6 @@ import ./rules/setter { set_puzzle }
 import ./work { Work }
 
 with test_tabs
-
-fn is_inside(inner: BoundingBox, outer: BoundingBox) -> Bool {
-  outer.x <= inner.x
-    and inner.x + inner.width <= outer.x + outer.width
-    and outer.y <= inner.y
-    and inner.y + inner.height <= outer.y + outer.height
-}
 
 test "on a phone, the notes on a left-hand seat stay inside the panel" {
   set_time_limit(120s)

@@ -2,7 +2,7 @@
 //
 //     lever up:    A1 → B1, B3 → C2      B turns at 28 and C at 63/4
 //     lever down:  A2 → B1, B2 → C1      B turns at 20 and C at 80/9
-import test_tabs { BrowserTab, css, open_tab }
+import test_tabs { BoundingBox, BrowserTab, css, open_tab }
 
 pub const whisk_answer = "A1=14 A2=10 B1=6 B2=8 B3=9 C1=18 C2=16"
 
@@ -28,8 +28,8 @@ pub fn start_over(tab: BrowserTab) {
 }
 
 // Opens a machine with a saved count on each seat, which is quicker than fitting a large one.
-pub fn open_saved(slug: Str, counts: Str) -> BrowserTab {
-  seats = counts.split(' ').map(count => "\{\"teeth\":{count},\"marks\":[]\}")
+pub fn open_saved(slug: Str, teeth: Str) -> BrowserTab {
+  seats = teeth.split(' ').map(count => "\{\"teeth\":{count},\"marks\":[]\}")
   tab = open_tab("/")
   tab.store(:local, "teeth/{slug}", "\{\"seats\":[{seats.join(",")}]\}")
   tab.visit("/?machine={slug}")
@@ -62,3 +62,29 @@ pub const orrery_answer = "25 11 10 30 12 13 14 21 28 8 33 20 22 26 16 24 27 18 
 
 // A cell of the chosen seat's row, on the Notes card.
 pub fn card_cell(count: Str) -> Text { css(".notebook [data-count='{count}']") }
+
+pub fn cell(name: Str, count: Str) -> Text { css(".chart [data-row={name}] [data-count='{count}']") }
+
+pub fn row_button(name: Str) -> Text { css(".chart [data-row={name}] .whole-row button") }
+
+pub fn open_chart(slug: Str) -> BrowserTab {
+  tab = open_tab("/?machine={slug}")
+  tab.click("Chart")
+  tab
+}
+
+// The counts in a seat's row of the chart that are of this kind.
+pub fn counts(tab: BrowserTab, name: Str, kind: Str) -> Text {
+  tab.texts(css(".chart [data-row={name}] .kind-{kind}")).join(" ")
+}
+
+pub fn count_crosses(tab: BrowserTab) -> Int { tab.count(css(".chart .kind-crossed")) }
+
+pub fn is_inside(inner: BoundingBox, outer: BoundingBox) -> Bool {
+  outer.x <= inner.x
+    and inner.x + inner.width <= outer.x + outer.width
+    and outer.y <= inner.y
+    and inner.y + inner.height <= outer.y + outer.height
+}
+
+pub const laptop_window = BoundingBox { x: 0.0, y: 0.0, width: 1280.0, height: 800.0 }

@@ -29,6 +29,36 @@ h1 { flex: 1; margin: 0; font-size: 1.7rem; white-space: nowrap }
 
 .toolbar { display: flex; flex-wrap: wrap; align-items: center; gap: 0.25rem 0.5rem; padding: 0.6rem 0.75rem 0 }
 
+/* The chart goes above the board, and leaves room in the window for the toolbar and the dock. */
+.floor {
+  --least-cell: 1.625rem;
+  --chart-width: calc(100cqw - 0.75rem);
+  --chart-height: max(12rem, 100dvh - 11rem);
+  display: flex;
+  flex: 1;
+  flex-direction: column;
+}
+
+.board-space { container-type: inline-size; display: flex; flex: 1 }
+
+/* With room for both, the board stands upright beside the whole chart. */
+@media (min-width: 1270px) {
+  .charted {
+    --least-cell: 1.4375rem;
+    --chart-width: calc(100cqw - 20.5rem);
+    --chart-height: max(33.375rem, 100dvh - 16.5rem);
+    display: grid;
+    grid-template: auto 1fr / minmax(0, 1fr) minmax(50%, auto);
+    padding-right: 0.375rem;
+  }
+
+  .charted .board-space { grid-area: 1 / 1 / 3 }
+  .charted :global(.report) { contain: inline-size }
+
+  /* Labels need the board to be drawn at this scale or more. */
+  .charted :global(.board) { --board-room: max(0.435px * var(--height), 100dvh - 14.25rem) }
+}
+
 .dock { border-radius: 0 0 1rem 1rem; background: #0b171b; box-shadow: inset 0 1px #ffffff1c }
 .reminder { display: none; padding: 0.4rem 0.4rem 0; font-size: 0.8rem }
 aside { display: grid; gap: 0.75rem; max-height: calc(100dvh - 5.25rem); overflow-y: auto }
@@ -38,6 +68,7 @@ aside { display: grid; gap: 0.75rem; max-height: calc(100dvh - 5.25rem); overflo
   .stage { min-height: 0 }
   .dock { position: sticky; bottom: 0; z-index: 2 }
   .reminder { display: block }
+  .floor { --chart-height: max(12rem, 100dvh - 22rem) }
 
   /* The browser keeps this much clear under whatever takes the focus, so the dock can't hide it. */
   .stage { --dock-room: 15rem }
@@ -47,4 +78,5 @@ aside { display: grid; gap: 0.75rem; max-height: calc(100dvh - 5.25rem); overflo
 @media (max-width: 620px) {
   .page { padding-inline: 0.4rem }
   h1 { font-size: 1.4rem }
+  .floor { --chart-height: max(12rem, 100dvh - 25rem) }
 }

@@ -3,7 +3,8 @@ import icons { Icon }
 import widgets/dialog
 import widgets/tooltips
 import ./board { Board }
-import ./controls { CrankSwitch, HistoryButtons, LeverSwitch }
+import ./chart_table { Chart }
+import ./controls { ChartSwitch, CrankSwitch, HistoryButtons, LeverSwitch }
 import ./equation { Equation }
 import ./hand { hand }
 import ./help { Help }
@@ -59,15 +60,23 @@ pub view Workshop(serial: Serial) {
 }
 
 view Stage(serial: Serial, game: play, pointer: hand, study: study) {
+  var shows_chart = false
+
   <section class="stage dark" aria-label="The machine">
     <LinkNotice opened={serial}/>
     <div class="toolbar">
       <LeverSwitch game={game}/>
       <CrankSwitch game={game}/>
+      <ChartSwitch is_shown={edit @shows_chart}/>
       <HistoryButtons game={game}/>
     </div>
-    <Status game={game} serial={serial}/>
-    <Board game={game} pointer={pointer} study={study}/>
+    <div class="floor" class.charted={@shows_chart}>
+      <Status game={game} serial={serial}/>
+      if @shows_chart { <Chart game={game}/> }
+      <div class="board-space">
+        <Board game={game} pointer={pointer} study={study} shares_stage={@shows_chart}/>
+      </div>
+    </div>
     <div class="dock">
       // A small screen has no room beside the board, so the equation is repeated here.
       if study.clue is some(clue) {
