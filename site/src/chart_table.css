@@ -20,7 +20,8 @@ td > * {
   outline-offset: -2px;
 }
 
-td > :hover { border-color: var(--foreground) }
+td > span { position: relative }
+td > button:hover { border-color: var(--foreground) }
 .whole-row > * { color: var(--muted-foreground); font-size: 1.15em }
 
 /* The four kinds differ in shape as well as in color: a disk, a cross, bare figures and a tile. */

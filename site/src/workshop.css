@@ -80,3 +80,9 @@ aside { display: grid; gap: 0.75rem; max-height: calc(100dvh - 5.25rem); overflo
   h1 { font-size: 1.4rem }
   .floor { --chart-height: max(12rem, 100dvh - 25rem) }
 }
+
+/* In a window this low, the dock would cover most of the chart. */
+@media (max-width: 980px) and (max-height: 37rem) {
+  .floor { --chart-height: max(12rem, 100dvh - 4rem) }
+  .charted + .dock { position: static }
+}

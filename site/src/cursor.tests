@@ -1,0 +1,80 @@
+import test_tabs { BrowserTab, css, open_tab, wait }
+import ./player {
+  card_cell, cell, counts, hubs, is_inside, open_chart, open_saved, row_button, seat,
+}
+
+with test_tabs
+
+fn focus_after(tab: BrowserTab, keys: Str) -> Text {
+  for key in keys.split(' ') { tab.press(key) }
+
+  tab.name_of(css("table :focus"))
+}
+
+test "the arrow keys move between cells, and stop at the edges" {
+  tab = open_chart("whisk-1")
+  tab.focus(cell("A2", "8"))
+  expect focus_after(tab, "right down") == "B1, 9 teeth, open"
+  expect focus_after(tab, "left up up up") == "A1, 8 teeth, open"
+  expect focus_after(tab, "left left left") == "Cross off every count on A1"
+  expect focus_after(tab, "ctrl+end right down") == "C2, 18 teeth, open"
+  expect focus_after(tab, "enter") == "C2, 18 teeth, crossed"
+  expect focus_after(tab, "alt+up space") == "C2, 18 teeth, open"
+}
+
+test "the arrow keys pass through a fitted seat's row, which has no button" {
+  tab = open_saved("whisk-1", "14")
+  tab.click("Chart")
+  tab.focus(row_button("A2"))
+  expect focus_after(tab, "up") == "A1 has 14 teeth"
+  expect focus_after(tab, "down up right right right right right") == "A1, 14 teeth, fitted"
+  expect focus_after(tab, "enter down") == "A2, 14 teeth, out" and tab.is_disabled("Undo")
+}
+
+test "the chart is one stop for Tab, which comes back to the same cell" {
+  tab = open_chart("whisk-1")
+  expect focus_after(tab, "tab") == "A1, 6 teeth, open"
+  expect focus_after(tab, "down right tab shift+tab") == "A2, 8 teeth, open"
+  expect tab.count(css(".chart [tabindex='0']")) == 1
+}
+
+test "the machine's keys still work from a cell" {
+  tab = open_chart("whisk-1")
+  tab.click(seat("A1"))
+  tab.click(cell("B1", "8"))
+  expect focus_after(tab, "l 1 4 right") == "B1, 9 teeth, open"
+  expect tab.is_visible("Lever down") and hubs(tab) == "14 A2 B1 B2 B3 C1 C2"
+  expect focus_after(tab, "ctrl+z ctrl+z left") == "B1, 8 teeth, open"
+}
+
+test "the arrow keys go on after the focused row's button has gone" {
+  tab = open_chart("whisk-1")
+  tab.click(seat("A1"))
+  tab.focus(row_button("A1"))
+  expect focus_after(tab, "6 right") == "A1, 6 teeth, fitted"
+}
+
+test "the card's row has the arrow keys too" {
+  tab = open_chart("whisk-1")
+  tab.click(seat("B2"))
+  tab.focus(card_cell("8"))
+  for key in ["right", "down", "enter"] { tab.press(key) }
+  expect tab.is_focused(card_cell("9")) and counts(tab, "B2", "crossed") == "9"
+}
+
+test "on a phone, the focused cell is never behind a heading or the tray" {
+  set_time_limit(120s)
+  tab = open_tab("/?machine=orrery-5")
+  (width, height) = each((360, 640), (667, 375))
+  tab.resize(width, height)
+  tab.click("Chart")
+  tab.press("tab")
+  for key in "end pagedown pagedown pagedown home right pageup up up up up up".split(' ') {
+    tab.press(key)
+    wait(100ms)
+    focused = tab.bounding_box(css(".chart :focus"))
+    expect 0.0 <= focused.y and focused.y + focused.height <= F64(height)
+    expect is_inside(focused, tab.bounding_box(css(".chart")))
+    expect not tab.bounding_boxes(css(".chart th, .dock")).any(box => box.overlaps(focused))
+  }
+}
