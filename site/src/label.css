@@ -16,7 +16,7 @@
 .anchor-bottom { align-items: end }
 
 .tag {
-  padding: 0.1em 0.3em;
+  padding: 0.1em;
   border-radius: 0.4em;
   background: #0c171be6;
   font-size: max(10px, 16 * var(--u));
@@ -24,8 +24,11 @@
   white-space: normal;
 }
 
-.name { color: var(--metal) }
-.jottings { color: var(--good) }
-.jottings s { color: var(--bad) }
+/* A part has a patch of its own, so that "2" and "B2" don't read as one. What the seat lacks is
+   struck out instead, which takes less room. */
+.name, .has { padding-inline: 0.15em; border-radius: 0.25em }
+.name { background: var(--metal); color: #1c1406 }
+.has { background: #17532f; color: #c9f7d8 }
+s { color: var(--bad) }
 .more { color: var(--plate-text) }
 .broken { outline: 2px solid var(--bad); outline-offset: -1px }

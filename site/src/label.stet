@@ -52,7 +52,7 @@ view Jottings(name: Str, notes: Notes, count: Teeth?) {
 
   <span class="jottings" on.mount={watch_room(element)}>
     if not @excerpt.has.is_empty() {
-      <span>
+      <span class="has">
         for at, power in @excerpt.has key power.prime {
           if at > 0 { "·" <wbr/> }
           {power.text()}
