@@ -69,8 +69,6 @@ view SeatButton(game: play, pointer: hand, study: study, plan: Plan, seat: Seat)
       if clue.gearing.over.has(seat) { <span class="role over">"×"</span> }
       if clue.gearing.under.has(seat) { <span class="role under">"÷"</span> }
     }
-    if @count is not none or not game.notes[seat].marks.is_empty() {
-      <Label game={game} plan={plan} seat={seat}/>
-    }
+    <Label game={game} plan={plan} seat={seat}/>
   </button>
 }

@@ -25,7 +25,9 @@ pub view Chart(game: play) {
         </tr>
       </thead>
       <tbody>
-        for seat in 0..@size { <Row game={game} seat={seat} keys={@keys} line={seat}/> }
+        for seat in 0..@size {
+          <Row game={game} seat={seat} keys={@keys} line={seat}/>
+        }
       </tbody>
     </table>
   </div>
@@ -58,13 +60,24 @@ view Row(game: play, seat: Seat, keys: cursor, line: Size) {
           <span class="sr-only">"{@name} has {count} teeth"</span>
         </span>
       } else {
-        <RowButton game={game} seat={seat} id={keys.id_of(@start)} tabindex={keys.tab_index(@start)}/>
+        <RowButton
+          game={game}
+          seat={seat}
+          id={keys.id_of(@start)}
+          tabindex={keys.tab_index(@start)}
+        />
       }
     </td>
     for at, count in game.bench.stock key count {
       cell = Cell { line, column: at + 1 }
       <td on.focusin={keys.note_focus(cell)}>
-        <CellButton game={game} seat={seat} count={count} id={keys.id_of(cell)} tabindex={keys.tab_index(cell)}/>
+        <CellButton
+          game={game}
+          seat={seat}
+          count={count}
+          id={keys.id_of(cell)}
+          tabindex={keys.tab_index(cell)}
+        />
       </td>
     }
   </tr>

@@ -30,11 +30,13 @@ test "a row follows the sprockets, notes and crosses, and one open count fits no
   expect counts(tab, "C1", "open") == "9 18" and tab.is_visible("That leaves 9, 18.")
   tab.click(cell("C1", "9"))
   expect highlighted(tab) == ["C1"] and hubs(tab) == "A1 A2 6 B2 B3 C1 C2"
+  expect tab.texts(css("[data-seat=C1] .tag")) == ["3 18"]
   expect ["6", "8", "9", "18"].map(count => tab.name_of(cell("C1", count)))
     == ["C1, 6 teeth, out", "C1, 8 teeth, out", "C1, 9 teeth, crossed", "C1, 18 teeth, open"]
   tab.click(seat("B1"))
   tab.click("Take 6 off")
   expect counts(tab, "C1", "open") == "6 18" and highlighted(tab) == []
+  expect tab.texts(css("[data-seat=C1] .tag")) == ["3 6 or 18"]
 }
 
 test "a cell that's out takes a cross, and one that's fitted doesn't" {

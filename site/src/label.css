@@ -26,9 +26,10 @@
 
 /* A part has a patch of its own, so that "2" and "B2" don't read as one. What the seat lacks is
    struck out instead, which takes less room. */
-.name, .has { padding-inline: 0.15em; border-radius: 0.25em }
+.name, .has, .shortlist { padding-inline: 0.15em; border-radius: 0.25em }
 .name { background: var(--metal); color: #1c1406 }
 .has { background: #17532f; color: #c9f7d8 }
+.shortlist { background: #dcebee; color: #0b171b }
 s { color: var(--bad) }
 .more { color: var(--plate-text) }
 .broken { outline: 2px solid var(--bad); outline-offset: -1px }

@@ -4,6 +4,7 @@ import browser
 import page
 import ./drawing/plan { Plan }
 import ./play { play }
+import ./rules/chart { one_of, shortlist }
 import ./rules/machine { Seat, Teeth }
 import ./rules/notes { Notes }
 
@@ -11,7 +12,11 @@ pub view Label(game: play, plan: Plan, seat: Seat) {
   live name = game.machine.seat_name(seat)
   live count = game.bench.fitted[seat]
   live notes = game.notes[seat]
+  live open = shortlist(game.bench, seat, @notes)
+  live has_jottings = not @notes.marks.is_empty() or not @open.is_empty()
   live room = plan.label_room(game.machine, seat)
+
+  if @count is none and not @has_jottings { return }
 
   <span
     class="room anchor-{@room.anchor.name}"
@@ -21,25 +26,27 @@ pub view Label(game: play, plan: Plan, seat: Seat) {
     style.--bottom={@room.bottom}
   >
     <span class="tag" class.broken={@count is some(teeth) and not @notes.allow(teeth)}>
-      if not @notes.marks.is_empty() { <Jottings name={@name} notes={@notes} count={@count}/> }
+      if @has_jottings {
+        <Jottings name={@name} notes={@notes} open={@open} count={@count}/>
+      }
       if @count is not none { " " <span class="name">{@name}</span> }
     </span>
   </span>
 }
 
-view Jottings(name: Str, notes: Notes, count: Teeth?) {
+view Jottings(name: Str, notes: Notes, open: List<Teeth>, count: Teeth?) {
   var left_out: Size = 0
   var resizes = 0
-  live excerpt = notes.excerpt(@left_out)
+  live excerpt = notes.excerpt(open, @left_out)
 
   // Only the browser knows how wide text is, so notes are dropped until the rest are seen to fit.
   // Nothing is painted meanwhile.
   task fit_room {
-    restart on notes, count, @resizes
+    restart on notes, open, count, @resizes
 
     @left_out = 0
     await next_draw()
-    while @left_out < notes.marks.size and overflows_room(name) {
+    while @left_out < notes.marks.size + min(1, open.size) and overflows_room(name) {
       @left_out += 1
       await next_draw()
     }
@@ -60,6 +67,9 @@ view Jottings(name: Str, notes: Notes, count: Teeth?) {
       </span>
     }
     for power in @excerpt.lacks key power.prime { " " <s>{power.text()}</s> }
+    if not @excerpt.shortlist.is_empty() {
+      " " <span class="shortlist">{one_of(@excerpt.shortlist)}</span>
+    }
     if @excerpt.is_cut { " " <span class="more">"…"</span> }
   </span>
 }

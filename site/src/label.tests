@@ -1,7 +1,8 @@
 import json
 import random
 import test_tabs { BrowserTab, css, open_tab, wait }
-import ./player { fit, is_inside, orrery_answer, seat }
+import ./player { card_cell, fit, is_inside, orrery_answer, seat }
+import ./rules/fraction { Positive }
 import ./rules/machine { Machine, Seat, Teeth }
 import ./rules/model { Serial }
 import ./rules/notes { Mark, Notes, notable_powers }
@@ -40,7 +41,7 @@ fn open_work(serial: Serial, work: Work) -> BrowserTab {
 fn expect_labels_in_the_clear(tab: BrowserTab) {
   panel = tab.bounding_box(css(".stage"))
   labels = tab.bounding_boxes(css(".tag"))
-  others = tab.bounding_boxes(css(".hub, .gauge"))
+  others = tab.bounding_boxes(css(".hub, .gauge, .chart"))
   for at, label in labels {
     expect is_inside(label, panel)
     expect not others.any(other => other.overlaps(label))
@@ -138,6 +139,12 @@ test "any notes on any machine can be read, or are marked as left out, in a wind
     wait(100ms)
     expect_labels_readable(tab, riddle.machine, work)
   }
+
+  // Beside the chart, it's at its smallest at 1270.
+  tab.click("Chart")
+  tab.resize(1270, 600)
+  wait(100ms)
+  expect_labels_readable(tab, riddle.machine, work)
 }
 
 test "where the longest notes don't fit, what a seat lacks is left out, but not from the card" {
@@ -169,4 +176,75 @@ test "where the longest notes don't fit, what a seat lacks is left out, but not 
   tab.resize(1920, 1080)
   wait(100ms)
   expect tab.count(css(".more")) == 0
+}
+
+test "an empty seat's label lists its open counts if it has crosses, and there are one to three" {
+  set_time_limit(120s)
+  tab = open_tab("/")
+  tab.click(seat("A1"))
+  tab.click("Cross off every count on A1")
+  expect tab.count(css(".tag")) == 0
+  for (count, label) in [("18", "18"), ("6", "6 or 18"), ("9", "6, 9 or 18"), ("8", "")] {
+    tab.click(card_cell(count))
+    expect tab.texts(css(".tag")).join("") == label
+  }
+
+  tab.click("Has 3")
+  expect tab.texts(css(".tag")) == ["3 6, 9 or 18"]
+  tab.press("9")
+  expect tab.texts(css(".tag")) == ["3 A1"]
+  tab.press("backspace")
+  tab.click("Clear the crosses on A1")
+  expect tab.texts(css(".tag")) == ["3"]
+}
+
+// Every seat of the Orrery is empty, with these marks, and all but these counts crossed off.
+fn shortlisted_orrery(kept: [Teeth], marks: [(Positive, Bool)]) -> Work {
+  stock = set_puzzle(orrery).riddle.stock
+  var work = Work(stock)
+  for edit notes in work.notes {
+    for count in stock.filter(count => not kept.has(count)) { notes.cross_off(count) }
+    for (prime, divides) in marks {
+      notes.toggle(Mark { power: Power { prime, exponent: 1 }, divides })
+    }
+  }
+
+  work
+}
+
+test "on a phone, a list on every seat hides nothing" {
+  set_time_limit(120s)
+  tab = open_work(orrery, shortlisted_orrery([33, 35], [(2, false), (13, false)]))
+  tab.resize(360, 740)
+  wait(100ms)
+  expect_labels_in_the_clear(tab)
+  expect tab.texts(css(".tag")) == List.filled(21, "2 13 33 or 35")
+}
+
+test "short of room, the list is dropped whole, and only after what the seat lacks" {
+  set_time_limit(120s)
+  marks: List<(Positive, Bool)> = [
+    (2, true), (3, true), (5, false), (7, false), (11, false), (13, false),
+  ]
+  tab = open_work(orrery, shortlisted_orrery([12, 18, 24], marks))
+  fullest_first = [
+    "5 7 11 13 12, 18 or 24",
+    "5 7 11 12, 18 or 24 …",
+    "5 7 12, 18 or 24 …",
+    "5 12, 18 or 24 …",
+    "12, 18 or 24 …",
+    "…",
+  ]
+  var seen = Set<Text>()
+
+  // Only a window that's narrower than any phone leaves no room for the list.
+  for width in [360, 621, 280] {
+    tab.resize(width, 740)
+    wait(100ms)
+    if width >= 360 { expect_labels_in_the_clear(tab) }
+    for label in tab.texts(css(".tag")) { seen.add(label.strip_prefix("2·3 ") else label) }
+  }
+
+  expect seen.all(label => fullest_first.has(label))
+  expect ["5 7 11 13 12, 18 or 24", "12, 18 or 24 …", "…"].all(label => seen.has(label))
 }

@@ -42,6 +42,21 @@ pub fn counts_left(bench: Bench, seat: Seat, notes: Notes) -> List<Teeth> {
   })
 }
 
+const longest_shortlist = 3
+
+// The open counts that go in a seat's label, if it has crosses and only a few are left.
+pub fn shortlist(bench: Bench, seat: Seat, notes: Notes) -> List<Teeth> {
+  counts = open_counts(bench, seat, notes)
+  if notes.crosses.is_empty() or counts.size > longest_shortlist { [] } else { counts }
+}
+
+// Writes "15", "15 or 30", or "10, 15 or 30".
+pub fn one_of(counts: [Teeth]) -> Text {
+  words = counts.map(count => "{count}")
+  if words.size < 2 { return words.join("") }
+  "{words[..words.size - 1].join(", ")} or {words[words.size - 1]}"
+}
+
 // How a row's or a column's heading is shown.
 pub type Heading = plain | one_open | none_open
 

@@ -88,23 +88,29 @@ pub fn Notes.powers(self, divides: Bool) -> List<Power> {
 }
 
 // As much of a seat's notes as its label has room for.
-pub data Excerpt { has: List<Power>, lacks: List<Power>, is_cut: Bool }
+pub data Excerpt { has: List<Power>, lacks: List<Power>, shortlist: List<Teeth>, is_cut: Bool }
 
-// Leaves out so many of the notes, starting with the last that the seat lacks.
-pub fn Notes.excerpt(self, left_out: Size) -> Excerpt {
-  claim result.is_cut == (result.has != @powers(true) or result.lacks != @powers(false))
+// Leaves out so many of the notes, starting with the last that the seat lacks. A shortlist of the
+// seat's open counts is one note, which goes after all that it lacks.
+pub fn Notes.excerpt(self, shortlist: [Teeth], left_out: Size) -> Excerpt {
+  claim result.is_cut
+    == (result.has != @powers(true) or result.lacks != @powers(false) or result.shortlist != shortlist)
   claim result.has == @powers(true).first_items(result.has.size)
   claim result.lacks == @powers(false).first_items(result.lacks.size)
-  claim result.has.size + result.lacks.size
-    == max(0, @powers(true).size + @powers(false).size - left_out)
-  claim result.has == @powers(true) or result.lacks.is_empty()
+  claim result.shortlist == shortlist or result.shortlist.is_empty()
+  claim result.has.size + result.lacks.size + min(1, result.shortlist.size)
+    == max(0, @powers(true).size + @powers(false).size + min(1, shortlist.size) - left_out)
+  claim result.has == @powers(true) or (result.lacks.is_empty() and result.shortlist.is_empty())
+  claim result.shortlist == shortlist or result.lacks.is_empty()
 
   (has, lacks) = (@powers(true), @powers(false))
-  total = has.size + lacks.size
+  before_lacks = has.size + min(1, shortlist.size)
+  total = before_lacks + lacks.size
   shown = max(0, total - left_out)
   Excerpt {
     has: has.first_items(shown).list(),
-    lacks: lacks.first_items(max(0, shown - has.size)).list(),
+    lacks: lacks.first_items(max(0, shown - before_lacks)).list(),
+    shortlist: if shown >= before_lacks { shortlist.list() } else { [] },
     is_cut: shown < total,
   }
 }
