@@ -2,22 +2,23 @@
 import icons { Icon }
 import ./equation { Equation }
 import ./play { play }
-import ./rules/bench { Bench }
+import ./rules/chart { one_of }
 import ./rules/clue { Clue }
 import ./rules/hint { Hint, Line, find_hint }
-import ./rules/machine { Machine, Seat, Teeth }
+import ./rules/machine { Machine }
 import ./study { study }
+import ./work { Work }
 import ./workings { origin }
 
-pub data Asked { bench: Bench, hint: Hint, is_explained: Bool = false }
+pub data Asked { work: Work, hint: Hint, is_explained: Bool = false }
 
 pub helper hints(game: play, study: study) {
   var asked: Asked? = none
 
-  // A hint is about one arrangement, so it goes as soon as a sprocket moves.
-  pub live shown: Asked? = if @asked?.bench == game.bench { @asked } else { none }
+  // A hint is about one chart, so it goes as soon as a sprocket, a note or a cross changes.
+  pub live shown: Asked? = if @asked?.work == game.work { @asked } else { none }
 
-  // It doesn't come back with the sprocket, since its card would scroll the board away unasked.
+  // It doesn't come back with an Undo, since its card would scroll the board away unasked.
   task forget {
     run while @shown is none
 
@@ -30,23 +31,12 @@ pub helper hints(game: play, study: study) {
       return
     }
 
-    hint = find_hint(game.puzzle, game.bench) else return
-    @asked = Asked { bench: game.bench, hint }
-    if first_clue(hint) is some(clue) { study.show(clue) }
+    hint = find_hint(game.puzzle, game.bench, game.notes) else return
+    @asked = Asked { work: game.work, hint }
+    if hint.line() is some(line) { study.show(line.clue) }
   }
 
-  // Does what the hint says.
-  pub fn follow() {
-    match @shown?.hint else return {
-      :misfit(seat, _) => game.remove(seat)
-      :next(seat, count, _) => game.fit(seat, count)
-    }
-  }
-}
-
-fn first_clue(hint: Hint) -> Clue? {
-  :next(_, _, lines) = hint else return none
-  if lines.first()?.step is some(:use_clue(clue)) { clue } else { none }
+  pub fn follow() { game.follow(@shown?.hint else return) }
 }
 
 pub view HintCard(game: play, hints: hints, study: study) {
@@ -79,72 +69,99 @@ pub view HintCard(game: play, hints: hints, study: study) {
 
 fn button_label(machine: Machine, shown: Asked?) -> Text {
   asked = shown else return "Give me a hint"
+  if not asked.is_explained {
+    return if asked.hint is :fit(..) | :cross_off(..) { "Show me how" } else { "Show me which" }
+  }
+
   match asked.hint {
-    :misfit(_, _) => if asked.is_explained { "Take it off" } else { "Show me which" }
-    :next(seat, count, _) => if asked.is_explained {
-      "Fit {count} on {machine.seat_name(seat)}"
-    } else {
-      "Show me how"
-    }
+    :misfit(_, _) => "Take it off"
+    :wrong_cross(_, _) | :wrong_mark(_, _) => "Rub it out"
+    :fit(seat, count, _) => "Fit {count} on {machine.seat_name(seat)}"
+    :cross_off(_, _) => "Cross off the rest"
   }
 }
 
-// The player may have picked another equation since asking, and then the card shows the hint's own.
 view Nudge(game: play, hint: Hint, study: study) {
   match hint {
     :misfit(_, _) => <p>"A sprocket that you’ve fitted is on the wrong seat."</p>
-    :next(seat, _, _) => {
+    :wrong_cross(_, _) | :wrong_mark(_, _) => <p>"One of your notes is wrong."</p>
+    :fit(seat, count, reason) => {
       lead = "{game.machine.seat_name(seat)} can be worked out now."
-      match first_clue(hint) {
-        none => <p>"{lead} Look at what’s left in the stock."</p>
-        some(clue) if clue == study.clue => <p>"{lead} Start from the equation in the workings."</p>
-        some(clue) => {
-          <p>"{lead} Start from this equation."</p>
-          <Equation game={game} clue={clue}/>
-        }
+      match reason {
+        :only_count if is_last_seat(game.work) => <p>"{lead} Look at what’s left in the stock."</p>
+        :only_count => <p>"{lead} Look along its row of the chart."</p>
+        :only_seat => <p>"The {count} can be placed now. Look down its column of the chart."</p>
+        :equation(line) => <StartFrom game={game} lead={lead} clue={line.clue} study={study}/>
       }
     }
+    :cross_off(_, line) => <StartFrom
+      game={game}
+      lead="Some counts can be crossed off now."
+      clue={line.clue}
+      study={study}
+    />
+  }
+}
+
+fn is_last_seat(work: Work) -> Bool { work.bench.count_fitted() == work.bench.stock.size - 1 }
+
+// The player may have picked another equation since asking, and then the card shows the hint's own.
+view StartFrom(game: play, lead: Str, clue: Clue, study: study) {
+  if clue == study.clue {
+    <p>"{lead} Start from the equation in the workings."</p>
+  } else {
+    <p>"{lead} Start from this equation."</p>
+    <Equation game={game} clue={clue}/>
   }
 }
 
 view Explanation(game: play, hint: Hint) {
   match hint {
-    :misfit(seat, count) => <p>
-      <strong>"{game.machine.seat_name(seat)} doesn’t have {count} teeth."</strong>
-    </p>
-    :next(seat, count, lines) => {
-      if lines.is_empty() { <p>"There’s one seat left, and one sprocket."</p> }
-      for at, line in lines key at { <Reasoning game={game} line={line}/> }
-      <p><strong>"So {game.machine.seat_name(seat)} has {count} teeth."</strong></p>
+    :misfit(seat, count) => <Conclusion>
+      "{game.machine.seat_name(seat)} doesn’t have {count} teeth."
+    </Conclusion>
+    :wrong_cross(seat, count) => <Conclusion>
+      "The cross on {game.machine.seat_name(seat)}’s {count} is wrong."
+    </Conclusion>
+    :wrong_mark(seat, mark) => <Conclusion>
+      "The note “{mark.text()}” on {game.machine.seat_name(seat)} is wrong."
+    </Conclusion>
+    :fit(seat, count, reason) => {
+      name = game.machine.seat_name(seat)
+      match reason {
+        :only_count if is_last_seat(game.work) => <p>"There’s one seat left, and one sprocket."</p>
+        :only_count => <p>"The {count} is the only count left for {name}."</p>
+        :only_seat => <p>"{name} is the only seat left for the {count}."</p>
+        :equation(line) => <Reasoning game={game} line={line}/>
+      }
+      <Conclusion>"So {name} has {count} teeth."</Conclusion>
+    }
+    :cross_off(cells, line) => {
+      <Reasoning game={game} line={line}/>
+      <Conclusion>"That rules out {cells.size.with_noun("open cell", "open cells")}."</Conclusion>
     }
   }
 }
 
+view Conclusion(children: view()) { <p><strong>children()</strong></p> }
+
 view Reasoning(game: play, line: Line) {
+  rest = line.clue.remainder(game.bench.fitted)
+
   <div class="reasoning">
-    match line.step {
-      :use_clue(clue) => {
-        rest = clue.remainder(game.bench.fitted)
-        <p class="muted">
-          {origin(clue.source)} if rest.gearing != clue.gearing {
-            " With your sprockets, that leaves:"
-          }
-        </p>
-        <Equation game={game} clue={rest}/>
-        <p class="leaves">
-          "From the stock, {line.leaves.map(((seat, counts)) => describe_counts(game.machine, seat, counts)).join("; ")}."
-        </p>
-      }
-      :find_seat(count) => <p class="leaves">
-        "The {count} has been ruled out for every seat but one."
-      </p>
-    }
+    <p class="muted">
+      {origin(line.clue.source)}
+      if rest.gearing != line.clue.gearing { " With your sprockets, that leaves:" }
+    </p>
+    <Equation game={game} clue={rest}/>
+    <p class="leaves">"From the chart, {describe_leaves(game.machine, line)}."</p>
   </div>
 }
 
-fn describe_counts(machine: Machine, seat: Seat, counts: [Teeth]) -> Text {
-  words = counts.map(count => "{count}")
-  name = machine.seat_name(seat)
-  if words.size == 1 { return "{name} must be {words[0]}" }
-  "{name} can be {words[..words.size - 1].join(", ")} or {words[words.size - 1]}"
+fn describe_leaves(machine: Machine, line: Line) -> Text {
+  parts = line.leaves.map(((seat, counts)) => {
+    "{machine.seat_name(seat)} {if counts.size == 1 { "must" } else { "can" }} be {one_of(counts)}"
+  })
+
+  parts.join("; ")
 }

@@ -1,4 +1,4 @@
-import test_tabs { css, open_tab, wait }
+import test_tabs { BrowserTab, css, open_tab, wait }
 import ./player { fit, hubs, loom, seat, sprocket, status, whisk_answer }
 
 with test_tabs
@@ -10,7 +10,7 @@ test "a hint first says where to look, then why, and then fits the sprocket" {
   expect tab.is_visible("B’s 28 (lever up), divided by the crank’s 12.")
   expect not tab.is_visible("So A1 has 14 teeth.")
   tab.click("Show me how")
-  expect tab.texts(css(".leaves")) == ["From the stock, A1 must be 14; B1 must be 6."]
+  expect tab.texts(css(".leaves")) == ["From the chart, A1 must be 14; B1 must be 6."]
   expect tab.is_visible("So A1 has 14 teeth.")
   tab.click("Fit 14 on A1")
   expect hubs(tab) == "14 A2 B1 B2 B3 C1 C2" and tab.is_visible("Give me a hint")
@@ -94,52 +94,74 @@ test "on a phone, taking a sprocket off doesn't scroll away to an old hint" {
   expect tab.bounding_box(seat("A1")).y == before
 }
 
-test "hints lead all the way through a machine that needs several steps at once" {
+// Asks for a hint, and for its second part.
+fn explain(tab: BrowserTab) {
+  for _ in 0..2 { tab.click(css(".hint button")) }
+}
+
+// Follows so many hints, and returns what their equations left.
+fn follow(tab: BrowserTab, hints: Int) -> List<Text> {
+  var leaves = List<Text>()
+  for _ in 0..hints {
+    explain(tab)
+    leaves.append(tab.texts(css(".leaves")))
+    tab.click(css(".hint button"))
+  }
+
+  leaves
+}
+
+test "hints lead all the way through a machine that needs crosses before a sprocket" {
+  set_time_limit(120s)
   tab = open_tab("/?machine=lathe-3")
-  tab.click("Give me a hint")
-  tab.click("Show me how")
 
   // From 6, 9, 10, 12, 14, 16, 20 and 24: A1/B1 = 2/3, C2/D1 = 4/3, and then A1·C2/(D2·A2) = 16/7.
-  expect tab.texts(css(".leaves")) == [
-    "From the stock, A1 can be 6 or 16; B1 can be 9 or 24.",
-    "From the stock, C2 can be 12 or 16; D1 can be 9 or 12.",
-    "From the stock, A1 must be 16; C2 must be 12; D2 can be 6 or 14; A2 can be 6 or 14.",
+  expect follow(tab, 3) == [
+    "From the chart, A1 can be 6 or 16; B1 can be 9 or 24.",
+    "From the chart, C2 can be 12 or 16; D1 can be 9 or 12.",
+    "From the chart, A1 must be 16; C2 must be 12; D2 can be 6 or 14; A2 can be 6 or 14.",
   ]
-  for _ in 0..1 + 7 * 3 { tab.click(css(".hint button")) }
+  tab.click("Give me a hint")
+  expect tab.is_visible("C2 can be worked out now. Look along its row of the chart.")
+  tab.click("Show me how")
+  expect tab.texts(css(".hint p"))
+    == ["The 12 is the only count left for C2.", "So C2 has 12 teeth."]
+  tab.click("Fit 12 on C2")
+  _ = follow(tab, 6)
   expect status(tab) == "Solved! Every reading agrees." and tab.count(css(".hint")) == 0
 }
 
-test "a long hint gives each equation, what it leaves, and the count that has one seat left" {
+test "a long line of reasoning comes an equation at a time, until a count has one seat left" {
   set_time_limit(120s)
   tab = open_tab("/?machine=orrery-2650")
   fit(tab, "F3=9 G2=20")
-  tab.click("Give me a hint")
-  expect tab.is_visible("D2 can be worked out now. Start from the equation in the workings.")
-  expect tab.name_of(css(".workings .equation")) == "C2 over D1 is 15/13"
-  tab.click("Show me how")
-
-  // Every seat but D2 is either fitted or named here, and none of them can be 33.
-  expect tab.texts(css(".leaves")) == [
-    "From the stock, C2 can be 15 or 30; D1 can be 13 or 26.",
-    "From the stock, B3 can be 10 or 15; F1 can be 12 or 18.",
-    "From the stock, E2 can be 10 or 15; F2 can be 18 or 27.",
-    "From the stock, G3 can be 8 or 16; H2 can be 13 or 26.",
-    "From the stock, G3 can be 8 or 16; H1 can be 14 or 28.",
-    "From the stock, A1 can be 14, 21 or 28; B1 can be 12, 18 or 24.",
-    "From the stock, A2 can be 14, 21 or 28; E1 can be 8, 12 or 16.",
-    "From the stock, C3 can be 12, 18, 21 or 24; G1 can be 16, 24, 28 or 32.",
-    "From the stock, B2 can be 8, 11, 12, 13, 14, 15 or 16; C1 can be 16, 22, 24, 26, 28, 30 or 32.",
-    "The 33 has been ruled out for every seat but one.",
+  expect follow(tab, 3) == [
+    "From the chart, C2 can be 15 or 30; D1 can be 13 or 26.",
+    "From the chart, B3 can be 10 or 15; F1 can be 12 or 18.",
+    "From the chart, E2 can be 10 or 15; F2 can be 18 or 27.",
   ]
 
   // 42/13 over 35/3 is 18/65, and dividing out F3/G2, which is 9/20, leaves 8/13.
-  expect tab.texts(css(".reasoning .muted"))[2..4] == [
-    "F’s 35/3 (lever down), divided by E’s 21 (lever down).",
+  explain(tab)
+  expect tab.texts(css(".hint p")) == [
     "H’s 42/13 (lever down), divided by F’s 35/3 (lever down). With your sprockets, that leaves:",
+    "From the chart, G3 can be 8 or 16; H2 can be 13 or 26.",
+    "That rules out 32 open cells.",
   ]
-  expect tab.texts(css(".reasoning .equation"))[2..4]
-    == ["E2 F2 = 5 9 = 5 3²", "G3 H2 = 8 13 = 2³ 13"]
-  expect tab.is_visible("So D2 has 33 teeth.")
+  expect tab.texts(css(".hint .equation")) == ["G3 H2 = 8 13 = 2³ 13"]
+  tab.click("Cross off the rest")
+  expect follow(tab, 5) == [
+    "From the chart, G3 can be 8 or 16; H1 can be 14 or 28.",
+    "From the chart, A1 can be 14, 21 or 28; B1 can be 12, 18 or 24.",
+    "From the chart, A2 can be 14, 21 or 28; E1 can be 8, 12 or 16.",
+    "From the chart, C3 can be 12, 18, 21 or 24; G1 can be 16, 24, 28 or 32.",
+    "From the chart, B2 can be 8, 11, 12, 13, 14, 15 or 16; C1 can be 16, 22, 24, 26, 28, 30 or 32.",
+  ]
+
+  // Every seat but D2 is either fitted or named above, and none of them can be 33.
+  explain(tab)
+  expect tab.texts(css(".hint p"))
+    == ["D2 is the only seat left for the 33.", "So D2 has 33 teeth."]
   tab.click("Fit 33 on D2")
   expect tab.is_visible("Seat D2, 33 teeth")
 }

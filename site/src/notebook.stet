@@ -54,7 +54,7 @@ view MarkButtons(game: play, seat: Seat, divides: Bool, label: Str) {
       for power in notable_powers(game.bench.stock) key power.value() {
         mark = Mark { power, divides }
         <button
-          aria-label="{label} {power.text()}"
+          aria-label={mark.text()}
           aria-pressed={game.notes[seat].marks.has(mark)}
           on.click={game.toggle_mark(seat, mark)}
         >

@@ -3,6 +3,7 @@ import storage
 import extra/undo
 import widgets/dialog
 import ./progress
+import ./rules/hint { Hint }
 import ./rules/inspection { inspect }
 import ./rules/machine { Lever, Seat, Shaft, Teeth }
 import ./rules/model { Serial }
@@ -20,7 +21,7 @@ pub helper play(serial: Serial) {
   live saved =
     storage.slot("teeth/{serial.slug()}", SavedWork {}, on.outside_change: follow_other_tab())
 
-  var work = Work.from_saved(@saved.value, @riddle.stock)
+  pub var work = Work.from_saved(@saved.value, @riddle.stock)
   var history = undo.History<Work>.new()
   pub live bench = @work.bench
   pub live notes = @work.notes
@@ -86,6 +87,11 @@ pub helper play(serial: Serial) {
 
   pub fn toggle_all_crosses(seat: Seat) {
     @history.change(edit @work, it => it.notes[seat].toggle_all_crosses(it.bench.stock))
+    save()
+  }
+
+  pub fn follow(hint: Hint) {
+    @history.change(edit @work, it => it.follow(hint))
     save()
   }
 

@@ -1,6 +1,7 @@
 // All that the player has done to one puzzle. It's one value, so that it can be undone and saved.
 import json { Json }
 import ./rules/bench { Bench }
+import ./rules/hint { Hint }
 import ./rules/machine { Teeth }
 import ./rules/notes { Mark, Notes, notable_powers }
 
@@ -11,6 +12,17 @@ pub fn Work.new(stock: [Teeth]) -> Work {
 }
 
 pub fn Work.clear(edit self) { self = Work(@bench.stock) }
+
+// Does what a hint offers.
+pub fn Work.follow(edit self, hint: Hint) {
+  match hint {
+    :misfit(seat, _) => @bench.remove(seat)
+    :wrong_cross(seat, count) => @notes[seat].toggle_cross(count)
+    :wrong_mark(seat, mark) => @notes[seat].toggle(mark)
+    :fit(seat, count, _) => @bench.fit(seat, count)
+    :cross_off(cells, _) => for (seat, count) in cells { @notes[seat].cross_off(count) }
+  }
+}
 
 pub data SavedSeat { teeth: Teeth? = none, marks: List<Mark> = [], crosses: List<Teeth> = [] }
 pub data SavedWork { seats: List<SavedSeat> = [] }

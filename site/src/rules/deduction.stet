@@ -11,7 +11,7 @@ pub type Options = List<List<Teeth>>
 // A step uses a clue, or notices that a count has only one seat left to go to.
 pub type Step = use_clue(Clue) | find_seat(Teeth)
 
-pub fn possible_steps(riddle: Riddle) -> List<Step> {
+fn possible_steps(riddle: Riddle) -> List<Step> {
   claim every step in result { step.follows_from(riddle) }
 
   clues(riddle).map(clue => Step.use_clue(clue)) + riddle.stock.map(count => Step.find_seat(count))
@@ -33,9 +33,9 @@ pub fn deduce(riddle: Riddle) -> Options {
   }
 }
 
-pub fn count_options(options: Options) -> Int { options.sum(counts => counts.size) }
+fn count_options(options: Options) -> Int { options.sum(counts => counts.size) }
 
-pub fn take_step(edit options: Options, step: Step) {
+fn take_step(edit options: Options, step: Step) {
   claim every teeth: List<Teeth> {
     if is_open(old options, teeth) and step.holds(teeth) { is_open(options, teeth) }
   }
@@ -49,7 +49,7 @@ pub fn take_step(edit options: Options, step: Step) {
   if count_options(options) < before { cross_off_taken(edit options) }
 }
 
-fn use_clue(edit options: Options, clue: Clue) {
+pub fn use_clue(edit options: Options, clue: Clue) {
   claim every teeth: List<Teeth> {
     if is_open(old options, teeth) and clue.holds(teeth) { is_open(options, teeth) }
   }
@@ -71,7 +71,7 @@ fn find_seat(edit options: Options, count: Teeth) {
 }
 
 // A count that's certain on one seat can't be on another, and that may make more of them certain.
-pub fn cross_off_taken(edit options: Options) {
+fn cross_off_taken(edit options: Options) {
   claim every teeth: List<Teeth> {
     if is_open(old options, teeth) { is_open(options, teeth) }
   }

@@ -1,88 +1,93 @@
+import random
+import ../work { Work }
 import ./model { Model, Serial }
+import ./notes { notable_powers }
+import ./primes { Power }
 import ./samples { row_riddle }
 import ./setter { set_puzzle }
 
-// What the card's sentences take for granted about a hint's lines.
-fn expect_as_worded(seat: Seat, lines: [Line], bench: Bench) {
-  expect lines.is_empty() == (bench.count_fitted() == bench.stock.size - 1)
-  steps = lines.map(line => line.step)
-  for at, line in lines {
-    before = replay(steps[..at], bench)
-    expect line.leaves.any(((other, counts)) => counts.size < before[other].size)
-    match line.step {
-      :use_clue(clue) =>
-        expect line.leaves.map(leaf => leaf.0) == clue.remainder(bench.fitted).gearing.seats()
-      :find_seat(count) => {
-        expect before.count(counts => counts.has(count)) == 1
-        expect line.leaves.size == 1 and line.leaves[0].1 == [count]
-      }
-    }
+// What the card's sentences take for granted about a hint, and that it's true of the answer.
+fn expect_as_worded(hint: Hint, puzzle: Puzzle, work: Work) {
+  if hint is :fit(seat, count, _) {
+    expect work.bench.fitted[seat] is none and count == puzzle.answer[seat]
   }
 
-  if lines.last() is some(last) {
-    expect last.leaves.any(leaf => leaf.0 == seat and leaf.1.size == 1)
-  }
+  line = hint.line() else return
+  expect line.leaves.map(leaf => leaf.0) == line.clue.remainder(work.bench.fitted).gearing.seats()
+  for (seat, counts) in line.leaves { expect counts.has(puzzle.answer[seat]) }
+  if hint is :fit(seat, count, _) { expect line.leaves.has((seat, [count])) }
 }
 
-// Follows hints to the end, and returns how many lines each one had.
-fn follow_hints(puzzle: Puzzle, take start: Bench) -> List<Int> {
-  var bench = start, lengths = List<Int>()
-  while find_hint(puzzle, bench) is some(hint) {
-    :next(seat, count, lines) = hint else panic("only hinted sprockets were fitted")
-    expect bench.fitted[seat] is none and count == puzzle.answer[seat]
-    for line in lines {
-      for (other, counts) in line.leaves { expect counts.has(puzzle.answer[other]) }
+fn count_true_crossed(puzzle: Puzzle, work: Work) -> Int {
+  List
+    .filled_by(work.notes.size, seat => work.notes[seat].crosses.has(puzzle.answer[seat]))
+    .count(it => it)
+}
+
+// Follows hints to the end, and returns them.
+fn follow_hints(puzzle: Puzzle, take start: Work) -> List<Hint> {
+  var work = start, hints = List<Hint>()
+  while find_hint(puzzle, work.bench, work.notes) is some(hint) {
+    expect_as_worded(hint, puzzle, work)
+    before = copy work
+    work.follow(hint)
+    expect work != before and count_true_crossed(puzzle, work) <= count_true_crossed(puzzle, before)
+    if hint is :cross_off(_, line) {
+      for (seat, left) in line.leaves {
+        expect open_counts(work.bench, seat, work.notes[seat]) == left
+      }
     }
 
-    expect_as_worded(seat, lines, bench)
-    bench.fit(seat, count)
-    lengths.push(lines.size)
+    hints.push(hint)
   }
 
-  expect puzzle.is_solved_by(bench)
-  lengths
+  expect puzzle.is_solved_by(work.bench)
+  hints
 }
 
 test "hints alone solve a machine, and never rule out the truth" {
   set_time_limit(120s)
   puzzle = set_puzzle(Serial { model: each(Model.all), number: each(1..=5) })
-  _ = follow_hints(puzzle, Bench(puzzle.riddle.stock))
+  _ = follow_hints(puzzle, Work(puzzle.riddle.stock))
 }
 
 test "hints go on from any sprockets that are right" (seats: List<u8>) {
   set_time_limit(120s)
   puzzle = set_puzzle(Serial { model: :lathe, number: 1 })
-  var bench = Bench(puzzle.riddle.stock)
+  var work = Work(puzzle.riddle.stock)
   for seat in seats.map(number => Int(number) % puzzle.answer.size) {
-    bench.fit(seat, puzzle.answer[seat])
+    work.bench.fit(seat, puzzle.answer[seat])
   }
 
-  _ = follow_hints(puzzle, bench)
+  _ = follow_hints(puzzle, work)
 }
 
 test "hints go on from a scattering of right sprockets on the largest machines" {
   set_time_limit(120s)
   puzzle = set_puzzle(Serial { model: each(Model.loom, Model.orrery), number: each(6, 7) })
   for gap in 2..=4 {
-    var bench = Bench(puzzle.riddle.stock)
+    var work = Work(puzzle.riddle.stock)
     for seat, count in puzzle.answer {
-      if seat % gap == 1 { bench.fit(seat, count) }
+      if seat % gap == 1 { work.bench.fit(seat, count) }
     }
 
-    _ = follow_hints(puzzle, bench)
+    _ = follow_hints(puzzle, work)
   }
 }
 
-test "hints solve a machine on which a count has to find its seat" {
+test "the machines that need the longest lists take 45 hints or fewer" {
   set_time_limit(120s)
-  puzzle = set_puzzle(Serial { model: :orrery, number: 2650 })
-  expect follow_hints(puzzle, Bench(puzzle.riddle.stock))[2] == 10
+  serial =
+    Serial.from_slug(each("orrery-2650", "orrery-138", "loom-4026")) else panic("it's a machine")
+  puzzle = set_puzzle(serial)
+  expect follow_hints(puzzle, Work(puzzle.riddle.stock)).size <= 45
 }
 
 test "a wrong sprocket is pointed out before anything else" {
   puzzle = Puzzle.of(row_riddle()) else panic("the sample has one answer")
-  var bench = Bench(puzzle.riddle.stock)
-  bench.fit(0, 12)
-  bench.fit(4, 10)
-  expect find_hint(puzzle, bench) == :misfit(4, 10)
+  var work = Work(puzzle.riddle.stock)
+  work.bench.fit(0, 12)
+  work.notes[1].cross_off(8)
+  work.bench.fit(4, 10)
+  expect find_hint(puzzle, work.bench, work.notes) == :misfit(4, 10)
 }

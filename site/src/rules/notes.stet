@@ -7,6 +7,9 @@ pub data Mark { power: Power, divides: Bool }
 
 pub fn Mark.allows(self, count: Teeth) -> Bool { (count % @power.value() == 0) == @divides }
 
+// As on its button: "Has 2²" or "Lacks 3".
+pub fn Mark.text(self) -> Text { "{if @divides { "Has" } else { "Lacks" }} {@power.text()}" }
+
 // The marks never contradict each other, and say at most one thing each way about a prime.
 pub type Notes { pub readonly marks: List<Mark> = [], pub readonly crosses: List<Teeth> = [] }
   claim every a in @marks {
