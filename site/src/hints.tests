@@ -1,5 +1,8 @@
 import test_tabs { BrowserTab, css, open_tab, wait }
-import ./player { fit, hubs, loom, seat, sprocket, status, whisk_answer }
+import ./player {
+  card_cell, cell, count_crosses, counts, fit, hubs, is_inside, laptop_window, loom, open_chart,
+  row_button, seat, sprocket, status, whisk_answer,
+}
 
 with test_tabs
 
@@ -175,4 +178,103 @@ test "the hint for the last seat needs no equation" {
   tab.click("Show me how")
   expect tab.texts(css(".hint p"))
     == ["There’s one seat left, and one sprocket.", "So B2 has 8 teeth."]
+}
+
+test "a hint goes away when a note or a cross changes, and Undo doesn't bring it back" {
+  tab = open_tab("/")
+  tab.click(seat("C1"))
+  tab.click("Give me a hint")
+  expect tab.count(css(".hint p")) == 1
+  tab.click(each("Has 3", card_cell("8"), "Cross off every count on C1"))
+  expect tab.count(css(".hint p")) == 0
+  tab.click("Undo")
+  expect tab.count(css(".hint p")) == 0
+}
+
+test "after a wrong sprocket come the wrong notes, which are rubbed out one by one" {
+  set_time_limit(120s)
+  tab = open_chart("whisk-1")
+  fit(tab, "A2=6")
+  for count in ["8", "14"] { tab.click(cell("A1", count)) }
+  tab.click(seat("C1"))
+  for mark in ["Has 2", "Lacks 3"] { tab.click(mark) }
+  explain(tab)
+  expect tab.texts(css(".hint p")) == ["A2 doesn’t have 6 teeth."]
+  tab.click("Take it off")
+  for named in ["The cross on A1’s 14 is wrong.", "The note “Lacks 3” on C1 is wrong."] {
+    tab.click("Give me a hint")
+    expect tab.texts(css(".hint p")) == ["One of your notes is wrong."]
+    tab.click("Show me which")
+    expect tab.texts(css(".hint p")) == [named]
+    tab.click("Rub it out")
+  }
+
+  expect counts(tab, "A1", "crossed") == "8"
+  expect tab.count(css(".marks [aria-pressed=true]")) == 1
+    and tab.attribute("Has 2", "aria-pressed") == "true"
+}
+
+test "a count with one seat left needs no equation" {
+  tab = open_chart("whisk-1")
+  for name in ["A2", "B1", "B2", "B3", "C1", "C2"] { tab.click(cell(name, "14")) }
+  tab.click("Give me a hint")
+  expect tab.is_visible("The 14 can be placed now. Look down its column of the chart.")
+  tab.click("Show me how")
+  expect tab.is_visible("A1 is the only seat left for the 14.") and tab.count(css(".equation")) == 0
+  tab.click("Fit 14 on A1")
+  expect hubs(tab) == "14 A2 B1 B2 B3 C1 C2"
+}
+
+test "with every cell crossed off, seven hints rub out a cross each, and seven solve the machine" {
+  set_time_limit(120s)
+  tab = open_chart("whisk-1")
+  for name in hubs(tab).split(' ') { tab.click(row_button(name)) }
+  for rubbed_out in 1..=7 {
+    _ = follow(tab, 1)
+    expect count_crosses(tab) == 49 - rubbed_out
+  }
+
+  _ = follow(tab, 7)
+  expect status(tab) == "Solved! Every reading agrees."
+}
+
+test "crossing off the rest crosses just the cells that were ruled out, as one Undo" {
+  set_time_limit(120s)
+  tab = open_chart("orrery-2650")
+  fit(tab, "F3=9 G2=20")
+  tab.click("Give me a hint")
+  expect tab.is_visible(
+    "Some counts can be crossed off now. Start from the equation in the workings."
+  )
+  tab.click("Show me how")
+  expect tab.name_of(css(".hint .equation")) == "C2 over D1 is 15/13" and count_crosses(tab) == 0
+  tab.click("Cross off the rest")
+  expect count_crosses(tab) == 32
+  expect counts(tab, "C2", "open") == "15 30" and counts(tab, "C2", "out") == "9 20"
+  expect counts(tab, "D1", "open") == "13 26" and counts(tab, "D1", "out") == "9 20"
+  expect tab.stored(:local, "teeth/orrery-2650")?.contains(`"crosses":[8,10,`) == true
+  explain(tab)
+  expect tab.name_of(css(".hint .equation")) == "B3 over F1 is 5/6"
+  tab.click("Undo")
+  expect count_crosses(tab) == 0 and tab.count(css(".chart .kind-fitted")) == 2
+}
+
+// With a seat chosen, the cards above the hint are at their tallest. Keys scroll nothing into view.
+test "on a laptop, each hint of a hard machine has one equation at most, and ends in view" {
+  set_time_limit(120s)
+  tab = open_tab("/?machine={each("orrery-2650", "orrery-138", "loom-4026")}")
+  tab.set_reduced_motion(true)
+  tab.resize(1280, 800)
+  tab.click(seat("A1"))
+  for _ in 0..45 {
+    if tab.count(css(".hint")) == 0 { break }
+    for _ in 0..2 { tab.press("h") }
+    expect tab.count(css(".hint .equation")) <= 1
+    cards = tab.bounding_box(css("aside"))
+    expect is_inside(cards, laptop_window)
+    expect tab.bounding_boxes(css(".hint p, .hint button")).all(box => is_inside(box, cards))
+    tab.click(css(".hint button"))
+  }
+
+  expect status(tab) == "Solved! Every reading agrees."
 }
