@@ -40,15 +40,26 @@ pub helper hints(game: play, study: study) {
 }
 
 pub view HintCard(game: play, hints: hints, study: study) {
+  // The focus alone won't do, since the card would then move between a press and its release.
+  var was_just_pressed = false
+
   task stay_in_view {
     restart on hints.shown
 
     if hints.shown is none { return }
     await next_draw()
+    if hints.shown?.hint.line() is not none { Window.scroll_into_view("workings") }
     Window.scroll_into_view("hint")
   }
 
-  <section id="hint" class="panel hint" aria-label="Hint">
+  <section
+    id="hint"
+    class="panel hint"
+    class.in-use={hints.shown is not none or @was_just_pressed}
+    aria-label="Hint"
+    on.click={@was_just_pressed = true}
+    on.focusout={@was_just_pressed = false}
+  >
     <div class="words" aria-live="polite">
       if hints.shown is some(asked) {
         if asked.is_explained {

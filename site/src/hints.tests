@@ -278,3 +278,19 @@ test "on a laptop, each hint of a hard machine has one equation at most, and end
 
   expect status(tab) == "Solved! Every reading agrees."
 }
+
+test "on a laptop, a hint leaves the equation that it points to in view" {
+  tab = open_chart("orrery-5")
+  tab.set_reduced_motion(true)
+  tab.resize(1280, 800)
+  tab.click(seat("C2"))
+  tab.click("Lacks 11")
+  for _ in 0..5 {
+    tab.click(css(".hint button"))
+    wait(100ms)
+    (cards, equation) =
+      (tab.bounding_box(css("aside")), tab.bounding_boxes(css(".workings .equation"))[0])
+    card = tab.bounding_box(css(".hint"))
+    expect is_inside(equation, cards) and is_inside(card, cards) and not card.overlaps(equation)
+  }
+}

@@ -10,7 +10,7 @@ import ./rules/riddle { Reading, crank_reading }
 import ./study { study }
 
 pub view Workings(game: play, study: study) {
-  <section class="panel workings" aria-label="Workings">
+  <section id="workings" class="panel workings" aria-label="Workings">
     <h2>"Workings"</h2>
     if study.clue is some(clue) {
       <p class="origin">{origin(clue.source)}</p>
