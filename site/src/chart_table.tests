@@ -149,3 +149,10 @@ test "on a phone, the chart scrolls within itself, and keeps its headings" {
   expect is_inside(chart, above_dock) and [last, row, column].all(box => is_inside(box, chart))
   expect row.y == last.y and column.x == last.x and min(last.width, last.height) >= 24.0
 }
+
+test "the help explains the chart" {
+  tab = open_tab("/")
+  tab.click("How to play")
+  expect tab.texts(css(".help h3")).has("The chart")
+  expect tab.has_text(css(".help"), "Press a cell to add or remove its cross.")
+}

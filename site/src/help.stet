@@ -40,10 +40,27 @@ pub view Help(on.close) {
       <li>
         "Choose a seat to note the factors that it has or lacks. Sprockets that don’t match then fade."
       </li>
-      <li>"You never have to guess, and a hint will show you the next step."</li>
+      <li>"You never have to guess, and a hint will show you the next step from your chart."</li>
+    </ul>
+    <h3>"The chart"</h3>
+    <ul>
+      <li>
+        "Chart shows a row for each seat and a column for each count. It knows only your own sprockets, notes and crosses."
+      </li>
+      <li>
+        "A cell is fitted (a disk), crossed off by you (a cross), out (faint) or still open (a tile). "
+        "It’s out if the seat has another sprocket, the sprocket is on another seat, or the seat’s factor notes rule it out."
+      </li>
+      <li>
+        "Press a cell to add or remove its cross. The button on an empty seat’s row clears its crosses, or crosses off every count if it has none. "
+        "So to note “15 or 30”, press that button, and then the 15 and the 30."
+      </li>
+      <li>
+        "The heading of an empty seat or a loose sprocket turns yellow when it has one open cell, and red when it has none."
+      </li>
     </ul>
     <h3>"Keys"</h3>
-    <p>"With a seat chosen, type a number of teeth to fit that sprocket."</p>
+    <p>"With a seat chosen, type a number of teeth to fit that sprocket. In the chart, the arrow keys move between cells, and Enter or Space presses one."</p>
     <shortcuts.Sheet commands={commands}/>
   </dialog.Dialog>
 }
