@@ -30,7 +30,7 @@ td > button:hover { border-color: var(--foreground) }
 .kind-open { background-color: light-dark(#dcebee, #35555e); color: light-dark(#0b171b, white); font-weight: 600 }
 
 .kind-crossed {
-  --stroke: transparent calc(50% - 1px), light-dark(#c62f1e, #e0685a) 50%, transparent calc(50% + 1px);
+  --stroke: transparent calc(50% - 1px), light-dark(#ec8a7d, #c9594c) 50%, transparent calc(50% + 1px);
   background:
     linear-gradient(45deg, var(--stroke)) center / 70% 70% no-repeat,
     linear-gradient(-45deg, var(--stroke)) center / 70% 70% no-repeat;
@@ -68,6 +68,9 @@ td > button:hover { border-color: var(--foreground) }
 .lone tr { display: grid; grid-template-columns: repeat(auto-fill, var(--cell)); border: 0 }
 .lone, .lone tbody { display: block }
 .lone th { display: grid; place-items: center; border-radius: 4px }
+
+/* With no heading over it, a crossed count has to be readable. */
+.lone .kind-crossed { color: var(--foreground) }
 
 @media (pointer: coarse) {
   .lone { --cell: 2.25rem }

@@ -29,7 +29,7 @@
 .name, .has, .shortlist { padding-inline: 0.15em; border-radius: 0.25em }
 .name { background: var(--metal); color: #1c1406 }
 .has { background: #17532f; color: #c9f7d8 }
-.shortlist { background: #dcebee; color: #0b171b }
+.shortlist { display: inline-block; padding-top: 1px; background: #dcebee; color: #0b171b }
 s { color: var(--bad) }
 .more { color: var(--plate-text) }
 .broken { outline: 2px solid var(--bad); outline-offset: -1px }

@@ -145,6 +145,8 @@ test "any notes on any machine can be read, or are marked as left out, in a wind
   tab.resize(1270, 600)
   wait(100ms)
   expect_labels_readable(tab, riddle.machine, work)
+  chart = tab.bounding_box(css(".chart"))
+  expect not tab.bounding_boxes(css(".gauge")).any(gauge => gauge.overlaps(chart))
 }
 
 test "where the longest notes don't fit, what a seat lacks is left out, but not from the card" {
