@@ -60,7 +60,9 @@ pub view Help(on.close) {
       </li>
     </ul>
     <h3>"Keys"</h3>
-    <p>"With a seat chosen, type a number of teeth to fit that sprocket. In the chart, the arrow keys move between cells, and Enter or Space presses one."</p>
+    <p>
+      "With a seat chosen, type a number of teeth to fit that sprocket. In the chart, the arrow keys move between cells, and Enter or Space presses one."
+    </p>
     <shortcuts.Sheet commands={commands}/>
   </dialog.Dialog>
 }

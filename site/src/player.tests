@@ -63,7 +63,9 @@ pub const orrery_answer = "25 11 10 30 12 13 14 21 28 8 33 20 22 26 16 24 27 18 
 // A cell of the chosen seat's row, on the Notes card.
 pub fn card_cell(count: Str) -> Text { css(".notebook [data-count='{count}']") }
 
-pub fn cell(name: Str, count: Str) -> Text { css(".chart [data-row={name}] [data-count='{count}']") }
+pub fn cell(name: Str, count: Str) -> Text {
+  css(".chart [data-row={name}] [data-count='{count}']")
+}
 
 pub fn row_button(name: Str) -> Text { css(".chart [data-row={name}] .whole-row button") }
 

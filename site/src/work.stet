@@ -15,6 +15,19 @@ pub fn Work.clear(edit self) { self = Work(@bench.stock) }
 
 // Does what a hint offers.
 pub fn Work.follow(edit self, hint: Hint) {
+  // However wrong the work is, a hint that's right crosses off no true count, and fits no false
+  // one.
+  claim every answer: List<Teeth> {
+    if answer.size == @notes.size and hint.is_right(answer, old @bench, old @notes) {
+      every seat, count in answer {
+        (old @notes[seat].crosses.has(count) or not @notes[seat].crosses.has(count))
+          and (@bench.fitted[seat] is none
+            or @bench.fitted[seat] == count
+            or @bench.fitted[seat] == old @bench.fitted[seat])
+      }
+    }
+  }
+
   match hint {
     :misfit(seat, _) => @bench.remove(seat)
     :wrong_cross(seat, count) => @notes[seat].toggle_cross(count)

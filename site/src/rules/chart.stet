@@ -12,7 +12,7 @@ pub fn kind_of(bench: Bench, seat: Seat, notes: Notes, count: Teeth) -> Kind {
   spec is_crossed = notes.crosses.has(count)
   spec is_out = (bench.fitted[seat] is some(other) and other != count)
     or (any other in 0..bench.fitted.size { other != seat and bench.fitted[other] == count })
-    or (any mark in notes.marks { (count % mark.power.value() == 0) != mark.divides })
+    or (any mark in notes.marks { not mark.is_true_of(count) })
   claim (result == :fitted) == is_here
   claim (result == :crossed) == (is_crossed and not is_here)
   claim (result == :open) == not (is_here or is_crossed or is_out)
@@ -35,7 +35,11 @@ pub fn open_seats(bench: Bench, notes: [Notes], count: Teeth) -> List<Seat> {
 
 // The counts that a seat's notes leave, whatever is on it now, apart from those on other seats.
 pub fn counts_left(bench: Bench, seat: Seat, notes: Notes) -> List<Teeth> {
-  claim if bench.fitted[seat] is none { result == open_counts(bench, seat, notes) }
+  claim every count in bench.stock {
+    if bench.fitted.get(seat) == some(none) {
+      result.has(count) == (kind_of(bench, seat, notes, count) == :open)
+    }
+  }
 
   bench.stock.filter(count => {
     notes.allow(count) and (bench.fitted[seat] == count or bench.seat_of(count) is none)

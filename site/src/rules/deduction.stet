@@ -50,6 +50,11 @@ fn take_step(edit options: Options, step: Step) {
 }
 
 pub fn use_clue(edit options: Options, clue: Clue) {
+  claim options.size == old options.size
+  claim every seat, counts in options {
+    every count in counts { (old options)[seat].has(count) }
+  }
+
   claim every teeth: List<Teeth> {
     if is_open(old options, teeth) and clue.holds(teeth) { is_open(options, teeth) }
   }

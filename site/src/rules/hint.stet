@@ -1,11 +1,12 @@
 // Finds one step that the player could take next, from what their own chart shows.
 import ./bench { Bench }
-import ./chart { kind_of, open_counts, open_seats }
+import ./chart { open_counts, open_seats }
 import ./clue { Clue, clues }
 import ./deduction { Options, is_open, use_clue }
 import ./machine { Seat, Teeth }
 import ./notes { Mark, Notes }
 import ./puzzle { Puzzle }
+import ./quotient { completes }
 
 // An equation, and the open counts that it leaves for each of its empty seats.
 pub data Line { clue: Clue, leaves: List<(Seat, List<Teeth>)> }
@@ -29,14 +30,38 @@ pub fn Hint.line(self) -> Line? {
 // There's no hint for a machine that's solved.
 pub fn find_hint(puzzle: Puzzle, bench: Bench, notes: [Notes]) -> Hint? {
   require bench.stock == puzzle.riddle.stock and notes.size == bench.stock.size
+  claim (result is none) == puzzle.is_solved_by(bench)
+  claim if result is some(hint) { hint.is_right(puzzle.answer, bench, notes) }
+
+  // Wrong sprockets come first, and then wrong notes, so reasoning starts only from what's right.
+  claim (result is some(:misfit(_, _))) == not completes(puzzle.answer, bench.fitted)
+  claim if result is some(:fit(..) | :cross_off(..)) { is_charted(puzzle.answer, bench, notes) }
+
+  // The one step that's shown is enough: it holds for any arrangement that the chart leaves open.
+  claim every teeth: List<Teeth> {
+    if result is some(hint) and is_charted(teeth, bench, notes) and hint.premise_holds(teeth) {
+      hint.conclusion_holds(teeth)
+    }
+  }
 
   if find_mistake(puzzle.answer, bench, notes) is some(hint) { return hint }
   if puzzle.is_solved_by(bench) { return none }
+  prove is_charted(puzzle.answer, bench, notes)
   find_lone_cell(bench, notes) else use_equation(clues(puzzle.riddle), bench, notes)
 }
 
 // This is the only part of a hint that looks at the answer.
 fn find_mistake(answer: [Teeth], bench: Bench, notes: [Notes]) -> Hint? {
+  proved require answer.size == notes.size == bench.fitted.size
+  claim result is not some(:fit(..) | :cross_off(..))
+  claim if result is some(hint) { hint.is_right(answer, bench, notes) }
+  claim (result is some(:misfit(_, _))) == not completes(answer, bench.fitted)
+  claim if result is none {
+    every seat, count in answer {
+      bench.fitted[seat] == count or notes[seat].are_true_of(count)
+    }
+  }
+
   for seat, fitted in bench.fitted {
     if fitted is some(count) and count != answer[seat] { return :misfit(seat, count) }
   }
@@ -54,6 +79,11 @@ fn find_mistake(answer: [Teeth], bench: Bench, notes: [Notes]) -> Hint? {
 
 // Looks for an open cell that's alone in its row, or else in its column.
 fn find_lone_cell(bench: Bench, notes: [Notes]) -> Hint? {
+  proved require notes.size == bench.fitted.size
+  claim if result is some(hint) {
+    hint is :fit(_, _, :only_count | :only_seat) and hint.follows_from(bench, notes)
+  }
+
   for seat in 0..notes.size {
     if open_counts(bench, seat, notes[seat]) is [count] { return :fit(seat, count, :only_count) }
   }
@@ -68,6 +98,10 @@ fn find_lone_cell(bench: Bench, notes: [Notes]) -> Hint? {
 // The setter's deduction uses these same equations, and fewer open cells never make one too much
 // work. So while the chart has no mistake and no lone cell, one of them rules something out.
 fn use_equation(equations: [Clue], bench: Bench, notes: [Notes]) -> Hint {
+  proved require notes.size == bench.fitted.size
+  claim result.line() is some(line) and equations.has(line.clue)
+  claim result.follows_from(bench, notes)
+
   options = options_of(bench, notes)
   lines = equations.map(clue => apply(clue, options, bench))
   useful = lines.filter(line => not ruled_out(line, options).is_empty())
@@ -77,12 +111,35 @@ fn use_equation(equations: [Clue], bench: Bench, notes: [Notes]) -> Hint {
 }
 
 fn options_of(bench: Bench, notes: [Notes]) -> Options {
+  proved require notes.size == bench.fitted.size
+  claim result.size == notes.size
+  claim every seat, counts in result {
+    if bench.fitted[seat] is none {
+      every count in counts { is_open_cell(bench, notes, seat, count) }
+    }
+  }
+
+  claim every teeth: List<Teeth> {
+    if is_charted(teeth, bench, notes) { is_open(result, teeth) }
+  }
+
   List.filled_by(notes.size, seat => {
     if bench.fitted[seat] is some(count) { [count] } else { open_counts(bench, seat, notes[seat]) }
   })
 }
 
 fn apply(clue: Clue, options: Options, bench: Bench) -> Line {
+  claim result.clue == clue
+  claim every (seat, counts) in result.leaves {
+    bench.fitted.get(seat) == some(none)
+      and seat < options.size
+      and every count in counts { options[seat].has(count) }
+  }
+
+  claim every teeth: List<Teeth> {
+    if is_open(options, teeth) and clue.holds(teeth) { result.is_true_of(teeth) }
+  }
+
   var after = copy options
   use_clue(edit after, clue)
   empty = clue.gearing.seats().filter(seat => bench.fitted[seat] is none)
@@ -90,6 +147,12 @@ fn apply(clue: Clue, options: Options, bench: Bench) -> Line {
 }
 
 fn ruled_out(line: Line, options: Options) -> List<(Seat, Teeth)> {
+  claim every (seat, count) in result {
+    seat < options.size
+      and options[seat].has(count)
+      and any (other, left) in line.leaves { other == seat and not left.has(count) }
+  }
+
   var cells = List<(Seat, Teeth)>()
   for (seat, left) in line.leaves {
     for count in options[seat] {
@@ -110,4 +173,76 @@ fn settled(line: Line) -> (Seat, Teeth)? {
 fn effort(line: Line) -> (Bool, Int, Int) {
   spare_counts = line.leaves.sum(((_, counts)) => counts.size - 1)
   (settled(line) is none, max(line.leaves.size, 2), spare_counts)
+}
+
+// Whether this arrangement of different counts uses only cells that are fitted or open.
+pub spec fn is_charted(teeth: [Teeth], bench: Bench, notes: [Notes]) -> Bool {
+  teeth.size == bench.fitted.size
+    and teeth.all_distinct(count => count)
+    and every seat, count in teeth {
+      bench.fitted[seat] == count or is_open_cell(bench, notes, seat, count)
+    }
+}
+
+spec fn is_open_cell(bench: Bench, notes: [Notes], seat: Seat, count: Teeth) -> Bool {
+  seat < notes.size
+    and seat < bench.fitted.size
+    and bench.stock.has(count)
+    and bench.fitted[seat] is none
+    and not bench.fitted.has(count)
+    and notes[seat].are_true_of(count)
+}
+
+// What a hint calls wrong is there and is wrong, and what it reasons from and to is true.
+pub spec fn Hint.is_right(self, answer: [Teeth], bench: Bench, notes: [Notes]) -> Bool {
+  match self {
+    :misfit(seat, count) =>
+      bench.fitted.get(seat) == some(some(count)) and answer.get(seat) != count
+    :wrong_cross(seat, count) => bench.fitted.get(seat) == some(none)
+      and notes[seat].crosses.has(count)
+      and answer.get(seat) == count
+    :wrong_mark(seat, mark) => bench.fitted.get(seat) == some(none)
+      and notes[seat].marks.has(mark)
+      and not mark.is_true_of(answer[seat])
+    :fit(..) | :cross_off(..) =>
+      @is_about_open_cells(bench, notes) and @premise_holds(answer) and @conclusion_holds(answer)
+  }
+}
+
+spec fn Hint.follows_from(self, bench: Bench, notes: [Notes]) -> Bool {
+  @is_about_open_cells(bench, notes) and every teeth: List<Teeth> {
+    if is_charted(teeth, bench, notes) and @premise_holds(teeth) { @conclusion_holds(teeth) }
+  }
+}
+
+spec fn Hint.is_about_open_cells(self, bench: Bench, notes: [Notes]) -> Bool {
+  match self {
+    :fit(seat, count, _) => is_open_cell(bench, notes, seat, count)
+    :cross_off(cells, _) => cells.size > 0
+      and every (seat, count) in cells { is_open_cell(bench, notes, seat, count) }
+    else => false
+  }
+}
+
+// What a hint takes from outside the chart: its equation, or that its count goes somewhere.
+spec fn Hint.premise_holds(self, teeth: [Teeth]) -> Bool {
+  match self {
+    :fit(_, _, :equation(line)) | :cross_off(_, line) => line.clue.holds(teeth)
+    :fit(_, count, :only_seat) => teeth.has(count)
+    else => true
+  }
+}
+
+spec fn Hint.conclusion_holds(self, teeth: [Teeth]) -> Bool {
+  match self {
+    :fit(seat, count, :equation(line)) => line.is_true_of(teeth) and teeth.get(seat) == count
+    :fit(seat, count, _) => teeth.get(seat) == count
+    :cross_off(cells, line) => line.is_true_of(teeth)
+      and every (seat, count) in cells { teeth.get(seat) != count }
+    else => true
+  }
+}
+
+spec fn Line.is_true_of(self, teeth: [Teeth]) -> Bool {
+  every (seat, counts) in @leaves { seat < teeth.size and counts.has(teeth[seat]) }
 }

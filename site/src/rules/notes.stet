@@ -5,7 +5,16 @@ import ./primes { Power, factors }
 
 pub data Mark { power: Power, divides: Bool }
 
-pub fn Mark.allows(self, count: Teeth) -> Bool { (count % @power.value() == 0) == @divides }
+pub fn Mark.allows(self, count: Teeth) -> Bool {
+  claim result == @is_true_of(count)
+
+  (count % @power.value() == 0) == @divides
+}
+
+// Claims use this, since working out a power can overflow and theirs can't.
+pub spec fn Mark.is_true_of(self, count: Teeth) -> Bool {
+  (count % @power.prime.pow(@power.exponent) == 0) == @divides
+}
 
 // As on its button: "Has 2²" or "Lacks 3".
 pub fn Mark.text(self) -> Text { "{if @divides { "Has" } else { "Lacks" }} {@power.text()}" }
@@ -79,7 +88,13 @@ pub fn Notes.toggle_all_crosses(edit self, stock: [Teeth]) {
 }
 
 pub fn Notes.allow(self, count: Teeth) -> Bool {
+  claim result == @are_true_of(count)
+
   not @crosses.has(count) and @marks.all(mark => mark.allows(count))
+}
+
+pub spec fn Notes.are_true_of(self, count: Teeth) -> Bool {
+  not @crosses.has(count) and every mark in @marks { mark.is_true_of(count) }
 }
 
 // The powers that divide the count, or else those that don't, with the smallest prime first.
@@ -97,7 +112,9 @@ pub data Excerpt { has: List<Power>, lacks: List<Power>, shortlist: List<Teeth>,
 // seat's open counts is one note, which goes after all that it lacks.
 pub fn Notes.excerpt(self, shortlist: [Teeth], left_out: Size) -> Excerpt {
   claim result.is_cut
-    == (result.has != @powers(true) or result.lacks != @powers(false) or result.shortlist != shortlist)
+    == (result.has != @powers(true)
+      or result.lacks != @powers(false)
+      or result.shortlist != shortlist)
   claim result.has == @powers(true).first_items(result.has.size)
   claim result.lacks == @powers(false).first_items(result.lacks.size)
   claim result.shortlist == shortlist or result.shortlist.is_empty()
