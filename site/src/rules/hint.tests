@@ -1,6 +1,6 @@
 import random
 import ../work { Work }
-import ./model { Model, Serial }
+import ./model { Model, Serial, last_number }
 import ./notes { notable_powers }
 import ./primes { Power }
 import ./samples { row_riddle }
@@ -43,6 +43,19 @@ fn follow_hints(puzzle: Puzzle, take start: Work) -> List<Hint> {
 
   expect puzzle.is_solved_by(work.bench)
   hints
+}
+
+// slow/every_hint.sh calls this for each hundred serials. The first hundred is 0.
+fn expect_hints_solve(model: Model, hundred: Int) {
+  for number in 100 * hundred + 1..=min(100 * hundred + 100, last_number) {
+    puzzle = set_puzzle(Serial { model, number })
+    _ = follow_hints(puzzle, Work(puzzle.riddle.stock))
+  }
+}
+
+test "hints solve each of the first hundred Lathes" {
+  set_time_limit(120s)
+  expect_hints_solve(:lathe, 0)
 }
 
 test "hints alone solve a machine, and never rule out the truth" {
