@@ -83,6 +83,12 @@ The brief and the tickets left these open, or settled them so:
   If its notes still don't fit, it keeps the seat's name and what it has, drops what it lacks, from
   the largest prime down, then its whole list of open counts, and shows "…". Only if that isn't
   enough, as with an enlarged font, does it drop what it has. The Notes card always shows everything.
+- The chart starts hidden on each machine. From 1270 pixels wide it stands beside the board, which
+  turns upright to make room. In a narrower window it goes above the board, and scrolls within itself
+  if it has to. It's one stop for Tab, and the arrow keys, Home, End, Page Up and Page Down move in it.
+- Of the equations that would do for a hint, it takes one with the fewest empty seats, counting one
+  as two, and then the one that leaves the fewest counts. A wrong note on a seat that has its right
+  sprocket gets no hint, since it's in nobody's way.
 - A typed digit from 1 to 5 waits for a second one, and any other is a count by itself. A count
   that isn't in the stock fits nothing.
 - A hint lasts until a sprocket, a note or a cross changes, and Undo doesn't bring it back.
@@ -121,25 +127,33 @@ both positions of the lever, and gives every reading. That's `Trial.fits`, in ri
   answer. With the player's own sprockets divided out, it holds for just the same ways of filling
   the empty seats. That an equation is found, that it's a short one, that a circuit's equation
   is under the right name, and the remarks about multiples are only tested.
-- **A hint is right.** The sprocket that it calls wrong is wrong, and the one that it gives belongs
-  on that seat, which is empty. Each step on the way is true of the answer, each list of counts has
-  the true one, and the steps together are enough to settle the seat. Only a solved machine is told
-  that there's no hint. That the search for one finishes, that each step crosses something off, and
-  the sentences on the card are only tested.
+- **A cell of the chart is of the kind that the rules above give,** from the player's own sprockets
+  and notes alone. The headings, the list in a label and "That leaves" are only tested.
+- **A hint is right.** A sprocket, cross or factor note that it calls wrong is there, and is wrong. A
+  wrong sprocket comes first, and it reasons only from a chart that has no mistake on an empty seat.
+  The sprocket that it gives belongs on that seat, and the cell is open. Its equation is true of the
+  answer, each list of counts has the true one, and the cells that it would cross off are open and
+  false. Its one step is enough, given the chart. Only a solved machine is told that there's no hint.
+  That the search finds one, the order of kinds 3 to 6, that it rules out all that its equation does,
+  and the sentences on the card are only tested.
+- **Following a hint never crosses off a true count, or fits a false one,** whatever work there was
+  before. That the button follows the hint that's shown, and does all that it offers, is only tested.
 - **No sprocket is on two seats, or comes from outside the stock.** A move changes only the seat
   that the sprocket goes to and the one that it leaves. Which move a click, a drag or a typed number
   makes is only tested.
 - **The step that clears a machine, `Work.clear`, only runs after a question has been answered yes.**
   That Start over changes the work in no other way, that it's the machine that the question named,
   and that a yes does clear it, are only tested.
-- **A save gives back the same sprockets on the same seats.** Its notes, and its trip to the
-  browser's storage and back, are only tested.
+- **A save gives back the same sprockets on the same seats.** Its notes and crosses, and its trip
+  to the browser's storage and back, are only tested.
 - **Every shaft has two or three seats, each seat belongs to one chain,** and no two chains join the
   same shafts. That's checked as each machine is made.
-- **Notes on a seat never both claim and deny a factor.** Which sprockets they allow is only tested.
-- **Notes that are shortened for a label are marked as cut just when one is left out,** and nothing
-  that the seat has goes while something that it lacks stays. Sorting the notes into those two,
-  measuring how many fit, and drawing the "…" are only tested.
+- **Notes on a seat never both claim and deny a factor,** and they allow just the counts that match
+  every factor note and aren't crossed off.
+- **Notes that are shortened for a label are marked as cut just when one is left out,** and the
+  list of open counts goes whole or not at all. What the seat lacks goes before that list, and what
+  it has goes last. Sorting the notes into has and lacks, measuring how many fit, and drawing the "…"
+  are only tested.
 
 The proofs are about calls that return. They don't rule out an overflow, which would stop with an
 error and not give a wrong answer. They also stop short of the views, so none says what's drawn.
@@ -153,23 +167,29 @@ error and not give a wrong answer. They also stop short of the views, so none sa
   them all in about seven minutes.
 - That the setter finishes, which the same script shows. A brute-force search that shares nothing
   with the deduction confirms that 16 small puzzles each have one answer.
-- That hints lead to the end from any correct start.
+- That hints lead to the end from any sprockets, notes and crosses. They're followed from random
+  work on 16 machines, and each is compared with a slow model of the six kinds. slow/every_hint.sh
+  follows them from empty on every machine.
 - All that the page shows and does: gauges, workings, the drawing and the speeds at which it turns,
-  dragging, keys, undo, saving, old saves, two tabs at once, small screens, where labels
-  go, and links and their notice. The notice is marked as an alert, but hasn't been tried with a
-  real screen reader.
+  dragging, keys, undo, saving, old saves, two tabs at once, small screens, the chart,
+  where labels go, and links and their notice. The notice is marked as an alert, and each cell is
+  named by its seat, count and kind, but neither has been tried with a real screen reader. The colors
+  of cells, headings and labels were only looked at.
 
 ## The code
 
 | In site/src | What it has |
 |-|-|
-| rules/ | The machine, its motion, the clues, the deduction, the setter and the hints, with no page in them. puzzle.stet is the place to start, and the files that end in _proofs have only lemmas |
+| rules/ | The machine, its motion, the clues, the deduction, the setter, the chart and the hints, with no page in them. puzzle.stet is the place to start, and the files that end in _proofs have only lemmas |
 | drawing/ | Where things go on the board, and the outlines of sprockets and chains |
-| play, hand, carry, study, keyboard, work, progress | The state of a game, and what's saved |
+| play, hand, carry, study, keyboard, cursor, work, progress | The state of a game, and what's saved |
 | The rest | The views, each with its own style sheet. workshop.stet puts them together |
 
-The page uses Stet's look, icons, dialog, tooltips, shortcuts and undo, and the drag helper of
-extra/sortable. It leaves out `Sortable` itself, since seats aren't a list to put in order;
-widgets/tabs, since the models are links with addresses; widgets/toasts, since a bad link's notice
-belongs above the board, and a toast would sit over the tray; and extra/zoomable, since dragging on
-the board moves sprockets, and on a phone the board turns upright to fit.
+The page uses Stet's look, icons, dialog, tooltips, shortcuts and undo, the drag helper of
+extra/sortable, and the cell moves of extra/data_table. It leaves out `Sortable` itself, since seats
+aren't a list to put in order; data_table's own table and grid, since their columns are a record's
+fields and at least 48 pixels wide, and the grid takes typed keys for editing; extra/panes, since
+the chart and the board have no room to trade; widgets/tabs, since the models are links with
+addresses; widgets/toasts, since a bad link's notice belongs above the board, and a toast would sit
+over the tray; and extra/zoomable, since dragging on the board moves sprockets, and on a phone the
+board turns upright to fit.
