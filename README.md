@@ -169,7 +169,7 @@ error and not give a wrong answer. They also stop short of the views, so none sa
   with the deduction confirms that 16 small puzzles each have one answer.
 - That hints lead to the end from any sprockets, notes and crosses. They're followed from random
   work on 16 machines, and each is compared with a slow model of the six kinds. slow/every_hint.sh
-  follows them from empty on every machine.
+  follows them from empty on every machine, in about ten minutes.
 - All that the page shows and does: gauges, workings, the drawing and the speeds at which it turns,
   dragging, keys, undo, saving, old saves, two tabs at once, small screens, the chart,
   where labels go, and links and their notice. The notice is marked as an alert, and each cell is
