@@ -84,8 +84,9 @@ The brief and the tickets left these open, or settled them so:
   the largest prime down, then its whole list of open counts, and shows "…". Only if that isn't
   enough, as with an enlarged font, does it drop what it has. The Notes card always shows everything.
 - The chart starts hidden on each machine. From 1270 pixels wide it stands beside the board, which
-  turns upright to make room. In a narrower window it goes above the board, and scrolls within itself
-  if it has to. It's one stop for Tab, and the arrow keys, Home, End, Page Up and Page Down move in it.
+  turns upright to make room. In a narrower window it goes above the board, and scrolls within
+  itself if it has to. It's one stop for Tab, and the arrow keys, Home, End, Page Up and Page Down
+  move in it.
 - Of the equations that would do for a hint, it takes one with the fewest empty seats, counting one
   as two, and then the one that leaves the fewest counts. A wrong note on a seat that has its right
   sprocket gets no hint, since it's in nobody's way.
@@ -150,9 +151,9 @@ both positions of the lever, and gives every reading. That's `Trial.fits`, in ri
   same shafts. That's checked as each machine is made.
 - **Notes on a seat never both claim and deny a factor,** and they allow just the counts that match
   every factor note and aren't crossed off.
-- **Notes that are shortened for a label are marked as cut just when one is left out,** and the
-  list of open counts goes whole or not at all. What the seat lacks goes before that list, and what
-  it has goes last. Sorting the notes into has and lacks, measuring how many fit, and drawing the "…"
+- **Notes that are shortened for a label are marked as cut just when one is left out,** and the list
+  of open counts goes whole or not at all. What the seat lacks goes before that list, and what it
+  has goes last. Sorting the notes into has and lacks, measuring how many fit, and drawing the "…"
   are only tested.
 
 The proofs are about calls that return. They don't rule out an overflow, which would stop with an
