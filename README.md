@@ -7,6 +7,8 @@ true, and the machine runs at its true speeds.
 
 - **Fit a sprocket** by dragging it to a seat, by choosing the two in either order, or by choosing
   a seat and typing its teeth.
+- **Pin a sprocket** that you're sure of, with its seat's Pin button or the P key, and no move can
+  knock it off.
 - **Pick a reading** to see its equation in prime factors. Pick a second, and the sprockets that
   they share cancel.
 - **Choose a seat** to note the prime powers that it has or lacks.
@@ -38,8 +40,20 @@ It's written in Stet, whose pages are experimental. It has only been tried in Ch
 8. No note beside a seat is cut off or left out without a sign.
 9. The chart shows only what the player's own sprockets, notes and crosses say, and gives nothing
    away. Nothing is fitted or crossed off unasked.
-10. Following hints solves the machine from any sprockets, notes and crosses, and never crosses off a
-    true count.
+10. Following hints solves the machine from any sprockets, pins, notes and crosses, and never crosses
+    off a true count.
+11. Short of Start over, a sprocket never leaves its seat while it's pinned.
+12. An empty seat never has a pin.
+13. A refused move changes nothing in the player's work, or in what Undo and Redo would do.
+
+A move is refused if it would take a pinned sprocket off, carry it to another seat or put another in
+its place.
+
+- A refusal is shown and announced, as "The 14 is pinned on A1." If two pins are in the way, it names
+  the one on the seat that was aimed at. The message goes when the work next changes.
+- Pinning or unpinning is one Undo. Pins are saved with the work, and Start over clears them.
+- A pin shows on the board and in the tray, and covers no count, gauge or label. It makes no
+  difference to the speeds, the chart, the notes or whether the machine is solved.
 
 The chart has a row for each seat and a column for each count. A cell is the first of these that
 applies: *fitted*, if that sprocket is on that seat; *crossed*, if the player crossed it off; *out*,
@@ -55,7 +69,8 @@ out; and otherwise *open*.
 
 A hint is the first of these that applies. An equation with too many combinations is passed over.
 
-1. A wrong sprocket.
+1. A wrong sprocket. If it's pinned, the button reads "Unpin it", and only then "Take it off". Each is
+   one Undo.
 2. A cross or a factor note that rules out an empty seat's true count. It's named only in the hint's
    second part, and it alone is rubbed out.
 3. A seat with one open count.
@@ -92,7 +107,11 @@ The brief and the tickets left these open, or settled them so:
   sprocket gets no hint, since it's in nobody's way.
 - A typed digit from 1 to 5 waits for a second one, and any other is a count by itself. A count
   that isn't in the stock fits nothing.
-- A hint lasts until a sprocket, a note or a cross changes, and Undo doesn't bring it back.
+- A hint lasts until a sprocket, a note or a cross changes, and Undo doesn't bring it back. Pinning
+  or unpinning leaves it showing.
+- Putting a pinned sprocket on the seat that it's already on changes nothing, so it isn't refused.
+- A refusal's message keeps to the top of the window, however the page is scrolled, and moves nothing
+  else. It's announced again for each refusal, and Undo doesn't bring it back.
 - Start over asks first, naming the machine, with the focus on "Keep my work". That button, Escape
   and leaving the machine all close the question and change nothing. Keys don't reach the machine
   while it's open. After a yes the focus is on Undo, and one Undo brings everything back.
