@@ -1,6 +1,6 @@
 // All that the player has done to one puzzle. It's one value, so that it can be undone and saved.
 import json { Json }
-import ./rules/bench { Bench }
+import ./rules/bench { Bench, Pinned }
 import ./rules/hint { Hint }
 import ./rules/machine { Teeth }
 import ./rules/notes { Mark, Notes, notable_powers }
@@ -37,7 +37,13 @@ pub fn Work.follow(edit self, hint: Hint) {
   }
 }
 
-pub data SavedSeat { teeth: Teeth? = none, marks: List<Mark> = [], crosses: List<Teeth> = [] }
+pub data SavedSeat {
+  teeth: Teeth? = none,
+  marks: List<Mark> = [],
+  crosses: List<Teeth> = [],
+  pinned: Bool = false,
+}
+
 pub data SavedWork { seats: List<SavedSeat> = [] }
 pub SavedWork is Json
 
@@ -51,6 +57,7 @@ pub fn Work.to_saved(self) -> SavedWork {
     teeth: @bench.fitted[seat],
     marks: @notes[seat].marks,
     crosses: @notes[seat].crosses,
+    pinned: @bench.pinned[seat],
   })
 
   SavedWork { seats }
@@ -71,11 +78,16 @@ pub fn Work.from_saved(saved: SavedWork, stock: [Teeth]) -> Work {
       if bench.stock == stock and saved.has_sprockets_of(bench) {
         every other in 0..stock.size {
           work.bench.fitted[other] == if other < seat { bench.fitted[other] } else { none }
+            and work.bench.pinned[other] == (other < seat and bench.pinned[other])
         }
       }
     }
 
-    if kept.teeth is some(count) and stock.has(count) { work.bench.fit(seat, count) }
+    if kept.teeth is some(count) and stock.has(count) {
+      work.bench.fit(seat, count) catch Pinned(_) {}
+    }
+
+    if kept.pinned { work.bench.toggle_pin(seat) }
     for mark in kept.marks {
       if powers.has(mark.power) { work.notes[seat].toggle(mark) }
     }
@@ -89,8 +101,9 @@ pub fn Work.from_saved(saved: SavedWork, stock: [Teeth]) -> Work {
 }
 
 spec fn SavedWork.has_sprockets_of(self, bench: Bench) -> Bool {
-  @seats.size == bench.fitted.size
-    and every seat, kept in @seats { kept.teeth == bench.fitted[seat] }
+  @seats.size == bench.fitted.size and every seat, kept in @seats {
+    kept.teeth == bench.fitted[seat] and kept.pinned == bench.pinned[seat]
+  }
 }
 
 test "whatever was saved gives work that saves and reads back the same" (saved: SavedWork) {
