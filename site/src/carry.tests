@@ -1,20 +1,7 @@
 import test_tabs { BrowserTab, css, open_blank_tab, open_tab, wait }
-import ./player { fit, hubs, seat, sprocket }
+import ./player { carry_to, drag, fit, hubs, seat, sprocket }
 
 with test_tabs
-
-// Presses on one thing and moves to another, without letting go.
-fn carry_to(tab: BrowserTab, from: Str, to: Str) {
-  tab.point_at(from, 20.0, 20.0)
-  tab.pointer_down()
-  tab.point_at(to, 10.0, 10.0)
-  tab.point_at(to, 20.0, 20.0)
-}
-
-fn drag(tab: BrowserTab, from: Str, to: Str) {
-  carry_to(tab, from, to)
-  tab.pointer_up()
-}
 
 test "a sprocket is dragged onto a seat, from seat to seat, and back to the tray" {
   tab = open_tab("/")

@@ -59,6 +59,8 @@ pub helper hand(game: play) {
     @tens = none
   }
 
+  pub fn toggle_pin() { game.toggle_pin(@seat else return) }
+
   pub fn let_go() {
     @dragged.let_go()
     (@seat, @held, @tens) = (none, none, none)

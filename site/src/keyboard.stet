@@ -4,13 +4,14 @@ import ./hand { hand }
 import ./hints { hints }
 import ./play { play }
 
-pub type Action = pull_lever | crank | hint | take_off | let_go | undo | redo | help
+pub type Action = pull_lever | crank | hint | take_off | pin | let_go | undo | redo | help
 
 pub const commands: List<Command<Action>> = [
   Command { id: Action.pull_lever, label: "Pull the lever", keys: "l" },
   Command { id: Action.crank, label: "Crank, or stop", keys: "c" },
   Command { id: Action.hint, label: "Ask for a hint", keys: "h" },
   Command { id: Action.take_off, label: "Empty the chosen seat", keys: "backspace" },
+  Command { id: Action.pin, label: "Pin or unpin the chosen seat’s sprocket", keys: "p" },
   Command { id: Action.let_go, label: "Choose nothing", keys: "escape" },
   Command { id: Action.undo, label: "Undo", keys: "mod+z" },
   Command { id: Action.redo, label: "Redo", keys: "mod+shift+z" },
@@ -31,6 +32,7 @@ pub helper keyboard(game: play, pointer: hand, hinter: hints, on.help) {
       :crank => game.toggle_crank()
       :hint => hinter.ask()
       :take_off => pointer.empty_seat()
+      :pin => if not event.repeat { pointer.toggle_pin() }
       :let_go => pointer.let_go()
       :undo => game.step_back()
       :redo => game.step_forward()

@@ -1,12 +1,8 @@
-import test_tabs { BrowserTab, css, open_tab, role, wait }
-import ./player { fit, hubs, seat }
+import test_tabs { css, open_tab, role, wait }
+import ./player { fit, hubs, press_each, seat }
 import ./rules/model { Model, fewest_teeth }
 
 with test_tabs
-
-fn press_each(tab: BrowserTab, keys: Str) {
-  for key in keys.split(' ') { tab.press(key) }
-}
 
 test "a count can be typed onto the chosen seat" {
   tab = open_tab("/")

@@ -1,4 +1,9 @@
-header { display: flex; align-items: center; justify-content: space-between }
+header { display: flex; flex-wrap: wrap; align-items: center; gap: 0.3rem }
+h2 { flex: auto }
+
+/* It keeps its place and its width, so that a second press can't take the sprocket off. */
+.pin-switch { width: 3.6rem; padding-inline: 0 }
+
 .marks { display: grid; grid-template-columns: 2.7rem 1fr; align-items: baseline }
 .marks > div { display: flex; flex-wrap: wrap; gap: 3px }
 .marks button { width: 2.05rem; height: 1.9rem; min-height: 0; padding: 0; font-weight: 600 }

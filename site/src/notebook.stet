@@ -27,7 +27,12 @@ view SeatNotes(game: play, seat: Seat) {
   <header>
     <h2>"Notes on " <SeatName game={game} seat={seat}/></h2>
     if game.bench.fitted[seat] is some(count) {
-      <button class="small" on.click={game.remove(seat)}>"Take {count} off"</button>
+      if not game.bench.pinned[seat] {
+        <button class="small" on.click={game.remove(seat)}>"Take {count} off"</button>
+      }
+      <button class="small pin-switch" on.click={game.toggle_pin(seat)}>
+        if game.bench.pinned[seat] { "Unpin" } else { "Pin" }
+      </button>
     }
   </header>
   <p class="muted partner">{describe_chain(game.machine, seat)}</p>

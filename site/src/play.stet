@@ -3,6 +3,7 @@ import storage
 import extra/undo
 import widgets/dialog
 import ./progress
+import ./rules/bench { Pinned }
 import ./rules/hint { Hint }
 import ./rules/inspection { inspect }
 import ./rules/machine { Lever, Seat, Shaft, Teeth }
@@ -29,6 +30,10 @@ pub helper play(serial: Serial) {
   pub live can_redo = @history.can_redo()
   pub live is_untouched = @work == Work(@riddle.stock)
 
+  // The pin that stopped the last move, and how many moves have been stopped.
+  pub var refusal: Pinned? = none
+  pub var refusals = 0
+
   var is_asking = false
   pub var lever = Lever.up
   pub var is_cranking = false
@@ -42,6 +47,12 @@ pub helper play(serial: Serial) {
 
     progress.note_solved(serial)
     if not Window.matches_media("(prefers-reduced-motion: reduce)") { @is_cranking = true }
+  }
+
+  task forget_refusal {
+    restart on @work
+
+    @refusal = none
   }
 
   task keep_time {
@@ -65,13 +76,23 @@ pub helper play(serial: Serial) {
 
   pub fn toggle_crank() { @is_cranking = not @is_cranking }
 
-  pub fn fit(seat: Seat, count: Teeth) {
-    @history.change(edit @work, it => it.bench.fit(seat, count))
+  pub fn fit(seat: Seat, count: Teeth) { try_move(it => it.bench.fit(seat, count)) }
+
+  pub fn remove(seat: Seat) { try_move(it => it.bench.remove(seat)) }
+
+  // A change that fails leaves the work and its history as they were.
+  fn try_move(move: fn(edit Work) fails Pinned) {
+    @history.change(edit @work, move) catch pin {
+      @refusal = pin
+      @refusals += 1
+      return
+    }
+
     save()
   }
 
-  pub fn remove(seat: Seat) {
-    @history.change(edit @work, it => it.bench.remove(seat))
+  pub fn toggle_pin(seat: Seat) {
+    @history.change(edit @work, it => it.bench.toggle_pin(seat))
     save()
   }
 
@@ -90,10 +111,7 @@ pub helper play(serial: Serial) {
     save()
   }
 
-  pub fn follow(hint: Hint) {
-    @history.change(edit @work, it => it.follow(hint))
-    save()
-  }
+  pub fn follow(hint: Hint) { try_move(it => it.follow(hint)) }
 
   pub fn ask_to_start_over() { @is_asking = true }
 

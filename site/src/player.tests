@@ -19,6 +19,31 @@ pub fn fit(tab: BrowserTab, arrangement: Str) {
   }
 }
 
+// Presses on one thing and moves to another, without letting go.
+pub fn carry_to(tab: BrowserTab, from: Str, to: Str) {
+  tab.point_at(from, 20.0, 20.0)
+  tab.pointer_down()
+  tab.point_at(to, 10.0, 10.0)
+  tab.point_at(to, 20.0, 20.0)
+}
+
+pub fn drag(tab: BrowserTab, from: Str, to: Str) {
+  carry_to(tab, from, to)
+  tab.pointer_up()
+}
+
+pub fn press_each(tab: BrowserTab, keys: Str) {
+  for key in keys.split(' ') { tab.press(key) }
+}
+
+// Pins the sprockets on seats that are written as "A1 B1", and leaves no seat chosen.
+pub fn pin(tab: BrowserTab, names: Str) {
+  for name in names.split(' ') {
+    tab.click(seat(name))
+    press_each(tab, "p escape")
+  }
+}
+
 // The question's own Start over, which has the same label as the toolbar's.
 pub fn yes_start_over() -> Text { css("dialog button", text: "Start over") }
 

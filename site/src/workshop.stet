@@ -12,6 +12,7 @@ import ./hints { HintCard, hints }
 import ./keyboard { keyboard }
 import ./notebook { Notebook }
 import ./notice { LinkNotice }
+import ./pins { Refusal }
 import ./play { play }
 import ./rules/model { Serial }
 import ./shelf { Shelf }
@@ -54,6 +55,7 @@ pub view Workshop(serial: Serial) {
     </main>
     if @shows_help { <Help on.close={@shows_help = false}/> }
     <dialog.ConfirmDialog/>
+    <Refusal game={@game}/>
     <Carried pointer={@pointer}/>
     <tooltips.Tooltips/>
   </div>

@@ -1,0 +1,135 @@
+import test_tabs { BoundingBox, BrowserTab, css, open_tab, role, wait }
+import ./player { card_cell, fit, hubs, is_inside, pin, press_each, seat, sprocket, start_over }
+
+with test_tabs
+
+const only_14 = "14 A2 B1 B2 B3 C1 C2"
+const held_on_a1 = "The 14 is pinned on A1."
+
+fn message(tab: BrowserTab) -> Text { tab.texts(role(:alert)).join("|") }
+
+// Whisk No. 1, with the 14 pinned on A1 and no seat chosen.
+fn open_pinned() -> BrowserTab {
+  tab = open_tab("/")
+  fit(tab, "A1=14")
+  pin(tab, "A1")
+  tab
+}
+
+test "P pins and unpins the chosen seat's sprocket, and Backspace is refused in between" {
+  tab = open_tab("/")
+  tab.press("p")
+  tab.click(seat("A1"))
+  tab.press("p")
+  expect tab.is_disabled("Undo") and not tab.is_visible("Pin") and message(tab) == ""
+  press_each(tab, "1 4 p")
+  expect tab.texts(css(".notebook header button")) == ["Unpin"]
+  tab.press("backspace")
+  expect hubs(tab) == only_14 and message(tab) == held_on_a1
+  tab.press("p")
+  expect message(tab) == ""
+  expect tab.texts(css(".notebook header button")) == ["Take 14 off", "Pin"]
+  tab.press("backspace")
+  expect hubs(tab) == "A1 A2 B1 B2 B3 C1 C2"
+}
+
+test "the card's button keeps the focus, and each press is one Undo, as is a P that's held down" {
+  tab = open_tab("/")
+  fit(tab, "A1=14")
+  tab.click(seat("A1"))
+  tab.click("Pin")
+  expect tab.is_focused("Unpin")
+  tab.click("Unpin")
+  expect tab.is_focused("Pin")
+  tab.key_down("p")
+  tab.key_repeat("p")
+  tab.key_up("p")
+  for label in ["Unpin", "Pin", "Unpin", "Pin"] {
+    expect tab.is_visible(label) and hubs(tab) == only_14
+    tab.click("Undo")
+  }
+
+  expect tab.is_disabled("Undo")
+}
+
+test "Pin is where Unpin was, so a second press can't take the sprocket off" {
+  tab = open_pinned()
+  tab.resize(each(360, 1280), 800)
+  tab.click(seat("A1"))
+  tab.focus("Unpin")
+  before = tab.bounding_box("Unpin")
+  tab.click("Unpin")
+  expect tab.bounding_box("Pin") == before
+}
+
+test "with the pinned seat chosen, no count can be picked or typed over it" {
+  tab = open_pinned()
+  tab.click(seat("A1"))
+
+  // The 14 is there already, so this isn't a move.
+  press_each(tab, "1 4")
+  expect message(tab) == ""
+  way = each("8", "14", "typed")
+  if way == "typed" { press_each(tab, "1 0") } else { tab.click(sprocket(way)) }
+  expect hubs(tab) == only_14 and message(tab) == held_on_a1
+}
+
+test "the message goes when the work changes in any way, and Undo doesn't bring it back" {
+  set_time_limit(120s)
+  tab = open_pinned()
+  tab.click(seat("C1"))
+  press_each(tab, "8 ctrl+z 1 4")
+
+  // None of these changes the work.
+  press_each(tab, "l h p backspace")
+  wait(1m)
+  expect message(tab) == held_on_a1
+  way = each("Undo", "Redo", sprocket("9"), card_cell("9"), "Start over")
+  if way == "Start over" { start_over(tab) } else { tab.click(way) }
+  expect message(tab) == ""
+  tab.click(if way == "Undo" { "Redo" } else { "Undo" })
+  expect hubs(tab) == only_14 and message(tab) == ""
+}
+
+test "a pin holds in another tab too, until either takes it out" {
+  (first, second) = (open_tab("/"), open_tab("/"))
+  fit(first, "A1=14")
+  pin(first, "A1")
+  wait(1s)
+  fit(second, "B1=14")
+  expect hubs(second) == only_14 and message(second) == held_on_a1 and message(first) == ""
+  pin(first, "A1")
+  wait(1s)
+  expect message(second) == ""
+  fit(second, "B1=14")
+  wait(1s)
+  expect hubs(first) == "A1 A2 14 B2 B3 C1 C2"
+}
+
+test "the message doesn't follow the player to another machine" {
+  tab = open_pinned()
+  fit(tab, "B1=14")
+  expect message(tab) == held_on_a1
+  tab.click("Next machine")
+  expect message(tab) == ""
+}
+
+test "the message is in view however the page is scrolled, and moves or hides no control" {
+  set_time_limit(120s)
+  tab = open_pinned()
+  tab.click(seat("A1"))
+  for (width, height) in [(360, 640), (667, 375), (900, 600), (1270, 400), (1920, 1080)] {
+    tab.resize(width, height)
+    tab.focus("How to play")
+    wait(100ms)
+    controls = tab.bounding_boxes(css("button, a"))
+    tab.press("backspace")
+    expect tab.bounding_boxes(css("button, a")) == controls
+    shown = tab.bounding_box(role(:alert))
+    expect not controls.any(control => control.overlaps(shown))
+    tab.focus("Give me a hint")
+    window = BoundingBox { x: 0.0, y: 0.0, width: F64(width), height: F64(height) }
+    expect is_inside(tab.bounding_box(role(:alert)), window)
+    press_each(tab, "p p")
+  }
+}
