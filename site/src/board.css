@@ -54,6 +54,14 @@
 .seat:not(.vacant) { touch-action: none }
 .seat[aria-pressed="true"] .hub, .seat.aimed .hub { box-shadow: 0 0 0 3px white, 0 0 16px 5px #fff8 }
 
+/* A pin stands on its hub, in the gap that's left by the gauge, the labels and the seat before. */
+.seat :global(.pin) {
+  --pin-size: max(9px, 19 * var(--u));
+  position: absolute;
+  bottom: calc(50% + var(--hub-width) / 2 + 0.1px);
+  left: calc(50% - 0.65 * var(--pin-size));
+}
+
 /* Says whether the seat multiplies or divides, in the equation that's being studied. */
 .role {
   position: absolute;

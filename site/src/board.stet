@@ -4,6 +4,7 @@ import ./gauge { Gauge }
 import ./hand { hand }
 import ./label { Label }
 import ./machinery { Machinery }
+import ./pins { Pin }
 import ./play { play }
 import ./rules/machine { Seat }
 import ./study { study }
@@ -40,6 +41,8 @@ pub view Board(game: play, pointer: hand, study: study, shares_stage: Bool) {
 view SeatButton(game: play, pointer: hand, study: study, plan: Plan, seat: Seat) {
   live name = game.machine.seat_name(seat)
   live count = game.bench.fitted[seat]
+  live is_pinned = game.bench.pinned[seat]
+  live contents = if @count is some(count) { "{count} teeth" } else { "empty" }
 
   <button
     class="plain seat metal-{game.machine.place_on_shaft(seat)}"
@@ -49,9 +52,7 @@ view SeatButton(game: play, pointer: hand, study: study, plan: Plan, seat: Seat)
     style.--x={plan.seats[seat].x}
     style.--y={plan.seats[seat].y}
     data-seat={@name}
-    aria-label={
-      if @count is some(count) { "Seat {@name}, {count} teeth" } else { "Seat {@name}, empty" }
-    }
+    aria-label="Seat {@name}, {@contents}{if @is_pinned { ", pinned" } else { "" }}"
     aria-pressed={pointer.seat == seat}
     on.click={pointer.press_seat(seat)}
     on.pointerdown={if @count is some(count) { pointer.grab(count, event) }}
@@ -69,6 +70,7 @@ view SeatButton(game: play, pointer: hand, study: study, plan: Plan, seat: Seat)
       if clue.gearing.over.has(seat) { <span class="role over">"×"</span> }
       if clue.gearing.under.has(seat) { <span class="role under">"÷"</span> }
     }
+    if @is_pinned { <Pin/> }
     <Label game={game} plan={plan} seat={seat}/>
   </button>
 }

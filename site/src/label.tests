@@ -1,7 +1,7 @@
 import json
 import random
 import test_tabs { BrowserTab, css, open_tab, wait }
-import ./player { card_cell, fit, is_inside, orrery_answer, seat }
+import ./player { card_cell, expect_pins_in_the_clear, fit, is_inside, orrery_answer, seat }
 import ./rules/fraction { Positive }
 import ./rules/machine { Machine, Seat, Teeth }
 import ./rules/model { Serial }
@@ -79,6 +79,7 @@ fn notes_shown(tab: BrowserTab, machine: Machine, work: Work) -> List<Size> {
 
 fn expect_labels_readable(tab: BrowserTab, machine: Machine, work: Work) {
   expect_labels_in_the_clear(tab)
+  expect_pins_in_the_clear(tab)
   for seat, shown in notes_shown(tab, machine, work) {
     expect shown >= work.notes[seat].powers(true).size
   }
@@ -86,12 +87,13 @@ fn expect_labels_readable(tab: BrowserTab, machine: Machine, work: Work) {
 
 const orrery = Serial { model: :orrery, number: 5 }
 
-// Fits the answer, and notes on each seat whether it has each prime of the stock.
+// Fits and pins the answer, and notes on each seat whether it has each prime of the stock.
 fn fully_noted_orrery() -> Work {
   counts = orrery_answer.split(' ').filter_map(count => Teeth.of(try count.to_int()))
   var work = Work(counts.sorted())
   for seat, count in counts {
     work.bench.fit(seat, count)
+    work.bench.toggle_pin(seat)
     for prime in [2, 3, 5, 7, 11, 13] {
       had = factors(count).first_where(power => power.prime == prime)
       power = had else Power { prime, exponent: 1 }
@@ -116,6 +118,7 @@ test "a note for every prime on every seat hides nothing, and a wide window show
 }
 
 // The sprockets are fitted at random, so that readings differ and the gauges are at their largest.
+// All of them are pinned.
 test "any notes on any machine can be read, or are marked as left out, in a window of any size" {
   set_time_limit(120s)
   serial = Serial.from_slug(each("whisk-1", "lathe-2", "lathe-3", "loom-2", "orrery-5", "orrery-9"))
@@ -129,6 +132,8 @@ test "any notes on any machine can be read, or are marked as left out, in a wind
       work.notes[seat].toggle(Mark { power, divides: rng.chance(has_chance) })
     }
   }
+
+  for seat in 0..riddle.stock.size { work.bench.toggle_pin(seat) }
 
   // The board is at its smallest at 360, 621 and 981 pixels, and in a window that's low.
   tab = open_work(serial, work)

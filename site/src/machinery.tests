@@ -1,5 +1,5 @@
 import test_tabs { BrowserTab, css, open_tab, wait }
-import ./player { fit, loom, loom_answer, whisk_answer }
+import ./player { fit, loom, loom_answer, open_saved, orrery_answer, status, whisk_answer }
 
 with test_tabs
 
@@ -31,6 +31,15 @@ test "the solved machine runs at its true speeds, in both positions of the lever
   expect measure_rpm(tab, ["A1", "B3", "C2"]) == "12.00 20.00 8.89"
   tab.click("On to Whisk No. 2")
   expect tab.is_visible("Crank") and not tab.is_visible("On to Whisk No. 3")
+}
+
+test "a machine is solved with its sprockets pinned, and runs at the same speeds" {
+  set_time_limit(120s)
+  tab = open_saved("orrery-5", orrery_answer, are_pinned: each(false, true))
+  wait(100ms)
+  expect status(tab) == "Solved! Every reading agrees."
+  expect measure_rpm(tab, ["A1", "B1", "C1", "D1", "E1", "F1", "G1", "H1"])
+    == "12.00 10.00 8.57 5.00 4.00 5.00 6.67 4.00"
 }
 
 test "cranking a half-built machine turns just what the chains reach" {

@@ -1,3 +1,14 @@
+.pin {
+  display: grid;
+  width: var(--pin-size);
+  height: var(--pin-size);
+  border-radius: 25%;
+  background: white;
+  color: #c4200f;
+}
+
+.pin :global(svg) { width: 100%; height: 100%; fill: currentColor }
+
 /* A key can be refused however the page is scrolled, so this keeps to the window. It lies over the
    title, where it hides no control and moves nothing under the pointer. */
 .refusal {

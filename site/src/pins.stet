@@ -1,5 +1,9 @@
-// The message that a pin has stopped a move.
+// The pin that's drawn on a sprocket, and the message that one has stopped a move.
+import icons { Icon }
 import ./play { play }
+
+// Its parent sets its size and place, and tells a screen reader of it.
+pub view Pin() { <span class="pin"><Icon name={icons.pin}/></span> }
 
 pub view Refusal(game: play) {
   if game.refusal is some(pin) {

@@ -1,5 +1,8 @@
 import test_tabs { BoundingBox, BrowserTab, css, open_tab, role, wait }
-import ./player { card_cell, fit, hubs, is_inside, pin, press_each, seat, sprocket, start_over }
+import ./player {
+  card_cell, cell, counts, drag, expect_pins_in_the_clear, fit, hubs, is_inside, open_saved,
+  orrery_answer, pin, press_each, seat, sprocket, start_over,
+}
 
 with test_tabs
 
@@ -7,6 +10,13 @@ const only_14 = "14 A2 B1 B2 B3 C1 C2"
 const held_on_a1 = "The 14 is pinned on A1."
 
 fn message(tab: BrowserTab) -> Text { tab.texts(role(:alert)).join("|") }
+
+// The counts that have a pin on the board, from the fewest teeth. The tray has to show the same.
+fn pins(tab: BrowserTab) -> Text {
+  on_board = tab.texts(css(".seat:has(.pin) .hub")).sorted_by(count => count.to_int() else 0)
+  expect tab.texts(css(".stock:has(.pin) text")) == on_board
+  on_board.join(" ")
+}
 
 // Whisk No. 1, with the 14 pinned on A1 and no seat chosen.
 fn open_pinned() -> BrowserTab {
@@ -23,11 +33,13 @@ test "P pins and unpins the chosen seat's sprocket, and Backspace is refused in 
   tab.press("p")
   expect tab.is_disabled("Undo") and not tab.is_visible("Pin") and message(tab) == ""
   press_each(tab, "1 4 p")
-  expect tab.texts(css(".notebook header button")) == ["Unpin"]
+  expect tab.texts(css(".notebook header button")) == ["Unpin"] and pins(tab) == "14"
+  expect tab.is_visible("Seat A1, 14 teeth, pinned") and tab.is_visible("14 teeth, on A1, pinned")
   tab.press("backspace")
   expect hubs(tab) == only_14 and message(tab) == held_on_a1
   tab.press("p")
-  expect message(tab) == ""
+  expect message(tab) == "" and pins(tab) == ""
+  expect tab.is_visible("Seat A1, 14 teeth") and tab.is_visible("14 teeth, on A1")
   expect tab.texts(css(".notebook header button")) == ["Take 14 off", "Pin"]
   tab.press("backspace")
   expect hubs(tab) == "A1 A2 B1 B2 B3 C1 C2"
@@ -60,6 +72,114 @@ test "Pin is where Unpin was, so a second press can't take the sprocket off" {
   before = tab.bounding_box("Unpin")
   tab.click("Unpin")
   expect tab.bounding_box("Pin") == before
+}
+
+test "dragging, choosing and typing are all refused, and leave nothing to undo" {
+  set_time_limit(120s)
+  tab = open_tab("/")
+  fit(tab, "B1=6 A1=14")
+  pin(tab, "A1")
+
+  // Each is tried alone too, since the message of one would pass for that of the next.
+  for way in each("1", "2", "3", "4", "5", "1 2 3 4 5").split(' ') {
+    match way {
+      "1" => drag(tab, seat("A1"), seat("B1"))
+      "2" => drag(tab, seat("A1"), sprocket("9"))
+      "3" => drag(tab, seat("B1"), seat("A1"))
+      "4" => fit(tab, "A1=10")
+      else => {
+        tab.press("escape")
+        tab.click(seat("C1"))
+        press_each(tab, "1 4")
+      }
+    }
+
+    expect hubs(tab) == "14 A2 6 B2 B3 C1 C2" and message(tab) == held_on_a1
+  }
+
+  tab.click("Undo")
+  expect hubs(tab) == "14 A2 6 B2 B3 C1 C2" and pins(tab) == ""
+}
+
+test "of two pins, the one that was aimed at is named, and other sprockets still swap" {
+  set_time_limit(120s)
+  tab = open_pinned()
+  fit(tab, "B1=6")
+  pin(tab, "B1")
+  drag(tab, seat("A1"), seat("B1"))
+  expect message(tab) == "The 6 is pinned on B1."
+  fit(tab, "A2=8 B2=10")
+  drag(tab, seat("A2"), seat("B2"))
+  expect hubs(tab) == "14 10 6 8 B3 C1 C2" and pins(tab) == "6 14" and message(tab) == ""
+}
+
+test "a refusal leaves Redo as it was, and a pinned seat still takes notes" {
+  set_time_limit(120s)
+  tab = open_pinned()
+  fit(tab, "B1=6")
+  tab.click("Undo")
+  tab.click(seat("C1"))
+  press_each(tab, "1 4")
+  expect hubs(tab) == only_14 and message(tab) == held_on_a1
+  tab.click("Redo")
+  expect hubs(tab) == "14 A2 6 B2 B3 C1 C2"
+  tab.click(seat("A1"))
+  tab.click("Has 7")
+  expect tab.texts(css(".jottings")) == ["7"] and pins(tab) == "14"
+  for _ in 0..3 { tab.click("Undo") }
+  expect hubs(tab) == only_14 and pins(tab) == "" and tab.count(css(".jottings")) == 0
+}
+
+test "a pinned sprocket is in the chart like any other, and its seat takes crosses" {
+  tab = open_pinned()
+  tab.click("Chart")
+  tab.click(cell("A1", "9"))
+  expect counts(tab, "A1", "fitted") == "14" and counts(tab, "A1", "crossed") == "9"
+  expect counts(tab, "B1", "out") == "14" and pins(tab) == "14"
+}
+
+test "a pin outlasts a reload, goes with Start over, and comes back with one Undo" {
+  tab = open_pinned()
+  tab.reload()
+  expect pins(tab) == "14"
+  start_over(tab)
+  expect hubs(tab) == "A1 A2 B1 B2 B3 C1 C2" and pins(tab) == "" and tab.is_disabled("Start over")
+  tab.click("Undo")
+  expect hubs(tab) == only_14 and pins(tab) == "14"
+}
+
+test "a save from before there were pins opens with all its work, and none" {
+  empty = `{"marks":[],"crosses":[]}`
+  seats = [
+    `{"teeth":14,"marks":[],"crosses":[]}`,
+    empty,
+    empty,
+    empty,
+    empty,
+    `{"marks":[{"power":{"prime":3,"exponent":1},"divides":true}],"crosses":[9]}`,
+    empty,
+  ]
+  tab = open_tab("/")
+  tab.store(:local, "teeth/whisk-1", "\{\"seats\":[{seats.join(",")}]\}")
+  tab.reload()
+  tab.click(seat("C1"))
+  expect hubs(tab) == only_14 and pins(tab) == ""
+  expect tab.attribute("Has 3", "aria-pressed") == "true" and tab.is_visible("C1, 9 teeth, crossed")
+}
+
+test "all 21 pins of an Orrery show, and cover nothing, in a window of any width" {
+  set_time_limit(120s)
+  tab = open_saved("orrery-5", orrery_answer, are_pinned: true)
+  tab.set_frame_rate(4)
+
+  // After the ticket's phone come the narrowest screens for each of the tray's other layouts.
+  for width in [360, 621, 981, 1181, 1280] {
+    tab.resize(width, 800)
+    if width == 1280 { tab.click("Chart") }
+    wait(1s)
+    expect tab.count(css(".board .pin")) == 21 and tab.count(css(".tray .pin")) == 21
+    expect_pins_in_the_clear(tab)
+  }
 }
 
 test "with the pinned seat chosen, no count can be picked or typed over it" {

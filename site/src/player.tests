@@ -53,8 +53,9 @@ pub fn start_over(tab: BrowserTab) {
 }
 
 // Opens a machine with a saved count on each seat, which is quicker than fitting a large one.
-pub fn open_saved(slug: Str, teeth: Str) -> BrowserTab {
-  seats = teeth.split(' ').map(count => "\{\"teeth\":{count},\"marks\":[]\}")
+pub fn open_saved(slug: Str, teeth: Str, are_pinned: Bool = false) -> BrowserTab {
+  pin_field = if are_pinned { `,"pinned":true` } else { "" }
+  seats = teeth.split(' ').map(count => "\{\"teeth\":{count},\"marks\":[]{pin_field}\}")
   tab = open_tab("/")
   tab.store(:local, "teeth/{slug}", "\{\"seats\":[{seats.join(",")}]\}")
   tab.visit("/?machine={slug}")
@@ -112,6 +113,19 @@ pub fn is_inside(inner: BoundingBox, outer: BoundingBox) -> Bool {
     and inner.x + inner.width <= outer.x + outer.width
     and outer.y <= inner.y
     and inner.y + inner.height <= outer.y + outer.height
+}
+
+// No pin, on the board or in the tray, covers a count, a gauge, a label or another pin.
+pub fn expect_pins_in_the_clear(tab: BrowserTab) {
+  panel = tab.bounding_box(css(".stage"))
+  for (part, others) in [(".board", ".hub, .gauge, .tag, .chart"), (".tray", ".stock text, .stock small, .where")] {
+    (pins, kept_clear) = (tab.bounding_boxes(css("{part} .pin")), tab.bounding_boxes(css(others)))
+    for at, box in pins {
+      expect is_inside(box, panel) and box.width >= 9.0
+      expect not kept_clear.any(other => other.overlaps(box))
+      expect not pins[..at].any(other => other.overlaps(box))
+    }
+  }
 }
 
 pub const laptop_window = BoundingBox { x: 0.0, y: 0.0, width: 1280.0, height: 800.0 }

@@ -40,10 +40,9 @@ text { fill: #0b171b; font-size: 16px; font-weight: 700; text-anchor: middle }
   pointer-events: none;
 }
 
+.badges { --pin-size: 12px; position: absolute; top: 0; right: 0; display: flex; align-items: center }
+
 .where {
-  position: absolute;
-  top: 0;
-  right: 0;
   padding: 0 0.25em;
   border-radius: 0.4em;
   background: #46595f;
@@ -64,4 +63,6 @@ text { fill: #0b171b; font-size: 16px; font-weight: 700; text-anchor: middle }
   svg { max-width: 2.6rem }
   text { font-size: 20px; translate: 0 1.5px }
   .stock small { font-size: 0.68rem }
+  .pinned { --pin-size: 9px }
+  .pinned .where { padding-inline: 0.1em }
 }

@@ -1,6 +1,7 @@
 // The stock of sprockets. Each keeps its place in the tray, and says where it has been fitted.
 import ./drawing/shapes { sprocket_outline }
 import ./hand { hand }
+import ./pins { Pin }
 import ./play { play }
 import ./rules/machine { Teeth }
 import ./rules/primes { factored }
@@ -35,20 +36,27 @@ pub view Carried(pointer: hand) {
 
 view StockButton(game: play, pointer: hand, count: Teeth) {
   live seat_name = game.bench.seat_of(count).map(seat => game.machine.seat_name(seat))
+  live is_pinned = game.bench.seat_of(count) is some(seat) and game.bench.pinned[seat]
+  live place = if @seat_name is some(name) { ", on {name}" } else { "" }
 
   <button
     class="plain stock"
     class.used={@seat_name is not none}
     class.unlikely={pointer.seat is some(seat) and not game.notes[seat].allow(count)}
     data-teeth={count}
-    aria-label={if @seat_name is some(name) { "{count} teeth, on {name}" } else { "{count} teeth" }}
+    aria-label="{count} teeth{@place}{if @is_pinned { ", pinned" } else { "" }}"
     aria-pressed={pointer.held == count}
     on.click={pointer.press_sprocket(count)}
     on.pointerdown={pointer.grab(count, event)}
   >
     <LooseSprocket count={count}/>
     <small>{factored(count)}</small>
-    if @seat_name is some(name) { <span class="where">{name}</span> }
+    if @seat_name is some(name) {
+      <span class="badges" class.pinned={@is_pinned}>
+        if @is_pinned { <Pin/> }
+        <span class="where">{name}</span>
+      </span>
+    }
   </button>
 }
 
