@@ -2,6 +2,7 @@
 import icons { Icon }
 import ./equation { Equation }
 import ./play { play }
+import ./rules/bench { Bench }
 import ./rules/chart { one_of }
 import ./rules/clue { Clue }
 import ./rules/hint { Hint, Line, find_hint }
@@ -15,8 +16,14 @@ pub data Asked { work: Work, hint: Hint, is_explained: Bool = false }
 pub helper hints(game: play, study: study) {
   var asked: Asked? = none
 
-  // A hint is about one chart, so it goes as soon as a sprocket, a note or a cross changes.
-  pub live shown: Asked? = if @asked?.work == game.work { @asked } else { none }
+  // A hint is about one chart, so it goes as soon as a sprocket, a note or a cross changes. Pins
+  // aren't in the chart.
+  pub live shown: Asked? = if @asked?.work.bench.fitted == game.bench.fitted
+      and @asked?.work.notes == game.notes {
+    @asked
+  } else {
+    none
+  }
 
   // It doesn't come back with an Undo, since its card would scroll the board away unasked.
   task forget {
@@ -73,19 +80,19 @@ pub view HintCard(game: play, hints: hints, study: study) {
     // It's one button throughout, so that it keeps the focus.
     <button on.click={if hints.shown?.is_explained == true { hints.follow() } else { hints.ask() }}>
       <Icon name={icons.lightbulb}/>
-      {button_label(game.machine, hints.shown)}
+      {button_label(game.machine, game.bench, hints.shown)}
     </button>
   </section>
 }
 
-fn button_label(machine: Machine, shown: Asked?) -> Text {
+fn button_label(machine: Machine, bench: Bench, shown: Asked?) -> Text {
   asked = shown else return "Give me a hint"
   if not asked.is_explained {
     return if asked.hint is :fit(..) | :cross_off(..) { "Show me how" } else { "Show me which" }
   }
 
   match asked.hint {
-    :misfit(_, _) => "Take it off"
+    :misfit(seat, _) => if bench.pinned[seat] { "Unpin it" } else { "Take it off" }
     :wrong_cross(_, _) | :wrong_mark(_, _) => "Rub it out"
     :fit(seat, count, _) => "Fit {count} on {machine.seat_name(seat)}"
     :cross_off(_, _) => "Cross off the rest"

@@ -1,7 +1,7 @@
 import test_tabs { BrowserTab, css, open_tab, wait }
 import ./player {
   card_cell, cell, count_crosses, counts, fit, hubs, is_inside, laptop_window, loom, open_chart,
-  row_button, seat, sprocket, status, whisk_answer,
+  pin, row_button, seat, sprocket, status, whisk_answer,
 }
 
 with test_tabs
@@ -57,6 +57,31 @@ test "a hint finds a wrong sprocket, and takes it off" {
   expect tab.is_visible("B2 doesn’t have 9 teeth.")
   tab.click("Take it off")
   expect hubs(tab) == "14 A2 B1 B2 B3 C1 C2"
+}
+
+test "a hint unpins a wrong sprocket before it takes it off, and each is one Undo" {
+  set_time_limit(120s)
+  tab = open_tab("/")
+  fit(tab, "A1=14 B2=9")
+  pin(tab, "A1 B2")
+  explain(tab)
+  tab.click("Unpin it")
+  expect tab.is_visible("Seat B2, 9 teeth") and tab.is_visible("B2 doesn’t have 9 teeth.")
+  tab.click("Take it off")
+  expect tab.is_visible("Seat B2, empty") and tab.is_visible("Seat A1, 14 teeth, pinned")
+  for label in ["Seat B2, 9 teeth", "Seat B2, 9 teeth, pinned"] {
+    tab.click("Undo")
+    expect tab.is_visible(label)
+  }
+}
+
+test "a hint stays when its sprocket is pinned, and then no longer offers to take it off" {
+  tab = open_tab("/")
+  fit(tab, "B2=9")
+  explain(tab)
+  expect tab.texts(css(".hint button")) == ["Take it off"]
+  pin(tab, "B2")
+  expect tab.texts(css(".hint p, .hint button")) == ["B2 doesn’t have 9 teeth.", "Unpin it"]
 }
 
 test "a hint goes away when a sprocket moves" {

@@ -13,7 +13,7 @@ pub fn Work.new(stock: [Teeth]) -> Work {
 
 pub fn Work.clear(edit self) { self = Work(@bench.stock) }
 
-// Does what a hint offers.
+// Does what a hint offers. A wrong sprocket that's pinned is only unpinned, and stays on its seat.
 pub fn Work.follow(edit self, hint: Hint) {
   // However wrong the work is, a hint that's right crosses off no true count, and fits no false
   // one.
@@ -28,7 +28,19 @@ pub fn Work.follow(edit self, hint: Hint) {
     }
   }
 
+  // No hint moves a pinned sprocket, and a pin never stops one that's right.
+  claim @bench.keeps_pinned_sprockets_of(old @bench)
+  claim every answer: List<Teeth> {
+    if hint.is_right(answer, old @bench, old @notes) { succeeds }
+  }
+
+  // A hint pins nothing, and unpins only a sprocket that it calls wrong.
+  claim every seat, was_pinned in old @bench.pinned {
+    @bench.pinned[seat] == (was_pinned and not (hint is :misfit(wrong, _) and wrong == seat))
+  }
+
   match hint {
+    :misfit(seat, _) if @bench.pinned[seat] => @bench.toggle_pin(seat)
     :misfit(seat, _) => @bench.remove(seat)
     :wrong_cross(seat, count) => @notes[seat].toggle_cross(count)
     :wrong_mark(seat, mark) => @notes[seat].toggle(mark)

@@ -32,6 +32,10 @@ fn follow_hints(puzzle: Puzzle, take start: Work) -> List<Hint> {
     before = copy work
     work.follow(hint)
     expect work != before and count_true_crossed(puzzle, work) <= count_true_crossed(puzzle, before)
+    for seat, count in before.bench.fitted {
+      if before.bench.pinned[seat] { expect work.bench.fitted[seat] == count }
+    }
+
     if hint is :cross_off(_, line) {
       for (seat, left) in line.leaves {
         expect open_counts(work.bench, seat, work.notes[seat]) == left
@@ -171,7 +175,7 @@ table kind_number(hint: Hint) -> Int {
   :cross_off(_, _)                        => 6
 }
 
-// Sprockets, marks and crosses that are put anywhere, rightly or not, and thickly or thinly.
+// Sprockets, pins, marks and crosses that are put anywhere, rightly or not, and thickly or thinly.
 fn scribbled(stock: [Teeth], seed: u16) -> Work {
   var rng = random.new(seed), work = Work(stock)
   (fits, marks, crosses) = (rng.float().pow(2.0), rng.float().pow(4.0), rng.float().pow(3.0))
@@ -186,6 +190,11 @@ fn scribbled(stock: [Teeth], seed: u16) -> Work {
     for count in stock {
       if rng.chance(crosses) { work.notes[seat].cross_off(count) }
     }
+  }
+
+  pins = rng.float()
+  for seat in 0..stock.size {
+    if rng.chance(pins) { work.bench.toggle_pin(seat) }
   }
 
   work
@@ -214,4 +223,17 @@ test "a wrong note on a seat that has its right sprocket is left alone" {
   work.notes[0].toggle(Mark { power: Power { prime: 7, exponent: 1 }, divides: true })
   work.bench.fit(0, 12)
   expect follow_hints(puzzle, work).all(hint => hint is :fit(..) | :cross_off(..))
+}
+
+test "hints solve a machine that has a wrong sprocket pinned on every seat" {
+  set_time_limit(120s)
+  puzzle = set_puzzle(Serial { model: each(Model.all), number: 5 })
+  size = puzzle.answer.size
+  var work = Work(puzzle.riddle.stock)
+  for seat in 0..size {
+    work.bench.fit(seat, puzzle.answer[(seat + 1) % size])
+    work.bench.toggle_pin(seat)
+  }
+
+  expect follow_hints(puzzle, work).count(hint => hint is :misfit(..)) == 2 * size
 }
