@@ -40,6 +40,10 @@ pub view Help(on.close) {
       <li>
         "Choose a seat to note the factors that it has or lacks. Sprockets that don’t match then fade."
       </li>
+      <li>
+        "Once you’re sure of a sprocket, choose its seat and press Pin on the Notes card, or the P key. "
+        "No move can then take it off, carry it away or put another in its place, until you unpin it the same way."
+      </li>
       <li>"You never have to guess, and a hint will show you the next step from your chart."</li>
     </ul>
     <h3>"The chart"</h3>

@@ -253,3 +253,10 @@ test "the message is in view however the page is scrolled, and moves or hides no
     press_each(tab, "p p")
   }
 }
+
+test "the help tells of pins and the P key" {
+  tab = open_tab("/")
+  tab.press("?")
+  expect tab.has_text(role(:dialog), "press Pin on the Notes card, or the P key")
+  expect tab.has_text(css("dialog dl"), "Pin or unpin")
+}
