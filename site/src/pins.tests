@@ -1,3 +1,4 @@
+import random
 import test_tabs { BoundingBox, BrowserTab, css, open_tab, role, wait }
 import ./player {
   card_cell, cell, counts, drag, expect_pins_in_the_clear, fit, hubs, is_inside, open_saved,
@@ -259,4 +260,61 @@ test "the help tells of pins and the P key" {
   tab.press("?")
   expect tab.has_text(role(:dialog), "press Pin on the Notes card, or the P key")
   expect tab.has_text(css("dialog dl"), "Pin or unpin")
+}
+
+// A slow model of Whisk No. 1's seats, from the ticket's words. An empty seat has 0 teeth.
+data Spot { name: Text, teeth: Int = 0, is_pinned: Bool = false }
+
+// Puts a count on a seat, or empties it, whatever is pinned.
+fn forced(spots: List<Spot>, aimed: Size, teeth: Int) -> List<Spot> {
+  var after = copy spots
+  for edit spot in after {
+    if teeth > 0 and spot.teeth == teeth { spot.teeth = spots[aimed].teeth }
+  }
+
+  after[aimed].teeth = teeth
+  after
+}
+
+test "any run of moves, pins, Undos and Redos goes as the model says" {
+  set_time_limit(120s)
+  var rng = random.new(each(1..=4))
+  var past = ["A1 A2 B1 B2 B3 C1 C2".split(' ').map(name => Spot { name })].list()
+  var now = 0
+  var said = ""
+  tab = open_tab("/")
+  var refusals = 0
+  for _ in 0..80 {
+    (spots, aimed) = (copy past[now], rng.below(7))
+    keys =
+      ["6", "8", "9", "1 4", "backspace", "p", "p", "p", "ctrl+z", "ctrl+shift+z"][rng.below(10)]
+    tab.click(seat(spots[aimed].name))
+    press_each(tab, "{keys} escape")
+    var wanted = copy spots
+    match keys {
+      "ctrl+z" => now = max(0, now - 1)
+      "ctrl+shift+z" => now = min(past.size - 1, now + 1)
+      "p" => wanted[aimed].is_pinned = spots[aimed].teeth > 0 and not spots[aimed].is_pinned
+      else => wanted = forced(spots, aimed, keys.replace(" ", "").to_int() else 0)
+    }
+
+    disturbed = spots.filter(spot => keys != "p" and spot.is_pinned and not wanted.has(spot))
+    if disturbed.min_by(spot => spot != spots[aimed]) is some(spot) {
+      said = "The {spot.teeth} is pinned on {spot.name}."
+      refusals += 1
+    } else if wanted != spots {
+      now += 1
+      past.truncate(now)
+      past.push(wanted)
+    }
+
+    if past[now] != spots { said = "" }
+    expect hubs(tab)
+      == past[now].map(spot => if spot.teeth > 0 { "{spot.teeth}" } else { spot.name }).join(" ")
+    expect tab.texts(css(".seat:has(.pin) .name"))
+      == past[now].filter(spot => spot.is_pinned).map(spot => spot.name)
+    expect message(tab) == said and tab.is_enabled("Redo") == (now < past.size - 1)
+  }
+
+  expect refusals > 0
 }
