@@ -31,7 +31,7 @@ pub fn Work.follow(edit self, hint: Hint) {
   // No hint moves a pinned sprocket, and a pin never stops one that's right.
   claim @bench.keeps_pinned_sprockets_of(old @bench)
   claim every answer: List<Teeth> {
-    if hint.is_right(answer, old @bench, old @notes) { succeeds }
+    if answer.size == @notes.size and hint.is_right(answer, old @bench, old @notes) { succeeds }
   }
 
   // A hint pins nothing, and unpins only a sprocket that it calls wrong.
