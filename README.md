@@ -52,8 +52,9 @@ its place.
 - A refusal is shown and announced, as "The 14 is pinned on A1." If two pins are in the way, it names
   the one on the seat that was aimed at. The message goes when the work next changes.
 - Pinning or unpinning is one Undo. Pins are saved with the work, and Start over clears them.
-- A pin shows on the board and in the tray, and covers no count, gauge or label. It makes no
-  difference to the speeds, the chart, the notes or whether the machine is solved.
+- A pin shows on the board and in the tray. In any window from 360 pixels wide, it covers no count,
+  gauge or label. It makes no difference to the speeds, the chart, the notes or whether the machine is
+  solved.
 
 The chart has a row for each seat and a column for each count. A cell is the first of these that
 applies: *fitted*, if that sprocket is on that seat; *crossed*, if the player crossed it off; *out*,
@@ -109,6 +110,7 @@ The brief and the tickets left these open, or settled them so:
   that isn't in the stock fits nothing.
 - A hint lasts until a sprocket, a note or a cross changes, and Undo doesn't bring it back. Pinning
   or unpinning leaves it showing.
+- Holding P down counts as one press.
 - Putting a pinned sprocket on the seat that it's already on changes nothing, so it isn't refused.
 - A refusal's message keeps to the top of the window, however the page is scrolled, and moves nothing
   else. It's announced again for each refusal, and Undo doesn't bring it back.
@@ -157,15 +159,21 @@ both positions of the lever, and gives every reading. That's `Trial.fits`, in ri
   That the search finds one, the order of kinds 3 to 6, that it rules out all that its equation does,
   and the sentences on the card are only tested.
 - **Following a hint never crosses off a true count, or fits a false one,** whatever work there was
-  before. That the button follows the hint that's shown, and does all that it offers, is only tested.
+  before. A pin never stops a hint, and the only pin that a hint changes is on the sprocket that it
+  calls wrong. That the button follows the hint that's shown, and does all that it offers, is only
+  tested.
 - **No sprocket is on two seats, or comes from outside the stock.** A move changes only the seat
   that the sprocket goes to and the one that it leaves. Which move a click, a drag or a typed number
   makes is only tested.
+- **No move or hint takes a pinned sprocket off its seat, and an empty seat never has a pin.** A move
+  is refused just when a pin is in its way, and then changes no sprocket or pin. The refusal names a
+  pin that's in the way, and of two, the one that was aimed at. That Undo and Redo never move a pinned
+  sprocket, that a refusal leaves them as they were, and the message itself are only tested.
 - **The step that clears a machine, `Work.clear`, only runs after a question has been answered yes.**
   That Start over changes the work in no other way, that it's the machine that the question named,
   and that a yes does clear it, are only tested.
-- **A save gives back the same sprockets on the same seats.** Its notes and crosses, and its trip
-  to the browser's storage and back, are only tested.
+- **A save gives back the same sprockets on the same seats, with the same pins.** Its notes and
+  crosses, and its trip to the browser's storage and back, are only tested.
 - **Every shaft has two or three seats, each seat belongs to one chain,** and no two chains join the
   same shafts. That's checked as each machine is made.
 - **Notes on a seat never both claim and deny a factor,** and they allow just the counts that match
@@ -187,14 +195,15 @@ error and not give a wrong answer. They also stop short of the views, so none sa
   them all in about seven minutes.
 - That the setter finishes, which the same script shows. A brute-force search that shares nothing
   with the deduction confirms that 16 small puzzles each have one answer.
-- That hints lead to the end from any sprockets, notes and crosses. They're followed from random
-  work on 16 machines, and each is compared with a slow model of the six kinds. slow/every_hint.sh
-  follows them from empty on every machine, in about ten minutes.
+- That hints lead to the end from any sprockets, pins, notes and crosses. They're followed from
+  random work on 16 machines, and each is compared with a slow model of the six kinds.
+  slow/every_hint.sh follows them from empty on every machine, in about ten minutes.
 - All that the page shows and does: gauges, workings, the drawing and the speeds at which it turns,
   dragging, keys, undo, saving, old saves, two tabs at once, small screens, the chart,
-  where labels go, and links and their notice. The notice is marked as an alert, and each cell is
-  named by its seat, count and kind, but neither has been tried with a real screen reader. The colors
-  of cells, headings and labels were only looked at.
+  where labels and pins go, and links and their notice. Random moves, pins, Undos and Redos are
+  compared with a slow model. The notice and a refusal are marked as alerts, each cell is named by its
+  seat, count and kind, and a pinned sprocket's name says so, but none of that has been tried with a
+  real screen reader. The colors of cells, headings, labels and pins were only looked at.
 
 ## The code
 
@@ -210,6 +219,6 @@ extra/sortable, and the cell moves of extra/data_table. It leaves out `Sortable`
 aren't a list to put in order; data_table's own table and grid, since their columns are a record's
 fields and at least 48 pixels wide, and the grid takes typed keys for editing; extra/panes, since
 the chart and the board have no room to trade; widgets/tabs, since the models are links with
-addresses; widgets/toasts, since a bad link's notice belongs above the board, and a toast would sit
-over the tray; and extra/zoomable, since dragging on the board moves sprockets, and on a phone the
-board turns upright to fit.
+addresses; widgets/toasts, since a bad link's notice belongs above the board, a refusal has to go when
+the work changes and not after a set time, and a toast would sit over the tray; and extra/zoomable,
+since dragging on the board moves sprockets, and on a phone the board turns upright to fit.
