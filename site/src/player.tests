@@ -118,7 +118,10 @@ pub fn is_inside(inner: BoundingBox, outer: BoundingBox) -> Bool {
 // No pin, on the board or in the tray, covers a count, a gauge, a label or another pin.
 pub fn expect_pins_in_the_clear(tab: BrowserTab) {
   panel = tab.bounding_box(css(".stage"))
-  for (part, others) in [(".board", ".hub, .gauge, .tag, .chart"), (".tray", ".stock text, .stock small, .where")] {
+  for (part, others) in [
+    (".board", ".hub, .gauge, .tag, .chart"),
+    (".tray", ".stock text, .stock small, .where"),
+  ] {
     (pins, kept_clear) = (tab.bounding_boxes(css("{part} .pin")), tab.bounding_boxes(css(others)))
     for at, box in pins {
       expect is_inside(box, panel) and box.width >= 9.0
