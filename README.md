@@ -128,63 +128,56 @@ The brief and the tickets left these open, or settled them so:
 
 ## What's proved
 
-An arrangement *fits* if it uses each sprocket of the stock once, can turn with no chain slipping in
-both positions of the lever, and gives every reading. That's `Trial.fits`, in riddle.stet. A circuit
-*disagrees* if it has all its sprockets, and going once round it changes the speed. That's
-`Rig.disagrees`, in circuit.stet.
+The proofs are about the rules, and stop short of the page. So for every rule here, it's only tested
+that a click, a drag or a key makes the right move, and that the result is drawn and worded rightly.
+Nor do the proofs rule out stopping with an error, as an overflow would.
 
-- **Exactly one arrangement fits each puzzle,** and the game calls the machine solved for that one
-  and no other. The setter's proposals are checked on every call, by a check that's proved: the
-  deduction never crosses off an arrangement that fits, and the one that's left is run.
-- **A closed circuit agrees on its speeds or is listed as jammed,** however much of the machine is
-  fitted. The list has just the circuits that disagree, each with its true gain, and the chains that
-  are marked as jammed are just theirs. A shaft never stops unless a circuit is listed, and when it
-  does, so does every shaft that's chained to it. Choosing the one for the status line, and drawing
-  the marked chains in red, are only tested.
-- **A shaft's speed is the exact ratio of its turns to the crank's, times 12,** in lowest terms.
-- **While nothing jams, a reading is judged rightly.** If it's found to agree it does, and if it's
-  found to differ it does, and the speed that's given instead is the true one. The gauges of a
-  machine that has a jam, and the count of readings that agree, are only tested.
-- **The equations are true.** The one for any reading, pair of readings or circuit holds for the
-  answer. With the player's own sprockets divided out, it holds for just the same ways of filling
-  the empty seats. That an equation is found, that it's a short one, that a circuit's equation
-  is under the right name, and the remarks about multiples are only tested.
-- **A cell of the chart is of the kind that the rules above give,** from the player's own sprockets
-  and notes alone. The headings, the list in a label and "That leaves" are only tested.
-- **A hint is right.** A sprocket, cross or factor note that it calls wrong is there, and is wrong. A
-  wrong sprocket comes first, and it reasons only from a chart that has no mistake on an empty seat.
-  The sprocket that it gives belongs on that seat, and the cell is open. Its equation is true of the
-  answer, each list of counts has the true one, and the cells that it would cross off are open and
-  false. Its one step is enough, given the chart. Only a solved machine is told that there's no hint.
-  That the search finds one, the order of kinds 3 to 6, that it rules out all that its equation does,
-  and the sentences on the card are only tested.
+An arrangement *fits* if it uses each sprocket of the stock once, turns with no chain slipping in
+both positions of the lever, and gives every reading. A circuit *disagrees* if it has all its
+sprockets, and going once round it changes the speed. In the code, those are `Trial.fits` and
+`Rig.disagrees`.
+
+- **Exactly one arrangement fits each puzzle,** and only that one counts as solved. Each puzzle is
+  checked for this as it's made, and the check is proved.
+- **Every shaft has two or three seats, each seat belongs to one chain,** and no two chains join the
+  same shafts. That's also checked as each puzzle is made.
+- **A circuit is jammed just when it disagrees,** however much of the machine is fitted. Just its
+  chains are marked, and the factor that it's said to change the speed by is right. Only a jam stops
+  a shaft, and it stops every shaft that's chained to it. Choosing the jam for the status line is
+  only tested.
+- **While nothing jams, every speed is exact,** and in lowest terms. A reading that's said to agree
+  does. One that's said to differ does, and the speed that's given instead is the true one. The
+  gauges of a machine that has a jam, and the count of readings that agree, are only tested.
+- **The equation for a reading, a pair of readings or a circuit is true of the answer.** Dividing
+  out the player's own sprockets doesn't change which counts satisfy it. That an equation is found
+  and is short, its prime factors, a circuit's name, and the remarks about multiples are only tested.
+- **Each cell of the chart is fitted, crossed, out or open as the rules above say,** from the
+  player's own sprockets and notes alone. The headings, the list in a label and "That leaves" are
+  only tested.
+- **A hint is right.** What it calls wrong is wrong, the sprocket that it gives belongs on that seat,
+  and the cells that it would cross off are open and false. Its equation and its lists of counts are
+  true of the answer. Wrong sprockets come first, then wrong notes on empty seats, and only then a
+  step that follows from the chart. That a hint is always found, the order of kinds 3 to 6, and that
+  it rules out all that its equation does are only tested.
 - **Following a hint never crosses off a true count, or fits a false one,** whatever work there was
-  before. A pin never stops a hint, and the only pin that a hint changes is on the sprocket that it
-  calls wrong. That the button follows the hint that's shown, and does all that it offers, is only
-  tested.
+  before. A pin never stops a hint, and a hint unpins only the sprocket that it calls wrong. That
+  following it does just what it offers, no less and no more, is only tested.
 - **No sprocket is on two seats, or comes from outside the stock.** A move changes only the seat
-  that the sprocket goes to and the one that it leaves. Which move a click, a drag or a typed number
-  makes is only tested.
+  that the sprocket goes to and the one that it leaves.
 - **No move or hint takes a pinned sprocket off its seat, and an empty seat never has a pin.** A move
-  is refused just when a pin is in its way, and then changes no sprocket or pin. The refusal names a
-  pin that's in the way, and of two, the one that was aimed at. That Undo and Redo never move a pinned
-  sprocket, that a refusal leaves them as they were, and the message itself are only tested.
-- **The step that clears a machine, `Work.clear`, only runs after a question has been answered yes.**
-  That Start over changes the work in no other way, that it's the machine that the question named,
-  and that a yes does clear it, are only tested.
+  is refused just when a pin is in its way, and then changes no sprocket or pin. The refusal names
+  that pin or, of two, the one that was aimed at. What Undo, Redo and another tab do to pins, and
+  that a refusal leaves Undo and Redo as they were, are only tested.
+- **Start over's clearing runs only after a yes.** That it clears the machine that it asked about,
+  and that nothing changes before the yes, are only tested. Redo repeats a Start over that was
+  undone without asking again, and clears the pins too.
 - **A save gives back the same sprockets on the same seats, with the same pins.** Its notes and
   crosses, and its trip to the browser's storage and back, are only tested.
-- **Every shaft has two or three seats, each seat belongs to one chain,** and no two chains join the
-  same shafts. That's checked as each machine is made.
 - **Notes on a seat never both claim and deny a factor,** and they allow just the counts that match
   every factor note and aren't crossed off.
-- **Notes that are shortened for a label are marked as cut just when one is left out,** and the list
-  of open counts goes whole or not at all. What the seat lacks goes before that list, and what it
-  has goes last. Sorting the notes into has and lacks, measuring how many fit, and drawing the "…"
-  are only tested.
-
-The proofs are about calls that return. They don't rule out an overflow, which would stop with an
-error and not give a wrong answer. They also stop short of the views, so none says what's drawn.
+- **A label's notes are marked as cut just when one is left out.** What the seat lacks goes first,
+  then its whole list of open counts, and last what it has. Sorting the notes into has and lacks, and
+  measuring how many fit, are only tested.
 
 ## What's only tested
 
