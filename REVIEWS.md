@@ -68,3 +68,69 @@ All of it was on the built site, in Chromium.
   an equation's × and ÷ clip the corner of a count.
 
 I didn't try a screen reader or another browser, or run the gate or the scripts in slow/.
+
+## 2027-01-09, at b0d3a16
+
+A second review of the same code, which looked where the first didn't. Two small bugs, both in how
+the chart is shown. I found no wrong answer, lost work or panic.
+
+### Bug 1: in high contrast, the chart shows no crosses and marks no headings
+
+**Input.** Turn on forced colors, as a Windows contrast theme does. I used Chromium's emulation of
+`forced-colors: active`. On an empty Whisk No. 1, fit 6 on B1, note Has 3 on C1 and open the chart.
+Cross off C1's 9, and press the button of A2's row.
+
+**The right answer.** C1's 9 and all of A2's cells have a cross, since the owner's ticket for the
+chart says that each kind of cell looks different. By README.md, C1's heading is highlighted, and
+A2's is marked as having no open cell.
+
+**What it did.** No cross is drawn, in the chart or on the Notes card. C1's crossed 9 looks just like
+its 8, which is out, and A2's row like the out cells of B1's. Only bold figures tell an open cell from
+either. C1's and A2's headings look like all the others.
+
+### Bug 2: the arrow keys take the chart's focus behind the tray
+
+**Input.** In a window 700 by 800, open Orrery No. 5 and pick E's reading of 4. Press Chart, then Tab,
+and then the Down arrow 20 times.
+
+**The right answer.** The cell that has the focus is in view, since Enter or Space would cross it off.
+
+**What it did.** On rows F3, G1 and H2, the cell is wholly behind the panel that holds the equation
+and the tray, and the page doesn't scroll to it. H2 is hidden at 768 by 1024 too, and mostly so at
+800 by 700. With no equation picked, no cell was wholly hidden.
+
+### For the owner to decide
+
+1. **Should an equation be brought into view on a low laptop screen?** At 1366 by 650, choose A1 on
+   Orrery No. 5 and press H. The hint says "Start from the equation in the workings", and scrolls that
+   equation out of sight. Picking a reading doesn't scroll back to it. From 704 pixels high, it stays
+   in view.
+2. **Should the tray give way on a phone that's held sideways?** At 844 by 340, with a reading picked
+   on Orrery No. 5, the tray and the equation take 217 pixels and leave 123 for the board. A swipe up
+   that starts on a sprocket doesn't scroll, and fits that sprocket if it ends near a seat.
+3. **Should Next machine keep the focus?** Press it with Enter, and nothing has the focus. A second
+   Enter does nothing, and Tab starts again from the top of the page.
+4. **Should a pair of readings that cancels wholly say so?** On an empty Loom No. 441, pick both of
+   F's readings. The workings show 1/1 = 1 and "Your sprockets give 1 too.", with nothing fitted. By
+   my model, it's the only such pair in 4,400 machines.
+
+### What I tried
+
+All but the last was on the built site, in Chromium.
+
+- **The workings,** against a model of my own, on 114 machines with random sprockets: 3,162 readings
+  and pairs, and 251 circuits. The equations, prime factors, remainders, remarks about multiples, and
+  the × and ÷ on the board were all right. They included equations of six seats over six, the longest
+  in 3,000 Orreries.
+- **The drawing's speeds.** On 32 solved machines, in both positions of the lever, every sprocket
+  turned within 0.3% of its true ratio to the crank, and the crank at about 12 rpm.
+- **9,300 random clicks, double clicks, drags, keys, resizes and Backs,** on 62 machines. After each,
+  the chart's cells and headings, the labels, the faded sprockets and "That leaves" agreed with a
+  model that read only the save.
+- **Touch:** a canceled drag, a second finger, a long press, and a double tap on Start over where the
+  question's own Start over comes up under the finger. That didn't clear the machine.
+- **Keys and the browser:** keys with the help open or the focus lost, Back in the middle of a drag,
+  solving in two tabs, dark mode, and blocked storage, which gives a warning.
+- **Both scripts in slow/,** which pass on all 39,996 machines.
+
+I didn't try a screen reader, a real phone or another browser, or run the gate.
