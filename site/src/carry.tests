@@ -1,5 +1,5 @@
-import test_tabs { BrowserTab, css, open_blank_tab, open_tab, wait }
-import ./player { carry_to, drag, fit, hubs, seat, sprocket }
+import test_tabs { BrowserTab, css, open_blank_tab, open_tab, role, wait }
+import ./player { carry_to, drag, fit, hubs, pin, seat, sprocket }
 
 with test_tabs
 
@@ -50,6 +50,72 @@ test "a finger can tap or drag, and a touch that's interrupted drops nothing" {
   }
 
   expect hubs(tab) == "14 A2 6 B2 B3 C1 C2" and tab.count(css(".carried")) == 0
+}
+
+type Pointer = mouse | finger
+
+fn open_for(pointer: Pointer) -> BrowserTab {
+  tab = open_blank_tab()
+  if pointer == :finger { tab.add_touch_screen() }
+  tab.visit("/")
+  tab
+}
+
+// Presses on one thing, goes to each stop, and lets go. A stop is so far from its thing's left
+// edge.
+fn drag_through(tab: BrowserTab, pointer: Pointer, from: Str, stops: [(Text, F64)]) {
+  match pointer {
+    :mouse => {
+      tab.point_at(from, 20.0, 20.0)
+      tab.pointer_down()
+      for (target, x) in stops { tab.point_at(target, x, 20.0) }
+      tab.pointer_up()
+    }
+    :finger => {
+      tab.finger_down(from, 20.0, 20.0)
+      for (target, x) in stops { tab.finger_move(target, x, 20.0) }
+      tab.finger_up()
+    }
+  }
+}
+
+test "a slip in the tray takes nothing off, isn't refused, and leaves Redo as it was" {
+  set_time_limit(120s)
+  pointer = each(Pointer.all)
+  tab = open_for(pointer)
+  fit(tab, "A1=14")
+  if each(false, true) { pin(tab, "A1") }
+  fit(tab, "B1=6")
+  tab.click("Undo")
+  tab.press("escape")
+  slips: List<List<(Text, F64)>> = [
+    [(sprocket("14"), 25.0)],
+    [(sprocket("14"), 80.0)],
+    [(seat("B2"), 20.0), (sprocket("14"), 20.0)],
+  ]
+  for stops in slips {
+    drag_through(tab, pointer, sprocket("14"), stops)
+    expect hubs(tab) == "14 A2 B1 B2 B3 C1 C2" and tab.count(role(:alert)) == 0
+  }
+
+  tab.click("Redo")
+  expect hubs(tab) == "14 A2 6 B2 B3 C1 C2"
+}
+
+test "a fitted sprocket is dragged from the tray to another seat, and off from there unless pinned" {
+  set_time_limit(120s)
+  tab = open_tab("/")
+  fit(tab, "A1=14")
+  tab.press("escape")
+  drag(tab, sprocket("14"), seat("B1"))
+  expect hubs(tab) == "A1 A2 14 B2 B3 C1 C2"
+  drag(tab, seat("B1"), sprocket("14"))
+  expect hubs(tab) == "A1 A2 B1 B2 B3 C1 C2"
+  tab.click("Undo")
+  pin(tab, "B1")
+  drag(tab, seat("B1"), sprocket("14"))
+  expect hubs(tab) == "A1 A2 14 B2 B3 C1 C2"
+  expect tab.texts(role(:alert)) == ["The 14 is pinned on B1."]
 }
 
 // The board is taller than this window, and its lower seats start out behind the tray.
