@@ -1,5 +1,6 @@
+import random
 import test_tabs { BrowserTab, css, open_blank_tab, open_tab, role, wait }
-import ./player { carry_to, drag, fit, hubs, pin, seat, sprocket }
+import ./player { carry_to, drag, fit, hubs, pin, seat, sprocket, whisk_answer }
 
 with test_tabs
 
@@ -102,6 +103,19 @@ test "a slip in the tray takes nothing off, isn't refused, and leaves Redo as it
   expect hubs(tab) == "14 A2 6 B2 B3 C1 C2"
 }
 
+test "a finger's slip in the tray isn't also a tap, and the next tap is one" {
+  tab = open_for(:finger)
+  fit(tab, "A1=14")
+  tab.tap(seat(each("A1", "B1")))
+  for count in ["14", "6"] {
+    drag_through(tab, :finger, sprocket(count), [(sprocket(count), 25.0)])
+  }
+
+  expect hubs(tab) == "14 A2 B1 B2 B3 C1 C2"
+  tab.tap(sprocket("14"))
+  expect tab.is_visible("Seat A1, empty")
+}
+
 test "a fitted sprocket is dragged from the tray to another seat, and off from there unless pinned" {
   set_time_limit(120s)
   tab = open_tab("/")
@@ -116,6 +130,84 @@ test "a fitted sprocket is dragged from the tray to another seat, and off from t
   drag(tab, seat("B1"), sprocket("14"))
   expect hubs(tab) == "A1 A2 14 B2 B3 C1 C2"
   expect tab.texts(role(:alert)) == ["The 14 is pinned on B1."]
+}
+
+type Place = in_tray(Text) | on_seat(Size) | elsewhere
+
+const seat_names: List<Text> = ["A1", "A2", "B1", "B2", "B3", "C1", "C2"]
+
+fn Place.target(self) -> Text {
+  match self {
+    :in_tray(count) => sprocket(count)
+    :on_seat(at) => seat(seat_names[at])
+    :elsewhere => css("h1")
+  }
+}
+
+// A slow model of a drag, on what each seat shows. Only its two ends matter.
+fn after_drag(shown: List<Text>, from: Place, to: Place) -> List<Text> {
+  var after = copy shown
+  count = match from {
+    :in_tray(count) => count
+    :on_seat(at) if shown[at] != seat_names[at] => shown[at]
+    else => return after
+  }
+
+  if to is :on_seat(aimed) {
+    if shown.find(count) is some(left) {
+      after[left] = if shown[aimed] == seat_names[aimed] { seat_names[left] } else { shown[aimed] }
+    }
+
+    after[aimed] = count
+  } else if from is :on_seat(left) and to is :in_tray(_) {
+    after[left] = seat_names[left]
+  }
+
+  after
+}
+
+// A1's 14 is pinned throughout. A seat or a sprocket is often chosen, so that a release which was
+// also taken for a click would be a move.
+test "any drag, by any path, does just what its two ends say, to the work and to its history" {
+  set_time_limit(120s)
+  pointer = each(Pointer.all)
+  var rng = random.new(1), now = 0
+  tab = open_for(pointer)
+  fit(tab, whisk_answer.replace(" C2=16", ""))
+  pin(tab, "A1")
+  tab.reload()
+  var past = [tab.texts(css(".seat .hub"))].list()
+  places = ["6", "8", "9", "10", "14", "16", "18"].map(count => Place.in_tray(count))
+    + List.filled_by(7, at => Place.on_seat(at))
+    + [Place.elsewhere]
+  for _ in 0..30 {
+    if now > 0 and rng.chance(0.3) {
+      tab.click("Undo")
+      now -= 1
+    }
+
+    (shown, from) = (copy past[now], places[rng.below(14)])
+    if from is :on_seat(at) and shown[at] == seat_names[at] { continue }
+    tab.press("escape")
+    if rng.chance(0.7) { tab.click(places[rng.below(14)].target()) }
+    var path = List.filled_by(rng.below(3), _ => places[rng.below(15)])
+    path.push(if rng.chance(0.3) { from } else { places[rng.below(15)] })
+    said = tab.texts(role(:alert))
+    drag_through(tab, pointer, from.target(), path.map(place => (place.target(), 26.0)))
+    wanted = after_drag(shown, from, path[path.size - 1])
+    if wanted == shown {
+      expect tab.texts(role(:alert)) == said
+    } else if wanted[0] != "14" {
+      expect tab.texts(role(:alert)) == ["The 14 is pinned on A1."]
+    } else {
+      now += 1
+      past.truncate(now)
+      past.push(wanted)
+    }
+
+    expect tab.texts(css(".seat .hub")) == past[now]
+    expect tab.is_enabled("Undo") == (now > 0) and tab.is_enabled("Redo") == (now < past.size - 1)
+  }
 }
 
 // The board is taller than this window, and its lower seats start out behind the tray.
