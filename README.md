@@ -46,6 +46,10 @@ It's written in Stet, whose pages are experimental. It has only been tried in Ch
 12. An empty seat never has a pin.
 13. A refused move changes nothing in the player's work, or in what Undo and Redo would do.
 
+A drag that begins and ends in the tray changes nothing and isn't refused, however short it is, and
+wherever it goes in between. It doesn't count as a press either. Only a drag from its seat to the tray
+takes a sprocket off.
+
 A move is refused if it would take a pinned sprocket off, carry it to another seat or put another in
 its place.
 

@@ -55,7 +55,7 @@ view SeatButton(game: play, pointer: hand, study: study, plan: Plan, seat: Seat)
     aria-label="Seat {@name}, {@contents}{if @is_pinned { ", pinned" } else { "" }}"
     aria-pressed={pointer.seat == seat}
     on.click={pointer.press_seat(seat)}
-    on.pointerdown={if @count is some(count) { pointer.grab(count, event) }}
+    on.pointerdown={if @count is some(count) { pointer.grab(count, :seat, event) }}
   >
     <span class="hub">
       if pointer.seat == seat and pointer.tens is some(digit) {

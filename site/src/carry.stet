@@ -8,12 +8,19 @@ import ./rules/machine { Seat, Teeth }
 // A drop counts for the nearest seat, if it's within this many of that seat's widths.
 const reach = 1.0
 
+// Where a drag began.
+pub type Origin = tray | seat
+
 pub helper carry(game: play, on.lift) {
   pub var count: Teeth? = none
   pub var target: Seat? = none
+  var origin = Origin.tray
 
-  live drag = dragging.drag<Teeth>(
-    on.lift: lift(value),
+  // Whether the latest press became a drag, even if that's over now.
+  pub var has_lifted = false
+
+  live drag = dragging.drag<(Teeth, Origin)>(
+    on.lift: lift(value.0, value.1),
     on.follow: aim(),
     on.drop: drop(),
     on.cancel: let_go(),
@@ -31,12 +38,12 @@ pub helper carry(game: play, on.lift) {
     }
   }
 
-  pub fn begin(count: Teeth, event: PointerEvent) {
-    @drag.begin(count, event.handle, on_handle: true)
+  pub fn begin(count: Teeth, origin: Origin, event: PointerEvent) {
+    if @drag.begin((count, origin), event.handle, on_handle: true) { @has_lifted = false }
   }
 
-  fn lift(count: Teeth) {
-    @count = count
+  fn lift(count: Teeth, origin: Origin) {
+    (@count, @origin, @has_lifted) = (count, origin, true)
     on.lift()
 
     // This keeps the release from clicking the button that the drag began on.
@@ -61,13 +68,14 @@ pub helper carry(game: play, on.lift) {
     (box.x + box.width / 2.0 - @place.x).hypot(box.y + box.height / 2.0 - @place.y) / box.width
   }
 
-  // A sprocket that's dropped on the tray comes off the machine. Anywhere else, it goes back.
+  // A sprocket that's carried from its seat to the tray comes off the machine. Any other that
+  // misses the seats goes back.
   fn drop() {
     carried = @count else return
     aim()
     if @target is some(seat) {
       game.fit(seat, carried)
-    } else if is_over_tray() and game.bench.seat_of(carried) is some(seat) {
+    } else if @origin == :seat and is_over_tray() and game.bench.seat_of(carried) is some(seat) {
       game.remove(seat)
     }
 

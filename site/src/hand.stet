@@ -1,6 +1,6 @@
 // What the player is pointing at. A sprocket is fitted by choosing it and a seat, in either order,
 // or by dragging it there.
-import ./carry { carry }
+import ./carry { Origin, carry }
 import ./play { play }
 import ./rules/machine { Seat, Teeth }
 import ./rules/model { fewest_teeth }
@@ -17,8 +17,9 @@ pub helper hand(game: play) {
   pub live carried = @dragged.count
   pub live carried_to = @dragged.place
   pub live drop_target = @dragged.target
+  pub live has_lifted = @dragged.has_lifted
 
-  pub fn grab(count: Teeth, event: PointerEvent) { @dragged.begin(count, event) }
+  pub fn grab(count: Teeth, origin: Origin, event: PointerEvent) { @dragged.begin(count, origin, event) }
 
   pub fn press_seat(pressed: Seat) {
     @tens = none

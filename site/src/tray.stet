@@ -47,7 +47,9 @@ view StockButton(game: play, pointer: hand, count: Teeth) {
     aria-label="{count} teeth{@place}{if @is_pinned { ", pinned" } else { "" }}"
     aria-pressed={pointer.held == count}
     on.click={pointer.press_sprocket(count)}
-    on.pointerdown={pointer.grab(count, event)}
+    on.pointerdown={pointer.grab(count, :tray, event)}
+    // The browser would take a finger's short drag for a tap as well.
+    on.touchend={if pointer.has_lifted { event.prevent_default() }}
   >
     <LooseSprocket count={count}/>
     <small>{factored(count)}</small>
