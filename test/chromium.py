@@ -6,7 +6,9 @@ import http.server
 import json
 import os
 import shutil
+import signal
 import subprocess
+import sys
 import tempfile
 import threading
 import time
@@ -30,16 +32,7 @@ CUT_PICTURE = """async (png, boxes) => {
 class Tab:
     def __init__(self, browser, site_address):
         self.browser, self.site_address = browser, site_address
-        self.calls, self.unread, self.session = 0, b"", {}
-        target = self.call("Target.createTarget", url="about:blank")
-        self.session = self.call("Target.attachToTarget", flatten=True, **target)
-        self.call("Emulation.setFocusEmulationEnabled", enabled=True)
-
-        # At twice the size, even the thinnest letter has pixels that are wholly of its own color.
-        self.call(
-            "Emulation.setDeviceMetricsOverride",
-            width=1280, height=900, deviceScaleFactor=2, mobile=False,
-        )
+        self.calls, self.unread, self.context, self.session = 0, b"", {}, {}
 
     def call(self, method, **params):
         self.calls += 1
@@ -67,20 +60,28 @@ class Tab:
         assert "exceptionDetails" not in reply, reply
         return reply["result"].get("value")
 
-    def force_colors(self, theme):
+    def open_empty(self, machine, theme):
+        """Starts afresh, with no storage, in a light or a dark contrast theme."""
+        self.session = {}
+        if self.context:
+            self.call("Target.disposeBrowserContext", **self.context)
+        self.context = self.call("Target.createBrowserContext")
+        target = self.call("Target.createTarget", url="about:blank", **self.context)
+        self.session = self.call("Target.attachToTarget", flatten=True, **target)
+        self.call("Emulation.setFocusEmulationEnabled", enabled=True)
+
+        # At twice the size, even the thinnest letter has pixels that are wholly of its own color.
+        self.call(
+            "Emulation.setDeviceMetricsOverride",
+            width=1280, height=900, deviceScaleFactor=2, mobile=False,
+        )
         features = {"forced-colors": "active", "prefers-color-scheme": theme}
         self.call(
             "Emulation.setEmulatedMedia",
             features=[{"name": name, "value": value} for name, value in features.items()],
         )
-
-    def open_empty(self, machine):
-        self.call("Page.navigate", url="about:blank")
-        self.call("Storage.clearDataForOrigin", origin=self.site_address, storageTypes="all")
         self.call("Page.navigate", url=f"{self.site_address}/?machine={machine}")
-        deadline = time.monotonic() + 60
         while not self.boxes(".seat"):
-            assert time.monotonic() < deadline, "the page didn't open"
             time.sleep(0.05)
 
     def boxes(self, selector):
@@ -92,7 +93,8 @@ class Tab:
         )
 
     def mouse(self, kind, selector):
-        [(x, y, width, height)] = self.boxes(selector)
+        """Goes to the middle of the first match."""
+        x, y, width, height = self.boxes(selector)[0]
         self.call(
             "Input.dispatchMouseEvent",
             type=kind, x=x + width / 2, y=y + height / 2, button="left", clickCount=1,
@@ -117,7 +119,9 @@ class QuietFiles(http.server.SimpleHTTPRequestHandler):
 
 
 @contextlib.contextmanager
-def open_tab():
+def open_tab(seconds_allowed):
+    signal.signal(signal.SIGALRM, lambda *_: sys.exit("Chromium took too long"))
+    signal.alarm(seconds_allowed)
     program = os.environ.get("CHROME_PATH") or os.environ.get("CHROME") or shutil.which("chromium")
     assert program, "Chromium has to be on PATH, or named by CHROME_PATH"
     files = functools.partial(QuietFiles, directory=os.environ["SITE"])

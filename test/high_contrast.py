@@ -1,5 +1,5 @@
 #!/usr/bin/env -S python3 -B
-"""With forced colors, light and dark, the chart and the gauges can be read.
+"""With forced colors, light and dark, every word can be read and every state can be seen.
 
 It goes by the pixels, since Chromium can paint text in another color than its styles give."""
 import collections
@@ -12,11 +12,12 @@ from chromium import open_tab
 TEXT_CONTRAST = 4.5
 SHAPE_CONTRAST = 3
 
-# The box of each piece of text that's drawn in the elements.
+# The box of each piece of text that's drawn in the elements, unless it's meant to be faint.
 TEXT_BOXES = """selector => [...document.querySelectorAll(selector)].flatMap(element => {
   const texts = document.createTreeWalker(element, NodeFilter.SHOW_TEXT), found = []
   while (texts.nextNode()) {
     const range = new Range(), text = texts.currentNode
+    if (text.parentElement.closest(".sr-only, .unlikely")) continue
     range.selectNode(text)
     const box = range.getBoundingClientRect()
     if (text.data.trim() && box.width) found.push([text.data, [box.x, box.y, box.width, box.height]])
@@ -70,7 +71,7 @@ def is_crossed(picture):
         nearby = [at(x + shift, y) for shift in (-0.02, 0, 0.02)]
         return any(contrast(pixel, at(0.5, 0.14)) >= SHAPE_CONTRAST for pixel in nearby)
 
-    return all(stands_out(x, y) for x in (0.22, 0.3, 0.7, 0.78) for y in (x, 1 - x))
+    return all(stands_out(x, y) for x in (0.16, 0.22, 0.78, 0.84) for y in (x, 1 - x))
 
 
 def expect_crossed(tab, selector, pattern):
@@ -103,7 +104,7 @@ def cell(name, count):
 
 
 def check_chart_and_reading(tab):
-    tab.open_empty("whisk-1")
+    tab.open_empty("whisk-1", theme)
     tab.click(sprocket(6), seat("B1"), seat("C1"), "[aria-label='Has 3']", ".chart-switch")
     tab.click(cell("C1", 9), ".chart [data-row=A2] .whole-row button")
     expect_crossed(tab, ".chart [data-row=C1] .cell", "--x----")
@@ -118,9 +119,50 @@ def check_chart_and_reading(tab):
         expect_readable(tab, f".line{state}[aria-pressed=true]")
 
 
-with open_tab() as tab:
+def expect_change(tab, selector, act):
+    """Doing this plainly changes a twentieth of the pixels in and just round the element."""
+    x, y, width, height = tab.boxes(selector)[0]
+    around = [[x - 3, y - 3, width + 6, height + 6]]
+    [before] = tab.pixels(around)
+    act()
+    [after] = tab.pixels(around)
+    pairs = [pair for one, other in zip(before, after) for pair in zip(one, other)]
+    changed = sum(one != other and contrast(one, other) >= SHAPE_CONTRAST for one, other in pairs)
+    expect(changed >= len(pairs) / 20, f"{selector} looks the same afterward")
+
+
+def check_every_state(tab):
+    # With the lever down this jams. With it up, one reading agrees and another doesn't.
+    tab.open_empty("loom-2", theme)
+    for pair in "A1=14 A2=27 A3=10 B1=7 B3=9 D1=15 D2=18 D3=25 E1=30 E2=24 E3=20 B2=8 C1=12".split():
+        name, count = pair.split("=")
+        tab.click(sprocket(count), seat(name))
+    tab.click(".chart-switch")
+    expect_readable(tab, "body")
+
+    # Each kind of thing that can be chosen is pressed, and then pressed again.
+    rows = [".agrees", ".differs", "button.stuck"]
+    for selector in rows + [".circuits button", sprocket(14), ".stock:not(.used)", seat("A1")]:
+        expect_change(tab, selector, lambda: tab.click(selector))
+        expect_readable(tab, f"{selector}[aria-pressed=true], .gauge")
+        tab.click(selector)
+
+    tab.click(seat("F1"))
+    for selector in ["[aria-label='Has 3']", "[aria-label='Lacks 2']"]:
+        expect_change(tab, selector, lambda: tab.click(selector))
+    tab.click(".notebook .kind-open", ".chart [data-row=F2] .whole-row button")
+    expect_readable(tab, ".board, .chart, .notebook")
+
+    # The sprocket that's carried is hidden, or it would pass for the mark on the seat under it.
+    tab.mouse("mousePressed", sprocket(14))
+    tab.mouse("mouseMoved", "h1")
+    tab.run("() => { document.querySelector('.carried').style.opacity = 0 }")
+    expect_change(tab, f"{seat('F2')} .hub", lambda: tab.mouse("mouseMoved", seat("F2")))
+
+
+with open_tab(seconds_allowed=400) as tab:
     for theme in ["light", "dark"]:
-        tab.force_colors(theme)
         check_chart_and_reading(tab)
+        check_every_state(tab)
 
 sys.exit("\n".join(faults) or None)
