@@ -69,6 +69,9 @@ out; and otherwise *open*.
   crosses or, if it has none, crosses off every count. Each press is one Undo.
 - The heading of an empty seat or a loose sprocket is highlighted when it has one open cell, and red
   when it has none.
+- In high contrast, a fitted cell is a disk, a crossed one has a cross, an open one has a frame and
+  one that's out has bare figures, all in the theme's colors. Marked headings stay yellow and red.
+  Gauges take the theme's colors, with a picked reading in its highlight.
 - The Notes card has the chosen seat's row too. Once the seat has a note, "That leaves" lists the
   counts that its notes allow, without those that are on other seats.
 

@@ -80,3 +80,9 @@
 @media (max-width: 620px) {
   .board { --u: min(100cqw / var(--width), 0.58px) }
 }
+
+/* Forced colors have no shadows, and a chosen seat's label keeps to them like any other. */
+@media (forced-colors: active) {
+  .seat { forced-color-adjust: auto }
+  .seat[aria-pressed="true"] .hub, .seat.aimed .hub { outline: 4px solid Highlight }
+}

@@ -75,3 +75,27 @@ td > button:hover { border-color: var(--foreground) }
 @media (pointer: coarse) {
   .lone { --cell: 2.25rem }
 }
+
+/* Forced colors would take away the crosses and give every cell a border, so the cells draw their
+   shapes in the theme's colors themselves. A marked heading keeps its yellow or red. */
+@media (forced-colors: active) {
+  td > * { forced-color-adjust: none }
+  td > :focus-visible { outline: 4px solid Highlight; outline-offset: -4px }
+  td > button:hover { border-color: Highlight }
+  .whole-row > * { color: CanvasText }
+  .kind-fitted { background-color: CanvasText; color: Canvas }
+  .kind-fitted:focus-visible { outline-offset: 0 }
+  .kind-out { color: GrayText }
+  .kind-open { background-color: Canvas; color: CanvasText; box-shadow: inset 0 0 0 1px CanvasText }
+
+  /* The cross reaches the corners, and passes behind the figures. */
+  .kind-crossed, .lone .kind-crossed {
+    --stroke: transparent calc(50% - 2px), CanvasText calc(50% - 1px) calc(50% + 1px), transparent calc(50% + 2px);
+    background-size: 90% 90%;
+    color: CanvasText;
+    -webkit-text-stroke: 3px Canvas;
+    paint-order: stroke;
+  }
+
+  .heading-one_open, .heading-none_open { forced-color-adjust: none; outline: 2px solid CanvasText; outline-offset: -2px }
+}

@@ -48,3 +48,13 @@ small { grid-column: 1 / -1; color: inherit; font-size: max(9px, 0.7em) }
 button.line { cursor: pointer; scroll-margin-bottom: var(--dock-room, 0) }
 button.line:hover { box-shadow: 0 0 0 2px #7fc8ff88 }
 button.line[aria-pressed="true"] { box-shadow: 0 0 0 3px var(--studied) }
+
+/* The look stops forcing a button's colors once it's pressed, and Chromium then mixes the two sets.
+   So a row always picks the theme's colors itself. Its edge is a shadow, which takes no room. */
+@media (forced-colors: active) {
+  .gauge .rows .line { forced-color-adjust: none; border: 0; background: Canvas; color: CanvasText; outline-color: CanvasText }
+  .gauge .rows .given { box-shadow: inset 0 0 0 1px CanvasText }
+  .gauge .rows .line[aria-pressed="true"] { background: Highlight; color: HighlightText; box-shadow: none }
+  .gauge .line i, .gauge .free.current i { color: inherit; opacity: 1 }
+  .line:not(.current, [aria-pressed="true"]) i { color: GrayText }
+}

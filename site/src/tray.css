@@ -66,3 +66,9 @@ text { fill: #0b171b; font-size: 16px; font-weight: 700; text-anchor: middle }
   .pinned { --pin-size: 9px }
   .pinned .where { padding-inline: 0.1em }
 }
+
+/* Forced colors have no shadows, and the outline is kept for the focus. */
+@media (forced-colors: active) {
+  .stock { forced-color-adjust: auto }
+  .stock[aria-pressed="true"]::before { content: ""; position: absolute; inset: 0; border: 3px solid Highlight; border-radius: inherit }
+}
