@@ -115,6 +115,29 @@ pub fn is_inside(inner: BoundingBox, outer: BoundingBox) -> Bool {
     and inner.y + inner.height <= outer.y + outer.height
 }
 
+// Opens a machine in a window of this size, and returns the window's box too.
+pub fn open_in_window(slug: Str, width: Int, height: Int) -> (BrowserTab, BoundingBox) {
+  tab = open_tab("/?machine={slug}")
+  tab.set_reduced_motion(true)
+  tab.resize(width, height)
+  (tab, BoundingBox { x: 0.0, y: 0.0, width: F64(width), height: F64(height) })
+}
+
+fn boxes_of(tab: BrowserTab, selector: Str) -> List<BoundingBox> {
+  if tab.is_visible(css(selector)) { tab.bounding_boxes(css(selector)) } else { [] }
+}
+
+// Whether all the matches can be wholly seen: they're in the window and in whatever scrolls them,
+// and nothing that floats is over them. It's false if there are none.
+pub fn is_in_sight(tab: BrowserTab, window: BoundingBox, selector: Str) -> Bool {
+  boxes = boxes_of(tab, selector)
+  frames = boxes_of(tab, ":is(aside, .chart):has({selector})") + [window]
+  covers = boxes_of(tab, ":is(.dock, .hint, .refusal, .chart th):not(:has({selector}))")
+  not boxes.is_empty() and boxes.all(box => {
+    frames.all(frame => is_inside(box, frame)) and not covers.any(cover => cover.overlaps(box))
+  })
+}
+
 // No pin, on the board or in the tray, covers a count, a gauge, a label or another pin.
 pub fn expect_pins_in_the_clear(tab: BrowserTab) {
   panel = tab.bounding_box(css(".stage"))
