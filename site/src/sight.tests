@@ -1,4 +1,5 @@
-import test_tabs { BoundingBox, BrowserTab, css, wait }
+import random
+import test_tabs { BoundingBox, BrowserTab, css }
 import ./player { is_in_sight, open_in_window, seat }
 
 with test_tabs
@@ -16,10 +17,68 @@ test "on a low laptop, a hint's equation is in view with its words, and so is th
   (tab, window) = open_in_window("orrery-5", width, height)
   tab.click(seat("A1"))
   tab.press("h")
-  wait(100ms)
   expect tab.has_text(css(".hint p"), "A3 can be worked out now")
   expect is_in_sight(tab, window, ".words p") and shows_equation(tab, window, "A3 over E1 is 10/33")
   tab.click("E reads 4 with the lever up")
-  wait(100ms)
   expect shows_equation(tab, window, "A3 over A2 is 10/11")
+}
+
+test "where there's no room for both, a hint has its equation on its own card" {
+  set_time_limit(120s)
+  (tab, window) = open_in_window("orrery-5", 360, 360)
+  tab.press("h")
+  expect tab.texts(css(".words p")) == ["A3 can be worked out now. Start from this equation."]
+  expect is_in_sight(tab, window, ".words > *")
+}
+
+test "on a phone, picking a reading leaves the board where it is" {
+  set_time_limit(120s)
+  (tab, window) = open_in_window("orrery-5", 360, 600)
+  before = tab.bounding_box(seat("A1"))
+  tab.click("E reads 4 with the lever up")
+  expect tab.bounding_box(seat("A1")) == before and is_in_sight(tab, window, ".reminder .equation")
+}
+
+fn expect_hint_in_sight(tab: BrowserTab, window: BoundingBox) {
+  expect is_in_sight(tab, window, ".words p")
+  if tab.has_text(css(".words"), "in the workings") {
+    expect is_in_sight(tab, window, ".workings > .equation")
+  } else if tab.is_visible(css(".words .equation")) {
+    expect is_in_sight(tab, window, ".words .equation")
+  }
+}
+
+// These are the lowest windows for each layout.
+const low_windows = [(360, 600), (700, 600), (981, 600), (1280, 600)]
+
+test "whatever came before, an equation that's picked is in view, and so is a hint that's asked for" {
+  set_time_limit(120s)
+  (width, height) = each(low_windows)
+  (tab, window) = open_in_window("orrery-2650", width, height)
+  var rng = random.new(width)
+  tab.click(seat("A1"))
+
+  // The chart is slow to test, and it's here that it takes the board far down beside the cards.
+  if width == 981 { tab.click("Chart") }
+  choices = ["B", "C", "D", "E", "F", "G", "H"]
+      .map(shaft => "[data-shaft={shaft}] button")
+      .flat_map(rows => ["{rows}:first-child", "{rows}:last-child"])
+    + [".circuits button:first-of-type", ".circuits button:last-child"]
+  buttons = choices.map(choice => css(choice)).filter(button => tab.is_visible(button))
+  for _ in 0..40 {
+    match rng.below(8) {
+      0..=2 => {
+        tab.press("h")
+        expect_hint_in_sight(tab, window)
+      }
+      3..=5 => {
+        tab.click(buttons[rng.below(buttons.size)])
+        if tab.is_visible(css(".workings > .equation")) {
+          expect shows_equation(tab, window, tab.name_of(css(".workings > .equation")))
+        }
+      }
+      6 => tab.click(css(".hint button"))
+      else => tab.focus(if rng.chance(0.5) { "How to play" } else { "Lacks 13" })
+    }
+  }
 }
