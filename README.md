@@ -117,6 +117,10 @@ The brief and the tickets left these open, or settled them so:
   that isn't in the stock fits nothing.
 - A hint lasts until a sprocket, a note or a cross changes, and Undo doesn't bring it back. Pinning
   or unpinning leaves it showing.
+- In any window from 360 pixels wide and 600 high, an equation is in view once it's picked or a hint
+  points to it, and a hint's words are in view each time it's asked for. Beside the board, the cards
+  stay put when the page scrolls, and a hint floats at their foot. Where a hint and the workings
+  don't both fit, the hint has its equation on its own card, and gives way to one that's picked.
 - Holding P down counts as one press.
 - Putting a pinned sprocket on the seat that it's already on changes nothing, so it isn't refused.
 - A refusal's message keeps to the top of the window, however the page is scrolled, and moves nothing

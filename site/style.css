@@ -15,6 +15,9 @@
   --bad: #ff8f80;
 }
 
+/* Nothing is scrolled into view under a refusal's message. */
+:root:has(.refusal) { scroll-padding-top: 3.5rem }
+
 /* Each place on a shaft has its own metal, wherever its seat is named. */
 .metal-0 { --metal: #e2b54f }
 .metal-1 { --metal: #e08d62 }

@@ -16,6 +16,9 @@ pub data Asked { work: Work, hint: Hint, is_explained: Bool = false }
 pub helper hints(game: play, study: study) {
   var asked: Asked? = none
 
+  // How many times a hint has been asked for, even one that was already showing.
+  pub var asks = 0
+
   // A hint is about one chart, so it goes as soon as a sprocket, a note or a cross changes. Pins
   // aren't in the chart.
   pub live shown: Asked? = if @asked?.work.bench.fitted == game.bench.fitted
@@ -33,6 +36,7 @@ pub helper hints(game: play, study: study) {
   }
 
   pub fn ask() {
+    @asks += 1
     if @shown is some(shown) {
       @asked = Asked { ..shown, is_explained: true }
       return
@@ -46,23 +50,14 @@ pub helper hints(game: play, study: study) {
   pub fn follow() { game.follow(@shown?.hint else return) }
 }
 
-pub view HintCard(game: play, hints: hints, study: study) {
+pub view HintCard(game: play, hints: hints, study: study, is_crowded: Bool) {
   // The focus alone won't do, since the card would then move between a press and its release.
   var was_just_pressed = false
-
-  task stay_in_view {
-    restart on hints.shown
-
-    if hints.shown is none { return }
-    await next_draw()
-    if hints.shown?.hint.line() is not none { Window.scroll_into_view("workings") }
-    Window.scroll_into_view("hint")
-  }
 
   <section
     id="hint"
     class="panel hint"
-    class.in-use={hints.shown is not none or @was_just_pressed}
+    class.in-use={(hints.shown is not none or @was_just_pressed) and not is_crowded}
     aria-label="Hint"
     on.click={@was_just_pressed = true}
     on.focusout={@was_just_pressed = false}
@@ -72,7 +67,7 @@ pub view HintCard(game: play, hints: hints, study: study) {
         if asked.is_explained {
           <Explanation game={game} hint={asked.hint}/>
         } else {
-          <Nudge game={game} hint={asked.hint} study={study}/>
+          <Nudge game={game} hint={asked.hint} in_view={if is_crowded { none } else { study.clue }}/>
         }
       }
     </div>
@@ -99,7 +94,7 @@ fn button_label(machine: Machine, bench: Bench, shown: Asked?) -> Text {
   }
 }
 
-view Nudge(game: play, hint: Hint, study: study) {
+view Nudge(game: play, hint: Hint, in_view: Clue?) {
   match hint {
     :misfit(_, _) => <p>"A sprocket that you’ve fitted is on the wrong seat."</p>
     :wrong_cross(_, _) | :wrong_mark(_, _) => <p>"One of your notes is wrong."</p>
@@ -109,23 +104,24 @@ view Nudge(game: play, hint: Hint, study: study) {
         :only_count if is_last_seat(game.work) => <p>"{lead} Look at what’s left in the stock."</p>
         :only_count => <p>"{lead} Look along its row of the chart."</p>
         :only_seat => <p>"The {count} can be placed now. Look down its column of the chart."</p>
-        :equation(line) => <StartFrom game={game} lead={lead} clue={line.clue} study={study}/>
+        :equation(line) => <StartFrom game={game} lead={lead} clue={line.clue} in_view={in_view}/>
       }
     }
     :cross_off(_, line) => <StartFrom
       game={game}
       lead="Some counts can be crossed off now."
       clue={line.clue}
-      study={study}
+      in_view={in_view}
     />
   }
 }
 
 fn is_last_seat(work: Work) -> Bool { work.bench.count_fitted() == work.bench.stock.size - 1 }
 
-// The player may have picked another equation since asking, and then the card shows the hint's own.
-view StartFrom(game: play, lead: Str, clue: Clue, study: study) {
-  if clue == study.clue {
+// `in_view` is the equation that can be seen in the workings. If it isn't the hint's, the card shows
+// that itself.
+view StartFrom(game: play, lead: Str, clue: Clue, in_view: Clue?) {
+  if clue == in_view {
     <p>"{lead} Start from the equation in the workings."</p>
   } else {
     <p>"{lead} Start from this equation."</p>

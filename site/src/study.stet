@@ -6,6 +6,9 @@ import ./rules/riddle { Reading, crank_reading }
 pub helper study(game: play) {
   pub var clue: Clue? = none
 
+  // How many times the player has pressed a reading or a circuit.
+  pub var picks = 0
+
   // The readings behind the equation. One that's alone is compared with the crank.
   pub live picked: List<Reading> = match @clue?.source {
     some(:readings(first, second)) => [first, second].filter(reading => reading != crank_reading)
@@ -21,6 +24,7 @@ pub helper study(game: play) {
 
   // A third reading starts afresh.
   pub fn press_reading(pressed: Reading) {
+    @picks += 1
     others = @picked.filter(reading => reading != pressed)
     chosen = if @picked.has(pressed) {
       others
@@ -40,6 +44,7 @@ pub helper study(game: play) {
   pub fn show(clue: Clue) { @clue = clue }
 
   pub fn press_clue(pressed: Clue) {
+    @picks += 1
     @clue = if @clue == pressed { none } else { pressed }
   }
 }

@@ -61,7 +61,9 @@ h1 { flex: 1; margin: 0; font-size: 1.7rem; white-space: nowrap }
 
 .dock { border-radius: 0 0 1rem 1rem; background: #0b171b; box-shadow: inset 0 1px #ffffff1c }
 .reminder { display: none; padding: 0.4rem 0.4rem 0; font-size: 0.8rem }
-aside { display: grid; gap: 0.75rem; max-height: calc(100dvh - 5.25rem); overflow-y: auto }
+
+/* The cards stay where they are when a tall board is scrolled. */
+aside { position: sticky; top: 4.25rem; display: grid; gap: 0.75rem; max-height: calc(100dvh - 5.25rem); overflow-y: auto }
 
 @media (max-width: 980px) {
   .workshop { grid-template-columns: minmax(0, 1fr) }
@@ -72,7 +74,7 @@ aside { display: grid; gap: 0.75rem; max-height: calc(100dvh - 5.25rem); overflo
 
   /* The browser keeps this much clear under whatever takes the focus, so the dock can't hide it. */
   .stage { --dock-room: 15rem }
-  aside { max-height: none }
+  aside { position: static; max-height: none }
 }
 
 @media (max-width: 620px) {

@@ -16,6 +16,7 @@ import ./pins { Refusal }
 import ./play { play }
 import ./rules/model { Serial }
 import ./shelf { Shelf }
+import ./sight { sight }
 import ./status { Status }
 import ./study { study }
 import ./tray { Carried, Tray }
@@ -27,6 +28,7 @@ pub view Workshop(serial: Serial) {
   live pointer = hand(@game)
   live studied = study(@game)
   live hinter = hints(@game, @studied)
+  live in_sight = sight(@studied, @hinter)
   live keys = keyboard(@game, @pointer, @hinter, on.help: @shows_help = true)
 
   <div class="page" on.keydown={@keys.press(event)}>
@@ -49,7 +51,7 @@ pub view Workshop(serial: Serial) {
         <Workings game={@game} study={@studied}/>
         <Notebook game={@game} pointer={@pointer}/>
         if not @game.is_solved {
-          <HintCard game={@game} hints={@hinter} study={@studied}/>
+          <HintCard game={@game} hints={@hinter} study={@studied} is_crowded={@in_sight.is_crowded}/>
         }
       </aside>
     </main>
