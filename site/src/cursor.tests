@@ -1,6 +1,7 @@
 import test_tabs { BrowserTab, css, open_tab, wait }
 import ./player {
-  card_cell, cell, counts, hubs, is_inside, open_chart, open_saved, row_button, seat,
+  card_cell, cell, counts, hubs, is_in_sight, is_inside, open_chart, open_in_window, open_saved,
+  row_button, seat,
 }
 
 with test_tabs
@@ -76,5 +77,27 @@ test "on a phone, the focused cell is never behind a heading or the tray" {
     expect 0.0 <= focused.y and focused.y + focused.height <= F64(height)
     expect is_inside(focused, tab.bounding_box(css(".chart")))
     expect not tab.bounding_boxes(css(".chart th, .dock")).any(box => box.overlaps(focused))
+  }
+}
+
+test "with an equation over the tray, no key takes the chart's focus behind it" {
+  set_time_limit(120s)
+  (width, height) = each((700, 800), (768, 1024), (800, 700))
+  (tab, window) = open_in_window("orrery-5", width, height)
+  tab.click("E reads 4 with the lever up")
+  tab.click("Chart")
+  for (key, times, last) in [
+    ("tab", 1, cell("A1", "8")),
+    ("down", 20, cell("H2", "8")),
+    ("up", 20, cell("A1", "8")),
+    ("pagedown", 3, cell("H2", "8")),
+    ("end", 1, cell("H2", "35")),
+  ] {
+    for _ in 0..times {
+      tab.press(key)
+      expect is_in_sight(tab, window, ":focus")
+    }
+
+    expect tab.is_focused(last)
   }
 }
