@@ -1,6 +1,6 @@
 import random
 import test_tabs { BoundingBox, BrowserTab, css }
-import ./player { is_in_sight, open_in_window, seat }
+import ./player { card_cell, cell, fit, is_in_sight, open_in_window, pin, seat }
 
 with test_tabs
 
@@ -80,5 +80,48 @@ test "whatever came before, an equation that's picked is in view, and so is a hi
       6 => tab.click(css(".hint button"))
       else => tab.focus(if rng.chance(0.5) { "How to play" } else { "Lacks 13" })
     }
+  }
+}
+
+// Everything that can float is showing: an equation over the tray, a hint and a refusal.
+fn open_cluttered(width: Int, height: Int) -> (BrowserTab, BoundingBox) {
+  (tab, window) = open_in_window("orrery-5", width, height)
+  fit(tab, "A1=25")
+  pin(tab, "A1")
+  tab.click(seat("A1"))
+  for key in ["h", "h", "backspace"] { tab.press(key) }
+  (tab, window)
+}
+
+test "whatever floats over the page, the cell that any key moves to is wholly in view" {
+  set_time_limit(120s)
+  (width, height) = each(low_windows)
+  (tab, window) = open_cluttered(width, height)
+  var rng = random.new(width)
+  keys = "up down left right home end pageup pagedown ctrl+home ctrl+end".split(' ').list()
+  tab.click("Chart")
+  for start in [cell("D1", "20"), card_cell("20")] {
+    tab.focus(start)
+    for _ in 0..16 {
+      // A hint scrolls the page or the cards away from the cell.
+      if rng.chance(0.2) { tab.press("h") }
+      if rng.chance(0.2) {
+        for key in ["shift+tab", "tab"] { tab.press(key) }
+      } else {
+        tab.press(keys[rng.below(keys.size)])
+      }
+
+      expect is_in_sight(tab, window, ":focus")
+    }
+  }
+}
+
+test "Tab never takes the focus behind a hint" {
+  set_time_limit(120s)
+  (tab, window) = open_cluttered(981, 600)
+  tab.focus(css(".circuits button:first-of-type"))
+  while not tab.is_focused(css(".hint button")) {
+    tab.press("tab")
+    expect is_in_sight(tab, window, ":focus")
   }
 }
