@@ -109,7 +109,8 @@ The brief and the tickets left these open, or settled them so:
 - The chart starts hidden on each machine. From 1270 pixels wide it stands beside the board, which
   turns upright to make room. In a narrower window it goes above the board, and scrolls within
   itself if it has to. It's one stop for Tab, and the arrow keys, Home, End, Page Up and Page Down
-  move in it.
+  move in it. In any window from 360 pixels wide and 600 high, the cell that a key moves to is wholly
+  in view, in the chart or on the Notes card.
 - Of the equations that would do for a hint, it takes one with the fewest empty seats, counting one
   as two, and then the one that leaves the fewest counts. A wrong note on a seat that has its right
   sprocket gets no hint, since it's in nobody's way.

@@ -18,6 +18,7 @@ td > * {
   background-clip: padding-box;
   font: inherit;
   outline-offset: -2px;
+  scroll-margin: 1px;
 }
 
 td > span { position: relative }

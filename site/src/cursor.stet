@@ -1,5 +1,6 @@
 // The one cell of a table that Tab stops at, and that the arrow keys move on from.
 import extra/data_table/cells { Cell }
+import ./sight { bring_into_view }
 
 // Page Up and Page Down move this many rows.
 const page_rows = 8
@@ -23,5 +24,13 @@ pub helper cursor(name: Literal, first: Cell, last: Cell) {
     event.prevent_default()
     @current = @current.after(move, last, page_rows)
     Window.focus(id_of(@current))
+    show_current()
+  }
+
+  action show_current() {
+    restart if running
+
+    await next_draw()
+    bring_into_view("#{id_of(@current)}")
   }
 }

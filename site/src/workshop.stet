@@ -16,7 +16,7 @@ import ./pins { Refusal }
 import ./play { play }
 import ./rules/model { Serial }
 import ./shelf { Shelf }
-import ./sight { sight }
+import ./sight { bring_into_view, sight }
 import ./status { Status }
 import ./study { study }
 import ./tray { Carried, Tray }
@@ -45,7 +45,7 @@ pub view Workshop(serial: Serial) {
         <Icon name={icons.circle_question_mark}/>
       </button>
     </header>
-    <main class="workshop">
+    <main class="workshop" on.keyup={if event.key == "Tab" { bring_into_view(":focus") }}>
       <Stage serial={serial} game={@game} pointer={@pointer} study={@studied}/>
       <aside>
         <Workings game={@game} study={@studied}/>
