@@ -1,7 +1,7 @@
-import test_tabs { BrowserTab, css, open_tab }
+import test_tabs { BrowserTab, css, open_tab, wait }
 import ./player {
-  fit, gauge, hopping_loom, loom, loom_answer, open_saved, orrery_answer, seat, status,
-  whisk_answer,
+  fit, gauge, hopping_loom, is_inside, laptop_window, loom, loom_answer, open_saved, orrery_answer,
+  pin, seat, status, whisk_answer,
 }
 
 with test_tabs
@@ -137,4 +137,45 @@ test "every reading of the largest machine is on its gauge" {
   tab = open_tab("/?machine=orrery-9")
   expect ["B", "C", "D", "E", "F", "G", "H"].map(shaft => gauge(tab, shaft))
     == ["▲7|▼?", "▲112/5|▼96/5", "▲?|▼24", "▲44/3|▼?", "▲6|▼?", "▲?|▼72/7", "▲?|▼88/7"]
+}
+
+fn expect_gauges_in_the_clear(tab: BrowserTab) {
+  (panel, gauges) = (tab.bounding_box(css(".stage")), tab.bounding_boxes(css(".gauge")))
+  others = tab.bounding_boxes(css(".hub, .tag, .board .pin, .chart"))
+  for at, box in gauges {
+    expect is_inside(box, panel)
+    expect not others.any(other => other.overlaps(box))
+    expect not gauges[..at].any(other => other.overlaps(box))
+  }
+
+  for words in tab.bounding_boxes(css(".gauge *")) {
+    expect gauges.any(box => is_inside(words, box))
+  }
+
+  expect not tab.overflows_horizontally(css("html"))
+}
+
+// Orrery No. 6688 with a wrong guess, which leaves A1, B1 and F3 empty.
+fn open_long_speeds() -> BrowserTab {
+  tab = open_saved("orrery-6688", "null 18 null 8 14 11 24 28 9 35 32 27 22 null 10 21 16 20 33")
+  tab.set_reduced_motion(true)
+  pin(tab, "D1")
+  tab
+}
+
+test "a long speed keeps its gauge in the panel, and clear of everything else" {
+  set_time_limit(120s)
+  tab = open_long_speeds()
+  if each(false, true) { tab.click("Chart") }
+  for width in [360, 390, 621, 640, 981, 1280] {
+    tab.resize(width, 800)
+    wait(100ms)
+    expect_gauges_in_the_clear(tab)
+  }
+
+  if tab.is_visible(css(".chart")) {
+    chart = tab.bounding_box(css(".chart"))
+    expect is_inside(chart, laptop_window)
+    expect tab.bounding_boxes(css(".chart .cell")).all(box => is_inside(box, chart))
+  }
 }
