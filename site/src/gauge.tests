@@ -1,8 +1,15 @@
+import random { Rng }
 import test_tabs { BrowserTab, css, open_tab, wait }
 import ./player {
-  fit, gauge, hopping_loom, is_inside, laptop_window, loom, loom_answer, open_saved, orrery_answer,
-  pin, seat, status, whisk_answer,
+  fit, gauge, hopping_loom, is_inside, laptop_window, loom, loom_answer, open_saved, open_work,
+  orrery_answer, pin, seat, status, whisk_answer,
 }
+import ./rules/inspection { inspect }
+import ./rules/machine { Lever, shaft_name }
+import ./rules/model { Serial }
+import ./rules/riddle { Riddle }
+import ./rules/setter { set_puzzle }
+import ./work { Work }
 
 with test_tabs
 
@@ -177,5 +184,100 @@ test "a long speed keeps its gauge in the panel, and clear of everything else" {
     chart = tab.bounding_box(css(".chart"))
     expect is_inside(chart, laptop_window)
     expect tab.bounding_boxes(css(".chart .cell")).all(box => is_inside(box, chart))
+  }
+}
+
+// Of many random guesses that don't jam, this is the one with the most figures in its speeds.
+fn wordiest_guess(riddle: Riddle, edit rng: Rng) -> Work {
+  guesses = List.filled_by(40, _ => {
+    var work = Work(riddle.stock)
+    for seat, count in rng.sample(riddle.stock, riddle.stock.size) { work.bench.fit(seat, count) }
+    while not inspect(riddle.machine, work.bench).jams.is_empty() {
+      work.bench.remove(rng.below(riddle.stock.size))
+    }
+
+    work
+  })
+
+  guesses.max_by(work => {
+    motion = inspect(riddle.machine, work.bench).motion(:up)
+    List
+      .filled_by(riddle.machine.shafts.size, shaft => motion.speed(shaft)?.text().size else 0)
+      .sum()
+  }) else panic("there are guesses")
+}
+
+// Each row has its whole reading, and the player's own speed exactly or else "…". Returns the
+// speeds that were left out, each with a seat of its shaft.
+fn expect_speeds_exact(tab: BrowserTab, riddle: Riddle, work: Work) -> List<(Text, Text)> {
+  inspection = inspect(riddle.machine, work.bench)
+  rows = tab.texts(css(".gauge .line")).map(row => row.replace(" ", ""))
+  var left_out = List<(Text, Text)>()
+  for shaft in 1..riddle.machine.shafts.size {
+    for at, lever in Lever.all {
+      own = inspection.motion(lever).speed(shaft)?.text()
+      exact = match (riddle.reading(shaft, lever)?.rpm.text(), own) {
+        (none, _) => own else "?"
+        (some(reading), none) => reading
+        (some(reading), some(rpm)) => if rpm == reading {
+          "{reading}✓"
+        } else {
+          "{reading}not{rpm}"
+        }
+      }
+
+      row = rows[2 * shaft - 1 + at].strip_prefix(arrow(lever))
+      if row != exact {
+        rpm = own else panic("only the player's own speed can be left out")
+        expect row == "{exact.strip_suffix(rpm) else exact}…"
+        left_out.push(("{shaft_name(shaft)}1", rpm))
+      }
+    }
+  }
+
+  left_out
+}
+
+// Orrery No. 399 has the longest readings there are, at the board's edge. They're widest with
+// ticks.
+test "whatever is fitted, every gauge is in the clear, and every speed can be had exactly" {
+  set_time_limit(120s)
+  (slug, is_answer) = each(
+    ("whisk-1", false),
+    ("lathe-3", false),
+    ("loom-2", false),
+    ("orrery-5", false),
+    ("orrery-399", false),
+    ("orrery-399", true),
+  )
+  serial = Serial.from_slug(slug) else panic("these are machines")
+  puzzle = set_puzzle(serial)
+  var rng = random.new(serial.number), work = Work(puzzle.riddle.stock)
+  if is_answer {
+    for seat, count in puzzle.answer { work.bench.fit(seat, count) }
+  } else {
+    work = wordiest_guess(puzzle.riddle, edit rng)
+  }
+
+  for seat in 0..work.notes.size { work.bench.toggle_pin(seat) }
+
+  // The board is at its smallest at 360, 621 and 981 pixels, and at 1270 beside the chart.
+  tab = open_work(serial, work)
+  var left_out = Set<(Text, Text)>()
+  for _ in 0..2 {
+    for (width, height) in [(360, 640), (621, 600), (981, 700), (1270, 600), (1920, 1080)] {
+      tab.resize(width, height)
+      wait(100ms)
+      expect_gauges_in_the_clear(tab)
+      for speed in expect_speeds_exact(tab, puzzle.riddle, work) { left_out.add(speed) }
+    }
+
+    tab.click("Chart")
+  }
+
+  for (name, rpm) in left_out {
+    tab.press("escape")
+    tab.click(seat(name))
+    expect tab.has_text(css(".notebook"), " {rpm}.")
   }
 }

@@ -1,7 +1,6 @@
-import json
 import random
 import test_tabs { BrowserTab, css, open_tab, wait }
-import ./player { card_cell, expect_pins_in_the_clear, fit, is_inside, orrery_answer, seat }
+import ./player { card_cell, expect_pins_in_the_clear, fit, is_inside, open_work, orrery_answer, seat }
 import ./rules/fraction { Positive }
 import ./rules/machine { Machine, Seat, Teeth }
 import ./rules/model { Serial }
@@ -28,14 +27,6 @@ test "on a phone, the notes on a left-hand seat stay inside the panel" {
     expect tab.is_visible(css(".tag .name", text: "A1")) and tab.has_text(css(".tag"), "5²")
     expect tab.texts(css(".tag s")) == lacks or tab.has_text(css(".tag"), "…")
   }
-}
-
-fn open_work(serial: Serial, work: Work) -> BrowserTab {
-  tab = open_tab("/")
-  tab.set_reduced_motion(true)
-  tab.store(:local, "teeth/{serial.slug()}", json.encode(work.to_saved()))
-  tab.visit("/?machine={serial.slug()}")
-  tab
 }
 
 fn expect_labels_in_the_clear(tab: BrowserTab) {

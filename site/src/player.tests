@@ -2,7 +2,10 @@
 //
 //     lever up:    A1 → B1, B3 → C2      B turns at 28 and C at 63/4
 //     lever down:  A2 → B1, B2 → C1      B turns at 20 and C at 80/9
+import json
 import test_tabs { BoundingBox, BrowserTab, css, open_tab }
+import ./rules/model { Serial }
+import ./work { Work }
 
 pub const whisk_answer = "A1=14 A2=10 B1=6 B2=8 B3=9 C1=18 C2=16"
 
@@ -59,6 +62,14 @@ pub fn open_saved(slug: Str, teeth: Str, are_pinned: Bool = false) -> BrowserTab
   tab = open_tab("/")
   tab.store(:local, "teeth/{slug}", "\{\"seats\":[{seats.join(",")}]\}")
   tab.visit("/?machine={slug}")
+  tab
+}
+
+pub fn open_work(serial: Serial, work: Work) -> BrowserTab {
+  tab = open_tab("/")
+  tab.set_reduced_motion(true)
+  tab.store(:local, "teeth/{serial.slug()}", json.encode(work.to_saved()))
+  tab.visit("/?machine={serial.slug()}")
   tab
 }
 
