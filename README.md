@@ -106,6 +106,12 @@ The brief and the tickets left these open, or settled them so:
   If its notes still don't fit, it keeps the seat's name and what it has, drops what it lacks, from
   the largest prime down, then its whole list of open counts, and shows "…". Only if that isn't
   enough, as with an enlarged font, does it drop what it has. The Notes card always shows everything.
+- In any window from 360 pixels wide, at the usual font size, a gauge lies inside the dark panel, and
+  clear of counts, labels, pins, other gauges and the chart. A reading is always whole, and no speed
+  is rounded or shown in part. If the player's own speed has no room, the gauge has "…" in its place.
+  **To get the exact speed, choose any seat on that shaft:** the Notes card gives each of the shaft's
+  speeds that's over six characters long, and a shorter one is never left out. Resting the pointer on
+  the "…" shows it too, and a screen reader gets it in the row's name.
 - The chart starts hidden on each machine. From 1270 pixels wide it stands beside the board, which
   turns upright to make room. In a narrower window it goes above the board, and scrolls within
   itself if it has to. It's one stop for Tab, and the arrow keys, Home, End, Page Up and Page Down

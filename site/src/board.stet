@@ -30,7 +30,7 @@ pub view Board(game: play, pointer: hand, study: study, shares_stage: Bool) {
   <div class="board" style.--width={@plan.width} style.--height={@plan.height}>
     <Machinery game={game} plan={@plan}/>
     for shaft in 0..@plan.shafts.size {
-      <Gauge game={game} study={study} place={@plan.gauge(shaft)} shaft={shaft}/>
+      <Gauge game={game} study={study} plan={@plan} shaft={shaft}/>
       for seat in game.machine.seats_on(shaft) {
         <SeatButton game={game} pointer={pointer} study={study} plan={@plan} seat={seat}/>
       }

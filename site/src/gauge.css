@@ -1,12 +1,18 @@
+/* A gauge is centered on its place, and slides aside if it has to, to keep within its room. */
 .gauge {
+  --room-before: calc((var(--x) - var(--left)) * var(--u));
+  --room-after: calc((var(--right) - var(--x)) * var(--u));
   position: absolute;
   left: calc(var(--x) * var(--u));
   top: calc(var(--y) * var(--u));
-  translate: -50% -50%;
+  translate: min(max(-50%, -1 * var(--room-before)), var(--room-after) - 100%) -50%;
   display: flex;
   align-items: center;
   gap: 0.3em;
+  box-sizing: border-box;
   width: max-content;
+  min-width: min-content;
+  max-width: calc(var(--room-before) + var(--room-after));
   padding: 0.2em 0.2em 0.2em 0.4em;
   border: 1px solid #5d7176;
   border-radius: 0.55em;
@@ -16,12 +22,13 @@
   line-height: 1.15;
 }
 
+.reaches-edge { --room-after: calc((var(--right) - var(--x)) * var(--u) + var(--beside-board) - 1px) }
 b { font-family: var(--font-heading); font-size: 1.25em }
 .rows { display: grid; gap: 0.15em }
 
 .line {
   display: grid;
-  grid-template-columns: auto 1fr auto;
+  grid-template-columns: auto 1fr;
   align-items: center;
   gap: 0 0.3em;
   min-width: 3.6em;
@@ -30,7 +37,13 @@ b { font-family: var(--font-heading); font-size: 1.25em }
   border-radius: 0.35em;
   font: inherit;
   text-align: left;
+  white-space: nowrap;
 }
+
+/* Short of room, a tick goes under its reading, and a long speed wraps so that it's seen not to fit. */
+.reading { display: flex; flex-wrap: wrap; align-items: center; justify-content: space-between; gap: 0 0.3em }
+.mark { line-height: 0.8 }
+.long { white-space: normal; overflow-wrap: anywhere }
 
 i { font-size: 0.65em; font-style: normal; opacity: 0.5 }
 .current i { opacity: 1 }

@@ -1,7 +1,9 @@
 // A shaft's gauge, which has a row for each position of the lever. A row shows the reading that has
 // to be matched if there is one, and otherwise how fast the player's sprockets turn the shaft.
-import ./drawing/plan { Point }
+import browser
+import ./drawing/plan { Plan }
 import ./play { play }
+import ./rules/fraction { Fraction }
 import ./rules/inspection { Finding }
 import ./rules/machine { Lever, Shaft, crank, crank_rpm, shaft_name }
 import ./rules/riddle { Reading }
@@ -12,8 +14,21 @@ pub table arrow(lever: Lever) -> Str {
   :down => "▼"
 }
 
-pub view Gauge(game: play, study: study, place: Point, shaft: Shaft) {
-  <div class="gauge" data-shaft={shaft_name(shaft)} style.--x={place.x} style.--y={place.y}>
+// A gauge always has room for a speed that's no longer than the longest reading, such as 149/25.
+pub fn is_long(rpm: Fraction) -> Bool { rpm.text().size > 6 }
+
+pub view Gauge(game: play, study: study, plan: Plan, shaft: Shaft) {
+  (place, room) = (plan.gauge(shaft), plan.gauge_room(shaft))
+
+  <div
+    class="gauge"
+    class.reaches-edge={room.right is none}
+    data-shaft={shaft_name(shaft)}
+    style.--x={place.x}
+    style.--y={place.y}
+    style.--left={room.left}
+    style.--right={room.right else plan.width}
+  >
     <b aria-hidden="true">{shaft_name(shaft)}</b>
     <div class="rows">
       if shaft == crank {
@@ -56,11 +71,13 @@ view ReadingRow(game: play, study: study, reading: Reading) {
     aria-label="{shaft_name(reading.shaft)} reads {reading.rpm.text()} with the lever {reading.lever.name}{remark(@finding)}"
   >
     <i>{arrow(reading.lever)}</i>
-    <span class="rpm">{reading.rpm.text()}</span>
+    <span class="reading">
+      <span class="rpm">{reading.rpm.text()}</span>
+      if @finding == :agrees { <span class="mark">"✓"</span> }
+    </span>
     match @finding {
-      :untested => {}
-      :agrees => <span class="mark">"✓"</span>
-      :differs(rpm) => <small>"not {rpm.text()}"</small>
+      :untested | :agrees => {}
+      :differs(rpm) => <small><OwnSpeed lead="not " rpm={rpm}/></small>
       :stuck => <small>"jammed"</small>
     }
   </button>
@@ -77,15 +94,63 @@ fn remark(finding: Finding) -> Text {
 
 view FreeRow(game: play, shaft: Shaft, lever: Lever) {
   live motion = game.inspection.motion(lever)
+  live speed = @motion.speed(shaft)
+  live long_speed = if @speed is some(rpm) and is_long(rpm) {
+    ", and yours turns at {rpm.text()}"
+  } else {
+    ""
+  }
 
   <div
     class="line free"
     class.stuck={@motion.is_stuck(shaft)}
     class.current={lever == game.lever}
     role="group"
-    aria-label="{shaft_name(shaft)} has no reading with the lever {lever.name}"
+    aria-label="{shaft_name(shaft)} has no reading with the lever {lever.name}{@long_speed}"
   >
     <i>{arrow(lever)}</i>
-    if @motion.is_stuck(shaft) { "jammed" } else { {@motion.speed(shaft)?.text() else "?"} }
+    if @speed is some(rpm) {
+      <span><OwnSpeed lead="" rpm={rpm}/></span>
+    } else if @motion.is_stuck(shaft) {
+      "jammed"
+    } else {
+      "?"
+    }
   </div>
+}
+
+view OwnSpeed(lead: Str, rpm: Fraction) {
+  if is_long(rpm) { <LongSpeed lead={lead} rpm={rpm}/> } else { "{lead}{rpm.text()}" }
+}
+
+// It's shown whole if it fits on one line, and otherwise not at all, since a part would mislead.
+view LongSpeed(lead: Str, rpm: Fraction) {
+  var drawn: HTMLElement? = none
+  var resizes = 0
+  var has_room = true
+
+  // Only the browser knows how wide text is. Nothing is painted while it's being tried.
+  task fit_room {
+    restart on rpm, @resizes
+
+    @has_room = true
+    await next_draw()
+    @has_room = @drawn?.get_client_rects().size == 1
+  }
+
+  fn watch_room(speed: HTMLElement) {
+    @drawn = speed
+    observer = ResizeObserver(_ => @resizes += 1)
+    for part in [".board", ".board-space"] {
+      observer.observe(speed.closest(part) else panic("a gauge is drawn on the board"))
+    }
+  }
+
+  <span
+    class="long"
+    data-tip={if @has_room { none } else { rpm.text() }}
+    on.mount={watch_room(element)}
+  >
+    "{lead}{if @has_room { rpm.text() } else { "…" }}"
+  </span>
 }

@@ -187,6 +187,31 @@ test "a long speed keeps its gauge in the panel, and clear of everything else" {
   }
 }
 
+test "a speed with no room is left out whole, is on the Notes card, and comes back with room" {
+  set_time_limit(120s)
+  tab = open_long_speeds()
+  tab.resize(360, 800)
+  wait(100ms)
+  expect gauge(tab, "H") == "▲4not…|▼…" and gauge(tab, "F") == "▲3456/385|▼44/7not3456/385"
+  expect tab.attribute(css("[data-shaft=H] .free"), "aria-label")
+    == "H has no reading with the lever down, and yours turns at 23887872/1630475"
+  expect tab.attribute(css("[data-shaft=H] .free .long"), "data-tip") == "23887872/1630475"
+  for (name, up, down) in [
+    ("H", "23887872/1630475", "23887872/1630475"),
+    ("D", "10616832/326095", "23887872/2282665"),
+  ] {
+    tab.click(seat("{name}2"))
+    expect tab.texts(css(".notebook .speed")) == [
+      "With the lever up, your {name} turns at {up}.",
+      "With the lever down, your {name} turns at {down}.",
+    ]
+  }
+
+  tab.resize(620, 800)
+  wait(100ms)
+  expect gauge(tab, "H") == "▲4not23887872/1630475|▼23887872/1630475"
+}
+
 // Of many random guesses that don't jam, this is the one with the most figures in its speeds.
 fn wordiest_guess(riddle: Riddle, edit rng: Rng) -> Work {
   guesses = List.filled_by(40, _ => {

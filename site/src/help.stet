@@ -27,6 +27,9 @@ pub view Help(on.close) {
       <li>
         "The lever moves some chains onto other sprockets. A reading was taken with it up (▲) or down (▼)."
       </li>
+      <li>
+        "A gauge shows “…” if it has no room for the speed that your sprockets give. Choose a seat on that shaft, and the Notes card has it."
+      </li>
       <li>"A closed circuit of chains has to bring the same speed back, or the machine jams."</li>
     </ul>
     <h3>"Working it out"</h3>

@@ -1,10 +1,11 @@
 // The card for the chosen seat: where its chain goes, and the player's notes on its count.
 import ./chart_table { LoneRow }
 import ./equation { SeatName }
+import ./gauge { is_long }
 import ./hand { hand }
 import ./play { play }
 import ./rules/chart { counts_left }
-import ./rules/machine { Lever, Machine, Seat }
+import ./rules/machine { Lever, Machine, Seat, Shaft, shaft_name }
 import ./rules/notes { Mark, notable_powers }
 
 pub view Notebook(game: play, pointer: hand) {
@@ -36,6 +37,7 @@ view SeatNotes(game: play, seat: Seat) {
     }
   </header>
   <p class="muted partner">{describe_chain(game.machine, seat)}</p>
+  <LongSpeeds game={game} shaft={game.machine.seats[seat]}/>
   <MarkButtons game={game} seat={seat} divides={true} label="Has"/>
   <MarkButtons game={game} seat={seat} divides={false} label="Lacks"/>
   <LoneRow game={game} seat={seat}/>
@@ -49,6 +51,15 @@ view SeatNotes(game: play, seat: Seat) {
         "Nothing in the stock matches these notes."
       }
     </p>
+  }
+}
+
+// The shaft's gauge may have no room for these.
+view LongSpeeds(game: play, shaft: Shaft) {
+  for lever in Lever.all {
+    if game.inspection.motion(lever).speed(shaft) is some(rpm) and is_long(rpm) {
+      <p class="speed">"With the lever {lever.name}, your {shaft_name(shaft)} turns at {rpm.text()}."</p>
+    }
   }
 }
 

@@ -41,6 +41,9 @@ h1 { flex: 1; margin: 0; font-size: 1.7rem; white-space: nowrap }
 
 .board-space { container-type: inline-size; display: flex; flex: 1 }
 
+/* On a small board, the tallest gauge stands a little above the top. */
+.charted .board-space { margin-top: 0.375rem }
+
 /* With room for both, the board stands upright beside the whole chart. */
 @media (min-width: 1270px) {
   .charted {
@@ -52,7 +55,7 @@ h1 { flex: 1; margin: 0; font-size: 1.7rem; white-space: nowrap }
     padding-right: 0.375rem;
   }
 
-  .charted .board-space { grid-area: 1 / 1 / 3 }
+  .charted .board-space { grid-area: 1 / 1 / 3; margin-top: 0 }
   .charted :global(.report) { contain: inline-size }
 
   /* Labels need the board to be drawn at this scale or more. */

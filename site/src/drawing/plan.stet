@@ -20,6 +20,9 @@ const seat_reach = 30.0
 // On the smallest board, the tallest gauge reaches this far above and below its center.
 const gauge_reach = 76.0
 
+// There, its shaft's own seats and pins can be level with it until this far right of the shaft.
+const gauge_clearance = 10.0
+
 // That board has room for three lines of a label in this height.
 const middle_label_height = 78.0
 
@@ -88,6 +91,17 @@ pub fn Plan.axle(self, machine: Machine, shaft: Shaft) -> (Point, Point) {
 
 pub fn Plan.gauge(self, shaft: Shaft) -> Point {
   Point { x: @shafts[shaft].x + gauge_offset, y: @shafts[shaft].y - gauge_offset }
+}
+
+// How far a gauge may spread each way. With no `right`, it goes on past the board to the edge of the
+// panel.
+pub data GaugeRoom { left: F64, right: F64? }
+
+// It runs from the gauge's own shaft to the first seat of the next one along.
+pub fn Plan.gauge_room(self, shaft: Shaft) -> GaugeRoom {
+  Point { x, y } = @shafts[shaft]
+  neighbor = @shafts.filter(other => other.y == y and other.x > x).map(it => it.x).min()
+  GaugeRoom { left: x + gauge_clearance, right: neighbor.map(next => next - seat_step - seat_reach) }
 }
 
 // The part of its room that a label keeps to, so as to be beside its seat.
