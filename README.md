@@ -45,10 +45,11 @@ It's written in Stet, whose pages are experimental. It has only been tried in Ch
 11. Short of Start over, a sprocket never leaves its seat while it's pinned.
 12. An empty seat never has a pin.
 13. A refused move changes nothing in the player's work, or in what Undo and Redo would do.
+14. Nor does a drag that begins and ends in the tray.
+15. Every speed that's shown is exact, and none is cut off without a sign.
 
-A drag that begins and ends in the tray changes nothing and isn't refused, however short it is, and
-wherever it goes in between. It doesn't count as a press either. Only a drag from its seat to the tray
-takes a sprocket off.
+A drag that begins and ends in the tray isn't refused, and doesn't count as a press, however short it
+is and wherever it goes in between. A drag from its seat to the tray takes a sprocket off.
 
 A move is refused if it would take a pinned sprocket off, carry it to another seat or put another in
 its place.
@@ -144,6 +145,18 @@ The brief and the tickets left these open, or settled them so:
   more. No other model has a repeat.
 - The gate compares a sample of the puzzles with their record, and slow/every_serial.sh the rest.
 
+## Limits
+
+- A refusal's message stays until the work changes, and can't be dismissed.
+- A double click on a hint's button is two presses.
+- Redo repeats a Start over without asking.
+- A damaged save opens as an empty machine.
+- "The last one played" is the last one opened, in any tab.
+- A phone held sideways leaves little room for the board, and an enlarged font can put a pin on a
+  gauge.
+- Opening another machine doesn't keep the focus.
+- Two readings can cancel wholly, to 1/1 = 1.
+
 ## What's proved
 
 The proofs are about the rules, and stop short of the page. So for every rule here, it's only tested
@@ -210,11 +223,14 @@ sprockets, and going once round it changes the speed. In the code, those are `Tr
   random work on 16 machines, and each is compared with a slow model of the six kinds.
   slow/every_hint.sh follows them from empty on every machine, in about ten minutes.
 - All that the page shows and does: gauges, workings, the drawing and the speeds at which it turns,
-  dragging, keys, undo, saving, old saves, two tabs at once, small screens, the chart,
-  where labels and pins go, and links and their notice. Random moves, pins, Undos and Redos are
-  compared with a slow model. The notice and a refusal are marked as alerts, each cell is named by its
-  seat, count and kind, and a pinned sprocket's name says so, but none of that has been tried with a
-  real screen reader. The colors of cells, headings, labels and pins were only looked at.
+  dragging, keys, undo, saving, old saves, two tabs at once, small screens, the chart, where labels,
+  pins and gauges go, what's kept in view, and links and their notice. Random moves, drags, pins,
+  Undos and Redos are compared with slow models. The notice and a refusal are marked as alerts, each
+  cell is named by its seat, count and kind, and a pinned sprocket's name says so, but none of that
+  has been tried with a real screen reader. The usual colors of cells, headings, labels and pins were
+  only looked at.
+- High contrast. test/high_contrast.py reads the pixels that Chromium paints with forced colors, light
+  and dark, so it needs Python 3. No real contrast theme has been tried.
 
 ## The code
 
@@ -222,7 +238,7 @@ sprockets, and going once round it changes the speed. In the code, those are `Tr
 |-|-|
 | rules/ | The machine, its motion, the clues, the deduction, the setter, the chart and the hints, with no page in them. puzzle.stet is the place to start, and the files that end in _proofs have only lemmas |
 | drawing/ | Where things go on the board, and the outlines of sprockets and chains |
-| play, hand, carry, study, keyboard, cursor, work, progress | The state of a game, and what's saved |
+| play, hand, carry, study, keyboard, cursor, sight, work, progress | The state of a game, what's kept in view, and what's saved |
 | The rest | The views, each with its own style sheet. workshop.stet puts them together |
 
 The page uses Stet's look, icons, dialog, tooltips, shortcuts and undo, the drag helper of
