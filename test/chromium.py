@@ -109,7 +109,7 @@ class Tab:
     def pixels(self, boxes):
         self.run("() => Promise.allSettled(document.getAnimations()"
                  ".filter(it => it instanceof CSSTransition).map(it => it.finished))")
-        picture = self.call("Page.captureScreenshot")["data"]
+        picture = self.call("Page.captureScreenshot", optimizeForSpeed=True)["data"]
         return self.run(CUT_PICTURE, picture, boxes)
 
 

@@ -19,7 +19,9 @@ pub helper hand(game: play) {
   pub live drop_target = @dragged.target
   pub live has_lifted = @dragged.has_lifted
 
-  pub fn grab(count: Teeth, origin: Origin, event: PointerEvent) { @dragged.begin(count, origin, event) }
+  pub fn grab(count: Teeth, origin: Origin, event: PointerEvent) {
+    @dragged.begin(count, origin, event)
+  }
 
   pub fn press_seat(pressed: Seat) {
     @tens = none

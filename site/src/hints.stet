@@ -67,7 +67,11 @@ pub view HintCard(game: play, hints: hints, study: study, is_crowded: Bool) {
         if asked.is_explained {
           <Explanation game={game} hint={asked.hint}/>
         } else {
-          <Nudge game={game} hint={asked.hint} in_view={if is_crowded { none } else { study.clue }}/>
+          <Nudge
+            game={game}
+            hint={asked.hint}
+            in_view={if is_crowded { none } else { study.clue }}
+          />
         }
       }
     </div>
@@ -118,8 +122,8 @@ view Nudge(game: play, hint: Hint, in_view: Clue?) {
 
 fn is_last_seat(work: Work) -> Bool { work.bench.count_fitted() == work.bench.stock.size - 1 }
 
-// `in_view` is the equation that can be seen in the workings. If it isn't the hint's, the card shows
-// that itself.
+// `in_view` is the equation that can be seen in the workings. If it isn't the hint's, the card
+// shows that itself.
 view StartFrom(game: play, lead: Str, clue: Clue, in_view: Clue?) {
   if clue == in_view {
     <p>"{lead} Start from the equation in the workings."</p>

@@ -1,6 +1,8 @@
 import random
 import test_tabs { BrowserTab, css, open_tab, wait }
-import ./player { card_cell, expect_pins_in_the_clear, fit, is_inside, open_work, orrery_answer, seat }
+import ./player {
+  card_cell, expect_pins_in_the_clear, fit, is_inside, open_work, orrery_answer, seat,
+}
 import ./rules/fraction { Positive }
 import ./rules/machine { Machine, Seat, Teeth }
 import ./rules/model { Serial }

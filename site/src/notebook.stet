@@ -58,7 +58,9 @@ view SeatNotes(game: play, seat: Seat) {
 view LongSpeeds(game: play, shaft: Shaft) {
   for lever in Lever.all {
     if game.inspection.motion(lever).speed(shaft) is some(rpm) and is_long(rpm) {
-      <p class="speed">"With the lever {lever.name}, your {shaft_name(shaft)} turns at {rpm.text()}."</p>
+      <p class="speed">
+        "With the lever {lever.name}, your {shaft_name(shaft)} turns at {rpm.text()}."
+      </p>
     }
   }
 }

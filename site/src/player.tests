@@ -143,7 +143,8 @@ fn boxes_of(tab: BrowserTab, selector: Str) -> List<BoundingBox> {
 pub fn is_in_sight(tab: BrowserTab, window: BoundingBox, selector: Str) -> Bool {
   boxes = boxes_of(tab, selector)
   frames = boxes_of(tab, ":is(aside, .chart):has({selector})") + [window]
-  covers = boxes_of(tab, ":is(.dock, .hint, .refusal):not(:has({selector})), .chart:has({selector}) th")
+  covers =
+    boxes_of(tab, ":is(.dock, .hint, .refusal):not(:has({selector})), .chart:has({selector}) th")
   not boxes.is_empty() and boxes.all(box => {
     frames.all(frame => is_inside(box, frame)) and not covers.any(cover => cover.overlaps(box))
   })

@@ -51,7 +51,12 @@ pub view Workshop(serial: Serial) {
         <Workings game={@game} study={@studied}/>
         <Notebook game={@game} pointer={@pointer}/>
         if not @game.is_solved {
-          <HintCard game={@game} hints={@hinter} study={@studied} is_crowded={@in_sight.is_crowded}/>
+          <HintCard
+            game={@game}
+            hints={@hinter}
+            study={@studied}
+            is_crowded={@in_sight.is_crowded}
+          />
         }
       </aside>
     </main>

@@ -93,15 +93,18 @@ pub fn Plan.gauge(self, shaft: Shaft) -> Point {
   Point { x: @shafts[shaft].x + gauge_offset, y: @shafts[shaft].y - gauge_offset }
 }
 
-// How far a gauge may spread each way. With no `right`, it goes on past the board to the edge of the
-// panel.
+// How far a gauge may spread each way. With no `right`, it goes on past the board to the edge of
+// the panel.
 pub data GaugeRoom { left: F64, right: F64? }
 
 // It runs from the gauge's own shaft to the first seat of the next one along.
 pub fn Plan.gauge_room(self, shaft: Shaft) -> GaugeRoom {
   Point { x, y } = @shafts[shaft]
   neighbor = @shafts.filter(other => other.y == y and other.x > x).map(it => it.x).min()
-  GaugeRoom { left: x + gauge_clearance, right: neighbor.map(next => next - seat_step - seat_reach) }
+  GaugeRoom {
+    left: x + gauge_clearance,
+    right: neighbor.map(next => next - seat_step - seat_reach),
+  }
 }
 
 // The part of its room that a label keeps to, so as to be beside its seat.
