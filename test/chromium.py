@@ -1,5 +1,5 @@
-"""A tab in Chromium on the built site, for what Stet's page tests can't do: forcing colors, and
-reading the pixels that are painted."""
+"""A tab in Chromium on the built site, for what Stet's page tests can't do: forcing colors,
+reading the pixels that are painted, and telling an element from one that has replaced it."""
 import contextlib
 import functools
 import http.server
@@ -60,8 +60,8 @@ class Tab:
         assert "exceptionDetails" not in reply, reply
         return reply["result"].get("value")
 
-    def open_empty(self, machine, theme):
-        """Starts afresh, with no storage, in a light or a dark contrast theme."""
+    def open_empty(self, machine, theme=None):
+        """Starts afresh, with no storage. A theme is a light or a dark contrast theme."""
         self.session = {}
         if self.context:
             self.call("Target.disposeBrowserContext", **self.context)
@@ -75,7 +75,7 @@ class Tab:
             "Emulation.setDeviceMetricsOverride",
             width=1280, height=900, deviceScaleFactor=2, mobile=False,
         )
-        features = {"forced-colors": "active", "prefers-color-scheme": theme}
+        features = {"forced-colors": "active", "prefers-color-scheme": theme} if theme else {}
         self.call(
             "Emulation.setEmulatedMedia",
             features=[{"name": name, "value": value} for name, value in features.items()],
@@ -105,6 +105,12 @@ class Tab:
         for selector in selectors:
             self.mouse("mousePressed", selector)
             self.mouse("mouseReleased", selector)
+
+    def press(self, *keys):
+        for key in keys:
+            for kind in ["keyDown", "keyUp"]:
+                self.call("Input.dispatchKeyEvent", type=kind, key=key)
+            self.run("() => new Promise(requestAnimationFrame)")
 
     def pixels(self, boxes):
         self.run("() => Promise.allSettled(document.getAnimations()"

@@ -1,5 +1,5 @@
 import test_tabs { BrowserTab, css, open_tab, role, wait }
-import ./player { fit, hubs, seat, start_over, status, yes_start_over }
+import ./player { fit, hubs, press_each, seat, start_over, status, yes_start_over }
 
 with test_tabs
 
@@ -143,4 +143,20 @@ test "what another tab fits while the question is open is cleared too, and Undo 
   expect hubs(second) == "A1 A2 B1 B2 B3 C1 C2"
   first.click("Undo")
   expect hubs(first) == "14 A2 6 B2 B3 C1 C2"
+}
+
+test "only a yes stops the crank, and it leaves the lever and the workings alone" {
+  set_time_limit(120s)
+  tab = open_tab("/")
+  fit(tab, "A1=14")
+  tab.click("B reads 28 with the lever up")
+  press_each(tab, "l c")
+  tab.click("Start over")
+  tab.click("Keep my work")
+  expect tab.is_visible("Stop")
+  start_over(tab)
+  expect tab.is_visible("Crank") and tab.is_visible("Lever down")
+  expect tab.name_of(css(".workings > .equation")) == "A1 over B1 is 7/3"
+  tab.click("Undo")
+  expect hubs(tab) == "14 A2 B1 B2 B3 C1 C2" and tab.is_visible("Crank")
 }

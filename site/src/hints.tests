@@ -1,7 +1,7 @@
 import test_tabs { BrowserTab, css, open_tab, wait }
 import ./player {
   card_cell, cell, count_crosses, counts, fit, hubs, is_inside, laptop_window, loom, open_chart,
-  pin, row_button, seat, sprocket, status, whisk_answer,
+  pin, press_each, row_button, seat, sprocket, status, whisk_answer,
 }
 
 with test_tabs
@@ -318,4 +318,16 @@ test "on a laptop, a hint leaves the equation that it points to in view" {
     card = tab.bounding_box(css(".hint"))
     expect is_inside(equation, cards) and is_inside(card, cards) and not card.overlaps(equation)
   }
+}
+
+test "H never follows a hint, which outlasts all that isn't a move, and following it is saved" {
+  set_time_limit(120s)
+  tab = open_tab("/")
+  press_each(tab, "h h h h l c")
+  tab.click("Chart")
+  tab.click(seat("C1"))
+  expect hubs(tab) == "A1 A2 B1 B2 B3 C1 C2" and tab.is_visible("So A1 has 14 teeth.")
+  tab.click("Fit 14 on A1")
+  tab.reload()
+  expect hubs(tab) == "14 A2 B1 B2 B3 C1 C2"
 }

@@ -92,3 +92,16 @@ test "the row's button crosses off every count, or else clears the crosses and n
   tab.click(seat("B1"))
   expect tab.count(css(".whole-row button")) == 0
 }
+
+test "the card gives a shaft's speeds only if they're over six characters long" {
+  set_time_limit(120s)
+  tab = open_tab("/?machine=orrery-6688")
+  fit(tab, "A2=18 E1=35 E2=32 F2=22")
+  tab.click(seat("E1"))
+  expect tab.has_text(css(".gauge[data-shaft=E]"), "216/35") and tab.count(css(".speed")) == 0
+  tab.click(seat("F2"))
+  expect tab.texts(css(".speed")) == [
+    "With the lever up, your F turns at 3456/385.",
+    "With the lever down, your F turns at 3456/385.",
+  ]
+}

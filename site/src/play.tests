@@ -1,5 +1,5 @@
 import test_tabs { css, open_tab, wait }
-import ./player { fit, hubs, seat, start_over, status, whisk_answer }
+import ./player { carry_to, fit, hubs, press_each, seat, start_over, status, whisk_answer }
 
 with test_tabs
 
@@ -115,4 +115,22 @@ test "a save that can't be read opens an empty machine" {
   tab.reload()
   fit(tab, "B1=6")
   expect as_saved() == "A1 A2 6 B2 B3 C1 C2"
+}
+
+test "a move that changes nothing leaves Undo and Redo as they were" {
+  set_time_limit(120s)
+  tab = open_tab("/")
+  fit(tab, "A1=14 B1=6")
+  tab.click("Undo")
+  tab.click(seat("A1"))
+  press_each(tab, "1 4")
+  tab.click(seat("C1"))
+  press_each(tab, "p backspace 7 escape")
+  carry_to(tab, seat("A1"), seat("C1"))
+  tab.point_at(seat("A1"), 20.0, 20.0)
+  tab.pointer_up()
+  tab.click("Redo")
+  expect hubs(tab) == "14 A2 6 B2 B3 C1 C2"
+  for _ in 0..2 { tab.click("Undo") }
+  expect hubs(tab) == "A1 A2 B1 B2 B3 C1 C2" and tab.is_disabled("Undo")
 }

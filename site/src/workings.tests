@@ -1,5 +1,5 @@
 import test_tabs { BrowserTab, css, open_tab }
-import ./player { fit, hopping_loom, loom, whisk_answer }
+import ./player { fit, hopping_loom, loom, status, whisk_answer }
 
 with test_tabs
 
@@ -94,4 +94,28 @@ test "the equation is put away once the machine is solved" {
   expect tab.count(css(".role")) == 2
   fit(tab, whisk_answer)
   expect fractions(tab) == "" and tab.count(css(".role")) == 0
+}
+
+// README.md solves it this way.
+test "Whisk No. 1 is solved from its readings, by picking just those that each step names" {
+  set_time_limit(120s)
+  tab = open_tab("/")
+  b_up = ("B", "up", "28")
+  b_down = ("B", "down", "20")
+  steps: List<(List<(Str, Str, Str)>, Str, Str)> = [
+    ([b_up], "A1 over B1 is 7/3", "A1=14 B1=6"),
+    ([b_down], "A2 over B1 is 5/3", "A2=10"),
+    ([b_up, ("C", "up", "63/4")], "B3 over C2 is 9/16", "B3=9 C2=16"),
+    ([b_down, ("C", "down", "80/9")], "B2 over C1 is 4/9", "B2=8 C1=18"),
+  ]
+  var picked = List<(Str, Str, Str)>()
+  for (readings, equation, arrangement) in steps {
+    // The last step's readings are put away first.
+    for (shaft, lever, rpm) in picked + readings { pick(tab, shaft, lever, rpm) }
+    picked = readings
+    expect tab.name_of(css(".workings > .equation")) == equation
+    fit(tab, arrangement)
+  }
+
+  expect status(tab) == "Solved! Every reading agrees."
 }
