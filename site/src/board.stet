@@ -14,7 +14,7 @@ const narrow_screen = "(max-width: 620px)"
 // On a screen that's this wide, workshop.css puts the chart beside the board.
 const wide_screen = "(min-width: 1270px)"
 
-pub view Board(game: play, pointer: hand, study: study, shares_stage: Bool) {
+pub view Board(game: play, hand: hand, study: study, shares_stage: Bool) {
   var is_narrow = Window.matches_media(narrow_screen)
   var is_wide = Window.matches_media(wide_screen)
   live plan = Plan(game.riddle, @is_narrow or (@is_wide and shares_stage))
@@ -32,13 +32,13 @@ pub view Board(game: play, pointer: hand, study: study, shares_stage: Bool) {
     for shaft in 0..@plan.shafts.size {
       <Gauge game={game} study={study} plan={@plan} shaft={shaft}/>
       for seat in game.machine.seats_on(shaft) {
-        <SeatButton game={game} pointer={pointer} study={study} plan={@plan} seat={seat}/>
+        <SeatButton game={game} hand={hand} study={study} plan={@plan} seat={seat}/>
       }
     }
   </div>
 }
 
-view SeatButton(game: play, pointer: hand, study: study, plan: Plan, seat: Seat) {
+view SeatButton(game: play, hand: hand, study: study, plan: Plan, seat: Seat) {
   live name = game.machine.seat_name(seat)
   live count = game.bench.fitted[seat]
   live is_pinned = game.bench.pinned[seat]
@@ -47,18 +47,18 @@ view SeatButton(game: play, pointer: hand, study: study, plan: Plan, seat: Seat)
   <button
     class="plain seat metal-{game.machine.place_on_shaft(seat)}"
     class.vacant={@count is none}
-    class.inviting={pointer.held is not none}
-    class.aimed={pointer.drop_target == seat}
+    class.inviting={hand.held is not none}
+    class.aimed={hand.drop_target == seat}
     style.--x={plan.seats[seat].x}
     style.--y={plan.seats[seat].y}
     data-seat={@name}
     aria-label="Seat {@name}, {@contents}{if @is_pinned { ", pinned" } else { "" }}"
-    aria-pressed={pointer.seat == seat}
-    on.click={pointer.press_seat(seat)}
-    on.pointerdown={if @count is some(count) { pointer.grab(count, :seat, event) }}
+    aria-pressed={hand.seat == seat}
+    on.click={hand.press_seat(seat)}
+    on.pointerdown={if @count is some(count) { hand.grab(count, :seat, event) }}
   >
     <span class="hub">
-      if pointer.seat == seat and pointer.tens is some(digit) {
+      if hand.seat == seat and hand.tens is some(digit) {
         "{digit}_"
       } else if @count is some(count) {
         "{count}"

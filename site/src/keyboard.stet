@@ -18,22 +18,22 @@ pub const commands: List<Command<Action>> = [
   Command { id: Action.help, label: "Show this help", keys: "?" },
 ]
 
-pub helper keyboard(game: play, pointer: hand, hinter: hints, on.help) {
+pub helper keyboard(game: play, hand: hand, hints: hints, on.help) {
   var listener = shortcuts.Listener()
 
   pub fn press(event: KeyEvent) {
     if event.key.parse_digits(10) is some(digit) and not (event.ctrl or event.meta or event.alt) {
-      if not event.repeat { pointer.type_digit(digit) }
+      if not event.repeat { hand.type_digit(digit) }
       return
     }
 
     match @listener.press(event, commands) else return {
       :pull_lever => game.pull_lever()
       :crank => game.toggle_crank()
-      :hint => hinter.ask()
-      :take_off => pointer.empty_seat()
-      :pin => if not event.repeat { pointer.toggle_pin() }
-      :let_go => pointer.let_go()
+      :hint => hints.ask()
+      :take_off => hand.empty_seat()
+      :pin => if not event.repeat { hand.toggle_pin() }
+      :let_go => hand.let_go()
       :undo => game.step_back()
       :redo => game.step_forward()
       :help => on.help()

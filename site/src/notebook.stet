@@ -8,9 +8,9 @@ import ./rules/chart { counts_left }
 import ./rules/machine { Lever, Machine, Seat, Shaft, shaft_name }
 import ./rules/notes { Mark, notable_powers }
 
-pub view Notebook(game: play, pointer: hand) {
+pub view Notebook(game: play, hand: hand) {
   <section class="panel notebook" aria-label="Notes">
-    if pointer.seat is some(seat) {
+    if hand.seat is some(seat) {
       <SeatNotes game={game} seat={seat}/>
     } else {
       <h2>"Notes"</h2>

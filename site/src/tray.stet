@@ -9,7 +9,7 @@ import ./rules/primes { factored }
 // On a narrow screen, a stock that's larger than this is split into even rows.
 const longest_narrow_row = 11
 
-pub view Tray(game: play, pointer: hand) {
+pub view Tray(game: play, hand: hand) {
   size = game.bench.stock.size
 
   <div
@@ -20,21 +20,21 @@ pub view Tray(game: play, pointer: hand) {
     style.--per-row={size.ceil_div(size.ceil_div(longest_narrow_row))}
   >
     for count in game.bench.stock {
-      <StockButton game={game} pointer={pointer} count={count}/>
+      <StockButton game={game} hand={hand} count={count}/>
     }
   </div>
 }
 
 // The sprocket that's being dragged, which follows the pointer.
-pub view Carried(pointer: hand) {
-  if pointer.carried is some(count) {
-    <div class="carried" style.left="{pointer.carried_to.x}px" style.top="{pointer.carried_to.y}px">
+pub view Carried(hand: hand) {
+  if hand.carried is some(count) {
+    <div class="carried" style.left="{hand.carried_to.x}px" style.top="{hand.carried_to.y}px">
       <LooseSprocket count={count}/>
     </div>
   }
 }
 
-view StockButton(game: play, pointer: hand, count: Teeth) {
+view StockButton(game: play, hand: hand, count: Teeth) {
   live seat_name = game.bench.seat_of(count).map(seat => game.machine.seat_name(seat))
   live is_pinned = game.bench.seat_of(count) is some(seat) and game.bench.pinned[seat]
   live place = if @seat_name is some(name) { ", on {name}" } else { "" }
@@ -42,14 +42,14 @@ view StockButton(game: play, pointer: hand, count: Teeth) {
   <button
     class="plain stock"
     class.used={@seat_name is not none}
-    class.unlikely={pointer.seat is some(seat) and not game.notes[seat].allow(count)}
+    class.unlikely={hand.seat is some(seat) and not game.notes[seat].allow(count)}
     data-teeth={count}
     aria-label="{count} teeth{@place}{if @is_pinned { ", pinned" } else { "" }}"
-    aria-pressed={pointer.held == count}
-    on.click={pointer.press_sprocket(count)}
-    on.pointerdown={pointer.grab(count, :tray, event)}
+    aria-pressed={hand.held == count}
+    on.click={hand.press_sprocket(count)}
+    on.pointerdown={hand.grab(count, :tray, event)}
     // The browser would take a finger's short drag for a tap as well.
-    on.touchend={if pointer.has_lifted { event.prevent_default() }}
+    on.touchend={if hand.has_lifted { event.prevent_default() }}
   >
     <LooseSprocket count={count}/>
     <small>{factored(count)}</small>

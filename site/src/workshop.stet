@@ -25,13 +25,13 @@ import ./workings { Workings }
 pub view Workshop(serial: Serial) {
   var shows_help = false
   live game = play(serial)
-  live pointer = hand(@game)
-  live studied = study(@game)
-  live hinter = hints(@game, @studied)
-  live in_sight = sight(@studied, @hinter)
-  live keys = keyboard(@game, @pointer, @hinter, on.help: @shows_help = true)
+  live hand = hand.hand(@game)
+  live study = study.study(@game)
+  live hints = hints.hints(@game, @study)
+  live sight = sight.sight(@study, @hints)
+  live keyboard = keyboard.keyboard(@game, @hand, @hints, on.help: @shows_help = true)
 
-  <div class="page" on.keydown={@keys.press(event)}>
+  <div class="page" on.keydown={@keyboard.press(event)}>
     <title>"{serial.title()} · Teeth on Every Sprocket"</title>
     <header>
       <h1>"Teeth on Every Sprocket"</h1>
@@ -46,29 +46,24 @@ pub view Workshop(serial: Serial) {
       </button>
     </header>
     <main class="workshop" on.keyup={if event.key == "Tab" { bring_into_view(":focus") }}>
-      <Stage serial={serial} game={@game} pointer={@pointer} study={@studied}/>
+      <Stage serial={serial} game={@game} hand={@hand} study={@study}/>
       <aside>
-        <Workings game={@game} study={@studied}/>
-        <Notebook game={@game} pointer={@pointer}/>
+        <Workings game={@game} study={@study}/>
+        <Notebook game={@game} hand={@hand}/>
         if not @game.is_solved {
-          <HintCard
-            game={@game}
-            hints={@hinter}
-            study={@studied}
-            is_crowded={@in_sight.is_crowded}
-          />
+          <HintCard game={@game} hints={@hints} study={@study} is_crowded={@sight.is_crowded}/>
         }
       </aside>
     </main>
     if @shows_help { <Help on.close={@shows_help = false}/> }
     <dialog.ConfirmDialog/>
     <Refusal game={@game}/>
-    <Carried pointer={@pointer}/>
+    <Carried hand={@hand}/>
     <tooltips.Tooltips/>
   </div>
 }
 
-view Stage(serial: Serial, game: play, pointer: hand, study: study) {
+view Stage(serial: Serial, game: play, hand: hand, study: study) {
   var shows_chart = false
 
   <section class="stage dark" aria-label="The machine">
@@ -83,7 +78,7 @@ view Stage(serial: Serial, game: play, pointer: hand, study: study) {
       <Status game={game} serial={serial}/>
       if @shows_chart { <Chart game={game}/> }
       <div class="board-space">
-        <Board game={game} pointer={pointer} study={study} shares_stage={@shows_chart}/>
+        <Board game={game} hand={hand} study={study} shares_stage={@shows_chart}/>
       </div>
     </div>
     <div class="dock">
@@ -91,7 +86,7 @@ view Stage(serial: Serial, game: play, pointer: hand, study: study) {
       if study.clue is some(clue) {
         <div class="reminder"><Equation game={game} clue={clue}/></div>
       }
-      <Tray game={game} pointer={pointer}/>
+      <Tray game={game} hand={hand}/>
     </div>
   </section>
 }
