@@ -25,7 +25,6 @@
   font-weight: 700;
   line-height: 1;
   cursor: pointer;
-  scroll-margin-bottom: var(--dock-room, 0);
 }
 
 .hub {

@@ -58,7 +58,7 @@ small { grid-column: 1 / -1; color: inherit; font-size: max(9px, 0.7em) }
 .free.current i { color: var(--lever) }
 .free.stuck { color: var(--bad) }
 
-button.line { cursor: pointer; scroll-margin-bottom: var(--dock-room, 0) }
+button.line { cursor: pointer }
 button.line:hover { box-shadow: 0 0 0 2px #7fc8ff88 }
 button.line[aria-pressed="true"] { box-shadow: 0 0 0 3px var(--studied) }
 

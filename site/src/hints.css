@@ -6,5 +6,5 @@
 /* The cards can be taller than their column. While it's in use this one keeps to the bottom, so
    that showing it doesn't scroll the workings away. */
 @media (min-width: 981px) and (min-height: 37.5rem) {
-  .in-use { position: sticky; bottom: 0; box-shadow: 0 -4px 12px #0002 }
+  .may-float { position: sticky; bottom: 0; box-shadow: 0 -4px 12px #0002 }
 }

@@ -7,17 +7,17 @@ import ./rules/chart { one_of }
 import ./rules/clue { Clue }
 import ./rules/hint { Hint, Line, find_hint }
 import ./rules/machine { Machine }
+import ./sight { sight }
 import ./study { study }
 import ./work { Work }
 import ./workings { origin }
 
 pub data Asked { work: Work, hint: Hint, is_explained: Bool = false }
 
-pub helper hints(game: play, study: study) {
+// `on.show` is given the hint each time that it's asked for, even if it was showing already, and
+// none when it goes.
+pub helper hints(game: play, study: study, on.show: Asked?) {
   var asked: Asked? = none
-
-  // How many times a hint has been asked for, even one that was already showing.
-  pub var asks = 0
 
   // A hint is about one chart, so it goes as soon as a sprocket, a note or a cross changes. Pins
   // aren't in the chart.
@@ -33,31 +33,38 @@ pub helper hints(game: play, study: study) {
     run while @shown is none
 
     @asked = none
+    on.show(none)
   }
 
   pub fn ask() {
-    @asks += 1
     if @shown is some(shown) {
       @asked = Asked { ..shown, is_explained: true }
-      return
+    } else if find_hint(game.puzzle, game.bench, game.notes) is some(hint) {
+      @asked = Asked { work: game.work, hint }
+      if hint.line() is some(line) { study.show(line.clue) }
     }
 
-    hint = find_hint(game.puzzle, game.bench, game.notes) else return
-    @asked = Asked { work: game.work, hint }
-    if hint.line() is some(line) { study.show(line.clue) }
+    on.show(@shown)
   }
 
   pub fn follow() { game.follow(@shown?.hint else return) }
 }
 
-pub view HintCard(game: play, hints: hints, study: study, is_crowded: Bool) {
+pub view HintCard(game: play, hints: hints, study: study, sight: sight) {
   // The focus alone won't do, since the card would then move between a press and its release.
   var was_just_pressed = false
+
+  // Without room for both, the card stops floating, so that it can't cover the workings.
+  live may_float = (hints.shown is not none or @was_just_pressed) and sight.has_room_for_both
+
+  // Nor can it point to the workings then, or when they have another equation.
+  live can_point_to_workings =
+    sight.has_room_for_both and study.clue == hints.shown?.hint.line()?.clue
 
   <section
     id="hint"
     class="panel hint"
-    class.in-use={(hints.shown is not none or @was_just_pressed) and not is_crowded}
+    class.may-float={@may_float}
     aria-label="Hint"
     on.click={@was_just_pressed = true}
     on.focusout={@was_just_pressed = false}
@@ -67,11 +74,7 @@ pub view HintCard(game: play, hints: hints, study: study, is_crowded: Bool) {
         if asked.is_explained {
           <Explanation game={game} hint={asked.hint}/>
         } else {
-          <Nudge
-            game={game}
-            hint={asked.hint}
-            in_view={if is_crowded { none } else { study.clue }}
-          />
+          <Nudge game={game} hint={asked.hint} can_point_to_workings={@can_point_to_workings}/>
         }
       }
     </div>
@@ -98,7 +101,7 @@ fn button_label(machine: Machine, bench: Bench, shown: Asked?) -> Text {
   }
 }
 
-view Nudge(game: play, hint: Hint, in_view: Clue?) {
+view Nudge(game: play, hint: Hint, can_point_to_workings: Bool) {
   match hint {
     :misfit(_, _) => <p>"A sprocket that you’ve fitted is on the wrong seat."</p>
     :wrong_cross(_, _) | :wrong_mark(_, _) => <p>"One of your notes is wrong."</p>
@@ -108,24 +111,27 @@ view Nudge(game: play, hint: Hint, in_view: Clue?) {
         :only_count if is_last_seat(game.work) => <p>"{lead} Look at what’s left in the stock."</p>
         :only_count => <p>"{lead} Look along its row of the chart."</p>
         :only_seat => <p>"The {count} can be placed now. Look down its column of the chart."</p>
-        :equation(line) => <StartFrom game={game} lead={lead} clue={line.clue} in_view={in_view}/>
+        :equation(line) => <StartFrom
+          game={game}
+          lead={lead}
+          clue={line.clue}
+          can_point_to_workings={can_point_to_workings}
+        />
       }
     }
     :cross_off(_, line) => <StartFrom
       game={game}
       lead="Some counts can be crossed off now."
       clue={line.clue}
-      in_view={in_view}
+      can_point_to_workings={can_point_to_workings}
     />
   }
 }
 
 fn is_last_seat(work: Work) -> Bool { work.bench.count_fitted() == work.bench.stock.size - 1 }
 
-// `in_view` is the equation that can be seen in the workings. If it isn't the hint's, the card
-// shows that itself.
-view StartFrom(game: play, lead: Str, clue: Clue, in_view: Clue?) {
-  if clue == in_view {
+view StartFrom(game: play, lead: Str, clue: Clue, can_point_to_workings: Bool) {
+  if can_point_to_workings {
     <p>"{lead} Start from the equation in the workings."</p>
   } else {
     <p>"{lead} Start from this equation."</p>

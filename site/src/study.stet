@@ -3,11 +3,9 @@ import ./play { play }
 import ./rules/clue { Clue, compare }
 import ./rules/riddle { Reading, crank_reading }
 
-pub helper study(game: play) {
+// `on.pick` is given the equation that each press of a reading or a circuit leaves.
+pub helper study(game: play, on.pick: Clue?) {
   pub var clue: Clue? = none
-
-  // How many times the player has pressed a reading or a circuit.
-  pub var picks = 0
 
   // The readings behind the equation. One that's alone is compared with the crank.
   pub live picked: List<Reading> = match @clue?.source {
@@ -24,7 +22,6 @@ pub helper study(game: play) {
 
   // A third reading starts afresh.
   pub fn press_reading(pressed: Reading) {
-    @picks += 1
     others = @picked.filter(reading => reading != pressed)
     chosen = if @picked.has(pressed) {
       others
@@ -39,12 +36,14 @@ pub helper study(game: play) {
       [first, second] => compare(game.riddle, first, second)
       else => none
     }
+
+    on.pick(@clue)
   }
 
   pub fn show(clue: Clue) { @clue = clue }
 
   pub fn press_clue(pressed: Clue) {
-    @picks += 1
     @clue = if @clue == pressed { none } else { pressed }
+    on.pick(@clue)
   }
 }

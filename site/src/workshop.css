@@ -74,10 +74,11 @@ aside { position: sticky; top: 4.25rem; display: grid; gap: 0.75rem; max-height:
   .dock { position: sticky; bottom: 0; z-index: 2 }
   .reminder { display: block }
   .floor { --chart-height: max(12rem, 100dvh - 22rem) }
-
-  /* The browser keeps this much clear under whatever takes the focus, so the dock can't hide it. */
-  .stage { --dock-room: 15rem }
   aside { position: static; max-height: none }
+
+  /* The dock floats over the board here, so the browser is to leave room for the tallest dock under
+     a seat or a reading that takes the focus. sight.stet uncovers all else that Tab reaches. */
+  .board-space :global(button) { scroll-margin-bottom: 15rem }
 }
 
 @media (max-width: 620px) {

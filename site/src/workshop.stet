@@ -16,7 +16,7 @@ import ./pins { Refusal }
 import ./play { play }
 import ./rules/model { Serial }
 import ./shelf { Shelf }
-import ./sight { bring_into_view, sight }
+import ./sight { uncover_focus_after_tab }
 import ./status { Status }
 import ./study { study }
 import ./tray { Carried, Tray }
@@ -26,9 +26,9 @@ pub view Workshop(serial: Serial) {
   var shows_help = false
   live game = play(serial)
   live hand = hand.hand(@game)
-  live study = study.study(@game)
-  live hints = hints.hints(@game, @study)
-  live sight = sight.sight(@study, @hints)
+  live sight = sight.sight()
+  live study = study.study(@game, on.pick: @sight.show_pick(value))
+  live hints = hints.hints(@game, @study, on.show: @sight.show_hint(value))
   live keyboard = keyboard.keyboard(@game, @hand, @hints, on.help: @shows_help = true)
 
   <div class="page" on.keydown={@keyboard.press(event)}>
@@ -45,13 +45,13 @@ pub view Workshop(serial: Serial) {
         <Icon name={icons.circle_question_mark}/>
       </button>
     </header>
-    <main class="workshop" on.keyup={if event.key == "Tab" { bring_into_view(":focus") }}>
+    <main class="workshop" on.keyup={uncover_focus_after_tab(event)}>
       <Stage serial={serial} game={@game} hand={@hand} study={@study}/>
       <aside>
         <Workings game={@game} study={@study}/>
         <Notebook game={@game} hand={@hand}/>
         if not @game.is_solved {
-          <HintCard game={@game} hints={@hints} study={@study} is_crowded={@sight.is_crowded}/>
+          <HintCard game={@game} hints={@hints} study={@study} sight={@sight}/>
         }
       </aside>
     </main>
