@@ -32,10 +32,19 @@ pub view ChartSwitch(edit is_shown: Bool) {
 
 pub view HistoryButtons(game: play) {
   <div class="history">
-    <IconButton id="undo" label="Undo" disabled={not game.can_undo} on.click={game.step_back()}>
+    <IconButton
+      id="undo"
+      label="Undo"
+      disabled={not game.journal.can_undo}
+      on.click={game.journal.step_back()}
+    >
       <Icon name={icons.undo_2}/>
     </IconButton>
-    <IconButton label="Redo" disabled={not game.can_redo} on.click={game.step_forward()}>
+    <IconButton
+      label="Redo"
+      disabled={not game.journal.can_redo}
+      on.click={game.journal.step_forward()}
+    >
       <Icon name={icons.redo_2}/>
     </IconButton>
     <IconButton

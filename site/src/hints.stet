@@ -40,7 +40,7 @@ pub helper hints(game: play, study: study, on.show: Asked?) {
     if @shown is some(shown) {
       @asked = Asked { ..shown, is_explained: true }
     } else if find_hint(game.puzzle, game.bench, game.notes) is some(hint) {
-      @asked = Asked { work: game.work, hint }
+      @asked = Asked { work: game.journal.work, hint }
       if hint.line() is some(line) { study.show(line.clue) }
     }
 
@@ -108,7 +108,9 @@ view Nudge(game: play, hint: Hint, can_point_to_workings: Bool) {
     :fit(seat, count, reason) => {
       lead = "{game.machine.seat_name(seat)} can be worked out now."
       match reason {
-        :only_count if is_last_seat(game.work) => <p>"{lead} Look at what’s left in the stock."</p>
+        :only_count if is_last_seat(game.journal.work) => <p>
+          "{lead} Look at what’s left in the stock."
+        </p>
         :only_count => <p>"{lead} Look along its row of the chart."</p>
         :only_seat => <p>"The {count} can be placed now. Look down its column of the chart."</p>
         :equation(line) => <StartFrom
@@ -153,7 +155,9 @@ view Explanation(game: play, hint: Hint) {
     :fit(seat, count, reason) => {
       name = game.machine.seat_name(seat)
       match reason {
-        :only_count if is_last_seat(game.work) => <p>"There’s one seat left, and one sprocket."</p>
+        :only_count if is_last_seat(game.journal.work) => <p>
+          "There’s one seat left, and one sprocket."
+        </p>
         :only_count => <p>"The {count} is the only count left for {name}."</p>
         :only_seat => <p>"{name} is the only seat left for the {count}."</p>
         :equation(line) => <Reasoning game={game} line={line}/>

@@ -34,8 +34,8 @@ pub helper keyboard(game: play, hand: hand, hints: hints, on.help) {
       :take_off => hand.empty_seat()
       :pin => if not event.repeat { hand.toggle_pin() }
       :let_go => hand.let_go()
-      :undo => game.step_back()
-      :redo => game.step_forward()
+      :undo => game.journal.step_back()
+      :redo => game.journal.step_forward()
       :help => on.help()
     }
   }

@@ -1,7 +1,6 @@
 // The state of one puzzle while it's being played.
-import storage
-import extra/undo
 import widgets/dialog
+import ./journal
 import ./progress
 import ./rules/bench { Pinned }
 import ./rules/hint { Hint }
@@ -10,29 +9,25 @@ import ./rules/machine { Lever, Seat, Shaft, Teeth }
 import ./rules/model { Serial }
 import ./rules/notes { Mark }
 import ./rules/setter { set_puzzle }
-import ./work { SavedWork, Work }
+import ./work { Work }
 
 const longest_frame_ms = 250.0
+
+// Refusals in a row are numbered, so that each is announced even if its pin is the same.
+pub data Refusal { pin: Pinned, number: Int }
 
 pub helper play(serial: Serial) {
   pub live puzzle = set_puzzle(serial)
   pub live riddle = @puzzle.riddle
   pub live machine = @riddle.machine
 
-  live saved =
-    storage.slot("teeth/{serial.slug()}", SavedWork {}, on.outside_change: follow_other_tab())
+  pub live journal = journal.journal(serial, @riddle.stock)
+  pub live bench = @journal.work.bench
+  pub live notes = @journal.work.notes
+  pub live is_untouched = @journal.work == Work(@riddle.stock)
 
-  pub var work = Work.from_saved(@saved.value, @riddle.stock)
-  var history = undo.History<Work>.new()
-  pub live bench = @work.bench
-  pub live notes = @work.notes
-  pub live can_undo = @history.can_undo()
-  pub live can_redo = @history.can_redo()
-  pub live is_untouched = @work == Work(@riddle.stock)
-
-  // The pin that stopped the last move, and how many moves have been stopped.
-  pub var refusal: Pinned? = none
-  pub var refusals = 0
+  // Why the last move was refused, until the work changes.
+  pub var refusal: Refusal? = none
 
   var is_asking = false
   pub var lever = Lever.up
@@ -50,7 +45,7 @@ pub helper play(serial: Serial) {
   }
 
   task forget_refusal {
-    restart on @work
+    restart on @journal.work
 
     @refusal = none
   }
@@ -80,38 +75,25 @@ pub helper play(serial: Serial) {
 
   pub fn remove(seat: Seat) { try_move(it => it.bench.remove(seat)) }
 
-  // A change that fails leaves the work and its history as they were.
-  fn try_move(move: fn(edit Work) fails Pinned) {
-    @history.change(edit @work, move) catch pin {
-      @refusal = pin
-      @refusals += 1
-      return
-    }
+  pub fn toggle_pin(seat: Seat) { try_move(it => it.bench.toggle_pin(seat)) }
 
-    save()
-  }
-
-  pub fn toggle_pin(seat: Seat) {
-    @history.change(edit @work, it => it.bench.toggle_pin(seat))
-    save()
-  }
-
-  pub fn toggle_mark(seat: Seat, mark: Mark) {
-    @history.change(edit @work, it => it.notes[seat].toggle(mark))
-    save()
-  }
+  pub fn toggle_mark(seat: Seat, mark: Mark) { try_move(it => it.notes[seat].toggle(mark)) }
 
   pub fn toggle_cross(seat: Seat, count: Teeth) {
-    @history.change(edit @work, it => it.notes[seat].toggle_cross(count))
-    save()
+    try_move(it => it.notes[seat].toggle_cross(count))
   }
 
   pub fn toggle_all_crosses(seat: Seat) {
-    @history.change(edit @work, it => it.notes[seat].toggle_all_crosses(it.bench.stock))
-    save()
+    try_move(it => it.notes[seat].toggle_all_crosses(it.bench.stock))
   }
 
   pub fn follow(hint: Hint) { try_move(it => it.follow(hint)) }
+
+  fn try_move(move: fn(edit Work) fails Pinned) {
+    @journal.change(move) catch pin {
+      @refusal = Refusal { pin, number: (@refusal?.number else 0) + 1 }
+    }
+  }
 
   pub fn ask_to_start_over() { @is_asking = true }
 
@@ -133,9 +115,8 @@ pub helper play(serial: Serial) {
       return
     }
 
-    @history.change(edit @work, it => it.clear())
+    try_move(it => it.clear())
     @is_cranking = false
-    save()
 
     // Start over is disabled now, so it can't take the focus back.
     Window.focus("undo")
@@ -147,22 +128,6 @@ pub helper play(serial: Serial) {
 
     await Window.wait_for(["pagehide"])
     @is_asking = false
-  }
-
-  pub fn step_back() {
-    if @history.undo(edit @work) { save() }
-  }
-
-  pub fn step_forward() {
-    if @history.redo(edit @work) { save() }
-  }
-
-  fn save() { @saved.set(@work.to_saved()) }
-
-  // The history goes too, or Undo here would erase what was done there.
-  fn follow_other_tab() {
-    @work = Work.from_saved(@saved.value, @riddle.stock)
-    @history.clear()
   }
 
   pub fn pull_lever() { @lever = @lever.other() }

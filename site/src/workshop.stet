@@ -12,7 +12,7 @@ import ./hints { HintCard, hints }
 import ./keyboard { keyboard }
 import ./notebook { Notebook }
 import ./notice { LinkNotice }
-import ./pins { Refusal }
+import ./pins { RefusalMessage }
 import ./play { play }
 import ./rules/model { Serial }
 import ./shelf { Shelf }
@@ -57,7 +57,7 @@ pub view Workshop(serial: Serial) {
     </main>
     if @shows_help { <Help on.close={@shows_help = false}/> }
     <dialog.ConfirmDialog/>
-    <Refusal game={@game}/>
+    <RefusalMessage game={@game}/>
     <Carried hand={@hand}/>
     <tooltips.Tooltips/>
   </div>
