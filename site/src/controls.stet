@@ -1,22 +1,25 @@
 // The controls above the board.
 import icons { Icon }
 import ./gauge { arrow }
+import ./motor { motor }
 import ./play { play }
+import ./rules/model { Serial }
+import ./start_over
 
-pub view LeverSwitch(game: play) {
-  <button class="lever" class.down={game.lever == :down} on.click={game.pull_lever()}>
+pub view LeverSwitch(motor: motor) {
+  <button class="lever" class.down={motor.lever == :down} on.click={motor.pull_lever()}>
     <svg viewBox="0 0 34 34" aria-hidden="true">
       <g class="arm"><path d="M5 17H24"/><circle cx="26" cy="17" r="4.5"/></g>
       <path class="mount" d="M2 8a9 9 0 0 1 0 18z"/>
     </svg>
-    <span>"Lever {game.lever.name}"</span>
-    <i aria-hidden="true">{arrow(game.lever)}</i>
+    <span>"Lever {motor.lever.name}"</span>
+    <i aria-hidden="true">{arrow(motor.lever)}</i>
   </button>
 }
 
-pub view CrankSwitch(game: play) {
-  <button class="crank" on.click={game.toggle_crank()}>
-    if game.is_cranking {
+pub view CrankSwitch(motor: motor) {
+  <button class="crank" on.click={motor.toggle_crank()}>
+    if motor.is_cranking {
       <Icon name={icons.pause}/> "Stop"
     } else {
       <Icon name={icons.play}/> "Crank"
@@ -30,7 +33,14 @@ pub view ChartSwitch(edit is_shown: Bool) {
   </button>
 }
 
-pub view HistoryButtons(game: play) {
+pub view HistoryButtons(game: play, serial: Serial) {
+  // After a yes, Start over is disabled, so it can't take the focus back.
+  live question = start_over.question(
+    game,
+    serial,
+    on.answer: Window.focus(if value { "undo" } else { "start-over" }),
+  )
+
   <div class="history">
     <IconButton
       id="undo"
@@ -51,7 +61,7 @@ pub view HistoryButtons(game: play) {
       id="start-over"
       label="Start over"
       disabled={game.is_untouched}
-      on.click={game.ask_to_start_over()}
+      on.click={@question.ask()}
     >
       <Icon name={icons.eraser}/>
     </IconButton>

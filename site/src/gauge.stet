@@ -47,7 +47,7 @@ pub view Gauge(game: play, study: study, plan: Plan, shaft: Shaft) {
 }
 
 view CrankRow(game: play) {
-  live is_stuck = game.inspection.motion(game.lever).is_stuck(crank)
+  live is_stuck = game.inspection.motion(game.motor.lever).is_stuck(crank)
 
   <div class="line given" class.stuck={@is_stuck}>
     <span class="rpm">"{crank_rpm}"</span>
@@ -65,7 +65,7 @@ view ReadingRow(game: play, study: study, reading: Reading) {
     class.agrees={@finding == :agrees}
     class.differs={@finding is :differs(_)}
     class.stuck={@finding == :stuck}
-    class.current={reading.lever == game.lever}
+    class.current={reading.lever == game.motor.lever}
     aria-pressed={study.picked.has(reading)}
     on.click={study.press_reading(reading)}
     aria-label="{shaft_name(reading.shaft)} reads {reading.rpm.text()} with the lever {reading.lever.name}{remark(@finding)}"
@@ -104,7 +104,7 @@ view FreeRow(game: play, shaft: Shaft, lever: Lever) {
   <div
     class="line free"
     class.stuck={@motion.is_stuck(shaft)}
-    class.current={lever == game.lever}
+    class.current={lever == game.motor.lever}
     role="group"
     aria-label="{shaft_name(shaft)} has no reading with the lever {lever.name}{@long_speed}"
   >

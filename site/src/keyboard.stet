@@ -28,8 +28,8 @@ pub helper keyboard(game: play, hand: hand, hints: hints, on.help) {
     }
 
     match @listener.press(event, commands) else return {
-      :pull_lever => game.pull_lever()
-      :crank => game.toggle_crank()
+      :pull_lever => game.motor.pull_lever()
+      :crank => game.motor.toggle_crank()
       :hint => hints.ask()
       :take_off => hand.empty_seat()
       :pin => if not event.repeat { hand.toggle_pin() }

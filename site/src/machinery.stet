@@ -13,7 +13,9 @@ pub view Machinery(game: play, plan: Plan) {
 
   <svg
     class="machinery"
-    class.straining={game.is_cranking and game.inspection.motion(game.lever).is_stuck(crank)}
+    class.straining={
+      game.motor.is_cranking and game.inspection.motion(game.motor.lever).is_stuck(crank)
+    }
     viewBox="0 0 {plan.width} {plan.height}"
     aria-hidden="true"
   >
@@ -22,7 +24,7 @@ pub view Machinery(game: play, plan: Plan) {
       if chain.hops() {
         <path
           class="other-way"
-          d={chain_loop(chain, game.lever.other(), plan, game.bench.fitted).path()}
+          d={chain_loop(chain, game.motor.lever.other(), plan, game.bench.fitted).path()}
         />
       }
     }
@@ -43,7 +45,7 @@ fn chain_loop(chain: Chain, lever: Lever, plan: Plan, fitted: [Teeth?]) -> Loop 
 
 view CrankHandle(game: play, plan: Plan) {
   <g class="handle" transform="translate({plan.axle(game.machine, crank).0.text()})">
-    <g transform={rotation(0.6 + game.turns_made(crank))}>
+    <g transform={rotation(0.6 + game.motor.turns_made(crank))}>
       <path d="M0 0H36"/>
       <circle class="boss" r="8"/>
       <circle class="grip" cx="36" r="10"/>
@@ -65,7 +67,7 @@ view Axle(game: play, plan: Plan, shaft: Shaft) {
 
 view Sprocket(game: play, plan: Plan, seat: Seat, count: Teeth) {
   live outline = sprocket_outline(count, plan.radius_per_tooth)
-  live rest_angle = mesh_angle(game.machine.chains, game.lever, plan, game.bench.fitted, seat)
+  live rest_angle = mesh_angle(game.machine.chains, game.motor.lever, plan, game.bench.fitted, seat)
 
   <g
     class="sprocket metal-{game.machine.place_on_shaft(seat)}"
@@ -74,7 +76,7 @@ view Sprocket(game: play, plan: Plan, seat: Seat, count: Teeth) {
   >
     <path
       d={@outline}
-      transform={rotation(@rest_angle / tau + game.turns_made(game.machine.seats[seat]))}
+      transform={rotation(@rest_angle / tau + game.motor.turns_made(game.machine.seats[seat]))}
     />
   </g>
 }
@@ -94,16 +96,16 @@ fn mesh_angle(chains: [Chain], lever: Lever, plan: Plan, fitted: [Teeth?], seat:
 
 // The links are dashes along one path: inner plates all the way, then outer plates, then pins.
 view RollerChain(game: play, plan: Plan, chain: Chain) {
-  live path = chain_loop(chain, game.lever, plan, game.bench.fitted).path()
+  live path = chain_loop(chain, game.motor.lever, plan, game.bench.fitted).path()
   live pitch = tau * plan.radius_per_tooth
-  live seats = [chain.from.seat(game.lever), chain.to.seat(game.lever)]
+  live seats = [chain.from.seat(game.motor.lever), chain.to.seat(game.motor.lever)]
   live ends = @seats.map(seat => plan.seats[seat])
-  live taut = drive(chain, game.lever, game.bench.fitted)
-  live links_passed = F64(@taut?.from_teeth else 0) * game.turns_made(chain.from.shaft)
+  live taut = drive(chain, game.motor.lever, game.bench.fitted)
+  live links_passed = F64(@taut?.from_teeth else 0) * game.motor.turns_made(chain.from.shaft)
 
   <g
     class="chain"
-    class.jammed={game.inspection.is_jammed(chain, game.lever)}
+    class.jammed={game.inspection.is_jammed(chain, game.motor.lever)}
     class.slack={@taut is none}
     stroke-dashoffset={(-(@links_passed % 2.0) * @pitch).to_fixed(2)}
     data-seats={@seats.map(seat => game.machine.seat_name(seat)).join("-")}

@@ -10,7 +10,7 @@ pub view Status(game: play, serial: Serial) {
   live agreeing = game.inspection.count_agreeing(game.riddle)
 
   // A jam that's on the board now comes before one that the lever would bring.
-  live jam = game.inspection.jams.min_by(jam => jam.lever != game.lever)
+  live jam = game.inspection.jams.min_by(jam => jam.lever != game.motor.lever)
 
   <div class="report">
     <p class="standing" class.good={game.is_solved} class.bad={@jam is not none} role="status">

@@ -69,10 +69,10 @@ view Stage(serial: Serial, game: play, hand: hand, study: study) {
   <section class="stage dark" aria-label="The machine">
     <LinkNotice opened={serial}/>
     <div class="toolbar">
-      <LeverSwitch game={game}/>
-      <CrankSwitch game={game}/>
+      <LeverSwitch motor={game.motor}/>
+      <CrankSwitch motor={game.motor}/>
       <ChartSwitch is_shown={edit @shows_chart}/>
-      <HistoryButtons game={game}/>
+      <HistoryButtons game={game} serial={serial}/>
     </div>
     <div class="floor" class.charted={@shows_chart}>
       <Status game={game} serial={serial}/>
