@@ -8,8 +8,9 @@ import ./controls { ChartSwitch, CrankSwitch, HistoryButtons, LeverSwitch }
 import ./equation { Equation }
 import ./hand { hand }
 import ./help { Help }
-import ./hints { HintCard, hints }
-import ./keyboard { keyboard }
+import ./hint_card { HintCard }
+import ./hints
+import ./keyboard
 import ./notebook { Notebook }
 import ./notice { LinkNotice }
 import ./pins { RefusalMessage }
