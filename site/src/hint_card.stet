@@ -6,11 +6,10 @@ import ./play { play }
 import ./rules/bench { Bench }
 import ./rules/chart { one_of }
 import ./rules/clue { Clue }
-import ./rules/hint { Hint, Line }
+import ./rules/hint { Hint, Narrowing }
 import ./rules/machine { Machine }
 import ./sight { sight }
 import ./study { study }
-import ./work { Work }
 import ./workings { origin }
 
 pub view HintCard(game: play, hints: hints, study: study, sight: sight) {
@@ -22,7 +21,7 @@ pub view HintCard(game: play, hints: hints, study: study, sight: sight) {
 
   // Nor can it point to the workings then, or when they have another equation.
   live can_point_to_workings =
-    sight.has_room_for_both and study.clue == hints.shown?.hint.line()?.clue
+    sight.has_room_for_both and study.clue == hints.shown?.hint.narrowing()?.clue
 
   <section
     id="hint"
@@ -71,29 +70,25 @@ view Nudge(game: play, hint: Hint, can_point_to_workings: Bool) {
     :fit(seat, count, reason) => {
       lead = "{game.machine.seat_name(seat)} can be worked out now."
       match reason {
-        :only_count if is_last_seat(game.journal.work) => <p>
-          "{lead} Look at what’s left in the stock."
-        </p>
+        :last_seat => <p>"{lead} Look at what’s left in the stock."</p>
         :only_count => <p>"{lead} Look along its row of the chart."</p>
         :only_seat => <p>"The {count} can be placed now. Look down its column of the chart."</p>
-        :equation(line) => <StartFrom
+        :equation(narrowing) => <StartFrom
           game={game}
           lead={lead}
-          clue={line.clue}
+          clue={narrowing.clue}
           can_point_to_workings={can_point_to_workings}
         />
       }
     }
-    :cross_off(_, line) => <StartFrom
+    :cross_off(_, narrowing) => <StartFrom
       game={game}
       lead="Some counts can be crossed off now."
-      clue={line.clue}
+      clue={narrowing.clue}
       can_point_to_workings={can_point_to_workings}
     />
   }
 }
-
-fn is_last_seat(work: Work) -> Bool { work.bench.count_fitted() == work.bench.stock.size - 1 }
 
 view StartFrom(game: play, lead: Str, clue: Clue, can_point_to_workings: Bool) {
   if can_point_to_workings {
@@ -118,17 +113,15 @@ view Explanation(game: play, hint: Hint) {
     :fit(seat, count, reason) => {
       name = game.machine.seat_name(seat)
       match reason {
-        :only_count if is_last_seat(game.journal.work) => <p>
-          "There’s one seat left, and one sprocket."
-        </p>
+        :last_seat => <p>"There’s one seat left, and one sprocket."</p>
         :only_count => <p>"The {count} is the only count left for {name}."</p>
         :only_seat => <p>"{name} is the only seat left for the {count}."</p>
-        :equation(line) => <Reasoning game={game} line={line}/>
+        :equation(narrowing) => <Reasoning game={game} narrowing={narrowing}/>
       }
       <Conclusion>"So {name} has {count} teeth."</Conclusion>
     }
-    :cross_off(cells, line) => {
-      <Reasoning game={game} line={line}/>
+    :cross_off(cells, narrowing) => {
+      <Reasoning game={game} narrowing={narrowing}/>
       <Conclusion>"That rules out {cells.size.with_noun("open cell", "open cells")}."</Conclusion>
     }
   }
@@ -136,21 +129,21 @@ view Explanation(game: play, hint: Hint) {
 
 view Conclusion(children: view()) { <p><strong>children()</strong></p> }
 
-view Reasoning(game: play, line: Line) {
-  rest = line.clue.remainder(game.bench.fitted)
+view Reasoning(game: play, narrowing: Narrowing) {
+  rest = narrowing.clue.remainder(game.bench.fitted)
 
   <div class="reasoning">
     <p class="muted">
-      {origin(line.clue.source)}
-      if rest.gearing != line.clue.gearing { " With your sprockets, that leaves:" }
+      {origin(narrowing.clue.source)}
+      if rest.gearing != narrowing.clue.gearing { " With your sprockets, that leaves:" }
     </p>
     <Equation game={game} clue={rest}/>
-    <p class="leaves">"From the chart, {describe_leaves(game.machine, line)}."</p>
+    <p class="leaves">"From the chart, {describe_leaves(game.machine, narrowing)}."</p>
   </div>
 }
 
-fn describe_leaves(machine: Machine, line: Line) -> Text {
-  parts = line.leaves.map(((seat, counts)) => {
+fn describe_leaves(machine: Machine, narrowing: Narrowing) -> Text {
+  parts = narrowing.leaves.map(((seat, counts)) => {
     "{machine.seat_name(seat)} {if counts.size == 1 { "must" } else { "can" }} be {one_of(counts)}"
   })
 

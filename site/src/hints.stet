@@ -33,7 +33,7 @@ pub helper hints(game: play, study: study, on.show: Asked?) {
       @asked = Asked { ..shown, is_explained: true }
     } else if find_hint(game.puzzle, game.bench, game.notes) is some(hint) {
       @asked = Asked { hint, fitted: game.bench.fitted, notes: game.notes }
-      if hint.line() is some(line) { study.show(line.clue) }
+      if hint.narrowing() is some(narrowing) { study.show(narrowing.clue) }
     }
 
     on.show(@shown)

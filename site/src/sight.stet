@@ -30,7 +30,7 @@ pub helper sight() {
 
   pub fn show_hint(shown: Asked?) {
     show(match shown {
-      some(asked) => :hint(asked.hint.line() is not none, asked.is_explained)
+      some(asked) => :hint(asked.hint.narrowing() is not none, asked.is_explained)
       none => :nothing
     })
   }

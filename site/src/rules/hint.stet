@@ -9,20 +9,21 @@ import ./puzzle { Puzzle }
 import ./quotient { completes }
 
 // An equation, and the open counts that it leaves for each of its empty seats.
-pub data Line { clue: Clue, leaves: List<(Seat, List<Teeth>)> }
+pub data Narrowing { clue: Clue, leaves: List<(Seat, List<Teeth>)> }
 
-pub type Reason = only_count | only_seat | equation(Line)
+// Why a count goes on a seat. The last empty seat has only one count too, but needs no chart.
+pub type Reason = last_seat | only_count | only_seat | equation(Narrowing)
 
 pub type Hint =
   | misfit(seat: Seat, count: Teeth)
   | wrong_cross(seat: Seat, count: Teeth)
   | wrong_mark(seat: Seat, mark: Mark)
   | fit(seat: Seat, count: Teeth, reason: Reason)
-  | cross_off(cells: List<(Seat, Teeth)>, line: Line)
+  | cross_off(cells: List<(Seat, Teeth)>, narrowing: Narrowing)
 
-pub fn Hint.line(self) -> Line? {
+pub fn Hint.narrowing(self) -> Narrowing? {
   match self {
-    :fit(_, _, :equation(line)) | :cross_off(_, line) => line
+    :fit(_, _, :equation(narrowing)) | :cross_off(_, narrowing) => narrowing
     else => none
   }
 }
@@ -81,11 +82,14 @@ fn find_mistake(answer: [Teeth], bench: Bench, notes: [Notes]) -> Hint? {
 fn find_lone_cell(bench: Bench, notes: [Notes]) -> Hint? {
   proved require notes.size == bench.fitted.size
   claim if result is some(hint) {
-    hint is :fit(_, _, :only_count | :only_seat) and hint.follows_from(bench, notes)
+    hint is :fit(_, _, :last_seat | :only_count | :only_seat) and hint.follows_from(bench, notes)
   }
 
+  is_last = bench.count_fitted() == bench.stock.size - 1
   for seat in 0..notes.size {
-    if open_counts(bench, seat, notes[seat]) is [count] { return :fit(seat, count, :only_count) }
+    if open_counts(bench, seat, notes[seat]) is [count] {
+      return :fit(seat, count, if is_last { :last_seat } else { :only_count })
+    }
   }
 
   for count in bench.stock {
@@ -99,15 +103,15 @@ fn find_lone_cell(bench: Bench, notes: [Notes]) -> Hint? {
 // work. So while the chart has no mistake and no lone cell, one of them rules something out.
 fn use_equation(equations: [Clue], bench: Bench, notes: [Notes]) -> Hint {
   proved require notes.size == bench.fitted.size
-  claim result.line() is some(line) and equations.has(line.clue)
+  claim result.narrowing() is some(narrowing) and equations.has(narrowing.clue)
   claim result.follows_from(bench, notes)
 
   options = options_of(bench, notes)
-  lines = equations.map(clue => apply(clue, options, bench))
-  useful = lines.filter(line => not ruled_out(line, options).is_empty())
-  line = useful.min_by(effort) else panic("the setter solved it by these equations")
-  if settled(line) is some((seat, count)) { return :fit(seat, count, :equation(line)) }
-  :cross_off(ruled_out(line, options), line)
+  narrowings = equations.map(clue => apply(clue, options, bench))
+  useful = narrowings.filter(narrowing => not ruled_out(narrowing, options).is_empty())
+  narrowing = useful.min_by(effort) else panic("the setter solved it by these equations")
+  if settled(narrowing) is some((seat, count)) { return :fit(seat, count, :equation(narrowing)) }
+  :cross_off(ruled_out(narrowing, options), narrowing)
 }
 
 fn options_of(bench: Bench, notes: [Notes]) -> Options {
@@ -128,7 +132,7 @@ fn options_of(bench: Bench, notes: [Notes]) -> Options {
   })
 }
 
-fn apply(clue: Clue, options: Options, bench: Bench) -> Line {
+fn apply(clue: Clue, options: Options, bench: Bench) -> Narrowing {
   claim result.clue == clue
   claim every (seat, counts) in result.leaves {
     bench.fitted.get(seat) == some(none)
@@ -143,18 +147,18 @@ fn apply(clue: Clue, options: Options, bench: Bench) -> Line {
   var after = copy options
   use_clue(edit after, clue)
   empty = clue.gearing.seats().filter(seat => bench.fitted[seat] is none)
-  Line { clue, leaves: empty.map(seat => (seat, after[seat])) }
+  Narrowing { clue, leaves: empty.map(seat => (seat, after[seat])) }
 }
 
-fn ruled_out(line: Line, options: Options) -> List<(Seat, Teeth)> {
+fn ruled_out(narrowing: Narrowing, options: Options) -> List<(Seat, Teeth)> {
   claim every (seat, count) in result {
     seat < options.size
       and options[seat].has(count)
-      and any (other, left) in line.leaves { other == seat and not left.has(count) }
+      and any (other, left) in narrowing.leaves { other == seat and not left.has(count) }
   }
 
   var cells = List<(Seat, Teeth)>()
-  for (seat, left) in line.leaves {
+  for (seat, left) in narrowing.leaves {
     for count in options[seat] {
       if not left.has(count) { cells.push((seat, count)) }
     }
@@ -163,16 +167,16 @@ fn ruled_out(line: Line, options: Options) -> List<(Seat, Teeth)> {
   cells
 }
 
-fn settled(line: Line) -> (Seat, Teeth)? {
-  (seat, counts) = try line.leaves.first_where(((_, counts)) => counts.size == 1)
+fn settled(narrowing: Narrowing) -> (Seat, Teeth)? {
+  (seat, counts) = try narrowing.leaves.first_where(((_, counts)) => counts.size == 1)
   (seat, counts[0])
 }
 
 // An equation that settles a seat comes first. Those with few empty seats are easiest, and then
 // those that leave few counts.
-fn effort(line: Line) -> (Bool, Int, Int) {
-  spare_counts = line.leaves.sum(((_, counts)) => counts.size - 1)
-  (settled(line) is none, max(line.leaves.size, 2), spare_counts)
+fn effort(narrowing: Narrowing) -> (Bool, Int, Int) {
+  spare_counts = narrowing.leaves.sum(((_, counts)) => counts.size - 1)
+  (settled(narrowing) is none, max(narrowing.leaves.size, 2), spare_counts)
 }
 
 // Whether this arrangement of different counts uses only cells that are fitted or open.
@@ -227,7 +231,7 @@ spec fn Hint.is_about_open_cells(self, bench: Bench, notes: [Notes]) -> Bool {
 // What a hint takes from outside the chart: its equation, or that its count goes somewhere.
 spec fn Hint.premise_holds(self, teeth: [Teeth]) -> Bool {
   match self {
-    :fit(_, _, :equation(line)) | :cross_off(_, line) => line.clue.holds(teeth)
+    :fit(_, _, :equation(narrowing)) | :cross_off(_, narrowing) => narrowing.clue.holds(teeth)
     :fit(_, count, :only_seat) => teeth.has(count)
     else => true
   }
@@ -235,14 +239,15 @@ spec fn Hint.premise_holds(self, teeth: [Teeth]) -> Bool {
 
 spec fn Hint.conclusion_holds(self, teeth: [Teeth]) -> Bool {
   match self {
-    :fit(seat, count, :equation(line)) => line.is_true_of(teeth) and teeth.get(seat) == count
+    :fit(seat, count, :equation(narrowing)) =>
+      narrowing.is_true_of(teeth) and teeth.get(seat) == count
     :fit(seat, count, _) => teeth.get(seat) == count
-    :cross_off(cells, line) => line.is_true_of(teeth)
+    :cross_off(cells, narrowing) => narrowing.is_true_of(teeth)
       and every (seat, count) in cells { teeth.get(seat) != count }
     else => true
   }
 }
 
-spec fn Line.is_true_of(self, teeth: [Teeth]) -> Bool {
+spec fn Narrowing.is_true_of(self, teeth: [Teeth]) -> Bool {
   every (seat, counts) in @leaves { seat < teeth.size and counts.has(teeth[seat]) }
 }

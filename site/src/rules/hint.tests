@@ -8,14 +8,16 @@ import ./setter { set_puzzle }
 
 // What the card's sentences take for granted about a hint, and that it's true of the answer.
 fn expect_as_worded(hint: Hint, puzzle: Puzzle, work: Work) {
-  if hint is :fit(seat, count, _) {
+  if hint is :fit(seat, count, reason) {
     expect work.bench.fitted[seat] is none and count == puzzle.answer[seat]
+    expect (reason == :last_seat) == (work.bench.fitted.count(it => it is none) == 1)
   }
 
-  line = hint.line() else return
-  expect line.leaves.map(leaf => leaf.0) == line.clue.remainder(work.bench.fitted).gearing.seats()
-  for (seat, counts) in line.leaves { expect counts.has(puzzle.answer[seat]) }
-  if hint is :fit(seat, count, _) { expect line.leaves.has((seat, [count])) }
+  narrowing = hint.narrowing() else return
+  expect narrowing.leaves.map(leaf => leaf.0)
+    == narrowing.clue.remainder(work.bench.fitted).gearing.seats()
+  for (seat, counts) in narrowing.leaves { expect counts.has(puzzle.answer[seat]) }
+  if hint is :fit(seat, count, _) { expect narrowing.leaves.has((seat, [count])) }
 }
 
 fn count_true_crossed(puzzle: Puzzle, work: Work) -> Int {
@@ -36,8 +38,8 @@ fn follow_hints(puzzle: Puzzle, take start: Work) -> List<Hint> {
       if before.bench.pinned[seat] { expect work.bench.fitted[seat] == count }
     }
 
-    if hint is :cross_off(_, line) {
-      for (seat, left) in line.leaves {
+    if hint is :cross_off(_, narrowing) {
+      for (seat, left) in narrowing.leaves {
         expect open_counts(work.bench, seat, work.notes[seat]) == left
       }
     }
@@ -169,7 +171,7 @@ fn model_kind(puzzle: Puzzle, work: Work) -> Int {
 table kind_number(hint: Hint) -> Int {
   :misfit(_, _)                           => 1
   :wrong_cross(_, _) or :wrong_mark(_, _) => 2
-  :fit(_, _, :only_count)                 => 3
+  :fit(_, _, :last_seat | :only_count)    => 3
   :fit(_, _, :only_seat)                  => 4
   :fit(_, _, :equation(_))                => 5
   :cross_off(_, _)                        => 6
@@ -207,8 +209,8 @@ test "from any work at all, hints solve the machine, and each is the first kind 
     var work = scribbled(puzzle.riddle.stock, u16(seed))
     for hint in follow_hints(puzzle, work) {
       expect kind_number(hint) == model_kind(puzzle, work)
-      if hint is :cross_off(cells, line) {
-        expect cells == model_ruled_out(line.clue, model_rows(work))
+      if hint is :cross_off(cells, narrowing) {
+        expect cells == model_ruled_out(narrowing.clue, model_rows(work))
       }
 
       work.follow(hint)
