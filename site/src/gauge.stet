@@ -2,6 +2,7 @@
 // to be matched if there is one, and otherwise how fast the player's sprockets turn the shaft.
 import browser
 import ./drawing/plan { Plan }
+import ./fitting
 import ./play { play }
 import ./rules/fraction { Fraction }
 import ./rules/inspection { Finding }
@@ -125,31 +126,13 @@ view OwnSpeed(lead: Str, rpm: Fraction) {
 
 // It's shown whole if it fits on one line, and otherwise not at all, since a part would mislead.
 view LongSpeed(lead: Str, rpm: Fraction) {
-  var drawn: HTMLElement? = none
-  var resizes = 0
-  var has_room = true
-
-  // Only the browser knows how wide text is. Nothing is painted while it's being tried.
-  task fit_room {
-    restart on rpm, @resizes
-
-    @has_room = true
-    await next_draw()
-    @has_room = @drawn?.get_client_rects().size == 1
-  }
-
-  fn watch_room(speed: HTMLElement) {
-    @drawn = speed
-    observer = ResizeObserver(_ => @resizes += 1)
-    for part in [".board", ".board-space"] {
-      observer.observe(speed.closest(part) else panic("a gauge is drawn on the board"))
-    }
-  }
+  live fitting = fitting.fitting(rpm, 1, speed => speed.get_client_rects().size != 1)
+  live has_room = @fitting.left_out == 0
 
   <span
     class="long"
     data-tip={if @has_room { none } else { rpm.text() }}
-    on.mount={watch_room(element)}
+    on.mount={@fitting.watch(element, [".board", ".board-space"])}
   >
     "{lead}{if @has_room { rpm.text() } else { "…" }}"
   </span>

@@ -1,8 +1,8 @@
 // The label beside a seat: as many of its notes as there's room for, and its name if its hub shows
 // a count.
 import browser
-import page
 import ./drawing/plan { Plan }
+import ./fitting { enclosing }
 import ./play { play }
 import ./rules/chart { one_of, shortlist }
 import ./rules/machine { Seat, Teeth }
@@ -27,37 +27,20 @@ pub view Label(game: play, plan: Plan, seat: Seat) {
   >
     <span class="tag" class.broken={@count is some(teeth) and not @notes.allow(teeth)}>
       if @has_jottings {
-        <Jottings name={@name} notes={@notes} open={@open} count={@count}/>
+        <Jottings notes={@notes} open={@open} count={@count}/>
       }
       if @count is not none { " " <span class="name">{@name}</span> }
     </span>
   </span>
 }
 
-view Jottings(name: Str, notes: Notes, open: List<Teeth>, count: Teeth?) {
-  var left_out: Size = 0
-  var resizes = 0
-  live excerpt = notes.excerpt(open, @left_out)
+// A seat that has a count has its name in the label too, which leaves less room.
+view Jottings(notes: Notes, open: List<Teeth>, count: Teeth?) {
+  live fitting =
+    fitting.fitting((notes, open, count), notes.marks.size + min(1, open.size), overflows_room)
+  live excerpt = notes.excerpt(open, @fitting.left_out)
 
-  // Only the browser knows how wide text is, so notes are dropped until the rest are seen to fit.
-  // Nothing is painted meanwhile.
-  task fit_room {
-    restart on notes, open, count, @resizes
-
-    @left_out = 0
-    await next_draw()
-    while @left_out < notes.marks.size + min(1, open.size) and overflows_room(name) {
-      @left_out += 1
-      await next_draw()
-    }
-  }
-
-  fn watch_room(jottings: HTMLElement) {
-    room = jottings.closest(".room") else panic("notes are drawn in a label's room")
-    ResizeObserver(_ => @resizes += 1).observe(room)
-  }
-
-  <span class="jottings" on.mount={watch_room(element)}>
+  <span class="jottings" on.mount={@fitting.watch(element, [".room"])}>
     if not @excerpt.has.is_empty() {
       <span class="has">
         for at, power in @excerpt.has key power.prime {
@@ -74,8 +57,8 @@ view Jottings(name: Str, notes: Notes, open: List<Teeth>, count: Teeth?) {
   </span>
 }
 
-fn overflows_room(name: Str) -> Bool {
-  room = page.rect("[data-seat={name}] .room") else panic("the label is drawn")
-  tag = page.rect("[data-seat={name}] .tag") else panic("the label is drawn")
+fn overflows_room(jottings: HTMLElement) -> Bool {
+  room = enclosing(jottings, ".room").get_bounding_client_rect()
+  tag = enclosing(jottings, ".tag").get_bounding_client_rect()
   tag.width > room.width or tag.height > room.height
 }
