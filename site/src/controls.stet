@@ -1,7 +1,7 @@
 // The controls above the board.
 import icons { Icon }
-import ./gauge { arrow }
 import ./motor { motor }
+import ./notation { arrow }
 import ./play { play }
 import ./rules/model { Serial }
 import ./start_over

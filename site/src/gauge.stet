@@ -3,20 +3,13 @@
 import browser
 import ./drawing/plan { Plan }
 import ./fitting
+import ./notation { arrow, is_long }
 import ./play { play }
 import ./rules/fraction { Fraction }
 import ./rules/inspection { Finding }
 import ./rules/machine { Lever, Shaft, crank, crank_rpm, shaft_name }
 import ./rules/riddle { Reading }
 import ./study { study }
-
-pub table arrow(lever: Lever) -> Str {
-  :up   => "▲"
-  :down => "▼"
-}
-
-// A gauge always has room for a speed that's no longer than the longest reading, such as 149/25.
-pub fn is_long(rpm: Fraction) -> Bool { rpm.text().size > 6 }
 
 pub view Gauge(game: play, study: study, plan: Plan, shaft: Shaft) {
   (place, room) = (plan.gauge(shaft), plan.gauge_room(shaft))

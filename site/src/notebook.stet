@@ -1,8 +1,8 @@
 // The card for the chosen seat: where its chain goes, and the player's notes on its count.
 import ./chart_table { LoneRow }
 import ./equation { SeatName }
-import ./gauge { is_long }
 import ./hand { hand }
+import ./notation { is_long }
 import ./play { play }
 import ./rules/chart { counts_left }
 import ./rules/machine { Lever, Machine, Seat, Shaft, shaft_name }

@@ -2,7 +2,7 @@
 // reasoning to the player.
 import ./equation { Equation, product_name }
 import ./example { Example }
-import ./gauge { arrow }
+import ./notation { arrow }
 import ./play { play }
 import ./rules/clue { Clue, Source, circuits }
 import ./rules/machine { Machine, circuit_name, crank_rpm, shaft_name }

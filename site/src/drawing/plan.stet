@@ -112,10 +112,10 @@ pub type Anchor = top | middle | bottom
 
 // The space that's kept for a seat's label, which is to the left of the seat. With no `left`, it
 // goes on past the board to the edge of the panel.
-pub data Room { left: F64?, top: F64, bottom: F64, anchor: Anchor }
+pub data LabelRoom { left: F64?, top: F64, bottom: F64, anchor: Anchor }
 
 // A shaft's labels share the space between the gauges, and each starts below the seat before it.
-pub fn Plan.label_room(self, machine: Machine, seat: Seat) -> Room {
+pub fn Plan.label_room(self, machine: Machine, seat: Seat) -> LabelRoom {
   shaft = @shafts[machine.seats[seat]]
   seats = machine.seats_on(machine.seats[seat])
   neighbor = @shafts.filter(other => other.y == shaft.y and other.x < shaft.x).map(it => it.x).max()
@@ -125,12 +125,12 @@ pub fn Plan.label_room(self, machine: Machine, seat: Seat) -> Room {
   under_first = @seats[seats[0]].y + seat_reach
   if seat == seats[0] {
     top = shaft.y - if neighbor is none { top_margin } else { gauge_offset - gauge_reach }
-    Room { left, top, bottom: under_first, anchor: :bottom }
+    LabelRoom { left, top, bottom: under_first, anchor: :bottom }
   } else if seat != seats.last() {
-    Room { left, top: under_first, bottom: under_first + middle_label_height, anchor: :middle }
+    LabelRoom { left, top: under_first, bottom: under_first + middle_label_height, anchor: :middle }
   } else {
     top = if seats.size == 2 { @seats[seat].y } else { under_first + middle_label_height }
-    Room { left, top, bottom: shaft.y + grid_pitch - gauge_offset - gauge_reach, anchor: :top }
+    LabelRoom { left, top, bottom: shaft.y + grid_pitch - gauge_offset - gauge_reach, anchor: :top }
   }
 }
 

@@ -13,8 +13,8 @@ import ./riddle { Reading, Riddle }
 import ./route { Route, routes_from }
 
 // Readings are kept easy to factor in one's head, and speeds easy to watch.
-const largest_top = 150
-const largest_bottom = 25
+pub const largest_top = 150
+pub const largest_bottom = 25
 const slowest_rpm = 3
 const fastest_rpm = 54
 
