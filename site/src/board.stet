@@ -42,23 +42,24 @@ view SeatButton(game: play, hand: hand, study: study, plan: Plan, seat: Seat) {
   live name = game.machine.seat_name(seat)
   live count = game.bench.fitted[seat]
   live is_pinned = game.bench.pinned[seat]
+  live is_chosen = hand.choice == :seat(seat)
   live contents = if @count is some(count) { "{count} teeth" } else { "empty" }
 
   <button
     class="plain seat metal-{game.machine.place_on_shaft(seat)}"
     class.vacant={@count is none}
-    class.inviting={hand.held is not none}
-    class.aimed={hand.drop_target == seat}
+    class.inviting={hand.choice is :sprocket(_)}
+    class.aimed={hand.carry.target == seat}
     style.--x={plan.seats[seat].x}
     style.--y={plan.seats[seat].y}
     data-seat={@name}
     aria-label="Seat {@name}, {@contents}{if @is_pinned { ", pinned" } else { "" }}"
-    aria-pressed={hand.seat == seat}
+    aria-pressed={@is_chosen}
     on.click={hand.press_seat(seat)}
-    on.pointerdown={if @count is some(count) { hand.grab(count, :seat, event) }}
+    on.pointerdown={if @count is some(count) { hand.carry.begin(count, :seat, event) }}
   >
     <span class="hub">
-      if hand.seat == seat and hand.tens is some(digit) {
+      if @is_chosen and hand.tens is some(digit) {
         "{digit}_"
       } else if @count is some(count) {
         "{count}"

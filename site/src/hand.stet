@@ -1,52 +1,53 @@
 // What the player is pointing at. A sprocket is fitted by choosing it and a seat, in either order,
 // or by dragging it there.
-import ./carry { Origin, carry }
+import ./carry
 import ./play { play }
 import ./rules/machine { Seat, Teeth }
 import ./rules/model { fewest_teeth }
 
+pub type Choice = nothing | seat(Seat) | sprocket(Teeth)
+
 pub helper hand(game: play) {
-  // At most one of these is set.
-  pub var seat: Seat? = none
-  pub var held: Teeth? = none
+  pub var choice = Choice.nothing
 
   // The first digit of a count, while the second is awaited.
   pub var tens: Int? = none
 
-  live dragged = carry(game, on.lift: (@held, @tens) = (none, none))
-  pub live carried = @dragged.count
-  pub live carried_to = @dragged.place
-  pub live drop_target = @dragged.target
-  pub live has_lifted = @dragged.has_lifted
+  pub live carry = carry.carry(game, on.lift: make_way_for_drag())
 
-  pub fn grab(count: Teeth, origin: Origin, event: PointerEvent) {
-    @dragged.begin(count, origin, event)
+  fn make_way_for_drag() {
+    @tens = none
+    if @choice is :sprocket(_) { @choice = :nothing }
   }
 
   pub fn press_seat(pressed: Seat) {
     @tens = none
-    if @held is some(count) {
+    if @choice is :sprocket(count) {
       game.fit(pressed, count)
       let_go()
     } else {
-      @seat = if @seat == pressed { none } else { pressed }
+      toggle_choice(:seat(pressed))
     }
   }
 
   // The seat stays chosen, so that one sprocket after another can be tried on it.
   pub fn press_sprocket(count: Teeth) {
     @tens = none
-    if @seat is some(seat) {
+    if @choice is :seat(seat) {
       if game.bench.fitted[seat] == count { game.remove(seat) } else { game.fit(seat, count) }
     } else {
-      @held = if @held == count { none } else { count }
+      toggle_choice(:sprocket(count))
     }
+  }
+
+  fn toggle_choice(pressed: Choice) {
+    @choice = if @choice == pressed { :nothing } else { pressed }
   }
 
   // A digit that's too small to be a count waits for a second, whatever is in the stock. Otherwise
   // that second digit would be taken for a count of its own.
   pub fn type_digit(digit: Int) {
-    chosen = @seat else return
+    :seat(chosen) = @choice else return
     if @tens is none and 0 < digit < fewest_teeth {
       @tens = digit
       return
@@ -58,14 +59,16 @@ pub helper hand(game: play) {
   }
 
   pub fn empty_seat() {
-    if @tens is none and @seat is some(seat) { game.remove(seat) }
+    if @tens is none and @choice is :seat(seat) { game.remove(seat) }
     @tens = none
   }
 
-  pub fn toggle_pin() { game.toggle_pin(@seat else return) }
+  pub fn toggle_pin() {
+    if @choice is :seat(seat) { game.toggle_pin(seat) }
+  }
 
   pub fn let_go() {
-    @dragged.let_go()
-    (@seat, @held, @tens) = (none, none, none)
+    @carry.let_go()
+    (@choice, @tens) = (:nothing, none)
   }
 }

@@ -10,7 +10,7 @@ import ./rules/notes { Mark, notable_powers }
 
 pub view Notebook(game: play, hand: hand) {
   <section class="panel notebook" aria-label="Notes">
-    if hand.seat is some(seat) {
+    if hand.choice is :seat(seat) {
       <SeatNotes game={game} seat={seat}/>
     } else {
       <h2>"Notes"</h2>

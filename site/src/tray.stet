@@ -1,4 +1,5 @@
 // The stock of sprockets. Each keeps its place in the tray, and says where it has been fitted.
+import ./carry { carry }
 import ./drawing/shapes { sprocket_outline }
 import ./hand { hand }
 import ./pins { Pin }
@@ -26,9 +27,9 @@ pub view Tray(game: play, hand: hand) {
 }
 
 // The sprocket that's being dragged, which follows the pointer.
-pub view Carried(hand: hand) {
-  if hand.carried is some(count) {
-    <div class="carried" style.left="{hand.carried_to.x}px" style.top="{hand.carried_to.y}px">
+pub view Carried(carry: carry) {
+  if carry.count is some(count) {
+    <div class="carried" style.left="{carry.place.x}px" style.top="{carry.place.y}px">
       <LooseSprocket count={count}/>
     </div>
   }
@@ -42,14 +43,14 @@ view StockButton(game: play, hand: hand, count: Teeth) {
   <button
     class="plain stock"
     class.used={@seat_name is not none}
-    class.unlikely={hand.seat is some(seat) and not game.notes[seat].allow(count)}
+    class.unlikely={hand.choice is :seat(seat) and not game.notes[seat].allow(count)}
     data-teeth={count}
     aria-label="{count} teeth{@place}{if @is_pinned { ", pinned" } else { "" }}"
-    aria-pressed={hand.held == count}
+    aria-pressed={hand.choice == :sprocket(count)}
     on.click={hand.press_sprocket(count)}
-    on.pointerdown={hand.grab(count, :tray, event)}
+    on.pointerdown={hand.carry.begin(count, :tray, event)}
     // The browser would take a finger's short drag for a tap as well.
-    on.touchend={if hand.has_lifted { event.prevent_default() }}
+    on.touchend={if hand.carry.has_lifted { event.prevent_default() }}
   >
     <LooseSprocket count={count}/>
     <small>{factored(count)}</small>

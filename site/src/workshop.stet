@@ -59,7 +59,7 @@ pub view Workshop(serial: Serial) {
     if @shows_help { <Help on.close={@shows_help = false}/> }
     <dialog.ConfirmDialog/>
     <RefusalMessage game={@game}/>
-    <Carried hand={@hand}/>
+    <Carried carry={@hand.carry}/>
     <tooltips.Tooltips/>
   </div>
 }
