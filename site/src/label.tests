@@ -90,7 +90,7 @@ fn fully_noted_orrery() -> Work {
     for prime in [2, 3, 5, 7, 11, 13] {
       had = factors(count).first_where(power => power.prime == prime)
       power = had else Power { prime, exponent: 1 }
-      work.notes[seat].toggle(Mark { power, divides: had is not none })
+      work.notes[seat].toggle_mark(Mark { power, divides: had is not none })
     }
   }
 
@@ -122,7 +122,7 @@ test "any notes on any machine can be read, or are marked as left out, in a wind
     if rng.chance(0.9) { work.bench.fit(seat, count) }
     has_chance = rng.float()
     for power in notable_powers(riddle.stock) {
-      work.notes[seat].toggle(Mark { power, divides: rng.chance(has_chance) })
+      work.notes[seat].toggle_mark(Mark { power, divides: rng.chance(has_chance) })
     }
   }
 
@@ -153,9 +153,9 @@ test "where the longest notes don't fit, what a seat lacks is left out, but not 
   for edit notes in work.notes {
     notes = Notes()
     for (prime, exponent) in [(2, 3), (3, 2), (5, 1), (7, 1), (11, 1), (13, 1)] {
-      notes.toggle(Mark { power: Power { prime, exponent }, divides: true })
+      notes.toggle_mark(Mark { power: Power { prime, exponent }, divides: true })
       if prime <= 5 {
-        notes.toggle(Mark { power: Power { prime, exponent: exponent + 1 }, divides: false })
+        notes.toggle_mark(Mark { power: Power { prime, exponent: exponent + 1 }, divides: false })
       }
     }
   }
@@ -205,7 +205,7 @@ fn shortlisted_orrery(kept: [Teeth], marks: [(Positive, Bool)]) -> Work {
   for edit notes in work.notes {
     for count in stock.filter(count => not kept.has(count)) { notes.cross_off(count) }
     for (prime, divides) in marks {
-      notes.toggle(Mark { power: Power { prime, exponent: 1 }, divides })
+      notes.toggle_mark(Mark { power: Power { prime, exponent: 1 }, divides })
     }
   }
 

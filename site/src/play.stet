@@ -50,7 +50,7 @@ pub helper play(serial: Serial) {
 
   pub fn toggle_pin(seat: Seat) { try_move(it => it.bench.toggle_pin(seat)) }
 
-  pub fn toggle_mark(seat: Seat, mark: Mark) { try_move(it => it.notes[seat].toggle(mark)) }
+  pub fn toggle_mark(seat: Seat, mark: Mark) { try_move(it => it.notes[seat].toggle_mark(mark)) }
 
   pub fn toggle_cross(seat: Seat, count: Teeth) {
     try_move(it => it.notes[seat].toggle_cross(count))

@@ -43,7 +43,7 @@ pub fn Work.follow(edit self, hint: Hint) {
     :misfit(seat, _) if @bench.pinned[seat] => @bench.toggle_pin(seat)
     :misfit(seat, _) => @bench.remove(seat)
     :wrong_cross(seat, count) => @notes[seat].toggle_cross(count)
-    :wrong_mark(seat, mark) => @notes[seat].toggle(mark)
+    :wrong_mark(seat, mark) => @notes[seat].toggle_mark(mark)
     :fit(seat, count, _) => @bench.fit(seat, count)
     :cross_off(cells, _) => for (seat, count) in cells { @notes[seat].cross_off(count) }
   }
@@ -101,7 +101,7 @@ pub fn Work.from_saved(saved: SavedWork, stock: [Teeth]) -> Work {
 
     if kept.pinned { work.bench.toggle_pin(seat) }
     for mark in kept.marks {
-      if powers.has(mark.power) { work.notes[seat].toggle(mark) }
+      if powers.has(mark.power) { work.notes[seat].toggle_mark(mark) }
     }
 
     for count in kept.crosses {

@@ -47,7 +47,7 @@ test "work that's been played reads back from its save" (moves: List<(u8, u8, Mo
     match move {
       :fit => work.bench.fit(seat, count) catch Pinned(_) {}
       :pin => work.bench.toggle_pin(seat)
-      :mark(divides) => work.notes[seat].toggle(Mark { power, divides })
+      :mark(divides) => work.notes[seat].toggle_mark(Mark { power, divides })
       :cross => work.notes[seat].toggle_cross(count)
       :cross_all => work.notes[seat].toggle_all_crosses(stock)
     }

@@ -1,5 +1,5 @@
 // Where everything goes on the board, in the drawing's own units.
-import ../rules/machine { Cell, Machine, Seat, Shaft, Teeth }
+import ../rules/machine { Machine, Seat, Shaft, ShaftPlace, Teeth }
 import ../rules/riddle { Riddle }
 
 const grid_pitch = 340.0
@@ -52,15 +52,15 @@ pub data Plan {
 // An upright plan swaps rows for columns, which suits a phone.
 pub fn Plan.new(riddle: Riddle, is_upright: Bool) -> Plan {
   machine = riddle.machine
-  cells = machine.shafts.map(cell => {
-    if is_upright { Cell { column: cell.row, row: cell.column } } else { cell }
+  places = machine.shafts.map(place => {
+    if is_upright { ShaftPlace { column: place.row, row: place.column } } else { place }
   })
 
-  left = cells.map(cell => cell.column).min() else 0
-  top = cells.map(cell => cell.row).min() else 0
-  shafts = cells.map(cell => Point {
-    x: margin + F64(cell.column - left) * grid_pitch,
-    y: top_margin + F64(cell.row - top) * grid_pitch,
+  left = places.map(place => place.column).min() else 0
+  top = places.map(place => place.row).min() else 0
+  shafts = places.map(place => Point {
+    x: margin + F64(place.column - left) * grid_pitch,
+    y: top_margin + F64(place.row - top) * grid_pitch,
   })
 
   Plan {

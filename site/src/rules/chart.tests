@@ -9,7 +9,7 @@ fn row(bench: Bench, seat: Seat, notes: Notes) -> Text {
 
 test "a cell is the first of fitted, crossed, out and open that applies" {
   var bench = Bench([6, 8, 9, 10, 12]), notes = Notes()
-  notes.toggle(has_three)
+  notes.toggle_mark(has_three)
   for count in [9, 10] { notes.cross_off(count) }
   expect row(bench, 0, notes) == "open out crossed crossed open"
   bench.fit(1, 6)
@@ -21,7 +21,7 @@ test "a cell is the first of fitted, crossed, out and open that applies" {
 
 test "what a seat's notes leave includes its own sprocket, but not another seat's" {
   var bench = Bench([6, 8, 9, 12, 18]), notes = Notes()
-  notes.toggle(has_three)
+  notes.toggle_mark(has_three)
   notes.cross_off(12)
   bench.fit(0, 9)
   bench.fit(1, 6)

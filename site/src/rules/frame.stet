@@ -1,6 +1,6 @@
 // Builds a machine's frame at random: its shafts on the grid, its chains, and which of them hop.
 import random { Rng }
-import ./machine { Cell, Chain, End, Machine, Shaft, crank }
+import ./machine { Chain, End, Machine, Shaft, ShaftPlace, crank }
 import ./model { Model }
 import ./route { routes_from }
 
@@ -11,13 +11,13 @@ const hop_chance = 0.4
 
 // Returns none if this throw of the dice gives a frame that's no use.
 pub fn draw_frame(model: Model, edit rng: Rng) -> Machine? {
-  cells = draw_cells(model, edit rng)
+  places = draw_places(model, edit rng)
   chain_count = model.shafts - 1 + model.circuits
-  spans = rng.sample(neighbors(cells), chain_count).sorted()
+  spans = rng.sample(neighbors(places), chain_count).sorted()
   if spans.size < chain_count { return none }
 
   var seats = List<Shaft>(), ends = Map<(Shaft, Shaft), End>()
-  for shaft in 0..cells.size {
+  for shaft in 0..places.size {
     others = chained_to(shaft, spans)
     hopper = draw_hopper(others, edit rng)
     for other in others {
@@ -29,26 +29,26 @@ pub fn draw_frame(model: Model, edit rng: Rng) -> Machine? {
   }
 
   chains = spans.map(((a, b)) => Chain { from: ends[(a, b)], to: ends[(b, a)] })
-  machine = try Machine.of(cells, seats, chains)
+  machine = try Machine.of(places, seats, chains)
   if not is_connected(machine) or not chains.any(chain => chain.hops()) { return none }
   if seats.size > model.catalog().size { return none }
   machine
 }
 
 // The shafts are lettered in reading order.
-fn draw_cells(model: Model, edit rng: Rng) -> List<Cell> {
+fn draw_places(model: Model, edit rng: Rng) -> List<ShaftPlace> {
   grid = List.filled_by(model.columns * model.rows, at => {
-    Cell { column: at % model.columns, row: at / model.columns }
+    ShaftPlace { column: at % model.columns, row: at / model.columns }
   })
 
-  rng.sample(grid, model.shafts).sorted_by(cell => (cell.row, cell.column))
+  rng.sample(grid, model.shafts).sorted_by(place => (place.row, place.column))
 }
 
-fn neighbors(cells: [Cell]) -> List<Span> {
+fn neighbors(places: [ShaftPlace]) -> List<Span> {
   var spans = List<Span>()
-  for b, cell in cells {
-    for a, other in cells[..b] {
-      if (cell.column - other.column).abs() + (cell.row - other.row).abs() == 1 {
+  for b, place in places {
+    for a, other in places[..b] {
+      if (place.column - other.column).abs() + (place.row - other.row).abs() == 1 {
         spans.push((a, b))
       }
     }

@@ -185,7 +185,7 @@ fn scribbled(stock: [Teeth], seed: u16) -> Work {
     if rng.chance(fits) { work.bench.fit(seat, stock[rng.below(stock.size)]) }
     for power in notable_powers(stock) {
       if rng.chance(marks) {
-        work.notes[seat].toggle(Mark { power, divides: rng.chance(0.3) })
+        work.notes[seat].toggle_mark(Mark { power, divides: rng.chance(0.3) })
       }
     }
 
@@ -222,7 +222,7 @@ test "a wrong note on a seat that has its right sprocket is left alone" {
   puzzle = Puzzle.of(row_riddle()) else panic("the sample has one answer")
   var work = Work(puzzle.riddle.stock)
   work.notes[0].cross_off(12)
-  work.notes[0].toggle(Mark { power: Power { prime: 7, exponent: 1 }, divides: true })
+  work.notes[0].toggle_mark(Mark { power: Power { prime: 7, exponent: 1 }, divides: true })
   work.bench.fit(0, 12)
   expect follow_hints(puzzle, work).all(hint => hint is :fit(..) | :cross_off(..))
 }

@@ -19,7 +19,8 @@ pub fn Lever.other(self) -> Lever {
   if self == :up { :down } else { :up }
 }
 
-pub data Cell { column: Int, row: Int }
+// Where a shaft stands on the grid.
+pub data ShaftPlace { column: Int, row: Int }
 
 // One end of a chain, with the seat that it's on in each position of the lever.
 pub data End { shaft: Shaft, up: Seat, down: Seat }
@@ -44,7 +45,7 @@ fn Chain.uses(self, seat: Seat) -> Bool {
 
 // `shafts` says where on the grid each shaft stands, and `seats` which shaft each seat is on.
 pub type Machine {
-  pub readonly shafts: List<Cell>,
+  pub readonly shafts: List<ShaftPlace>,
   pub readonly seats: List<Shaft>,
   pub readonly chains: List<Chain>,
 }
@@ -67,7 +68,7 @@ fn is_mounted(end: End, shaft_count: Int, seats: [Shaft]) -> Bool {
 
 // Returns none unless every shaft has two or three seats, each seat is on one chain, and every
 // chain has two shafts that no other joins.
-pub fn Machine.of(shafts: List<Cell>, seats: List<Shaft>, chains: List<Chain>) -> Machine? {
+pub fn Machine.of(shafts: List<ShaftPlace>, seats: List<Shaft>, chains: List<Chain>) -> Machine? {
   if shafts.is_empty() { return none }
   for shaft in 0..shafts.size {
     if not 2 <= seats.count(owner => owner == shaft) <= 3 { return none }

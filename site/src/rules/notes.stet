@@ -37,7 +37,7 @@ pub fn Notes.new() -> Notes { Notes {} }
 pub fn Notes.is_empty(self) -> Bool { @marks.is_empty() and @crosses.is_empty() }
 
 // Rubs the mark out if it's there. Otherwise adds it, in place of any that it clashes with.
-pub fn Notes.toggle(edit self, mark: Mark) {
+pub fn Notes.toggle_mark(edit self, mark: Mark) {
   claim @marks.has(mark) != old @marks.has(mark) and @crosses == old @crosses
   claim every other in old @marks {
     if other.power.prime != mark.power.prime { @marks.has(other) }
@@ -152,11 +152,11 @@ expect notable_powers([6, 8, 9, 14]).map(power => power.value()) == [2, 4, 8, 3,
 
 test "marks for a power and against the next pin down an exponent" {
   var notes = Notes()
-  notes.toggle(Mark { power: Power { prime: 2, exponent: 2 }, divides: true })
-  notes.toggle(Mark { power: Power { prime: 2, exponent: 3 }, divides: false })
+  notes.toggle_mark(Mark { power: Power { prime: 2, exponent: 2 }, divides: true })
+  notes.toggle_mark(Mark { power: Power { prime: 2, exponent: 3 }, divides: false })
   expect [6, 8, 12, 16, 20].filter(count => notes.allow(count)) == [12, 20]
 
   // An odd count can't be a multiple of four, so that mark goes.
-  notes.toggle(Mark { power: Power { prime: 2, exponent: 1 }, divides: false })
+  notes.toggle_mark(Mark { power: Power { prime: 2, exponent: 1 }, divides: false })
   expect notes.marks.size == 1 and notes.allow(9)
 }

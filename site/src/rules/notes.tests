@@ -8,12 +8,12 @@ test "true notes never rule a count out, and all of them together rule out every
 
     // The strongest mark each way goes last, since it takes the place of the others.
     for power in powers.filter(power => count % power.value() == 0) {
-      notes.toggle(Mark { power, divides: true })
+      notes.toggle_mark(Mark { power, divides: true })
       expect notes.allow(count)
     }
 
     for power in powers.reversed().filter(power => count % power.value() != 0) {
-      notes.toggle(Mark { power, divides: false })
+      notes.toggle_mark(Mark { power, divides: false })
       expect notes.allow(count)
     }
 

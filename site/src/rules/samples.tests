@@ -1,6 +1,6 @@
 // Machines that are small enough to work out by hand.
 import ./fraction { Fraction, Positive }
-import ./machine { Cell, Chain, End, Lever, Machine, Seat, Shaft, Teeth }
+import ./machine { Chain, End, Lever, Machine, Seat, Shaft, ShaftPlace, Teeth }
 import ./riddle { Reading, Riddle }
 
 pub fn fixed(shaft: Shaft, seat: Seat) -> End { End { shaft, up: seat, down: seat } }
@@ -8,7 +8,11 @@ pub fn fixed(shaft: Shaft, seat: Seat) -> End { End { shaft, up: seat, down: sea
 // A drives B, and B drives C. The lever moves one chain from A1 to A2, and the other from C1 to C2.
 pub fn row_of_three() -> Machine {
   Machine.of(
-    [Cell { column: 0, row: 0 }, Cell { column: 1, row: 0 }, Cell { column: 2, row: 0 }],
+    [
+      ShaftPlace { column: 0, row: 0 },
+      ShaftPlace { column: 1, row: 0 },
+      ShaftPlace { column: 2, row: 0 },
+    ],
     [0, 0, 1, 1, 2, 2],
     [
       Chain { from: End { shaft: 0, up: 0, down: 1 }, to: fixed(1, 2) },
@@ -20,7 +24,7 @@ pub fn row_of_three() -> Machine {
 // The circuit A–B–C–D, with the chains A2–B1, B2–C1, C2–D1 and D2–A1. None of them hops.
 pub fn square() -> Machine {
   Machine.of(
-    [(0, 0), (1, 0), (1, 1), (0, 1)].map(((column, row)) => Cell { column, row }),
+    [(0, 0), (1, 0), (1, 1), (0, 1)].map(((column, row)) => ShaftPlace { column, row }),
     [0, 0, 1, 1, 2, 2, 3, 3],
     [
       Chain { from: fixed(0, 1), to: fixed(1, 2) },
@@ -35,7 +39,7 @@ pub fn square() -> Machine {
 // ends of the chain from C to F.
 pub fn two_squares() -> Machine {
   Machine.of(
-    List.filled_by(6, at => Cell { column: at % 3, row: at / 3 }),
+    List.filled_by(6, at => ShaftPlace { column: at % 3, row: at / 3 }),
     [0, 1, 1, 2, 0, 3, 1, 4, 3, 4, 4, 5, 2, 5, 2, 5],
     [
       Chain { from: fixed(0, 0), to: fixed(1, 1) },

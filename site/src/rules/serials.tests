@@ -14,7 +14,7 @@ const recorded: Str = embed "fingerprints.txt"
 fn written(serial: Serial) -> List<Text> {
   puzzle = set_puzzle(serial)
   machine = puzzle.riddle.machine
-  cells = machine.shafts.map(cell => "{cell.column},{cell.row}")
+  places = machine.shafts.map(place => "{place.column},{place.row}")
   chains = machine.chains.map(chain => "{ends(machine, chain.from)}-{ends(machine, chain.to)}")
   readings = puzzle.riddle.readings.map(reading => {
     "{shaft_name(reading.shaft)}:{reading.lever.name}:{reading.rpm.text()}"
@@ -22,7 +22,7 @@ fn written(serial: Serial) -> List<Text> {
 
   stock = puzzle.riddle.stock.map(count => "{count}")
   answer = List.filled_by(stock.size, seat => "{machine.seat_name(seat)}={puzzle.answer[seat]}")
-  [cells, chains, readings, stock, answer].map(words => words.join(" "))
+  [places, chains, readings, stock, answer].map(words => words.join(" "))
 }
 
 fn ends(machine: Machine, end: End) -> Text {
