@@ -173,7 +173,7 @@ test "all 21 pins of an Orrery show, and cover nothing, in a window of any width
   tab = open_saved("orrery-5", orrery_answer, are_pinned: true)
   tab.set_frame_rate(4)
 
-  // After the ticket's phone come the narrowest screens for each of the tray's other layouts.
+  // After the narrowest phone come the narrowest screens for each of the tray's other layouts.
   for width in [360, 621, 981, 1181, 1280] {
     tab.resize(width, 800)
     if width == 1280 { tab.click("Chart") }
@@ -262,7 +262,7 @@ test "the help tells of pins and the P key" {
   expect tab.has_text(css("dialog dl"), "Pin or unpin")
 }
 
-// A slow model of Whisk No. 1's seats, from the ticket's words. An empty seat has 0 teeth.
+// A slow model of Whisk No. 1's seats. An empty seat has 0 teeth.
 data Spot { name: Text, teeth: Int = 0, is_pinned: Bool = false }
 
 // Puts a count on a seat, or empties it, whatever is pinned.

@@ -111,8 +111,7 @@ test "a wrong sprocket is pointed out before anything else" {
   expect find_hint(puzzle, work.bench, work.notes) == :misfit(4, 10)
 }
 
-// A slow model of the ticket's six kinds of hint, which shares no code with the chart or the
-// search.
+// A slow model of the six kinds of hint, which shares no code with the chart or the search.
 fn is_denied(notes: Notes, count: Teeth) -> Bool {
   notes.crosses.has(count)
     or notes.marks.any(mark => (count % mark.power.value() == 0) != mark.divides)

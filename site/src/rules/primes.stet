@@ -1,5 +1,5 @@
 // Prime factors, and how they're written.
-import ./fraction { Fraction, Positive }
+import ./fraction { Positive }
 
 pub data Power { prime: Positive, exponent: Positive }
 
@@ -37,14 +37,9 @@ pub fn factored(number: Positive) -> Text {
   if number == 1 { "1" } else { factors(number).map(power => power.text()).join("·") }
 }
 
-pub fn factored_fraction(fraction: Fraction) -> Text {
-  top = factored(fraction.top)
-  if fraction.bottom == 1 { top } else { "{top} / {factored(fraction.bottom)}" }
-}
-
 expect factored(1) == "1" and factored(7) == "7" and factored(360) == "2³·3²·5"
 expect factored(4096) == "2¹²"
-expect factored_fraction(Fraction(56, 3)) == "2³·7 / 3"
+expect factored(56) == "2³·7" and factored(3) == "3"
 
 test "the factors are primes, and multiply back to the number" {
   number = each(1..400)

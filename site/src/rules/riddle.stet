@@ -10,7 +10,6 @@ pub const crank_reading = Reading { shaft: crank, lever: :up, rpm: Fraction(cran
 pub data Riddle { machine: Machine, stock: List<Teeth>, readings: List<Reading> }
 
 pub fn Riddle.reading(self, shaft: Shaft, lever: Lever) -> Reading? {
-  if shaft == crank { return crank_reading }
   @readings.first_where(reading => reading.shaft == shaft and reading.lever == lever)
 }
 

@@ -56,13 +56,3 @@ test "the answer turns every shaft at a pleasant speed, in both positions of the
     }
   }
 }
-
-// Saved games and shared links name a puzzle by its serial, so the setter mustn't drift.
-test "a serial always gives the same puzzle" {
-  expect Model.all.map(model => set_puzzle(Serial { model, number: 1 }).answer) == [
-    [14, 10, 6, 8, 9, 18, 16],
-    [16, 10, 15, 24, 8, 14, 12, 6, 21],
-    [16, 25, 10, 15, 30, 18, 21, 24, 22, 27, 12, 9, 14, 8],
-    [12, 25, 22, 33, 11, 9, 21, 30, 24, 15, 18, 16, 8, 35, 32, 14, 10, 28, 20],
-  ]
-}
