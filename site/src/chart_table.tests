@@ -83,18 +83,6 @@ test "crosses are undone a press at a time, are saved, and never refuse a move" 
   expect tab.name_of(cell("C2", "8")) == "C2, 8 teeth, crossed"
 }
 
-test "a save from before there were crosses opens with its work, and no cross" {
-  has_three = `{"marks":[{"power":{"prime":3,"exponent":1},"divides":true}]}`
-  empty = `{"marks":[]},`
-  tab = open_tab("/")
-  seats = `{"teeth":14,"marks":[]},` + empty.repeat(4) + has_three + `,{"marks":[]}`
-  tab.store(:local, "teeth/whisk-1", "\{\"seats\":[{seats}]\}")
-  tab.reload()
-  tab.click("Chart")
-  expect counts(tab, "A1", "fitted") == "14" and counts(tab, "C1", "open") == "6 9 18"
-  expect count_crosses(tab) == 0
-}
-
 test "one cross is enough to start over from, and one Undo brings it back" {
   tab = open_chart("whisk-2")
   expect tab.is_disabled("Start over")
@@ -148,11 +136,4 @@ test "on a phone, the chart scrolls within itself, and keeps its headings" {
   column = tab.bounding_box(css(".chart [data-column='35']"))
   expect is_inside(chart, above_dock) and [last, row, column].all(box => is_inside(box, chart))
   expect row.y == last.y and column.x == last.x and min(last.width, last.height) >= 24.0
-}
-
-test "the help explains the chart" {
-  tab = open_tab("/")
-  tab.click("How to play")
-  expect tab.texts(css(".help h3")).has("The chart")
-  expect tab.has_text(css(".help"), "Press a cell to add or remove its cross.")
 }

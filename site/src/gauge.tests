@@ -146,6 +146,16 @@ test "every reading of the largest machine is on its gauge" {
     == ["▲7|▼?", "▲112/5|▼96/5", "▲?|▼24", "▲44/3|▼?", "▲6|▼?", "▲?|▼72/7", "▲?|▼88/7"]
 }
 
+test "the largest machine fits the screen, and no gauge covers a seat" {
+  tab = open_tab("/?machine=orrery-5")
+  tab.resize(each(360, 700, 1280), 800)
+  wait(1s)
+  expect not tab.overflows_horizontally(css("html"))
+  for gauge in tab.bounding_boxes(css(".gauge")) {
+    expect not tab.bounding_boxes(css(".seat")).any(seat => seat.overlaps(gauge))
+  }
+}
+
 fn expect_gauges_in_the_clear(tab: BrowserTab) {
   (panel, gauges) = (tab.bounding_box(css(".stage")), tab.bounding_boxes(css(".gauge")))
   others = tab.bounding_boxes(css(".hub, .tag, .board .pin, .chart"))

@@ -1,7 +1,7 @@
-import test_tabs { BrowserTab, css, open_tab, wait }
+import test_tabs { BrowserTab, css, open_tab }
 import ./player {
-  card_cell, cell, count_crosses, counts, fit, hubs, is_inside, laptop_window, loom, open_chart,
-  pin, press_each, row_button, seat, sprocket, status, whisk_answer,
+  card_cell, cell, count_crosses, counts, fit, hubs, open_chart, pin, press_each, row_button, seat,
+  status, whisk_answer,
 }
 
 with test_tabs
@@ -104,22 +104,6 @@ test "once a sprocket has moved, there's no hint until another is asked for" {
     if hubs(tab) != "14 A2 B1 B2 B3 C1 C2" { has_moved = true }
     expect tab.is_visible("Give me a hint") == has_moved
   }
-}
-
-test "on a phone, taking a sprocket off doesn't scroll away to an old hint" {
-  set_time_limit(120s)
-  tab = open_tab(loom)
-  tab.set_frame_rate(4)
-  tab.resize(390, 700)
-  tab.click("Give me a hint")
-  wait(1s)
-  tab.click(seat("A1"))
-  tab.click(sprocket("9"))
-  wait(1s)
-  before = tab.bounding_box(seat("A1")).y
-  tab.click(sprocket("9"))
-  wait(1s)
-  expect tab.bounding_box(seat("A1")).y == before
 }
 
 // Asks for a hint, and for its second part.
@@ -282,42 +266,6 @@ test "crossing off the rest crosses just the cells that were ruled out, as one U
   expect tab.name_of(css(".hint .equation")) == "B3 over F1 is 5/6"
   tab.click("Undo")
   expect count_crosses(tab) == 0 and tab.count(css(".chart .kind-fitted")) == 2
-}
-
-// With a seat chosen, the cards above the hint are at their tallest. Keys scroll nothing into view.
-test "on a laptop, each hint of a hard machine has one equation at most, and ends in view" {
-  set_time_limit(120s)
-  tab = open_tab("/?machine={each("orrery-2650", "orrery-138", "loom-4026")}")
-  tab.set_reduced_motion(true)
-  tab.resize(1280, 800)
-  tab.click(seat("A1"))
-  for _ in 0..45 {
-    if tab.count(css(".hint")) == 0 { break }
-    for _ in 0..2 { tab.press("h") }
-    expect tab.count(css(".hint .equation")) <= 1
-    cards = tab.bounding_box(css("aside"))
-    expect is_inside(cards, laptop_window)
-    expect tab.bounding_boxes(css(".hint p, .hint button")).all(box => is_inside(box, cards))
-    tab.click(css(".hint button"))
-  }
-
-  expect status(tab) == "Solved! Every reading agrees."
-}
-
-test "on a laptop, a hint leaves the equation that it points to in view" {
-  tab = open_chart("orrery-5")
-  tab.set_reduced_motion(true)
-  tab.resize(1280, 800)
-  tab.click(seat("C2"))
-  tab.click("Lacks 11")
-  for _ in 0..5 {
-    tab.click(css(".hint button"))
-    wait(100ms)
-    (cards, equation) =
-      (tab.bounding_box(css("aside")), tab.bounding_boxes(css(".workings .equation"))[0])
-    card = tab.bounding_box(css(".hint"))
-    expect is_inside(equation, cards) and is_inside(card, cards) and not card.overlaps(equation)
-  }
 }
 
 test "H never follows a hint, which outlasts all that isn't a move, and following it is saved" {

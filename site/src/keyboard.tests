@@ -1,4 +1,4 @@
-import test_tabs { css, open_tab, role, wait }
+import test_tabs { css, open_tab, role }
 import ./player { fit, hubs, press_each, seat }
 import ./rules/model { Model, fewest_teeth }
 
@@ -85,30 +85,4 @@ test "keys don't reach the machine while the help is open" {
   expect tab.is_visible(role(:dialog))
   tab.click("Close")
   expect tab.is_visible("Lever up") and not tab.is_visible(role(:dialog))
-}
-
-test "tabbing to a seat brings it out from behind the tray" {
-  tab = open_tab("/?machine=orrery-5")
-  tab.resize(600, 700)
-  wait(1s)
-  tab.press_in("C reads 60/7 with the lever down", "tab")
-  expect tab.is_focused(seat("C1"))
-  expect not tab.bounding_box(seat("C1")).overlaps(tab.bounding_box(css(".dock")))
-}
-
-// With a reading picked, the tray is at its tallest.
-test "every seat and reading can be seen while it has the focus" {
-  set_time_limit(120s)
-  tab = open_tab("/?machine=orrery-5")
-  tab.set_frame_rate(4)
-  (width, height) = each((360, 640), (900, 600), (667, 375))
-  tab.resize(width, height)
-  wait(1s)
-  tab.press_in("B reads 10 with the lever up", "enter")
-  tab.focus("Chart")
-  for _ in 0..tab.count(css(".board button")) {
-    tab.press("tab")
-    focused = tab.bounding_box(css(".board :focus"))
-    expect 0.0 <= focused.y and focused.y + focused.height <= tab.bounding_box(css(".dock")).y
-  }
 }

@@ -1,5 +1,5 @@
 import test_tabs { BrowserTab, css, open_tab, wait }
-import ./player { fit, loom, loom_answer, open_saved, orrery_answer, status, whisk_answer }
+import ./player { fit, loom, loom_answer, open_saved, orrery_answer, seat, status, whisk_answer }
 
 with test_tabs
 
@@ -100,4 +100,42 @@ test "a fitted sprocket is drawn with a gap for each of its teeth" {
   fit(tab, "B2=9")
   outline = tab.attribute(css(".sprocket[data-seat=B2] path"), "d") else ""
   expect outline.cut('Z').0.bytes.count(byte => byte == 'A') == 9
+}
+
+test "the lever moves the chains onto other sprockets" {
+  tab = open_tab("/")
+  expect tab.count(css(".chain[data-seats=A1-B1], .chain[data-seats=B3-C2]")) == 2
+  tab.click("Lever up")
+  expect tab.count(css(".chain[data-seats=A2-B1], .chain[data-seats=B2-C1]")) == 2
+}
+
+// Where a seat's button is on the screen, and the radius of the circle that its chain should
+// follow. Loom No. 1 is 1040 units wide, and its largest sprocket has 30 teeth and a radius of 94.
+fn pitch_circle(tab: BrowserTab, name: Str, teeth: F64) -> (F64, F64, F64) {
+  hub = tab.bounding_box(seat(name))
+  scale = tab.bounding_box(css(".board")).width / 1040.0
+  (hub.x + hub.width / 2.0, hub.y + hub.height / 2.0, teeth * 94.0 / 30.0 * scale)
+}
+
+fn expect_wrapped(tab: BrowserTab, path: Str, ends: [(Str, F64)]) {
+  circles = ends.map(((name, teeth)) => pitch_circle(tab, name, teeth))
+  drawn = tab.bounding_boxes(css(path))[0]
+  left = circles.map(((x, _, radius)) => x - radius).min() else 0.0
+  right = circles.map(((x, _, radius)) => x + radius).max() else 0.0
+  top = circles.map(((_, y, radius)) => y - radius).min() else 0.0
+  bottom = circles.map(((_, y, radius)) => y + radius).max() else 0.0
+  expect (drawn.x - left).abs() < 1.0 and (drawn.x + drawn.width - right).abs() < 1.0
+  expect (drawn.y - top).abs() < 1.0 and (drawn.y + drawn.height - bottom).abs() < 1.0
+}
+
+test "a chain is drawn round its own sprockets, and dashed round those that it would hop to" {
+  tab = open_tab(loom)
+  tab.set_reduced_motion(true)
+  fit(tab, "A1=16 A2=25 B1=10 B3=30 E1=27")
+  expect_wrapped(tab, "[data-seats=A2-B1] .outer", [("A2", 25.0), ("B1", 10.0)])
+  expect_wrapped(tab, "[data-seats=B3-E1] .outer", [("B3", 30.0), ("E1", 27.0)])
+  expect_wrapped(tab, ".other-way", [("A1", 16.0), ("B1", 10.0)])
+  tab.click("Lever up")
+  expect_wrapped(tab, "[data-seats=A1-B1] .outer", [("A1", 16.0), ("B1", 10.0)])
+  expect_wrapped(tab, ".other-way", [("A2", 25.0), ("B1", 10.0)])
 }

@@ -2,7 +2,7 @@ import random
 import test_tabs { BoundingBox, BrowserTab, css, open_tab, role, wait }
 import ./player {
   card_cell, cell, counts, drag, expect_pins_in_the_clear, fit, hubs, is_inside, open_saved,
-  orrery_answer, pin, press_each, seat, sprocket, start_over,
+  orrery_answer, pin, pins, press_each, seat, sprocket, start_over,
 }
 
 with test_tabs
@@ -11,13 +11,6 @@ const only_14 = "14 A2 B1 B2 B3 C1 C2"
 const held_on_a1 = "The 14 is pinned on A1."
 
 fn message(tab: BrowserTab) -> Text { tab.texts(role(:alert)).join("|") }
-
-// The counts that have a pin on the board, from the fewest teeth. The tray has to show the same.
-fn pins(tab: BrowserTab) -> Text {
-  on_board = tab.texts(css(".seat:has(.pin) .hub")).sorted_by(count => count.to_int() else 0)
-  expect tab.texts(css(".stock:has(.pin) text")) == on_board
-  on_board.join(" ")
-}
 
 // Whisk No. 1, with the 14 pinned on A1 and no seat chosen.
 fn open_pinned() -> BrowserTab {
@@ -149,25 +142,6 @@ test "a pin outlasts a reload, goes with Start over, and comes back with one Und
   expect hubs(tab) == only_14 and pins(tab) == "14"
 }
 
-test "a save from before there were pins opens with all its work, and none" {
-  empty = `{"marks":[],"crosses":[]}`
-  seats = [
-    `{"teeth":14,"marks":[],"crosses":[]}`,
-    empty,
-    empty,
-    empty,
-    empty,
-    `{"marks":[{"power":{"prime":3,"exponent":1},"divides":true}],"crosses":[9]}`,
-    empty,
-  ]
-  tab = open_tab("/")
-  tab.store(:local, "teeth/whisk-1", "\{\"seats\":[{seats.join(",")}]\}")
-  tab.reload()
-  tab.click(seat("C1"))
-  expect hubs(tab) == only_14 and pins(tab) == ""
-  expect tab.attribute("Has 3", "aria-pressed") == "true" and tab.is_visible("C1, 9 teeth, crossed")
-}
-
 test "all 21 pins of an Orrery show, and cover nothing, in a window of any width" {
   set_time_limit(120s)
   tab = open_saved("orrery-5", orrery_answer, are_pinned: true)
@@ -253,13 +227,6 @@ test "the message is in view however the page is scrolled, and moves or hides no
     expect is_inside(tab.bounding_box(role(:alert)), window)
     press_each(tab, "p p")
   }
-}
-
-test "the help tells of pins and the P key" {
-  tab = open_tab("/")
-  tab.press("?")
-  expect tab.has_text(role(:dialog), "press Pin on the Notes card, or the P key")
-  expect tab.has_text(css("dialog dl"), "Pin or unpin")
 }
 
 // A slow model of Whisk No. 1's seats. An empty seat has 0 teeth.

@@ -81,6 +81,13 @@ pub fn gauge(tab: BrowserTab, shaft: Str) -> Text {
   tab.texts(css(".gauge[data-shaft={shaft}] .line")).map(row => row.replace(" ", "")).join("|")
 }
 
+// The counts that have a pin on the board, from the fewest teeth. The tray has to show the same.
+pub fn pins(tab: BrowserTab) -> Text {
+  on_board = tab.texts(css(".seat:has(.pin) .hub")).sorted_by(count => count.to_int() else 0)
+  expect tab.texts(css(".stock:has(.pin) text")) == on_board
+  on_board.join(" ")
+}
+
 pub fn status(tab: BrowserTab) -> Text { tab.texts(css(".standing")).join("") }
 
 // Loom No. 1 has the circuit B–C–F–E, with the chains B2–C1, C2–F1, F2–E3 and E1–B3. A hangs from

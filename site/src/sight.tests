@@ -1,6 +1,9 @@
 import random
-import test_tabs { BoundingBox, BrowserTab, css }
-import ./player { card_cell, cell, fit, is_in_sight, open_in_window, pin, seat }
+import test_tabs { BoundingBox, BrowserTab, css, open_tab, wait }
+import ./player {
+  card_cell, cell, fit, is_in_sight, is_inside, laptop_window, loom, open_chart, open_in_window,
+  pin, seat, sprocket, status,
+}
 
 with test_tabs
 
@@ -37,6 +40,58 @@ test "on a phone, picking a reading leaves the board where it is" {
   before = tab.bounding_box(seat("A1"))
   tab.click("E reads 4 with the lever up")
   expect tab.bounding_box(seat("A1")) == before and is_in_sight(tab, window, ".reminder .equation")
+}
+
+test "on a phone, taking a sprocket off doesn't scroll away to an old hint" {
+  set_time_limit(120s)
+  tab = open_tab(loom)
+  tab.set_frame_rate(4)
+  tab.resize(390, 700)
+  tab.click("Give me a hint")
+  wait(1s)
+  tab.click(seat("A1"))
+  tab.click(sprocket("9"))
+  wait(1s)
+  before = tab.bounding_box(seat("A1")).y
+  tab.click(sprocket("9"))
+  wait(1s)
+  expect tab.bounding_box(seat("A1")).y == before
+}
+
+// With a seat chosen, the cards above the hint are at their tallest. Keys scroll nothing into view.
+test "on a laptop, each hint of a hard machine has one equation at most, and ends in view" {
+  set_time_limit(120s)
+  tab = open_tab("/?machine={each("orrery-2650", "orrery-138", "loom-4026")}")
+  tab.set_reduced_motion(true)
+  tab.resize(1280, 800)
+  tab.click(seat("A1"))
+  for _ in 0..45 {
+    if tab.count(css(".hint")) == 0 { break }
+    for _ in 0..2 { tab.press("h") }
+    expect tab.count(css(".hint .equation")) <= 1
+    cards = tab.bounding_box(css("aside"))
+    expect is_inside(cards, laptop_window)
+    expect tab.bounding_boxes(css(".hint p, .hint button")).all(box => is_inside(box, cards))
+    tab.click(css(".hint button"))
+  }
+
+  expect status(tab) == "Solved! Every reading agrees."
+}
+
+test "on a laptop, a hint leaves the equation that it points to in view" {
+  tab = open_chart("orrery-5")
+  tab.set_reduced_motion(true)
+  tab.resize(1280, 800)
+  tab.click(seat("C2"))
+  tab.click("Lacks 11")
+  for _ in 0..5 {
+    tab.click(css(".hint button"))
+    wait(100ms)
+    (cards, equation) =
+      (tab.bounding_box(css("aside")), tab.bounding_boxes(css(".workings .equation"))[0])
+    card = tab.bounding_box(css(".hint"))
+    expect is_inside(equation, cards) and is_inside(card, cards) and not card.overlaps(equation)
+  }
 }
 
 fn expect_hint_in_sight(tab: BrowserTab, window: BoundingBox) {
@@ -123,5 +178,31 @@ test "Tab never takes the focus behind a hint" {
   while not tab.is_focused(css(".hint button")) {
     tab.press("tab")
     expect is_in_sight(tab, window, ":focus")
+  }
+}
+
+test "tabbing to a seat brings it out from behind the tray" {
+  tab = open_tab("/?machine=orrery-5")
+  tab.resize(600, 700)
+  wait(1s)
+  tab.press_in("C reads 60/7 with the lever down", "tab")
+  expect tab.is_focused(seat("C1"))
+  expect not tab.bounding_box(seat("C1")).overlaps(tab.bounding_box(css(".dock")))
+}
+
+// With a reading picked, the tray is at its tallest.
+test "every seat and reading can be seen while it has the focus" {
+  set_time_limit(120s)
+  tab = open_tab("/?machine=orrery-5")
+  tab.set_frame_rate(4)
+  (width, height) = each((360, 640), (900, 600), (667, 375))
+  tab.resize(width, height)
+  wait(1s)
+  tab.press_in("B reads 10 with the lever up", "enter")
+  tab.focus("Chart")
+  for _ in 0..tab.count(css(".board button")) {
+    tab.press("tab")
+    focused = tab.bounding_box(css(".board :focus"))
+    expect 0.0 <= focused.y and focused.y + focused.height <= tab.bounding_box(css(".dock")).y
   }
 }

@@ -39,14 +39,14 @@ test "a shaft needs two or three seats, and a chain has to end on its own shaft'
 }
 
 test "a seat needs just one chain, and a chain needs two shafts that no other joins" {
-  cells = square().shafts
+  places = square().shafts
   ring = square().chains
-  expect Machine.of(cells, square().seats, ring[1..].list()) is none
-  expect Machine.of(cells, square().seats, ring + [ring[0]]) is none
-  expect Machine.of(cells[..1].list(), [0, 0], [Chain { from: fixed(0, 0), to: fixed(0, 1) }])
+  expect Machine.of(places, square().seats, ring[1..].list()) is none
+  expect Machine.of(places, square().seats, ring + [ring[0]]) is none
+  expect Machine.of(places[..1].list(), [0, 0], [Chain { from: fixed(0, 0), to: fixed(0, 1) }])
     is none
   expect Machine.of(
-    cells[..2].list(),
+    places[..2].list(),
     [0, 0, 1, 1],
     [Chain { from: fixed(0, 0), to: fixed(1, 2) }, Chain { from: fixed(1, 3), to: fixed(0, 1) }],
   ) is none

@@ -90,14 +90,6 @@ test "the move that solves a machine is saved too" {
   expect status(tab) == "Solved! Every reading agrees."
 }
 
-test "notes alone can be cleared by starting over" {
-  tab = open_tab("/")
-  tab.click(seat("A1"))
-  tab.click("Has 7")
-  start_over(tab)
-  expect tab.count(css(".jottings")) == 0 and tab.is_disabled("Start over")
-}
-
 test "a saved note that no button could rub out is dropped, and so are seats past the last" {
   marks = [(4, 1), (2, 99), (7, 1)].map(((prime, exponent)) => {
     "\{\"power\":\{\"prime\":{prime},\"exponent\":{exponent}\},\"divides\":true\}"

@@ -94,6 +94,14 @@ test "the second Start over clears the machine, and one Undo brings it all back"
   expect has_work(tab)
 }
 
+test "notes alone can be cleared by starting over" {
+  tab = open_tab("/")
+  tab.click(seat("A1"))
+  tab.click("Has 7")
+  start_over(tab)
+  expect tab.count(css(".jottings")) == 0 and tab.is_disabled("Start over")
+}
+
 test "after a yes, the focus is on Undo" {
   tab = open_with_work()
   start_over(tab)
