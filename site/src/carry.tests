@@ -1,6 +1,8 @@
 import random
 import test_tabs { BrowserTab, css, open_blank_tab, open_tab, role, wait }
-import ./player { carry_to, drag, fit, hubs, pin, seat, sprocket, whisk_answer }
+import ./testing/machines { open_machine, orrery, whisk_answer }
+import ./testing/screen { hubs }
+import ./testing/steps { carry_to, drag, fit, pin, seat, sprocket }
 
 with test_tabs
 
@@ -212,7 +214,7 @@ test "any drag, by any path, does just what its two ends say, to the work and to
 
 // The board is taller than this window, and its lower seats start out behind the tray.
 fn open_tall_machine() -> BrowserTab {
-  tab = open_tab("/?machine=orrery-5")
+  tab = open_machine(orrery)
   tab.set_frame_rate(4)
   tab.resize(600, 700)
   wait(1s)

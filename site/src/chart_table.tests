@@ -1,8 +1,8 @@
 import test_tabs { BoundingBox, BrowserTab, css, open_tab, wait }
-import ./player {
-  cell, count_crosses, counts, fit, hubs, is_inside, laptop_window, open_chart, open_saved,
-  row_button, seat, sprocket, start_over,
-}
+import ./testing/geometry { is_inside, laptop_window }
+import ./testing/machines { arranged, open_machine, orrery, whisk }
+import ./testing/screen { count_crosses, counts, hubs }
+import ./testing/steps { cell, fit, row_button, seat, sprocket, start_over }
 
 with test_tabs
 
@@ -23,7 +23,8 @@ test "the button shows and hides a row for each seat and a column for each count
 
 test "a row follows the sprockets, notes and crosses, and one open count fits nothing" {
   set_time_limit(120s)
-  tab = open_chart("whisk-1")
+  tab = open_machine(whisk)
+  tab.click("Chart")
   fit(tab, "B1=6")
   tab.click(seat("C1"))
   tab.click("Has 3")
@@ -40,7 +41,7 @@ test "a row follows the sprockets, notes and crosses, and one open count fits no
 }
 
 test "a cell that's out takes a cross, and one that's fitted doesn't" {
-  tab = open_saved("whisk-1", "14")
+  tab = open_machine(whisk, work: arranged(whisk, "A1=14"))
   tab.click("Chart")
   tab.fire_event(cell("A1", "14"), "click")
   expect tab.name_of(cell("A1", "14")) == "A1, 14 teeth, fitted" and tab.is_disabled("Undo")
@@ -52,7 +53,8 @@ test "a cell that's out takes a cross, and one that's fitted doesn't" {
 }
 
 test "a loose sprocket's heading is highlighted with one seat left, and red with none" {
-  tab = open_chart("whisk-1")
+  tab = open_machine(whisk)
+  tab.click("Chart")
   for name in ["A2", "B1", "B2", "B3", "C1", "C2"] { tab.click(cell(name, "14")) }
   expect highlighted(tab) == ["14"] and red(tab) == []
   tab.click(cell("A1", "14"))
@@ -63,7 +65,8 @@ test "a loose sprocket's heading is highlighted with one seat left, and red with
 
 test "crosses are undone a press at a time, are saved, and never refuse a move" {
   set_time_limit(120s)
-  tab = open_chart("orrery-2650")
+  tab = open_machine("orrery-2650")
+  tab.click("Chart")
   tab.click(row_button("C2"))
   expect count_crosses(tab) == 20 and red(tab) == ["C2"]
   for count in ["15", "30"] { tab.click(cell("C2", count)) }
@@ -84,7 +87,8 @@ test "crosses are undone a press at a time, are saved, and never refuse a move" 
 }
 
 test "one cross is enough to start over from, and one Undo brings it back" {
-  tab = open_chart("whisk-2")
+  tab = open_machine("whisk-2")
+  tab.click("Chart")
   expect tab.is_disabled("Start over")
   tab.click(cell("A1", "8"))
   start_over(tab)
@@ -94,7 +98,8 @@ test "one cross is enough to start over from, and one Undo brings it back" {
 }
 
 test "two tabs share their crosses" {
-  (first, second) = (open_chart("whisk-1"), open_chart("whisk-1"))
+  (first, second) = (open_machine(whisk), open_machine(whisk))
+  for tab in [first, second] { tab.click("Chart") }
   first.click(cell("A1", "8"))
   wait(1s)
   second.click(cell("A1", "9"))
@@ -105,7 +110,8 @@ test "two tabs share their crosses" {
 test "on a laptop, an Orrery's whole chart is in view with the equation, the board and the tray" {
   set_time_limit(120s)
   (slug, size) = each(("orrery-5", 21), ("orrery-14", 22))
-  tab = open_chart(slug)
+  tab = open_machine(slug)
+  tab.click("Chart")
   tab.resize(1280, 800)
   wait(100ms)
   tab.click(css(".gauge[data-shaft=B] button"))
@@ -118,7 +124,7 @@ test "on a laptop, an Orrery's whole chart is in view with the equation, the boa
 
 test "on a phone, the chart scrolls within itself, and keeps its headings" {
   set_time_limit(120s)
-  tab = open_tab("/?machine=orrery-5")
+  tab = open_machine(orrery)
   tab.resize(360, each(640, 740))
   tab.click("Chart")
   tab.scroll_by(css(".chart"), 1000.0, 0.0)

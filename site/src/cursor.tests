@@ -1,8 +1,8 @@
-import test_tabs { BrowserTab, css, open_tab, wait }
-import ./player {
-  card_cell, cell, counts, hubs, is_in_sight, is_inside, open_chart, open_in_window, open_saved,
-  row_button, seat,
-}
+import test_tabs { BrowserTab, css, wait }
+import ./testing/geometry { is_in_sight, is_inside, resize_window }
+import ./testing/machines { arranged, open_machine, orrery, whisk }
+import ./testing/screen { counts, hubs }
+import ./testing/steps { card_cell, cell, row_button, seat }
 
 with test_tabs
 
@@ -13,7 +13,8 @@ fn focus_after(tab: BrowserTab, keys: Str) -> Text {
 }
 
 test "the arrow keys move between cells, and stop at the edges" {
-  tab = open_chart("whisk-1")
+  tab = open_machine(whisk)
+  tab.click("Chart")
   tab.focus(cell("A2", "8"))
   expect focus_after(tab, "right down") == "B1, 9 teeth, open"
   expect focus_after(tab, "left up up up") == "A1, 8 teeth, open"
@@ -24,7 +25,7 @@ test "the arrow keys move between cells, and stop at the edges" {
 }
 
 test "the arrow keys pass through a fitted seat's row, which has no button" {
-  tab = open_saved("whisk-1", "14")
+  tab = open_machine(whisk, work: arranged(whisk, "A1=14"))
   tab.click("Chart")
   tab.focus(row_button("A2"))
   expect focus_after(tab, "up") == "A1 has 14 teeth"
@@ -33,14 +34,16 @@ test "the arrow keys pass through a fitted seat's row, which has no button" {
 }
 
 test "the chart is one stop for Tab, which comes back to the same cell" {
-  tab = open_chart("whisk-1")
+  tab = open_machine(whisk)
+  tab.click("Chart")
   expect focus_after(tab, "tab") == "A1, 6 teeth, open"
   expect focus_after(tab, "down right tab shift+tab") == "A2, 8 teeth, open"
   expect tab.count(css(".chart [tabindex='0']")) == 1
 }
 
 test "the machine's keys still work from a cell" {
-  tab = open_chart("whisk-1")
+  tab = open_machine(whisk)
+  tab.click("Chart")
   tab.click(seat("A1"))
   tab.click(cell("B1", "8"))
   expect focus_after(tab, "l 1 4 right") == "B1, 9 teeth, open"
@@ -49,14 +52,16 @@ test "the machine's keys still work from a cell" {
 }
 
 test "the arrow keys go on after the focused row's button has gone" {
-  tab = open_chart("whisk-1")
+  tab = open_machine(whisk)
+  tab.click("Chart")
   tab.click(seat("A1"))
   tab.focus(row_button("A1"))
   expect focus_after(tab, "6 right") == "A1, 6 teeth, fitted"
 }
 
 test "the card's row has the arrow keys too" {
-  tab = open_chart("whisk-1")
+  tab = open_machine(whisk)
+  tab.click("Chart")
   tab.click(seat("B2"))
   tab.focus(card_cell("8"))
   for key in ["right", "down", "enter"] { tab.press(key) }
@@ -65,7 +70,7 @@ test "the card's row has the arrow keys too" {
 
 test "on a phone, the focused cell is never behind a heading or the tray" {
   set_time_limit(120s)
-  tab = open_tab("/?machine=orrery-5")
+  tab = open_machine(orrery)
   (width, height) = each((360, 640), (667, 375))
   tab.resize(width, height)
   tab.click("Chart")
@@ -83,7 +88,8 @@ test "on a phone, the focused cell is never behind a heading or the tray" {
 test "with an equation over the tray, no key takes the chart's focus behind it" {
   set_time_limit(120s)
   (width, height) = each((700, 800), (768, 1024), (800, 700))
-  (tab, window) = open_in_window("orrery-5", width, height)
+  tab = open_machine(orrery, is_still: true)
+  window = resize_window(tab, width, height)
   tab.click("E reads 4 with the lever up")
   tab.click("Chart")
   for (key, times, last) in [

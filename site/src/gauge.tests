@@ -1,14 +1,16 @@
 import random { Rng }
 import test_tabs { BrowserTab, css, open_tab, wait }
-import ./player {
-  fit, gauge, hopping_loom, is_inside, laptop_window, loom, loom_answer, open_saved, open_work,
-  orrery_answer, pin, seat, status, whisk_answer,
-}
 import ./rules/inspection { inspect }
 import ./rules/machine { Lever, shaft_name }
 import ./rules/model { Serial }
 import ./rules/riddle { Riddle }
 import ./rules/setter { set_puzzle }
+import ./testing/geometry { is_inside, laptop_window }
+import ./testing/machines {
+  arranged, hopping_loom, loom, loom_answer, open_machine, orrery, orrery_answer, whisk_answer,
+}
+import ./testing/screen { gauge, status }
+import ./testing/steps { fit, pin, seat }
 import ./work { Work }
 
 with test_tabs
@@ -40,7 +42,7 @@ test "only the answer is called solved" {
 }
 
 test "a shaft with no reading shows the speed that the player's sprockets give it" {
-  tab = open_tab(loom)
+  tab = open_machine(loom)
   expect gauge(tab, "B") == "▲?|▼96/5"
   fit(tab, "A2=25 B1=10")
   expect gauge(tab, "B") == "▲30|▼96/5"
@@ -49,7 +51,7 @@ test "a shaft with no reading shows the speed that the player's sprockets give i
 }
 
 test "a row with no reading has its own position's speed, and the lever picks out its rows" {
-  tab = open_tab("/?machine=loom-17")
+  tab = open_machine("loom-17")
   fit(tab, "A1=12 A2=28 B1=14 B2=9 B3=7 E1=18")
 
   // 12 × 28/14 × 9/18 = 12 with the lever up, and 12 × 12/14 × 7/18 = 4 with it down.
@@ -62,7 +64,7 @@ test "a row with no reading has its own position's speed, and the lever picks ou
 
 test "a circuit that disagrees is shown as jammed, until it's mended" {
   set_time_limit(120s)
-  tab = open_tab(loom)
+  tab = open_machine(loom)
   fit(tab, "{loom_answer} F2=24")
 
   // 15/18 × 21/14 × 24/9 × 27/30 = 3
@@ -78,13 +80,13 @@ test "a circuit that disagrees is shown as jammed, until it's mended" {
 }
 
 test "a circuit jams even before the crank reaches it" {
-  tab = open_tab(loom)
+  tab = open_machine(loom)
   fit(tab, "B2=15 B3=30 C1=18 C2=21 E1=27 E3=9 F1=14 F2=24")
   expect tab.count(css(".chain.jammed")) == 4 and gauge(tab, "A") == "12rpmcrank"
 }
 
 test "a jam that only the lever would bring is announced, and drawn once it's pulled" {
-  tab = open_tab(hopping_loom)
+  tab = open_machine(hopping_loom)
   fit(tab, "A1=14 A2=27 A3=10 B1=7 B3=9 D1=15 D2=18 D3=25 E1=30 E2=24 E3=20")
 
   // 14/7 × 9/24 × 20/25 × 15/27 = 1/3
@@ -107,7 +109,7 @@ fn red_chains(tab: BrowserTab) -> Text {
 
 test "when two circuits jam, both are red, even though the way round both of them agrees" {
   set_time_limit(120s)
-  tab = open_saved("orrery-5", orrery_answer)
+  tab = open_machine(orrery, work: arranged(orrery, orrery_answer))
   fit(tab, "A1=21")
 
   // A1 and C2 have swapped 25 and 21.
@@ -122,7 +124,7 @@ test "when two circuits jam, both are red, even though the way round both of the
 
 test "an open circuit isn't red beside a jammed one, and a jam is red only in its own position" {
   set_time_limit(120s)
-  tab = open_saved("orrery-5", orrery_answer)
+  tab = open_machine(orrery, work: arranged(orrery, orrery_answer))
   tab.click(seat("A1"))
   tab.click("Take 25 off")
   tab.press("escape")
@@ -141,13 +143,13 @@ test "an open circuit isn't red beside a jammed one, and a jam is red only in it
 }
 
 test "every reading of the largest machine is on its gauge" {
-  tab = open_tab("/?machine=orrery-9")
+  tab = open_machine("orrery-9")
   expect ["B", "C", "D", "E", "F", "G", "H"].map(shaft => gauge(tab, shaft))
     == ["▲7|▼?", "▲112/5|▼96/5", "▲?|▼24", "▲44/3|▼?", "▲6|▼?", "▲?|▼72/7", "▲?|▼88/7"]
 }
 
 test "the largest machine fits the screen, and no gauge covers a seat" {
-  tab = open_tab("/?machine=orrery-5")
+  tab = open_machine(orrery)
   tab.resize(each(360, 700, 1280), 800)
   wait(1s)
   expect not tab.overflows_horizontally(css("html"))
@@ -174,8 +176,9 @@ fn expect_gauges_in_the_clear(tab: BrowserTab) {
 
 // Orrery No. 6688 with a wrong guess, which leaves A1, B1 and F3 empty.
 fn open_long_speeds() -> BrowserTab {
-  tab = open_saved("orrery-6688", "null 18 null 8 14 11 24 28 9 35 32 27 22 null 10 21 16 20 33")
-  tab.set_reduced_motion(true)
+  guess = "A2=18 B2=8 B3=14 C1=11 C2=24 D1=28 D2=9 E1=35 E2=32 F1=27 F2=22 "
+    + "G1=10 G2=21 G3=16 H1=20 H2=33"
+  tab = open_machine("orrery-6688", work: arranged("orrery-6688", guess), is_still: true)
   pin(tab, "D1")
   tab
 }
@@ -297,7 +300,7 @@ test "whatever is fitted, every gauge is in the clear, and every speed can be ha
   for seat in 0..work.notes.size { work.bench.toggle_pin(seat) }
 
   // The board is at its smallest at 360, 621 and 981 pixels, and at 1270 beside the chart.
-  tab = open_work(serial, work)
+  tab = open_machine(slug, work: work, is_still: true)
   var left_out = Set<(Text, Text)>()
   for _ in 0..2 {
     for (width, height) in [(360, 640), (621, 600), (981, 700), (1270, 600), (1920, 1080)] {

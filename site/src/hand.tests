@@ -1,5 +1,6 @@
 import test_tabs { css, open_tab }
-import ./player { fit, hubs, seat, sprocket }
+import ./testing/screen { hubs }
+import ./testing/steps { fit, seat, sprocket }
 
 with test_tabs
 

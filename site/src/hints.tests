@@ -1,8 +1,7 @@
 import test_tabs { BrowserTab, css, open_tab }
-import ./player {
-  card_cell, cell, count_crosses, counts, fit, hubs, open_chart, pin, press_each, row_button, seat,
-  status, whisk_answer,
-}
+import ./testing/machines { open_machine, whisk, whisk_answer }
+import ./testing/screen { count_crosses, counts, hubs, status }
+import ./testing/steps { card_cell, cell, fit, pin, press_each, row_button, seat }
 
 with test_tabs
 
@@ -28,7 +27,7 @@ test "a hint doesn't send the player to the workings when they show another equa
 
 test "whatever is picked after a hint, the equation that it points to is the one it starts from" {
   set_time_limit(120s)
-  tab = open_tab("/?machine=loom-17")
+  tab = open_machine("loom-17")
   tab.click("Give me a hint")
   start = tab.name_of(css(".workings .equation"))
   for _ in 0..2 {
@@ -125,7 +124,7 @@ fn follow(tab: BrowserTab, hints: Int) -> List<Text> {
 
 test "hints lead all the way through a machine that needs crosses before a sprocket" {
   set_time_limit(120s)
-  tab = open_tab("/?machine=lathe-3")
+  tab = open_machine("lathe-3")
 
   // From 6, 9, 10, 12, 14, 16, 20 and 24: A1/B1 = 2/3, C2/D1 = 4/3, and then A1·C2/(D2·A2) = 16/7.
   expect follow(tab, 3) == [
@@ -145,7 +144,7 @@ test "hints lead all the way through a machine that needs crosses before a sproc
 
 test "a long line of reasoning comes an equation at a time, until a count has one seat left" {
   set_time_limit(120s)
-  tab = open_tab("/?machine=orrery-2650")
+  tab = open_machine("orrery-2650")
   fit(tab, "F3=9 G2=20")
   expect follow(tab, 3) == [
     "From the chart, C2 can be 15 or 30; D1 can be 13 or 26.",
@@ -202,7 +201,8 @@ test "a hint goes away when a note or a cross changes, and Undo doesn't bring it
 
 test "after a wrong sprocket come the wrong notes, which are rubbed out one by one" {
   set_time_limit(120s)
-  tab = open_chart("whisk-1")
+  tab = open_machine(whisk)
+  tab.click("Chart")
   fit(tab, "A2=6")
   for count in ["8", "14"] { tab.click(cell("A1", count)) }
   tab.click(seat("C1"))
@@ -224,7 +224,8 @@ test "after a wrong sprocket come the wrong notes, which are rubbed out one by o
 }
 
 test "a count with one seat left needs no equation" {
-  tab = open_chart("whisk-1")
+  tab = open_machine(whisk)
+  tab.click("Chart")
   for name in ["A2", "B1", "B2", "B3", "C1", "C2"] { tab.click(cell(name, "14")) }
   tab.click("Give me a hint")
   expect tab.is_visible("The 14 can be placed now. Look down its column of the chart.")
@@ -236,7 +237,8 @@ test "a count with one seat left needs no equation" {
 
 test "with every cell crossed off, seven hints rub out a cross each, and seven solve the machine" {
   set_time_limit(120s)
-  tab = open_chart("whisk-1")
+  tab = open_machine(whisk)
+  tab.click("Chart")
   for name in hubs(tab).split(' ') { tab.click(row_button(name)) }
   for rubbed_out in 1..=7 {
     _ = follow(tab, 1)
@@ -249,7 +251,8 @@ test "with every cell crossed off, seven hints rub out a cross each, and seven s
 
 test "crossing off the rest crosses just the cells that were ruled out, as one Undo" {
   set_time_limit(120s)
-  tab = open_chart("orrery-2650")
+  tab = open_machine("orrery-2650")
+  tab.click("Chart")
   fit(tab, "F3=9 G2=20")
   tab.click("Give me a hint")
   expect tab.is_visible(

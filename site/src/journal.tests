@@ -1,5 +1,7 @@
 import test_tabs { css, open_tab, wait }
-import ./player { carry_to, fit, hubs, press_each, seat, start_over, status, whisk_answer }
+import ./testing/machines { whisk_answer }
+import ./testing/screen { hubs, status }
+import ./testing/steps { carry_to, fit, press_each, seat, start_over }
 
 with test_tabs
 

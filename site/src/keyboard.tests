@@ -1,6 +1,8 @@
 import test_tabs { css, open_tab, role }
-import ./player { fit, hubs, press_each, seat }
 import ./rules/model { Model, fewest_teeth }
+import ./testing/machines { open_machine }
+import ./testing/screen { hubs }
+import ./testing/steps { fit, press_each, seat }
 
 with test_tabs
 
@@ -26,7 +28,7 @@ test "no count is the start of another, or has three digits, so each can be type
 
 test "every count of the largest stock can be typed" {
   set_time_limit(120s)
-  tab = open_tab("/?machine=orrery-9")
+  tab = open_machine("orrery-9")
   tab.click(seat("A1"))
   for count in "8 9 10 11 12 13 14 15 20 21 22 24 25 26 27 28 30 32 33 35".split(' ') {
     for digit in count.chars { tab.press("{digit}") }
@@ -56,7 +58,7 @@ test "typing 28 doesn't fit the 8" {
 // A first digit of 6 or more is a whole count, so these are all the numbers that can be typed.
 test "a number that's typed fits the sprocket with that many teeth, or nothing" {
   set_time_limit(120s)
-  tab = open_tab("/?machine={each(Model.all).name}-1")
+  tab = open_machine("{each(Model.all).name}-1")
   stock = tab.texts(css(".stock text"))
   tab.click(seat("A1"))
   for number in 6..60 {
@@ -68,7 +70,7 @@ test "a number that's typed fits the sprocket with that many teeth, or nothing" 
 }
 
 test "the shortcuts work with nothing focused, and after going to another machine" {
-  tab = open_tab("/?machine=whisk-2")
+  tab = open_machine("whisk-2")
   tab.click("Previous machine")
   press_each(tab, "l c h h")
   expect tab.is_visible("Lever down") and tab.is_visible("Stop")

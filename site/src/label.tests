@@ -1,21 +1,21 @@
 import random
 import test_tabs { BrowserTab, css, open_tab, wait }
-import ./player {
-  card_cell, expect_pins_in_the_clear, fit, is_inside, open_work, orrery_answer, seat,
-}
 import ./rules/fraction { Positive }
 import ./rules/machine { Machine, Seat, Teeth }
 import ./rules/model { Serial }
 import ./rules/notes { Mark, Notes, notable_powers }
 import ./rules/primes { Power, factors }
 import ./rules/setter { set_puzzle }
+import ./testing/geometry { expect_pins_in_the_clear, is_inside }
+import ./testing/machines { arranged, open_machine, orrery, orrery_answer, puzzle_of }
+import ./testing/steps { card_cell, fit, seat }
 import ./work { Work }
 
 with test_tabs
 
 test "on a phone, the notes on a left-hand seat stay inside the panel" {
   set_time_limit(120s)
-  tab = open_tab("/?machine=orrery-5")
+  tab = open_machine(orrery)
   tab.resize(360, 740)
   fit(tab, "A1=25")
   tab.click(seat("A1"))
@@ -78,15 +78,10 @@ fn expect_labels_readable(tab: BrowserTab, machine: Machine, work: Work) {
   }
 }
 
-const orrery = Serial { model: :orrery, number: 5 }
-
 // Fits and pins the answer, and notes on each seat whether it has each prime of the stock.
 fn fully_noted_orrery() -> Work {
-  counts = orrery_answer.split(' ').filter_map(count => Teeth.of(try count.to_int()))
-  var work = Work(counts.sorted())
-  for seat, count in counts {
-    work.bench.fit(seat, count)
-    work.bench.toggle_pin(seat)
+  var work = arranged(orrery, orrery_answer, are_pinned: true)
+  for seat, count in puzzle_of(orrery).answer {
     for prime in [2, 3, 5, 7, 11, 13] {
       had = factors(count).first_where(power => power.prime == prime)
       power = had else Power { prime, exponent: 1 }
@@ -99,8 +94,8 @@ fn fully_noted_orrery() -> Work {
 
 test "a note for every prime on every seat hides nothing, and a wide window shows them all" {
   set_time_limit(120s)
-  (machine, work) = (set_puzzle(orrery).riddle.machine, fully_noted_orrery())
-  tab = open_work(orrery, work)
+  (machine, work) = (puzzle_of(orrery).riddle.machine, fully_noted_orrery())
+  tab = open_machine(orrery, work: work, is_still: true)
   for width in [360, 700, 1280] {
     tab.resize(width, 800)
     wait(100ms)
@@ -129,7 +124,7 @@ test "any notes on any machine can be read, or are marked as left out, in a wind
   for seat in 0..riddle.stock.size { work.bench.toggle_pin(seat) }
 
   // The board is at its smallest at 360, 621 and 981 pixels, and in a window that's low.
-  tab = open_work(serial, work)
+  tab = open_machine(serial.slug(), work: work, is_still: true)
   for (width, height) in [
     (360, 640), (620, 900), (621, 375), (981, 700), (1280, 400), (1920, 1080),
   ] {
@@ -160,8 +155,8 @@ test "where the longest notes don't fit, what a seat lacks is left out, but not 
     }
   }
 
-  machine = set_puzzle(orrery).riddle.machine
-  tab = open_work(orrery, work)
+  machine = puzzle_of(orrery).riddle.machine
+  tab = open_machine(orrery, work: work, is_still: true)
   tab.resize(621, 800)
   wait(100ms)
   expect_labels_readable(tab, machine, work)
@@ -200,7 +195,7 @@ test "an empty seat's label lists its open counts if it has crosses, and there a
 
 // Every seat of the Orrery is empty, with these marks, and all but these counts crossed off.
 fn shortlisted_orrery(kept: [Teeth], marks: [(Positive, Bool)]) -> Work {
-  stock = set_puzzle(orrery).riddle.stock
+  stock = puzzle_of(orrery).riddle.stock
   var work = Work(stock)
   for edit notes in work.notes {
     for count in stock.filter(count => not kept.has(count)) { notes.cross_off(count) }
@@ -214,7 +209,11 @@ fn shortlisted_orrery(kept: [Teeth], marks: [(Positive, Bool)]) -> Work {
 
 test "on a phone, a list on every seat hides nothing" {
   set_time_limit(120s)
-  tab = open_work(orrery, shortlisted_orrery([33, 35], [(2, false), (13, false)]))
+  tab = open_machine(
+    orrery,
+    work: shortlisted_orrery([33, 35], [(2, false), (13, false)]),
+    is_still: true,
+  )
   tab.resize(360, 740)
   wait(100ms)
   expect_labels_in_the_clear(tab)
@@ -226,7 +225,7 @@ test "short of room, the list is dropped whole, and only after what the seat lac
   marks: List<(Positive, Bool)> = [
     (2, true), (3, true), (5, false), (7, false), (11, false), (13, false),
   ]
-  tab = open_work(orrery, shortlisted_orrery([12, 18, 24], marks))
+  tab = open_machine(orrery, work: shortlisted_orrery([12, 18, 24], marks), is_still: true)
   fullest_first = [
     "5 7 11 13 12, 18 or 24",
     "5 7 11 12, 18 or 24 …",

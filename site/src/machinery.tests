@@ -1,5 +1,9 @@
 import test_tabs { BrowserTab, css, open_tab, wait }
-import ./player { fit, loom, loom_answer, open_saved, orrery_answer, seat, status, whisk_answer }
+import ./testing/machines {
+  arranged, loom, loom_answer, open_machine, orrery, orrery_answer, whisk_answer,
+}
+import ./testing/screen { status }
+import ./testing/steps { fit, seat }
 
 with test_tabs
 
@@ -35,7 +39,7 @@ test "the solved machine runs at its true speeds, in both positions of the lever
 
 test "a machine is solved with its sprockets pinned, and runs at the same speeds" {
   set_time_limit(120s)
-  tab = open_saved("orrery-5", orrery_answer, are_pinned: each(false, true))
+  tab = open_machine(orrery, work: arranged(orrery, orrery_answer, are_pinned: each(false, true)))
   wait(100ms)
   expect status(tab) == "Solved! Every reading agrees."
   expect measure_rpm(tab, ["A1", "B1", "C1", "D1", "E1", "F1", "G1", "H1"])
@@ -80,7 +84,7 @@ test "a chain further on keeps pace with its own sprocket, in the position that 
 
 test "a jammed machine strains, and doesn't turn" {
   set_time_limit(120s)
-  tab = open_tab(loom)
+  tab = open_machine(loom)
   fit(tab, loom_answer.replace("F2=8", "F2=24"))
   tab.click("Crank")
   before = degrees(tab, ".handle g")
@@ -129,8 +133,7 @@ fn expect_wrapped(tab: BrowserTab, path: Str, ends: [(Str, F64)]) {
 }
 
 test "a chain is drawn round its own sprockets, and dashed round those that it would hop to" {
-  tab = open_tab(loom)
-  tab.set_reduced_motion(true)
+  tab = open_machine(loom, is_still: true)
   fit(tab, "A1=16 A2=25 B1=10 B3=30 E1=27")
   expect_wrapped(tab, "[data-seats=A2-B1] .outer", [("A2", 25.0), ("B1", 10.0)])
   expect_wrapped(tab, "[data-seats=B3-E1] .outer", [("B3", 30.0), ("E1", 27.0)])

@@ -1,5 +1,7 @@
 import test_tabs { css, open_tab }
-import ./player { card_cell, fit, hubs, seat, sprocket }
+import ./testing/machines { open_machine }
+import ./testing/screen { hubs }
+import ./testing/steps { card_cell, fit, seat, sprocket }
 
 with test_tabs
 
@@ -95,7 +97,7 @@ test "the row's button crosses off every count, or else clears the crosses and n
 
 test "the card gives a shaft's speeds only if they're over six characters long" {
   set_time_limit(120s)
-  tab = open_tab("/?machine=orrery-6688")
+  tab = open_machine("orrery-6688")
   fit(tab, "A2=18 E1=35 E2=32 F2=22")
   tab.click(seat("E1"))
   expect tab.has_text(css(".gauge[data-shaft=E]"), "216/35") and tab.count(css(".speed")) == 0

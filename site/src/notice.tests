@@ -1,5 +1,6 @@
 import test_tabs { BrowserTab, css, open_tab, role, wait }
-import ./player { fit, hubs }
+import ./testing/screen { hubs }
+import ./testing/steps { fit }
 
 with test_tabs
 

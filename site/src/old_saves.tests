@@ -1,7 +1,8 @@
 // What earlier releases wrote to the browser has to go on meaning the same. So each save here is
 // the text that they wrote, and none is made by today's code.
 import test_tabs { css, open_tab }
-import ./player { count_crosses, counts, hubs, pins, seat, status }
+import ./testing/screen { count_crosses, counts, hubs, pins, status }
+import ./testing/steps { seat }
 
 with test_tabs
 

@@ -1,9 +1,9 @@
 import random
-import test_tabs { BoundingBox, BrowserTab, css, open_tab, role, wait }
-import ./player {
-  card_cell, cell, counts, drag, expect_pins_in_the_clear, fit, hubs, is_inside, open_saved,
-  orrery_answer, pin, pins, press_each, seat, sprocket, start_over,
-}
+import test_tabs { BrowserTab, css, open_tab, role, wait }
+import ./testing/geometry { expect_pins_in_the_clear, is_inside, resize_window }
+import ./testing/machines { arranged, open_machine, orrery, orrery_answer }
+import ./testing/screen { counts, hubs, pins }
+import ./testing/steps { card_cell, cell, drag, fit, pin, press_each, seat, sprocket, start_over }
 
 with test_tabs
 
@@ -144,7 +144,7 @@ test "a pin outlasts a reload, goes with Start over, and comes back with one Und
 
 test "all 21 pins of an Orrery show, and cover nothing, in a window of any width" {
   set_time_limit(120s)
-  tab = open_saved("orrery-5", orrery_answer, are_pinned: true)
+  tab = open_machine(orrery, work: arranged(orrery, orrery_answer, are_pinned: true))
   tab.set_frame_rate(4)
 
   // After the narrowest phone come the narrowest screens for each of the tray's other layouts.
@@ -214,7 +214,7 @@ test "the message is in view however the page is scrolled, and moves or hides no
   tab = open_pinned()
   tab.click(seat("A1"))
   for (width, height) in [(360, 640), (667, 375), (900, 600), (1270, 400), (1920, 1080)] {
-    tab.resize(width, height)
+    window = resize_window(tab, width, height)
     tab.focus("How to play")
     wait(100ms)
     controls = tab.bounding_boxes(css("button, a"))
@@ -223,7 +223,6 @@ test "the message is in view however the page is scrolled, and moves or hides no
     shown = tab.bounding_box(role(:alert))
     expect not controls.any(control => control.overlaps(shown))
     tab.focus("Give me a hint")
-    window = BoundingBox { x: 0.0, y: 0.0, width: F64(width), height: F64(height) }
     expect is_inside(tab.bounding_box(role(:alert)), window)
     press_each(tab, "p p")
   }

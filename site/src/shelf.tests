@@ -1,6 +1,8 @@
 import test_tabs { css, open_tab, role, wait }
-import ./player { fit, hubs, open_saved, whisk_answer }
 import ./rules/model { Model, last_number }
+import ./testing/machines { arranged, open_machine, whisk_answer }
+import ./testing/screen { hubs }
+import ./testing/steps { fit }
 
 with test_tabs
 
@@ -54,7 +56,8 @@ test "machines that are solved in two tabs at once are all counted, each under i
   set_time_limit(120s)
   first = open_tab("/?machine=whisk-1")
   fit(first, whisk_answer.replace(" C2=16", ""))
-  second = open_saved("lathe-1", "16 10 15 24 8 14 12 6")
+  all_but_d2 = arranged("lathe-1", "A1=16 A2=10 B1=15 B2=24 C1=8 C2=14 C3=12 D1=6")
+  second = open_machine("lathe-1", work: all_but_d2)
   fit(first, "C2=16")
   fit(second, "D2=21")
   for tab in [first, second] {

@@ -1,9 +1,9 @@
 import random
-import test_tabs { BoundingBox, BrowserTab, css, open_tab, wait }
-import ./player {
-  card_cell, cell, fit, is_in_sight, is_inside, laptop_window, loom, open_chart, open_in_window,
-  pin, seat, sprocket, status,
-}
+import test_tabs { BoundingBox, BrowserTab, css, wait }
+import ./testing/geometry { is_in_sight, is_inside, laptop_window, resize_window }
+import ./testing/machines { loom, open_machine, orrery }
+import ./testing/screen { status }
+import ./testing/steps { card_cell, cell, fit, pin, seat, sprocket }
 
 with test_tabs
 
@@ -17,7 +17,8 @@ fn shows_equation(tab: BrowserTab, window: BoundingBox, spoken: Str) -> Bool {
 test "on a low laptop, a hint's equation is in view with its words, and so is the next one picked" {
   set_time_limit(120s)
   (width, height) = each((1366, 650), (981, 650), (1280, 600))
-  (tab, window) = open_in_window("orrery-5", width, height)
+  tab = open_machine(orrery, is_still: true)
+  window = resize_window(tab, width, height)
   tab.click(seat("A1"))
   tab.press("h")
   expect tab.has_text(css(".hint p"), "A3 can be worked out now")
@@ -28,7 +29,8 @@ test "on a low laptop, a hint's equation is in view with its words, and so is th
 
 test "where there's no room for both, a hint has its equation on its own card" {
   set_time_limit(120s)
-  (tab, window) = open_in_window("orrery-5", 360, 360)
+  tab = open_machine(orrery, is_still: true)
+  window = resize_window(tab, 360, 360)
   tab.press("h")
   expect tab.texts(css(".words p")) == ["A3 can be worked out now. Start from this equation."]
   expect is_in_sight(tab, window, ".words > *")
@@ -36,7 +38,8 @@ test "where there's no room for both, a hint has its equation on its own card" {
 
 test "on a phone, picking a reading leaves the board where it is" {
   set_time_limit(120s)
-  (tab, window) = open_in_window("orrery-5", 360, 600)
+  tab = open_machine(orrery, is_still: true)
+  window = resize_window(tab, 360, 600)
   before = tab.bounding_box(seat("A1"))
   tab.click("E reads 4 with the lever up")
   expect tab.bounding_box(seat("A1")) == before and is_in_sight(tab, window, ".reminder .equation")
@@ -44,7 +47,7 @@ test "on a phone, picking a reading leaves the board where it is" {
 
 test "on a phone, taking a sprocket off doesn't scroll away to an old hint" {
   set_time_limit(120s)
-  tab = open_tab(loom)
+  tab = open_machine(loom)
   tab.set_frame_rate(4)
   tab.resize(390, 700)
   tab.click("Give me a hint")
@@ -61,8 +64,7 @@ test "on a phone, taking a sprocket off doesn't scroll away to an old hint" {
 // With a seat chosen, the cards above the hint are at their tallest. Keys scroll nothing into view.
 test "on a laptop, each hint of a hard machine has one equation at most, and ends in view" {
   set_time_limit(120s)
-  tab = open_tab("/?machine={each("orrery-2650", "orrery-138", "loom-4026")}")
-  tab.set_reduced_motion(true)
+  tab = open_machine("{each("orrery-2650", "orrery-138", "loom-4026")}", is_still: true)
   tab.resize(1280, 800)
   tab.click(seat("A1"))
   for _ in 0..45 {
@@ -79,8 +81,8 @@ test "on a laptop, each hint of a hard machine has one equation at most, and end
 }
 
 test "on a laptop, a hint leaves the equation that it points to in view" {
-  tab = open_chart("orrery-5")
-  tab.set_reduced_motion(true)
+  tab = open_machine(orrery, is_still: true)
+  tab.click("Chart")
   tab.resize(1280, 800)
   tab.click(seat("C2"))
   tab.click("Lacks 11")
@@ -109,7 +111,8 @@ const low_windows = [(360, 600), (700, 600), (981, 600), (1280, 600)]
 test "whatever came before, an equation that's picked is in view, and so is a hint that's asked for" {
   set_time_limit(120s)
   (width, height) = each(low_windows)
-  (tab, window) = open_in_window("orrery-2650", width, height)
+  tab = open_machine("orrery-2650", is_still: true)
+  window = resize_window(tab, width, height)
   var rng = random.new(width)
   tab.click(seat("A1"))
 
@@ -140,7 +143,8 @@ test "whatever came before, an equation that's picked is in view, and so is a hi
 
 // Everything that can float is showing: an equation over the tray, a hint and a refusal.
 fn open_cluttered(width: Int, height: Int) -> (BrowserTab, BoundingBox) {
-  (tab, window) = open_in_window("orrery-5", width, height)
+  tab = open_machine(orrery, is_still: true)
+  window = resize_window(tab, width, height)
   fit(tab, "A1=25")
   pin(tab, "A1")
   tab.click(seat("A1"))
@@ -182,7 +186,7 @@ test "Tab never takes the focus behind a hint" {
 }
 
 test "tabbing to a seat brings it out from behind the tray" {
-  tab = open_tab("/?machine=orrery-5")
+  tab = open_machine(orrery)
   tab.resize(600, 700)
   wait(1s)
   tab.press_in("C reads 60/7 with the lever down", "tab")
@@ -193,7 +197,7 @@ test "tabbing to a seat brings it out from behind the tray" {
 // With a reading picked, the tray is at its tallest.
 test "every seat and reading can be seen while it has the focus" {
   set_time_limit(120s)
-  tab = open_tab("/?machine=orrery-5")
+  tab = open_machine(orrery)
   tab.set_frame_rate(4)
   (width, height) = each((360, 640), (900, 600), (667, 375))
   tab.resize(width, height)

@@ -1,5 +1,7 @@
 import test_tabs { BrowserTab, css, open_tab, role, wait }
-import ./player { fit, hubs, press_each, seat, start_over, status, yes_start_over }
+import ./testing/machines { open_machine }
+import ./testing/screen { hubs, status }
+import ./testing/steps { fit, press_each, seat, start_over, yes_start_over }
 
 with test_tabs
 
@@ -19,7 +21,7 @@ fn has_work(tab: BrowserTab) -> Bool {
 fn is_asking(tab: BrowserTab) -> Bool { tab.count(css("dialog")) > 0 }
 
 test "the question names the machine, and starts on the safe answer" {
-  tab = open_tab("/?machine=lathe-3")
+  tab = open_machine("lathe-3")
   fit(tab, "A1=16")
   tab.click("Start over")
   expect tab.has_text(css("dialog"), "Start Lathe No. 3 over?")

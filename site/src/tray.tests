@@ -1,5 +1,6 @@
 import test_tabs { css, open_tab }
-import ./player { hubs, open_saved, orrery_answer }
+import ./testing/machines { arranged, open_machine, orrery, orrery_answer }
+import ./testing/screen { hubs }
 
 with test_tabs
 
@@ -11,14 +12,14 @@ test "the tray has the stock with its factors, and the seats start empty" {
 }
 
 test "on a phone, a fitted sprocket's label doesn't hide its count in the tray" {
-  tab = open_saved("orrery-5", "25")
+  tab = open_machine(orrery, work: arranged(orrery, "A1=25"))
   tab.resize(360, 740)
   expect not tab.bounding_box(css(".used .where")).overlaps(tab.bounding_box(css(".used text")))
 }
 
 test "no count in the largest stock is covered, on a screen of any width" {
   set_time_limit(120s)
-  tab = open_saved("orrery-5", orrery_answer.replace(" 15", ""))
+  tab = open_machine(orrery, work: arranged(orrery, orrery_answer.replace(" H2=15", "")))
 
   // These are the narrowest screens for each of the tray's layouts.
   for width in [320, 621, 981, 1181] {

@@ -1,5 +1,7 @@
 import test_tabs { BrowserTab, css, open_tab }
-import ./player { fit, hopping_loom, loom, status, whisk_answer }
+import ./testing/machines { hopping_loom, loom, open_machine, orrery, whisk_answer }
+import ./testing/screen { status }
+import ./testing/steps { fit }
 
 with test_tabs
 
@@ -59,7 +61,7 @@ test "fitted sprockets are divided out, and then checked" {
 }
 
 test "a circuit has to come to one" {
-  tab = open_tab(loom)
+  tab = open_machine(loom)
   tab.click("B–C–F–E–B")
   expect tab.is_visible("Once round B–C–F–E–B has to give the same speed back.")
   expect fractions(tab) == "B2×C2×F2×E1 C1×F1×E3×B3 1" and upshot(tab) == ""
@@ -69,7 +71,7 @@ test "a circuit has to come to one" {
 }
 
 test "a circuit that the lever changes has an equation for each position" {
-  tab = open_tab(hopping_loom)
+  tab = open_machine(hopping_loom)
   tab.click("A–B–E–D–A ▲")
   expect fractions(tab) == "A1×B3×E3×D1 B1×E1×D2×A3 1"
   tab.click("A–B–E–D–A ▼")
@@ -77,13 +79,13 @@ test "a circuit that the lever changes has an equation for each position" {
 }
 
 test "a side that only has to be a multiple of one isn't mentioned" {
-  tab = open_tab("/?machine=loom-17")
+  tab = open_machine("loom-17")
   pick(tab, "B", "up", "24")
   expect fractions(tab) == "A2 B1 2" and upshot(tab) == "So A2 is a multiple of 2."
 }
 
 test "a machine with two circuits has a button for each, and for the way round both" {
-  tab = open_tab("/?machine=orrery-5")
+  tab = open_machine(orrery)
   expect tab.texts(css(".circuits button"))
     == ["A–B–F–E–A ▲", "A–B–F–E–A ▼", "B–C–G–F–B", "A–B–C–G–F–E–A ▲", "A–B–C–G–F–E–A ▼"]
 }

@@ -1,11 +1,13 @@
 import test_tabs { css, wait }
-import ./player { open_chart, seat }
+import ./testing/machines { loom, open_machine }
+import ./testing/steps { seat }
 
 with test_tabs
 
 test "the layout changes at its three widths, and keeps what's chosen and picked" {
   set_time_limit(120s)
-  tab = open_chart("loom-1")
+  tab = open_machine(loom)
+  tab.click("Chart")
   reading = "B reads 96/5 with the lever down"
   tab.click(seat("A1"))
   tab.click(reading)
