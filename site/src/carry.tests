@@ -2,7 +2,7 @@ import random
 import test_tabs { BrowserTab, css, open_blank_tab, open_tab, role, wait }
 import ./testing/machines { open_machine, orrery, whisk_answer }
 import ./testing/screen { hubs }
-import ./testing/steps { carry_to, drag, fit, pin, seat, sprocket }
+import ./testing/steps { Pointer, Stop, carry_to, drag, drag_through, fit, pin, seat, sprocket }
 
 with test_tabs
 
@@ -55,31 +55,11 @@ test "a finger can tap or drag, and a touch that's interrupted drops nothing" {
   expect hubs(tab) == "14 A2 6 B2 B3 C1 C2" and tab.count(css(".carried")) == 0
 }
 
-type Pointer = mouse | finger
-
 fn open_for(pointer: Pointer) -> BrowserTab {
   tab = open_blank_tab()
   if pointer == :finger { tab.add_touch_screen() }
   tab.visit("/")
   tab
-}
-
-// Presses on one thing, goes to each stop, and lets go. A stop is so far from its thing's left
-// edge.
-fn drag_through(tab: BrowserTab, pointer: Pointer, from: Str, stops: [(Text, F64)]) {
-  match pointer {
-    :mouse => {
-      tab.point_at(from, 20.0, 20.0)
-      tab.pointer_down()
-      for (target, x) in stops { tab.point_at(target, x, 20.0) }
-      tab.pointer_up()
-    }
-    :finger => {
-      tab.finger_down(from, 20.0, 20.0)
-      for (target, x) in stops { tab.finger_move(target, x, 20.0) }
-      tab.finger_up()
-    }
-  }
 }
 
 test "a slip in the tray takes nothing off, isn't refused, and leaves Redo as it was" {
@@ -91,10 +71,10 @@ test "a slip in the tray takes nothing off, isn't refused, and leaves Redo as it
   fit(tab, "B1=6")
   tab.click("Undo")
   tab.press("escape")
-  slips: List<List<(Text, F64)>> = [
-    [(sprocket("14"), 25.0)],
-    [(sprocket("14"), 80.0)],
-    [(seat("B2"), 20.0), (sprocket("14"), 20.0)],
+  slips: List<List<Stop>> = [
+    [Stop { target: sprocket("14"), x: 25.0 }],
+    [Stop { target: sprocket("14"), x: 80.0 }],
+    [Stop { target: seat("B2") }, Stop { target: sprocket("14") }],
   ]
   for stops in slips {
     drag_through(tab, pointer, sprocket("14"), stops)
@@ -110,7 +90,7 @@ test "a finger's slip in the tray isn't also a tap, and the next tap is one" {
   fit(tab, "A1=14")
   tab.tap(seat(each("A1", "B1")))
   for count in ["14", "6"] {
-    drag_through(tab, :finger, sprocket(count), [(sprocket(count), 25.0)])
+    drag_through(tab, :finger, sprocket(count), [Stop { target: sprocket(count), x: 25.0 }])
   }
 
   expect hubs(tab) == "14 A2 B1 B2 B3 C1 C2"
@@ -195,7 +175,12 @@ test "any drag, by any path, does just what its two ends say, to the work and to
     var path = List.filled_by(rng.below(3), _ => places[rng.below(15)])
     path.push(if rng.chance(0.3) { from } else { places[rng.below(15)] })
     said = tab.texts(role(:alert))
-    drag_through(tab, pointer, from.target(), path.map(place => (place.target(), 26.0)))
+    drag_through(
+      tab,
+      pointer,
+      from.target(),
+      path.map(place => Stop { target: place.target(), x: 26.0 }),
+    )
     wanted = after_drag(shown, from, path[path.size - 1])
     if wanted == shown {
       expect tab.texts(role(:alert)) == said

@@ -1,14 +1,13 @@
 import test_tabs { BrowserTab, css, wait }
-import ./testing/geometry { is_in_sight, is_inside, resize_window }
+import ./testing/geometry { is_in_sight, resize_window }
 import ./testing/machines { arranged, open_machine, orrery, whisk }
 import ./testing/screen { counts, hubs }
-import ./testing/steps { card_cell, cell, row_button, seat }
+import ./testing/steps { card_cell, cell, press_each, row_button, seat }
 
 with test_tabs
 
 fn focus_after(tab: BrowserTab, keys: Str) -> Text {
-  for key in keys.split(' ') { tab.press(key) }
-
+  press_each(tab, keys)
   tab.name_of(css("table :focus"))
 }
 
@@ -64,7 +63,7 @@ test "the card's row has the arrow keys too" {
   tab.click("Chart")
   tab.click(seat("B2"))
   tab.focus(card_cell("8"))
-  for key in ["right", "down", "enter"] { tab.press(key) }
+  press_each(tab, "right down enter")
   expect tab.is_focused(card_cell("9")) and counts(tab, "B2", "crossed") == "9"
 }
 
@@ -72,16 +71,13 @@ test "on a phone, the focused cell is never behind a heading or the tray" {
   set_time_limit(120s)
   tab = open_machine(orrery)
   (width, height) = each((360, 640), (667, 375))
-  tab.resize(width, height)
+  window = resize_window(tab, width, height)
   tab.click("Chart")
   tab.press("tab")
   for key in "end pagedown pagedown pagedown home right pageup up up up up up".split(' ') {
     tab.press(key)
     wait(100ms)
-    focused = tab.bounding_box(css(".chart :focus"))
-    expect 0.0 <= focused.y and focused.y + focused.height <= F64(height)
-    expect is_inside(focused, tab.bounding_box(css(".chart")))
-    expect not tab.bounding_boxes(css(".chart th, .dock")).any(box => box.overlaps(focused))
+    expect tab.is_visible(css(".chart :focus")) and is_in_sight(tab, window, ":focus")
   }
 }
 

@@ -5,7 +5,7 @@ import ./rules/machine { Lever, shaft_name }
 import ./rules/model { Serial }
 import ./rules/riddle { Riddle }
 import ./rules/setter { set_puzzle }
-import ./testing/geometry { is_inside, laptop_window }
+import ./testing/geometry { expect_gauges_in_the_clear, is_inside, laptop_window }
 import ./testing/machines {
   arranged, hopping_loom, loom, loom_answer, open_machine, orrery, orrery_answer, whisk_answer,
 }
@@ -156,22 +156,6 @@ test "the largest machine fits the screen, and no gauge covers a seat" {
   for gauge in tab.bounding_boxes(css(".gauge")) {
     expect not tab.bounding_boxes(css(".seat")).any(seat => seat.overlaps(gauge))
   }
-}
-
-fn expect_gauges_in_the_clear(tab: BrowserTab) {
-  (panel, gauges) = (tab.bounding_box(css(".stage")), tab.bounding_boxes(css(".gauge")))
-  others = tab.bounding_boxes(css(".hub, .tag, .board .pin, .chart"))
-  for at, box in gauges {
-    expect is_inside(box, panel)
-    expect not others.any(other => other.overlaps(box))
-    expect not gauges[..at].any(other => other.overlaps(box))
-  }
-
-  for words in tab.bounding_boxes(css(".gauge *")) {
-    expect gauges.any(box => is_inside(words, box))
-  }
-
-  expect not tab.overflows_horizontally(css("html"))
 }
 
 // Orrery No. 6688 with a wrong guess, which leaves A1, B1 and F3 empty.

@@ -96,10 +96,10 @@ test "once a sprocket has moved, there's no hint until another is asked for" {
   set_time_limit(120s)
   tab = open_tab("/")
   tab.click(seat("A1"))
-  for key in ["1", "4", "h"] { tab.press(key) }
+  press_each(tab, "1 4 h")
   var has_moved = false
   for _ in 0..2 {
-    for key in each("8", "1 4", "backspace", "ctrl+z", "ctrl+shift+z").split(' ') { tab.press(key) }
+    press_each(tab, each("8", "1 4", "backspace", "ctrl+z", "ctrl+shift+z"))
     if hubs(tab) != "14 A2 B1 B2 B3 C1 C2" { has_moved = true }
     expect tab.is_visible("Give me a hint") == has_moved
   }

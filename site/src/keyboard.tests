@@ -1,4 +1,4 @@
-import test_tabs { css, open_tab, role }
+import test_tabs { BrowserTab, css, open_tab, role }
 import ./rules/model { Model, fewest_teeth }
 import ./testing/machines { open_machine }
 import ./testing/screen { hubs }
@@ -26,12 +26,16 @@ test "no count is the start of another, or has three digits, so each can be type
   expect catalog.all(count => count / 10 < fewest_teeth <= count)
 }
 
+fn type_digits(tab: BrowserTab, digits: Str) {
+  press_each(tab, digits.bytes.map(digit => "{Char(digit)}").join(" "))
+}
+
 test "every count of the largest stock can be typed" {
   set_time_limit(120s)
   tab = open_machine("orrery-9")
   tab.click(seat("A1"))
   for count in "8 9 10 11 12 13 14 15 20 21 22 24 25 26 27 28 30 32 33 35".split(' ') {
-    for digit in count.chars { tab.press("{digit}") }
+    type_digits(tab, count)
     expect hubs(tab).starts_with("{count} A2")
   }
 }
@@ -62,7 +66,7 @@ test "a number that's typed fits the sprocket with that many teeth, or nothing" 
   stock = tab.texts(css(".stock text"))
   tab.click(seat("A1"))
   for number in 6..60 {
-    for digit in "{number}".chars { tab.press("{digit}") }
+    type_digits(tab, "{number}")
     shown = if stock.has("{number}") { "{number}" } else { "A1" }
     expect tab.texts(css("[data-seat=A1] .hub")) == [shown]
     tab.press("backspace")

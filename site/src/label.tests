@@ -6,7 +6,7 @@ import ./rules/model { Serial }
 import ./rules/notes { Mark, Notes, notable_powers }
 import ./rules/primes { Power, factors }
 import ./rules/setter { set_puzzle }
-import ./testing/geometry { expect_pins_in_the_clear, is_inside }
+import ./testing/geometry { expect_labels_in_the_clear, expect_pins_in_the_clear, is_inside }
 import ./testing/machines { arranged, open_machine, orrery, orrery_answer, puzzle_of }
 import ./testing/steps { card_cell, fit, seat }
 import ./work { Work }
@@ -29,23 +29,6 @@ test "on a phone, the notes on a left-hand seat stay inside the panel" {
     expect tab.is_visible(css(".tag .name", text: "A1")) and tab.has_text(css(".tag"), "5²")
     expect tab.texts(css(".tag s")) == lacks or tab.has_text(css(".tag"), "…")
   }
-}
-
-fn expect_labels_in_the_clear(tab: BrowserTab) {
-  panel = tab.bounding_box(css(".stage"))
-  labels = tab.bounding_boxes(css(".tag"))
-  others = tab.bounding_boxes(css(".hub, .gauge, .chart"))
-  for at, label in labels {
-    expect is_inside(label, panel)
-    expect not others.any(other => other.overlaps(label))
-    expect not labels[..at].any(other => other.overlaps(label))
-  }
-
-  for words in tab.bounding_boxes(css(".tag .name, .jottings > *")) {
-    expect labels.any(label => is_inside(words, label))
-  }
-
-  expect not tab.overflows_horizontally(css("html"))
 }
 
 // What a seat's label reads, without its spaces, if it shows the first so many of its notes.

@@ -3,7 +3,7 @@ import test_tabs { BoundingBox, BrowserTab, css, wait }
 import ./testing/geometry { is_in_sight, is_inside, laptop_window, resize_window }
 import ./testing/machines { loom, open_machine, orrery }
 import ./testing/screen { status }
-import ./testing/steps { card_cell, cell, fit, pin, seat, sprocket }
+import ./testing/steps { card_cell, cell, fit, pin, press_each, seat, sprocket }
 
 with test_tabs
 
@@ -69,7 +69,7 @@ test "on a laptop, each hint of a hard machine has one equation at most, and end
   tab.click(seat("A1"))
   for _ in 0..45 {
     if tab.count(css(".hint")) == 0 { break }
-    for _ in 0..2 { tab.press("h") }
+    press_each(tab, "h h")
     expect tab.count(css(".hint .equation")) <= 1
     cards = tab.bounding_box(css("aside"))
     expect is_inside(cards, laptop_window)
@@ -148,7 +148,7 @@ fn open_cluttered(width: Int, height: Int) -> (BrowserTab, BoundingBox) {
   fit(tab, "A1=25")
   pin(tab, "A1")
   tab.click(seat("A1"))
-  for key in ["h", "h", "backspace"] { tab.press(key) }
+  press_each(tab, "h h backspace")
   (tab, window)
 }
 
@@ -165,7 +165,7 @@ test "whatever floats over the page, the cell that any key moves to is wholly in
       // A hint scrolls the page or the cards away from the cell.
       if rng.chance(0.2) { tab.press("h") }
       if rng.chance(0.2) {
-        for key in ["shift+tab", "tab"] { tab.press(key) }
+        press_each(tab, "shift+tab tab")
       } else {
         tab.press(keys[rng.below(keys.size)])
       }

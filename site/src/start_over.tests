@@ -34,7 +34,7 @@ test "keys don't reach the machine while it asks, and Escape keeps the work" {
   set_time_limit(120s)
   tab = open_with_work()
   tab.click("Start over")
-  for key in ["l", "c", "h", "8", "ctrl+z", "?", "escape"] { tab.press(key) }
+  press_each(tab, "l c h 8 ctrl+z ? escape")
   expect not is_asking(tab) and has_work(tab)
   expect ["Lever up", "Crank", "Give me a hint", "Notes on C1"].all(text => tab.is_visible(text))
   tab.reload()
@@ -48,7 +48,7 @@ test "a click outside the question doesn't answer it, or let keys through" {
   tab.point_at(css("dialog"), -50.0, -50.0)
   tab.pointer_down()
   tab.pointer_up()
-  for key in ["l", "8", "ctrl+z"] { tab.press(key) }
+  press_each(tab, "l 8 ctrl+z")
   tab.click("Keep my work")
   expect has_work(tab) and tab.is_visible("Lever up")
 }

@@ -32,18 +32,36 @@ pub fn is_in_sight(tab: BrowserTab, window: BoundingBox, selector: Str) -> Bool 
   })
 }
 
-// No pin, on the board or in the tray, covers a count, a gauge, a label or another pin.
 pub fn expect_pins_in_the_clear(tab: BrowserTab) {
+  expect_in_the_clear(tab, ".board .pin", ".hub, .gauge, .tag, .chart")
+  expect_in_the_clear(tab, ".tray .pin", ".stock text, .stock small, .where")
+  expect tab.bounding_boxes(css(".pin")).all(box => box.width >= 9.0)
+}
+
+pub fn expect_labels_in_the_clear(tab: BrowserTab) {
+  expect_in_the_clear(tab, ".tag", ".hub, .gauge, .chart")
+  expect_words_fit(tab, ".tag .name, .jottings > *", ".tag")
+}
+
+pub fn expect_gauges_in_the_clear(tab: BrowserTab) {
+  expect_in_the_clear(tab, ".gauge", ".hub, .tag, .board .pin, .chart")
+  expect_words_fit(tab, ".gauge *", ".gauge")
+}
+
+// Each of the parts is inside the dark panel, and covers no other part and none of the neighbors.
+fn expect_in_the_clear(tab: BrowserTab, parts: Str, neighbors: Str) {
   panel = tab.bounding_box(css(".stage"))
-  for (part, others) in [
-    (".board", ".hub, .gauge, .tag, .chart"),
-    (".tray", ".stock text, .stock small, .where"),
-  ] {
-    (pins, kept_clear) = (tab.bounding_boxes(css("{part} .pin")), tab.bounding_boxes(css(others)))
-    for at, box in pins {
-      expect is_inside(box, panel) and box.width >= 9.0
-      expect not kept_clear.any(other => other.overlaps(box))
-      expect not pins[..at].any(other => other.overlaps(box))
-    }
+  (boxes, kept_clear) = (tab.bounding_boxes(css(parts)), tab.bounding_boxes(css(neighbors)))
+  for at, box in boxes {
+    expect is_inside(box, panel)
+    expect not kept_clear.any(other => other.overlaps(box))
+    expect not boxes[..at].any(other => other.overlaps(box))
   }
+}
+
+// All the words are inside one of the holders, and the page doesn't slide sideways.
+fn expect_words_fit(tab: BrowserTab, words: Str, holders: Str) {
+  boxes = tab.bounding_boxes(css(holders))
+  for word in tab.bounding_boxes(css(words)) { expect boxes.any(box => is_inside(word, box)) }
+  expect not tab.overflows_horizontally(css("html"))
 }

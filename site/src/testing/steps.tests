@@ -26,6 +26,7 @@ pub fn fit(tab: BrowserTab, arrangement: Str) {
   }
 }
 
+// Presses keys that are written as "1 4 ctrl+z".
 pub fn press_each(tab: BrowserTab, keys: Str) {
   for key in keys.split(' ') { tab.press(key) }
 }
@@ -43,15 +44,39 @@ pub fn start_over(tab: BrowserTab) {
   tab.click(yes_start_over())
 }
 
+pub type Pointer = mouse | finger
+
+// A point that a drag passes, measured from the top left corner of its target.
+pub data Stop { target: Text, x: F64 = 20.0, y: F64 = 20.0 }
+
+pub fn drag(tab: BrowserTab, from: Str, to: Str) { drag_through(tab, :mouse, from, way_to(to)) }
+
 // Presses on one thing and moves to another, without letting go.
 pub fn carry_to(tab: BrowserTab, from: Str, to: Str) {
-  tab.point_at(from, 20.0, 20.0)
-  tab.pointer_down()
-  tab.point_at(to, 10.0, 10.0)
-  tab.point_at(to, 20.0, 20.0)
+  carry_through(tab, :mouse, from, way_to(to))
 }
 
-pub fn drag(tab: BrowserTab, from: Str, to: Str) {
-  carry_to(tab, from, to)
-  tab.pointer_up()
+// Presses on one thing, goes to each stop, and lets go.
+pub fn drag_through(tab: BrowserTab, pointer: Pointer, from: Str, stops: [Stop]) {
+  carry_through(tab, pointer, from, stops)
+  match pointer {
+    :mouse => tab.pointer_up()
+    :finger => tab.finger_up()
+  }
 }
+
+fn carry_through(tab: BrowserTab, pointer: Pointer, from: Str, stops: [Stop]) {
+  match pointer {
+    :mouse => {
+      tab.point_at(from, 20.0, 20.0)
+      tab.pointer_down()
+      for stop in stops { tab.point_at(stop.target, stop.x, stop.y) }
+    }
+    :finger => {
+      tab.finger_down(from, 20.0, 20.0)
+      for stop in stops { tab.finger_move(stop.target, stop.x, stop.y) }
+    }
+  }
+}
+
+fn way_to(target: Str) -> List<Stop> { [Stop { target, x: 10.0, y: 10.0 }, Stop { target }] }
