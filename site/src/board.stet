@@ -43,12 +43,13 @@ view SeatButton(game: play, hand: hand, study: study, plan: Plan, seat: Seat) {
   live count = game.bench.fitted[seat]
   live is_pinned = game.bench.pinned[seat]
   live is_chosen = hand.choice == :seat(seat)
+  live is_inviting = hand.choice is :sprocket(_)
   live contents = if @count is some(count) { "{count} teeth" } else { "empty" }
 
   <button
     class="plain seat metal-{game.machine.place_on_shaft(seat)}"
     class.vacant={@count is none}
-    class.inviting={hand.choice is :sprocket(_)}
+    class.inviting={@is_inviting}
     class.aimed={hand.carry.target == seat}
     style.--x={plan.seats[seat].x}
     style.--y={plan.seats[seat].y}

@@ -38,12 +38,13 @@ pub view Carried(carry: carry) {
 view StockButton(game: play, hand: hand, count: Teeth) {
   live seat_name = game.bench.seat_of(count).map(seat => game.machine.seat_name(seat))
   live is_pinned = game.bench.seat_of(count) is some(seat) and game.bench.pinned[seat]
+  live is_unlikely = hand.choice is :seat(seat) and not game.notes[seat].allow(count)
   live place = if @seat_name is some(name) { ", on {name}" } else { "" }
 
   <button
     class="plain stock"
     class.used={@seat_name is not none}
-    class.unlikely={hand.choice is :seat(seat) and not game.notes[seat].allow(count)}
+    class.unlikely={@is_unlikely}
     data-teeth={count}
     aria-label="{count} teeth{@place}{if @is_pinned { ", pinned" } else { "" }}"
     aria-pressed={hand.choice == :sprocket(count)}
