@@ -98,7 +98,7 @@ test "the equation is put away once the machine is solved" {
   expect fractions(tab) == "" and tab.count(css(".role")) == 0
 }
 
-// README.md solves it this way.
+// These are README.md's steps. Pressing a reading that's picked puts it away.
 test "Whisk No. 1 is solved from its readings, by picking just those that each step names" {
   set_time_limit(120s)
   tab = open_tab("/")
@@ -106,15 +106,12 @@ test "Whisk No. 1 is solved from its readings, by picking just those that each s
   b_down = ("B", "down", "20")
   steps: List<(List<(Str, Str, Str)>, Str, Str)> = [
     ([b_up], "A1 over B1 is 7/3", "A1=14 B1=6"),
-    ([b_down], "A2 over B1 is 5/3", "A2=10"),
-    ([b_up, ("C", "up", "63/4")], "B3 over C2 is 9/16", "B3=9 C2=16"),
+    ([b_up, b_down], "A2 over B1 is 5/3", "A2=10"),
+    ([b_down, b_up, ("C", "up", "63/4")], "B3 over C2 is 9/16", "B3=9 C2=16"),
     ([b_down, ("C", "down", "80/9")], "B2 over C1 is 4/9", "B2=8 C1=18"),
   ]
-  var picked = List<(Str, Str, Str)>()
-  for (readings, equation, arrangement) in steps {
-    // The last step's readings are put away first.
-    for (shaft, lever, rpm) in picked + readings { pick(tab, shaft, lever, rpm) }
-    picked = readings
+  for (presses, equation, arrangement) in steps {
+    for (shaft, lever, rpm) in presses { pick(tab, shaft, lever, rpm) }
     expect tab.name_of(css(".workings > .equation")) == equation
     fit(tab, arrangement)
   }
